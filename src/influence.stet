@@ -14,7 +14,7 @@ const lanes = 8
 data Root { re: F64, im: F64 }
 
 pub type Influence {
-  grid: Grid,
+  pub readonly grid: Grid,
   stride: Size,  // The half grid's columns, rounded up to whole vectors.
   roots: List<Root>,
   // Each frequency has 3 * stride gains, for the column offsets from -stride up.
