@@ -11,3 +11,26 @@ pub fn bearing_on(shape: RacewayShape) -> Bearing {
     raceway: Raceway { shape, material: steel },
   }
 }
+
+// A study whose grid is coarse enough for quick tests.
+pub const study_json = """
+  \{
+    "roller": \{
+      "diameter_mm": 50, "length_mm": 80,
+      "material": \{"youngs_modulus_gpa": 210, "poisson_ratio": 0.3}
+    },
+    "raceway": \{
+      "shape": \{"type": "inner", "diameter_mm": 600},
+      "material": \{"youngs_modulus_gpa": 205, "poisson_ratio": 0.29}
+    },
+    "profiles": [
+      \{"name": "straight", "shape": \{"type": "straight"}},
+      \{"name": "log", "shape": \{"type": "logarithmic", "design_load_kn": 150}}
+    ],
+    "load_cases": [
+      \{"name": "rated", "load_kn": 60},
+      \{"name": "gust", "load_kn": 90, "misalignment_mrad": 0.4}
+    ],
+    "solver": \{"patches_along": 32, "patches_across": 8}
+  }
+  """
