@@ -103,3 +103,18 @@ pub fn Contact.row(self, row: Size) -> [F64] {
 }
 
 pub fn Contact.count(self, class: Class) -> Size { @classes.count(each => each == class) }
+
+// Returns the highest pressure in each row.
+pub fn Contact.row_peaks(self) -> List<F64> {
+  List.filled_by(@grid.rows, row => highest(@row(row)))
+}
+
+// Returns how many columns the contact reaches out from the center line, where it's widest.
+pub fn Contact.reach(self) -> Size {
+  var reach: Size = 0
+  for row in @classes.chunks(@grid.columns()) {
+    if row.find(:touching) is some(first) { reach = max(reach, @grid.half_columns - first) }
+  }
+
+  reach
+}

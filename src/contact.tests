@@ -22,6 +22,12 @@ test "a solution is accepted, mirrored and classed" {
   expect contact.classes == List.filled(8, Class.touching) + List.filled(4, Class.clear)
   expect contact.count(:touching) == 8 and contact.count(:clear) == 4
   expect contact.peak() == half.max()
+  expect contact.row_peaks() == [half[0], half[2], 0.0]
+}
+
+test "a heavier load reaches more columns" {
+  expect checked(20.0, solved(20.0)).reach() == 1
+  expect checked(2000.0, solved(2000.0)).reach() == 2
 }
 
 test "a pressure that's negative or not a number is refused" {

@@ -1,0 +1,139 @@
+import math { pi }
+import ./plain
+import ./profile { Crown, Logarithmic, Measured, Point }
+import ./samples { bearing_on, steel_on_steel_mpa, study_json }
+
+// The roller is 50 mm across and 80 mm long, on a flat raceway.
+fn problem(
+  shape: Shape,
+  load_kn: F64,
+  tilt: F64 = 0.0,
+  along: Int = 32,
+  across: Int = 16,
+) -> Problem {
+  Problem {
+    bearing: bearing_on(:flat),
+    shape,
+    load_case: LoadCase { name: "case", load_kn, misalignment_mrad: tilt },
+    settings: Settings { patches_along: along, patches_across: across },
+  }
+}
+
+fn is_within(value: F64, percent: F64, expected: F64) -> Bool {
+  value.is_near(expected, expected * percent / 100.0)
+}
+
+// Hertz's peak for the sample roller, if it were part of an endless cylinder.
+fn line_peak(load_kn: F64) -> F64 {
+  (load_kn * 1000.0 / 80.0 * steel_on_steel_mpa / (pi * 25.0)).sqrt()
+}
+
+test "a ball matches Hertz's peak, approach and area" {
+  var ball = problem(:crowned(Crown { radius_mm: 25.0 }), 5.0, along: 32, across: 32)
+  ball.bearing.roller.length_mm = 2.5
+  radius = (3.0 * 5000.0 * 25.0 / (4.0 * steel_on_steel_mpa)).cbrt()
+  solved = ball.solve()
+  expect is_within(solved.peak(), 0.3, 1.5 * 5000.0 / (pi * radius * radius))
+  expect is_within(solved.approach, 0.3, radius * radius / 25.0)
+  expect is_within(
+    F64(solved.count(:touching)) * solved.grid.patch_area(),
+    3.0,
+    pi * radius * radius,
+  )
+}
+
+test "Lundberg's profile spreads its design load at Hertz's line pressure" {
+  solved = problem(:logarithmic(Logarithmic { design_load_kn: 80.0 }), 80.0).solve()
+  for peak in solved.row_peaks()[1..31] { expect is_within(peak, 1.0, line_peak(80.0)) }
+}
+
+test "a straight roller peaks at both ends, and higher on a finer grid" {
+  solved = problem(:straight, 80.0).solve()
+  peaks = solved.row_peaks()
+  expect peaks[0] > 1.1 * peaks[16] and is_within(peaks[31], 0.001, peaks[0])
+  expect problem(:straight, 80.0, along: 64).solve().peak() > 1.05 * peaks[0]
+
+  // The ends take load off the middle, which is a line contact under what's left.
+  newtons_per_mm = math.sum(solved.row(16)) * solved.grid.patch_width()
+  expect is_within(peaks[16], 0.5, line_peak(newtons_per_mm * 80.0 / 1000.0))
+}
+
+test "misalignment moves the load to one end, and the opposite one mirrors it" {
+  peaks = problem(:straight, 20.0, tilt: 1.0).solve().row_peaks()
+  expect peaks[0] == 0.0 and peaks[31] == peaks.max()
+  mirrored = problem(:straight, 20.0, tilt: -1.0).solve().row_peaks().reversed()
+  for row, peak in peaks { expect mirrored[row].is_near(peak, 0.01) }
+}
+
+test "a misalignment is the same as a taper of that slope" {
+  points: List<Point> = [Point { at_mm: -40.0, drop_um: 40.0 }, Point { at_mm: 40.0, drop_um: 0.0 }]
+  tapered = problem(:measured(Measured { points }), 50.0).solve()
+  expect tapered.peak().is_near(problem(:straight, 50.0, tilt: 0.5).solve().peak(), 0.01)
+}
+
+test "a load that would flatten the roller fails" {
+  expect problem(:straight, 1e6, along: 4).outcome() is :failed(:wider_than_roller)
+}
+
+test "a case that runs out of iterations fails" {
+  var hurried = problem(:straight, 80.0)
+  hurried.settings.max_iterations = 3
+  expect hurried.outcome() is :failed(:unsolved(:gaps, 3))
+}
+
+test "every profile is tried under every load case, in order" {
+  sample = study.parse(study_json)
+  trials = run(sample)
+  expect trials.map(trial => trial.outcomes.size) == [2, 2]
+  for p, trial in trials {
+    for c, outcome in trial.outcomes {
+      alone = Study { ..sample, profiles: [sample.profiles[p]], load_cases: [sample.load_cases[c]] }
+      expect outcome == run(alone)[0].outcomes[0]
+      expect outcome is :converged(solved) and solved.load == [60_000.0, 90_000.0][c]
+    }
+  }
+}
+
+type Along = Int where 1 <= it <= 12
+type HalfAcross = Int where 2 <= it <= 5
+
+test "any realistic case converges, and fills its grid without reaching the sides" (
+  drops: [u8; 5],
+  load: u8,
+  tilt: i8,
+  along: Along,
+  half_across: HalfAcross,
+) {
+  points = List.filled_by(5, i => Point { at_mm: 20.0 * F64(i - 2), drop_um: F64(drops[i]) / 4.0 })
+  load_kn = 0.1 + F64(load)
+  solved = problem(
+    :measured(Measured { points }),
+    load_kn,
+    F64(tilt) / 50.0,
+    along,
+    2 * half_across,
+  ).solve()
+  expect half_across / 2 <= solved.reach() < half_across
+  expect (math.exact_sum(solved.pressures) * solved.grid.patch_area()).is_near(
+    1000.0 * load_kn,
+    1e-6,
+  )
+
+  // The surfaces' gaps, from the whole grid's pressures, one pair of patches at a time.
+  grid = solved.grid
+  for patch, deflection in plain.deflections(grid, steel_on_steel_mpa, solved.pressures) {
+    (x, y) = (grid.across(patch % grid.columns()), grid.along(patch / grid.columns()))
+    drop = Shape.measured(Measured { points }).drop(bearing_on(:flat), y)
+    gap = x * x / 50.0 + drop - F64(tilt) / 50_000.0 * y + deflection - solved.approach
+    expect gap > -1e-7 and (solved.classes[patch] is :clear or gap < 1e-7)
+  }
+}
+
+test "absurd numbers end in an outcome, and never a panic or a hang" (
+  bearing: Bearing,
+  load_case: LoadCase,
+) {
+  settings = Settings { patches_along: 3, patches_across: 4, max_iterations: 30 }
+  outcome = Problem { bearing, shape: :straight, load_case, settings }.outcome()
+  if outcome is :converged(solved) { expect solved.peak().is_finite() and solved.peak() > 0.0 }
+}
