@@ -96,7 +96,12 @@ pub fn highest(pressures: [F64]) -> Pressure {
   peak
 }
 
-pub fn Contact.peak(self) -> Pressure { highest(@pressures) }
+pub fn Contact.peak(self) -> Pressure {
+  claim every pressure in @pressures { pressure <= result }
+  claim result == 0.0 or any pressure in @pressures { pressure == result }
+
+  highest(@pressures)
+}
 
 pub fn Contact.row(self, row: Size) -> [F64] {
   @pressures[row * @grid.columns()..][..@grid.columns()]

@@ -1,5 +1,9 @@
 // Values that several modules' tests use.
+import math
 import ./bearing { Bearing, Material, Raceway, RacewayShape, Roller }
+import ./contact { Contact }
+import ./grid { Grid }
+import ./influence { Influence }
 
 pub const steel = Material { youngs_modulus_gpa: 210.0, poisson_ratio: 0.3 }
 pub const steel_on_steel_mpa = 210_000.0 / (2.0 * 0.91)
@@ -9,6 +13,19 @@ pub fn bearing_on(shape: RacewayShape) -> Bearing {
   Bearing {
     roller: Roller { diameter_mm: 50.0, length_mm: 80.0, material: steel },
     raceway: Raceway { shape, material: steel },
+  }
+}
+
+// Makes a contact with exactly these pressures on its half grid, by shaping the surfaces to suit
+// them. Each patch is 1 mm square.
+pub fn contact_with(half: [F64], half_columns: Int = 1) -> Contact {
+  rows = half.size / half_columns
+  grid = Grid { rows, half_columns, length: F64(rows), half_width: F64(half_columns) }
+  var influence = Influence(grid, steel_on_steel_mpa), deflections = List.filled(half.size, 0.0)
+  influence.deflect(half, edit deflections)
+  separations = deflections.map(deflection => -deflection)
+  contact.check(edit influence, separations, 2.0 * math.sum(half), half) catch flaw {
+    panic("the sample contact isn't valid: {flaw}")
   }
 }
 

@@ -1,0 +1,84 @@
+// Chooses the profile to recommend.
+import ./analysis { Trial }
+import ./contact { Pressure }
+
+// A profile's highest peak, and the position of the load case that causes it.
+pub data Worst { load_case: Size, peak: Pressure }
+
+spec fn has_converged(trial: Trial) -> Bool {
+  trial.outcomes.size > 0 and every outcome in trial.outcomes { outcome is :converged(_) }
+}
+
+// No patch, under any load case, has more pressure than `limit`.
+spec fn stays_under(trial: Trial, limit: F64) -> Bool {
+  every outcome in trial.outcomes {
+    if outcome is :converged(solved) {
+      every pressure in solved.pressures { pressure <= limit }
+    }
+  }
+}
+
+// Returns none if any load case failed, since that one might have been the worst.
+pub fn worst_case(trial: Trial) -> Worst? {
+  claim (result is not none) == has_converged(trial)
+  claim if result is some(worst) { stays_under(trial, worst.peak) }
+  claim if result is some(worst) {
+    worst.load_case < trial.outcomes.size
+      and trial.outcomes[worst.load_case] is :converged(solved)
+      and (worst.peak == 0.0 or any pressure in solved.pressures { pressure == worst.peak })
+  }
+
+  var worst: Worst? = none
+  for load_case, outcome in trial.outcomes {
+    invariant if worst is some(so_far) {
+      every i in 0..load_case {
+        trial.outcomes[i] is :converged(earlier)
+          and every pressure in earlier.pressures { pressure <= so_far.peak }
+      }
+    } else {
+      load_case == 0
+    }
+
+    :converged(solved) = outcome else return none
+    peak = solved.peak()
+    if worst is some(so_far) and so_far.peak >= peak { continue }
+    worst = Worst { load_case, peak }
+  }
+
+  worst
+}
+
+// Returns the position of the profile with the lowest worst-case peak, and the first if they tie.
+pub fn recommend(trials: [Trial]) -> Size? {
+  // A profile with a failed load case is never recommended, and otherwise one always is.
+  claim if result is some(best) { best < trials.size and has_converged(trials[best]) }
+  claim (result is none) == every trial in trials { not has_converged(trial) }
+  claim if result is some(best) {
+    worst_case(trials[best]) is some(chosen) and every i in 0..trials.size {
+      if worst_case(trials[i]) is some(other) {
+        chosen.peak <= other.peak and (i >= best or chosen.peak < other.peak)
+      }
+    }
+  }
+
+  var best: Size? = none, lowest: Pressure = 0.0
+  for i, trial in trials {
+    invariant if best is some(at) {
+      at < i and worst_case(trials[at]) is some(chosen) and chosen.peak == lowest
+    }
+
+    invariant every j in 0..i {
+      if worst_case(trials[j]) is some(other) {
+        best is some(at) and lowest <= other.peak and (j >= at or lowest < other.peak)
+      }
+    }
+
+    worst = worst_case(trial) else continue
+    if best is none or worst.peak < lowest {
+      best = i
+      lowest = worst.peak
+    }
+  }
+
+  best
+}

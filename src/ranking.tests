@@ -1,0 +1,38 @@
+import ./analysis { Outcome }
+import ./samples { contact_with }
+
+// Makes a trial with these peaks, where none is a load case that failed.
+fn trial_of(peaks: [Int?]) -> Trial {
+  Trial {
+    outcomes: peaks.map(peak => {
+      if peak is some(mpa) {
+        Outcome.converged(contact_with([F64(mpa)]))
+      } else {
+        Outcome.failed(:wider_than_roller)
+      }
+    }),
+  }
+}
+
+test "the worst case decides, and not the average or the best" {
+  trials = [trial_of([100, 900, 100]), trial_of([800, 700, 750]), trial_of([50, 50, 801])]
+  expect worst_case(trials[0]) == Worst { load_case: 1, peak: 900.0 }
+  expect recommend(trials) == 1
+}
+
+test "one failed load case rules a profile out, however low its other peaks are" {
+  ruled_out = each(trial_of([none, 1]), trial_of([1, none]))
+  expect recommend([ruled_out, trial_of([900, 900])]) == 1
+  expect recommend([trial_of([900, 900]), ruled_out]) == 0
+  expect recommend([ruled_out]) is none
+}
+
+test "a tie goes to the first" {
+  expect recommend([trial_of([9]), trial_of([5]), trial_of([5])]) == 1
+  expect worst_case(trial_of([1, 5, 5]))?.load_case == 1
+}
+
+test "a profile that was never loaded isn't recommended" {
+  expect recommend([]) is none
+  expect recommend([trial_of([])]) is none
+}
