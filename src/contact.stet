@@ -123,3 +123,11 @@ pub fn Contact.reach(self) -> Size {
 
   reach
 }
+
+// Returns how far the peak is from the middle of the roller, in mm.
+pub fn Contact.peak_position(self) -> F64 {
+  @grid.along(@row_peaks().find_max_by(peak => peak) else panic("a grid has at least one row"))
+}
+
+// Returns the contact's greatest width, in mm.
+pub fn Contact.width(self) -> F64 { 2.0 * F64(@reach()) * @grid.patch_width() }

@@ -1,0 +1,24 @@
+// Reasons that a converged peak may still be too low, because it depends on the grid.
+import ./contact { Contact }
+
+// With fewer patches than this along or across a contact, its peak is a rough average.
+const enough_patches = 8
+
+pub table Caveat | label: Str  | explanation: Str {
+  edge_peak      | "edge peak" | "pressure climbs into an end of the roller, and will be higher there on a finer grid"
+  coarse         | "coarse"    | "the contact is under 8 patches long or wide, so use a finer grid"
+}
+
+fn climbs_into_an_end(row_peaks: [F64]) -> Bool {
+  last = row_peaks.size - 1
+  last > 0 and (row_peaks[0] > row_peaks[1] or row_peaks[last] > row_peaks[last - 1])
+}
+
+pub fn all_for(contact: Contact) -> List<Caveat> {
+  row_peaks = contact.row_peaks()
+  touching_rows = row_peaks.count(peak => peak > 0.0)
+  Caveat.all.filter(caveat => match caveat {
+    :edge_peak => climbs_into_an_end(row_peaks)
+    :coarse => min(touching_rows, 2 * contact.reach()) < enough_patches
+  })
+}

@@ -1,0 +1,22 @@
+import ./samples { contact_with }
+
+// Each row has one pressure, over `reach` of its 5 columns on each side.
+fn caveats(rows: [F64], reach: Int = 4) -> List<Caveat> {
+  half = List.filled_by(5 * rows.size, i => if i % 5 < reach { rows[i / 5] } else { 0.0 })
+  all_for(contact_with(half, half_columns: 5))
+}
+
+test "a smooth contact on enough patches has no caveat" {
+  expect caveats([1.0, 2.0, 3.0, 4.0, 4.0, 3.0, 2.0, 1.0]) == []
+}
+
+test "an edge peak counts at either end, even if the middle is higher" {
+  expect caveats([3.0, 2.0, 3.0, 4.0, 4.0, 3.0, 2.0, 1.0]) == [:edge_peak]
+  expect caveats([1.0, 2.0, 3.0, 4.0, 4.0, 3.0, 2.0, 3.0]) == [:edge_peak]
+}
+
+test "a short or narrow contact is coarse" {
+  expect caveats([0.0, 2.0, 3.0, 4.0, 4.0, 3.0, 2.0, 1.0]) == [:coarse]
+  expect caveats([1.0, 2.0, 3.0, 4.0, 4.0, 3.0, 2.0, 1.0], reach: 3) == [:coarse]
+  expect caveats([5.0]) == [:coarse]
+}

@@ -1,0 +1,101 @@
+// The report that's printed: a table for each profile, then the ranking and the recommendation.
+import unicode
+import ./analysis { Failure, Outcome, Trial }
+import ./caveat { Caveat }
+import ./ranking
+import ./study { LoadCase, Study }
+
+pub fn describe_failure(failure: Failure) -> Text {
+  match failure {
+    :unsolved(flaw, iterations) =>
+      "no convergence after {iterations.with_noun("iteration", "iterations")}: {flaw.message}"
+    :wider_than_roller => "no convergence: the contact would be as wide as the roller"
+  }
+}
+
+fn caveats_of(trial: Trial) -> List<Caveat> {
+  Caveat.all.filter(
+    wanted => trial.outcomes.any(
+      outcome => outcome is :converged(solved) and caveat.all_for(solved).has(wanted)
+    )
+  )
+}
+
+fn labels(caveats: [Caveat]) -> Text { caveats.map(each => each.label).join(", ") }
+
+fn case_row(load_case: LoadCase, outcome: Outcome) -> List<Text> {
+  given: List<Text> = [load_case.name, "{load_case.load_kn}", "{load_case.misalignment_mrad}"]
+  found: List<Text> = match outcome {
+    :converged(solved) => [
+      solved.peak().to_fixed(0),
+      solved.peak_position().to_fixed(1),
+      solved.width().to_fixed(2),
+      (1000.0 * solved.approach).to_fixed(1),
+      "{solved.count(:touching)}",
+      "{solved.count(:clear)}",
+      labels(caveat.all_for(solved)),
+    ]
+    :failed(failure) => List<Text>.filled(6, "-") + [describe_failure(failure)]
+  }
+
+  given + found
+}
+
+fn cases_table(load_cases: [LoadCase], trial: Trial) -> Text {
+  var rows: List<List<Text>> = [
+    ["load case", "load", "tilt", "peak", "at", "width", "approach", "touching", "clear"],
+    ["", "kN", "mrad", "MPa", "mm", "mm", "µm", "patches", "patches"],
+  ]
+
+  for i, outcome in trial.outcomes { rows.push(case_row(load_cases[i], outcome)) }
+  unicode.format_table(rows, [unicode.Align.left] + List.filled(8, unicode.Align.right))
+}
+
+fn ranking_table(study: Study, trials: [Trial]) -> Text {
+  worsts = trials.map(trial => ranking.worst_case(trial))
+  order = List
+    .filled_by(trials.size, i => i)
+    .sorted_by(i => (worsts[i] is none, worsts[i]?.peak else 0.0))
+  var rows: List<List<Text>> = [["profile", "worst peak", "load case"]]
+  for i in order {
+    name = study.profiles[i].name
+    rows.push(
+      if worsts[i] is some(worst) {
+        [
+          name,
+          "{worst.peak.to_fixed(0)} MPa",
+          study.load_cases[worst.load_case].name,
+          labels(caveats_of(trials[i])),
+        ]
+      } else {
+        [name, "-", "-", "ruled out: a load case didn't converge"]
+      }
+    )
+  }
+
+  unicode.format_table(rows, [:left, :right])
+}
+
+// Says which profile is recommended, in one sentence.
+pub fn verdict(study: Study, trials: [Trial]) -> Text {
+  best = ranking.recommend(trials)
+    else return "No recommendation: every profile has a load case that didn't converge."
+  worst = ranking.worst_case(trials[best]) else panic("a recommended profile has a worst case")
+  caveats = caveats_of(trials[best])
+  warning: Text = if caveats.is_empty() { "" } else { ", which may be too low ({labels(caveats)})" }
+  "Recommended: {study.profiles[best].name}, with a worst-case peak of {worst.peak.to_fixed(0)} MPa{warning}."
+}
+
+pub fn text(study: Study, trials: [Trial]) -> Text {
+  var out = ""
+  for i, trial in trials {
+    out.add("== {study.profiles[i].name} ==\n{cases_table(study.load_cases, trial)}\n")
+  }
+
+  out.add("== Ranking ==\n{ranking_table(study, trials)}\n")
+  caveats = Caveat.all.filter(wanted => trials.any(trial => caveats_of(trial).has(wanted)))
+  for each in caveats { out.add("{each.label}: {each.explanation}.\n") }
+  if not caveats.is_empty() { out.add("\n") }
+  out.add("{verdict(study, trials)}\n")
+  out
+}
