@@ -1,7 +1,9 @@
-// The report that's printed: a table for each profile, then the ranking and the recommendation.
+// The report that's printed: a table and a map for each profile, then the ranking and the
+// recommendation.
 import unicode
 import ./analysis { Failure, Outcome, Trial }
 import ./caveat { Caveat }
+import ./pressure_map
 import ./ranking
 import ./study { LoadCase, Study }
 
@@ -90,6 +92,12 @@ pub fn text(study: Study, trials: [Trial]) -> Text {
   var out = ""
   for i, trial in trials {
     out.add("== {study.profiles[i].name} ==\n{cases_table(study.load_cases, trial)}\n")
+    if ranking.worst_case(trial) is some(worst)
+        and trial.outcomes[worst.load_case] is :converged(solved) {
+      out.add(
+        "Worst case, {study.load_cases[worst.load_case].name}:\n{pressure_map.text(solved)}\n"
+      )
+    }
   }
 
   out.add("== Ranking ==\n{ranking_table(study, trials)}\n")

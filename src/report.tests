@@ -21,6 +21,8 @@ test "the report lists each case, and ranks a failed profile last" {
     rated        60     0   900  0.0   2.00       0.0         2        4  coarse
     gust         90   0.4  1200  1.0   2.00       0.0         4        2  edge peak, coarse
 
+    Worst case, gust:
+    {pressure_map.text(contact_with([0.0, 10.0, 1200.4]))}
     == Ranking ==
     profile   worst peak  load case
     log         1200 MPa  gust       edge peak, coarse

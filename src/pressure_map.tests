@@ -1,0 +1,43 @@
+import ./samples { contact_with }
+
+type Few = Int where 1 <= it <= 9
+
+// Whether part i of n and part j of m have some of the same stretch of a line.
+fn overlap(i: Int, n: Int, j: Int, m: Int) -> Bool { i * m < (j + 1) * n and j * n < (i + 1) * m }
+
+test "a spike on one patch shows at full height, in just the cells that overlap it" (
+  rows: Few,
+  half_columns: Few,
+  cells_along: Few,
+  cells_across: Few,
+  position: u8,
+) {
+  var half = List.filled(rows * half_columns, 1.0)
+  spike = Int(position) % half.size
+  half[spike] = 500.0
+  (row, outward) = (spike / half_columns, spike % half_columns)
+  columns = [half_columns + outward, half_columns - 1 - outward]
+  lines = PressureMap(contact_with(half, half_columns), cells_along, cells_across).lines
+  expect lines.any(line => line.has(500.0))
+  for across in 0..cells_across {
+    for along in 0..cells_along {
+      has_spike = overlap(row, rows, along, cells_along)
+        and columns.any(column => overlap(column, 2 * half_columns, across, cells_across))
+      expect lines[across][along] == if has_spike { 500.0 } else { 1.0 }
+    }
+  }
+}
+
+test "only a clear cell is blank, and the peak has the darkest shade" {
+  solved = contact_with([0.0, 0.0, 1e-9, 0.0, 450.0, 150.0, 900.0, 0.0], half_columns: 2)
+  expect text(solved, cells_along: 8, cells_across: 4) == """
+    +--------+
+    |    ::  |
+    |  ..++@@|
+    |  ..++@@|
+    |    ::  |
+    +--------+
+    4 mm long, 4.00 mm across. Blank is clear, and .:-=+*#%@ rises to 900 MPa.
+
+    """
+}
