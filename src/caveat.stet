@@ -4,8 +4,12 @@ import ./contact { Contact }
 // With fewer patches than this along or across a contact, its peak is a rough average.
 const enough_patches = 8
 
+// A smooth peak on enough patches is closer than this to the mean of the rows beside it.
+const spike_ratio = 1.01
+
 pub table Caveat | label: Str  | explanation: Str {
   edge_peak      | "edge peak" | "pressure climbs into an end of the roller, and will be higher there on a finer grid"
+  spike          | "spike"     | "the peak is too narrow for the grid, as at a corner in the profile"
   coarse         | "coarse"    | "the contact is under 8 patches long or wide, so use a finer grid"
 }
 
@@ -14,11 +18,18 @@ fn climbs_into_an_end(row_peaks: [F64]) -> Bool {
   last > 0 and (row_peaks[0] > row_peaks[1] or row_peaks[last] > row_peaks[last - 1])
 }
 
+fn peaks_in_a_spike(row_peaks: [F64]) -> Bool {
+  at = row_peaks.find_max_by(peak => peak) else return false
+  0 < at < row_peaks.size - 1
+    and row_peaks[at] > spike_ratio * (row_peaks[at - 1] + row_peaks[at + 1]) / 2.0
+}
+
 pub fn all_for(contact: Contact) -> List<Caveat> {
   row_peaks = contact.row_peaks()
   touching_rows = row_peaks.count(peak => peak > 0.0)
   Caveat.all.filter(caveat => match caveat {
     :edge_peak => climbs_into_an_end(row_peaks)
+    :spike => peaks_in_a_spike(row_peaks)
     :coarse => min(touching_rows, 2 * contact.reach()) < enough_patches
   })
 }
