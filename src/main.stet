@@ -3,13 +3,17 @@ import cli
 import io
 import system
 import ./analysis
+import ./drawing
 import ./ranking
 import ./report
 import ./study { Study }
 
 // Calculates the contact pressure under each roller profile and load case in STUDY, a JSON file or
 // - for standard input, and recommends the profile with the lowest worst-case peak.
-data Options { study: cli.FileOrDash }
+data Options {
+  study: cli.FileOrDash,
+  svg: cli.File?,  // draw every case's pressure map in this file
+}
 
 Options is cli.Cli { study as "STUDY" }
 
@@ -21,10 +25,26 @@ fn read_study(file: cli.FileOrDash) -> Study {
   study.parse(source) catch e { fail Failure.bad_input(e.message) }
 }
 
+fn refuse_to_overwrite(input: cli.FileOrDash, output: cli.File?) {
+  if input.path() is some(from) and output is some(to) {
+    is_same = io.is_same_file(from, to.path()) catch e { fail Failure.bad_input("{e}") }
+    if is_same {
+      fail Failure.bad_input("{to.text()} is the study, so it can't be an output")
+    }
+  }
+}
+
 // Returns whether a profile could be recommended.
 fn run(options: Options) -> Bool {
   given = read_study(options.study)
+  refuse_to_overwrite(options.study, options.svg)
   trials = analysis.run(given)
+
+  // The files come first, since a closed pipe ends the program.
+  if options.svg is some(file) {
+    io.save(file.path(), drawing.svg(given, trials)) catch e { fail Failure.write_failed("{e}") }
+  }
+
   io.with_stdout(add => add(report.text(given, trials))) catch e {
     fail Failure.write_failed("the report is incomplete: {e}")
   }

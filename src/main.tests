@@ -1,5 +1,5 @@
 // These tests run the real main on a simulated machine.
-import server/scenarios { CommandResult, run_command, start_command }
+import server/scenarios { CommandResult, read_file, run_command, start_command }
 import ./samples { study_json }
 
 fn with_tool(scene: fn()) {
@@ -46,5 +46,26 @@ test "a reader that goes away ends the tool with 141" with scenarios {
     process = start_command("study.json")
     process.close_output()
     expect process.wait_for_exit(1m) == 141
+  })
+}
+
+test "--svg saves the maps, and leaves the report as it was" with scenarios {
+  with_tool(() => {
+    expect run_command("study.json --svg maps.svg") == run_command("study.json")
+    expect read_file("maps.svg") is some(sheet) and sheet.contains("log (recommended)")
+  })
+}
+
+test "an output never replaces the study" with scenarios {
+  with_tool(() => {
+    expect run_command("study.json --svg ./study.json").exit_code == 2
+    expect read_file("study.json") == study_json
+  })
+}
+
+test "an output that can't be written is reported, and the exit code is 3" with scenarios {
+  with_tool(() => {
+    result = run_command("study.json --svg missing/maps.svg")
+    expect result.exit_code == 3 and result.stderr.contains("missing/maps.svg")
   })
 }

@@ -33,7 +33,8 @@ pub fn PressureMap.new(solved: Contact, cells_along: Size, cells_across: Size) -
   PressureMap { lines }
 }
 
-// Returns 0 for a clear cell, and otherwise which of `bands` equal steps up to `top` it's in.
+// Returns 0 for a clear cell, and otherwise which of `bands` equal steps up to `top` it's in. The
+// last takes anything higher.
 pub fn band(pressure: F64, top: F64, bands: Int) -> Int {
   if pressure == 0.0 { return 0 }
   (pressure / top * F64(bands)).ceil().to_int_clamped(1, bands)

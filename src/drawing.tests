@@ -1,0 +1,39 @@
+import ./samples { contact_with, study_json }
+
+test "the colors run from the palette's first to its last, and all differ" {
+  expect color(1) == "#fff7bc" and color(bands) == "#100830"
+  expect Set.of(List.filled_by(bands, i => color(i + 1))).size == bands
+}
+
+test "a map is shaded on the sheet's scale, leaves clear patches bare, and is never too thin to see" {
+  scales = Scales { pressure: 9000.0, darkest: 2000.0, half_width: 1000.0 }
+  drawn = map_of(contact_with([0.0, 500.0, 3000.0]), scales).text()
+  expect drawn.count("<path") == 2 and drawn.contains("translate(0 35)")
+  expect drawn.contains("<path fill=\"{color(8)}\" d=\"M128 0h128v1h-128zM128 1h128v1h-128z\"")
+  expect drawn.contains("<path fill=\"{color(32)}\" d=\"M256 0h128v1h-128zM256 1h128v1h-128z\"")
+}
+
+test "the colors end a little above the recommended profile's peak" {
+  trials = [9000.0, 1000.0].map(peak => Trial { outcomes: [:converged(contact_with([peak]))] })
+  expect scales_of(trials) == Scales { pressure: 9000.0, darkest: 1250.0, half_width: 1.0 }
+  expect scales_of(trials[..1]).darkest == 9000.0
+}
+
+test "the sheet has a panel for each case, marks the recommendation and escapes names" {
+  given = study.parse(study_json.replace(`"log"`, `"<a> & b"`))
+  low: Outcome = :converged(contact_with([100.0]))
+  high: Outcome = :converged(contact_with([700.0]))
+  sheet = svg(given, [
+    Trial { outcomes: [low, :failed(:wider_than_roller)] },
+    Trial { outcomes: [low, high] },
+  ])
+  expect sheet.contains(">&lt;a&gt; &amp; b (recommended)<") and sheet.contains(">straight<")
+  expect sheet.count("rated: 100 MPa") == 2 and sheet.count("gust: 700 MPa") == 1
+  expect sheet.count(">no convergence<") == 1
+}
+
+test "a sheet of failures has no scale" {
+  failed = Trial { outcomes: [:failed(:wider_than_roller), :failed(:wider_than_roller)] }
+  sheet = svg(study.parse(study_json), [failed, failed])
+  expect sheet.count(">no convergence<") == 4 and not sheet.contains("MPa")
+}
