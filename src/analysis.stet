@@ -81,6 +81,9 @@ fn Problem.solve(self) -> Contact {
 }
 
 fn Problem.outcome(self) -> Outcome {
+  // The load that a contact was checked against is the one that the engineer gave.
+  claim if result is :converged(found) { identical(found.load, 1000.0 * @load_case.load_kn) }
+
   solved = @solve() catch failure { return :failed(failure) }
   :converged(solved)
 }
