@@ -19,3 +19,23 @@
 6. A load case only counts as converged if the surfaces meet wherever there's pressure, and pass
    through each other nowhere.
 7. A map never hides a peak, however few cells it has to draw it in.
+
+## Other rules that a user would notice
+- The grid covers the roller's whole length. Its width is fitted to each case, so that the outermost
+  columns are clear, and so counts of touching patches can't be compared between cases.
+- A case is first solved 16 patches across, to find that width. `max_iterations` applies to each
+  solution, and the case fails if any of them doesn't converge.
+- A contact as wide as the roller counts as a failure to converge, as do numbers so extreme that
+  the arithmetic overflows.
+- A profile is sampled at the patches' centers, so a feature shorter than a patch can be missed.
+- A grid may have 1 to 2^24 patches along and 4 to 2^24 across, and is otherwise limited by memory.
+- `approach` is measured at the roller's middle, from where a plain, aligned cylinder would just
+  touch. It can be negative for a tilted roller under a light load.
+- `edge peak` means that an end row's pressure is above the next row's. `spike` means that the peak
+  is over 1% above the mean of the rows beside it. `coarse` means that under 8 rows or columns touch.
+  None of them changes the ranking.
+- A terminal map is shaded up to its own peak. The SVG's maps share one scale, whose colors end at
+  1.25 times the recommended profile's peak, or at the highest peak if that's lower.
+- Unknown fields in a study are refused. Names are one line of printable text, and no two profiles
+  or two load cases share one.
+- `--svg` replaces its file, but refuses to replace the study that's named.
