@@ -47,7 +47,7 @@ by a SIMD Fourier transform along the roller and a SIMD matrix product across it
 adjust which patches touch.
 
 **A peak marked `edge peak`, `spike` or `coarse` depends on the grid, and may be too low.** At a sharp
-end or a corner the elastic peak is infinite. With 16 times the patches along it, the example's
+end or a corner the elastic peak is infinite. On a grid of 8,192 by 256 patches, the example's
 straight roller goes from 7,200 to 27,905 MPa, while its three smooth profiles move by 1 MPa at most.
 
 On four cores, the example's 15 cases of 32,768 patches take 0.15 s, and 1,000 such cases take 9 s
