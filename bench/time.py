@@ -74,7 +74,7 @@ for name in sys.argv[3:] or STUDIES:
             _, _, usage = os.wait4(subprocess.Popen(command, stdout=report).pid, 0)
             runs.append((time.perf_counter() - start, usage))
     seconds, usage = sorted(runs, key=lambda run: run[0])[len(runs) // 2]
-    # A child's peak starts at this script's own, which is about 13 MB.
+    # A child's peak starts at this script's own, so none reads below about 17 MB.
     print(
         f"{name:8}{1000 * seconds:8.1f} ms{1000 * usage.ru_utime:8.0f} user"
         f"{1000 * usage.ru_stime:6.0f} system{usage.ru_maxrss / 1024:6.0f} MB"

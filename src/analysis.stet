@@ -28,23 +28,25 @@ fn Problem.separations(self, grid: Grid) -> List<F64> {
   slope = @load_case.misalignment_mrad / 1000.0
   radius = @bearing.radius()
   var separations = List<F64>()
-  for row in 0..grid.rows {
-    on_center_line = @shape.drop(@bearing, grid.along(row)) - slope * grid.along(row)
-    for column in grid.half_columns..grid.columns() {
-      separations.push(on_center_line + grid.across(column).powi(2) / (2.0 * radius))
-    }
+  center_line = List.filled_by(
+    grid.rows,
+    row => @shape.drop(@bearing, grid.along(row)) - slope * grid.along(row),
+  )
+  for column in grid.half_columns..grid.columns() {
+    rise = grid.across(column).powi(2) / (2.0 * radius)
+    for separation in center_line { separations.push(separation + rise) }
   }
 
   separations
 }
 
 fn Problem.solve_on(self, grid: Grid) -> Contact {
-  var influence = Influence(grid, @bearing.modulus())
+  influence = Influence(grid, @bearing.modulus())
   separations = @separations(grid)
   load = @load_case.load()
   half_total = load / 2.0 / grid.patch_area()
-  proposal = solver.solve(edit influence, separations, half_total, @settings.max_iterations)
-  contact.check(edit influence, separations, load, proposal.pressures) catch flaw {
+  proposal = solver.solve(influence, separations, half_total, @settings.max_iterations)
+  contact.check(influence, separations, load, proposal.pressures) catch flaw {
     fail Failure.unsolved(flaw, iterations: proposal.iterations)
   }
 }

@@ -62,13 +62,13 @@ fn with_mirror_image(grid: Grid, half: [F64]) -> List<F64> {
   List.filled_by(grid.patch_count(), patch => {
     outward = patch % grid.columns() - grid.half_columns
     column = if outward < 0 { -1 - outward } else { outward }
-    half[patch / grid.columns() * grid.half_columns + column]
+    half[column * grid.rows + patch / grid.columns()]
   })
 }
 
 // Accepts the proposed pressures if they solve the contact, and otherwise fails with a Flaw. It
 // works the deflections out afresh, and trusts none of the solver's running totals.
-pub fn check(edit influence: Influence, separations: [F64], load: F64, proposed: [F64]) -> Contact {
+pub fn check(influence: Influence, separations: [F64], load: F64, proposed: [F64]) -> Contact {
   claim if succeeds { identical(result.load, load) }
 
   grid = influence.grid

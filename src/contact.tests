@@ -2,27 +2,27 @@ import ./solver
 
 // Each patch is 1 mm square, so a half grid's pressures add up to half of the load.
 const three_rows = Grid { rows: 3, half_columns: 2, length: 3.0, half_width: 2.0 }
-const separations: List<F64> = [0.0, 0.001, 0.0, 0.001, 1.0, 1.0]
+const separations: List<F64> = [0.0, 0.0, 1.0, 0.001, 0.001, 1.0]
 
 fn solved(load: F64) -> List<F64> {
-  var influence = Influence(three_rows, 100_000.0)
-  solver.solve(edit influence, separations, load / 2.0, 100).pressures
+  influence = Influence(three_rows, 100_000.0)
+  solver.solve(influence, separations, load / 2.0, 100).pressures
 }
 
 fn checked(load: F64, proposed: [F64]) -> Contact {
-  var influence = Influence(three_rows, 100_000.0)
-  check(edit influence, separations, load, proposed)
+  influence = Influence(three_rows, 100_000.0)
+  check(influence, separations, load, proposed)
 }
 
 test "a solution is accepted, mirrored and classed" {
   half = solved(2000.0)
   contact = checked(2000.0, half)
-  expect contact.row(0) == [half[1], half[0], half[0], half[1]]
-  expect contact.row(1) == [half[3], half[2], half[2], half[3]]
+  expect contact.row(0) == [half[3], half[0], half[0], half[3]]
+  expect contact.row(1) == [half[4], half[1], half[1], half[4]]
   expect contact.classes == List.filled(8, Class.touching) + List.filled(4, Class.clear)
   expect contact.count(:touching) == 8 and contact.count(:clear) == 4
   expect contact.peak() == half.max()
-  expect contact.row_peaks() == [half[0], half[2], 0.0]
+  expect contact.row_peaks() == [half[0], half[1], 0.0]
 }
 
 test "a heavier load reaches more columns" {
@@ -50,12 +50,12 @@ test "pressure across a gap is refused" {
 
 test "surfaces that overlap are refused" {
   // These two patches are level with each other, but the ones beside them should be touching too.
-  expect checked(2000.0, [500.0, 0.0, 500.0, 0.0, 0.0, 0.0]) fails Flaw.gaps
+  expect checked(2000.0, [500.0, 500.0, 0.0, 0.0, 0.0, 0.0]) fails Flaw.gaps
 }
 
 test "a nearly right answer is refused" {
   var half = solved(2000.0)
   half[0] += 0.01
-  half[2] -= 0.01
+  half[1] -= 0.01
   expect checked(2000.0, half) fails Flaw.gaps
 }

@@ -2,7 +2,7 @@
 //
 // A row of patches runs across the contact, in the direction of rolling, and the rows follow each
 // other along the roller. The contact is its own mirror image about the roller's center line, so
-// the solver works on a half grid: row by row, the columns from the center line outward.
+// the solver works on a half grid: column by column, from the center line outward.
 
 // The upper bound only keeps the product of two counts within a size.
 pub type Count = Int where 1 <= it <= 1 << 24

@@ -1,172 +1,155 @@
 // Applies the elastic influence of every patch on every other.
 //
 // Influence depends only on the offset between two patches, so along the roller it's a convolution.
-// Each column's n pressures are read as a polynomial, and reduced modulo z^n - i. That's a Fourier
-// transform of length n which needs no padding, since whatever wraps around a roller's end is
-// multiplied by i, and stays out of the real part. Each frequency then has a small real matrix that
-// mixes its columns. The columns lie side by side in memory, so that they fill the vector lanes.
-import math { pi }
+// Each column is transformed, each frequency then has a small real matrix that mixes its columns,
+// and the columns are transformed back.
+import ./fourier { Complex, Transform, get, put }
 import ./grid { Grid }
 import ./half_space
+import ./lanes { Doubles, Lanes, lanes_by, repeated }
 
-const lanes = 8
+// Columns are mixed in squares of this many, whose gains fit in registers.
+const block = 4
 
-data Root { re: F64, im: F64 }
-
-pub type Influence {
-  pub readonly grid: Grid,
-  stride: Size,  // The half grid's columns, rounded up to whole vectors.
-  roots: List<Root>,
-  // Each frequency has 3 * stride gains, for the column offsets from -stride up.
-  gains: List<F64>,
-  // Scratch space, with `stride` numbers for each frequency.
-  re: List<F64>,
-  im: List<F64>,
+// The influence on one grid, at one precision.
+pub type Kernel<T: Float + Ordered, n> {
+  transform: Transform<T, n>,
+  columns: Size,  // The half grid's, rounded up to whole blocks.
+  // Each vector of frequencies has 2 * columns gains, one for each offset between two columns.
+  gains: List<Lanes<T, n>>,
 }
 
-// Returns the roots that split z^n - i into its n factors, as a binary tree in which node k has the
-// children 2k and 2k + 1. A node with root w splits z^2m - w^2 into z^m - w and z^m + w.
-fn splitting_roots(n: Size) -> List<Root> {
-  var angles = List.filled(max(n, 2), pi / 4.0)
-  for node in 2..n {
-    angles[node] = angles[node / 2] / 2.0 + F64(node % 2) * pi / 2.0
-  }
+// How many vectors apart the columns are in scratch space. The odd one keeps a row's vectors from
+// competing for one place in the cache.
+pub fn Kernel.pitch(self) -> Size { 2 * @transform.vectors + 1 }
 
-  angles.map(angle => Root { re: angle.cos(), im: angle.sin() })
+pub fn Kernel.new_scratch(self) -> List<Lanes<T, n>> {
+  List.filled(@columns * @pitch(), repeated<T, n>(T(0)))
 }
 
-// Replaces (low, high) with (low + w high, low - w high).
-simd fn split(
-  edit low_re: [F64],
-  edit high_re: [F64],
-  edit low_im: [F64],
-  edit high_im: [F64],
-  w: Root,
+// Applies the matrices of one vector of frequencies. A column reaches another both directly and
+// from its mirror image.
+simd fn mix<T: Float + Ordered, n>(
+  gains: [Lanes<T, n>],
+  sources: [Lanes<T, n>],
+  edit mixed: [Lanes<T, n>],
 ) {
-  require high_re.size == low_re.size, low_im.size == low_re.size, high_im.size == low_re.size
-
-  for i in 0..low_re.size {
-    re = high_re[i].mul_add(w.re, high_im[i] * -w.im)
-    im = high_re[i].mul_add(w.im, high_im[i] * w.re)
-    (low_re[i], high_re[i]) = (low_re[i] + re, low_re[i] - re)
-    (low_im[i], high_im[i]) = (low_im[i] + im, low_im[i] - im)
-  }
-}
-
-// Undoes `split`, but leaves every number doubled.
-simd fn join(
-  edit low_re: [F64],
-  edit high_re: [F64],
-  edit low_im: [F64],
-  edit high_im: [F64],
-  w: Root,
-) {
-  require high_re.size == low_re.size, low_im.size == low_re.size, high_im.size == low_re.size
-
-  for i in 0..low_re.size {
-    re = low_re[i] - high_re[i]
-    im = low_im[i] - high_im[i]
-    low_re[i] += high_re[i]
-    low_im[i] += high_im[i]
-    high_re[i] = re.mul_add(w.re, im * w.im)
-    high_im[i] = im.mul_add(w.re, re * -w.im)
-  }
-}
-
-// Transforms the rows in place, leaving one row for each frequency.
-fn transform(edit re: [F64], edit im: [F64], roots: [Root], node: Size) {
-  if node >= roots.size { return }
-  half = re.size / 2
-  split(edit re[..half], edit re[half..], edit im[..half], edit im[half..], roots[node])
-  transform(edit re[..half], edit im[..half], roots, 2 * node)
-  transform(edit re[half..], edit im[half..], roots, 2 * node + 1)
-}
-
-// Applies one frequency's matrix to its row. A column reaches another both directly and from its
-// mirror image.
-simd fn mix(edit re: [F64], edit im: [F64], gains: [F64], edit source: [F64]) {
-  require re.size <= 1 << 25,
-    im.size == re.size,
-    gains.size == 3 * re.size,
-    source.size == 2 * re.size
-
-  stride = re.size
-  source[..stride].copy_from(re)
-  source[stride..].copy_from(im)
-  var to: Size = 0
-  while to + lanes <= stride {
-    var sum_re = [0.0; lanes], sum_im = [0.0; lanes]
-    for from in 0..stride {
-      for k in 0..lanes {
-        gain = gains[stride + to - from + k] + gains[stride + to + from + 1 + k]
-        sum_re[k] = gain.mul_add(source[from], sum_re[k])
-        sum_im[k] = gain.mul_add(source[stride + from], sum_im[k])
+  for to in 0..mixed.size / 2 by block {
+    var re = [repeated<T, n>(T(0)); block], im = copy re
+    for from in 0..sources.size / 2 by block {
+      var direct = [repeated<T, n>(T(0)); 2 * block - 1]
+      for i in 0..2 * block - 1 { direct[i] = gains[(to - from + i - (block - 1)).abs()] }
+      mirrored = gains[to + from + 1..][..2 * block - 1]
+      values = sources[2 * from..][..2 * block]
+      for j in 0..block {
+        for i in 0..block {
+          gain = direct[block - 1 + i - j] + mirrored[i + j]
+          re[i] = gain.mul_add(values[2 * j], re[i])
+          im[i] = gain.mul_add(values[2 * j + 1], im[i])
+        }
       }
     }
 
-    for k in 0..lanes { re[to + k] = sum_re[k] }
-    for k in 0..lanes { im[to + k] = sum_im[k] }
-    to += lanes
+    for i in 0..block { put(edit mixed, to + i, Complex { re: re[i], im: im[i] }) }
   }
 }
 
-// Transforms, mixes and transforms back. It finishes one half before it starts the other, so that
-// most of the passes stay in the cache.
-fn convolve(
-  edit re: [F64],
-  edit im: [F64],
-  gains: [F64],
-  roots: [Root],
-  node: Size,
-  edit scratch: [F64],
-) {
-  if node >= roots.size { return mix(edit re, edit im, gains, edit scratch) }
-  half = re.size / 2
-  split(edit re[..half], edit re[half..], edit im[..half], edit im[half..], roots[node])
-  convolve(edit re[..half], edit im[..half], gains[..3 * half], roots, 2 * node, edit scratch)
-  convolve(edit re[half..], edit im[half..], gains[3 * half..], roots, 2 * node + 1, edit scratch)
-  join(edit re[..half], edit re[half..], edit im[..half], edit im[half..], roots[node])
+// Finishes the transform of the first `loaded` columns, mixes them into all the columns, and starts
+// the transform back. It takes a pair of vectors from each at a time, which all fit in the cache.
+simd fn Kernel.mix_columns(self, edit scratch: [Lanes<T, n>], loaded: Size) {
+  zero = repeated<T, n>(T(0))
+  pitch = @pitch()
+  var lows = List.filled(2 * loaded.round_up(block), zero), highs = copy lows
+  var mixed_lows = List.filled(2 * @columns, zero), mixed_highs = copy mixed_lows
+  for pair in 0..@transform.vectors / 2 {
+    for column in 0..loaded {
+      values = scratch[column * pitch + 4 * pair..][..4]
+      (low, high) = @transform.split_pair(pair, (get(values, 0), get(values, 1)))
+      put(edit lows, column, low)
+      put(edit highs, column, high)
+    }
+
+    mix(@gains.chunk(2 * pair, 2 * @columns), lows, edit mixed_lows)
+    mix(@gains.chunk(2 * pair + 1, 2 * @columns), highs, edit mixed_highs)
+    for column in 0..@columns {
+      (low, high) = @transform.join_pair(pair, (get(mixed_lows, column), get(mixed_highs, column)))
+      edit values = scratch[column * pitch + 4 * pair..][..4]
+      put(edit values, 0, low)
+      put(edit values, 1, high)
+    }
+  }
 }
+
+simd fn Kernel.set_gains(edit self, offset: Size, split: [Lanes<T, n>], own: T) {
+  // The coefficients only reach one way along the roller. Their reflection adds the conjugate, and
+  // row 0 is in both. The division makes up for the doubling in each join.
+  scale = repeated<T, n>(T(1) / T(@transform.vectors * n))
+  for pair in 0..@transform.vectors / 2 {
+    (low, high) = @transform.split_pair(pair, (get(split, 2 * pair), get(split, 2 * pair + 1)))
+    @gains[4 * pair * @columns + offset] = (low.re + low.re - repeated<T, n>(own)) * scale
+    @gains[(4 * pair + 2) * @columns + offset] = (high.re + high.re - repeated<T, n>(own)) * scale
+  }
+}
+
+// Fills a column with real values, and then zeros.
+simd fn load(values: [F64], edit column: [Doubles]) {
+  zero = repeated<F64, 8>(0.0)
+  whole = values.size / 8
+  for i in 0..whole {
+    part = values[8 * i..][..8]
+    put(edit column, i, Complex { re: lanes_by<F64, 8>(k => part[k]), im: zero })
+  }
+
+  column[2 * whole..].fill(zero)
+  for k, value in values[8 * whole..] { column[2 * whole].at[k] = value }
+}
+
+simd fn unload(column: [Doubles], edit values: [F64]) {
+  whole = values.size / 8
+  for i in 0..whole {
+    real = column[2 * i]
+    edit part = values[8 * i..][..8]
+    for k in 0..8 { part[k] = real.at[k] }
+  }
+
+  for row in 8 * whole..values.size { values[row] = column[2 * whole].at[row - 8 * whole] }
+}
+
+pub type Influence { pub readonly grid: Grid, precise: Kernel<F64, 8> }
 
 // `modulus` is the two bodies' combined stiffness, in MPa.
 pub fn Influence.new(grid: Grid, modulus: F64) -> Influence {
-  frequencies = 1 << Int(u64(grid.rows - 1).bit_width())
-  stride = grid.half_columns.round_up(lanes)
-  roots = splitting_roots(frequencies)[..frequencies]
-  offsets = grid.columns()
+  frequencies = max(1 << Int(u64(grid.rows - 1).bit_width()), 32)
+  transform = fourier.transform_for<F64, 8>(fourier.splitting_roots(frequencies))
+  columns = grid.half_columns.round_up(block)
+  gains = List.filled(transform.vectors * 2 * columns, repeated<F64, 8>(0.0))
+  var precise = Kernel { transform, columns, gains }
+  var column = List.filled(precise.pitch(), repeated<F64, 8>(0.0))
   coefficients = half_space.coefficients(grid, modulus)
-  var re = copy coefficients, im = List.filled(frequencies * offsets, 0.0)
-  re.grow_to(im.size, 0.0)
-  transform(edit re, edit im, roots, 1)
-
-  // The coefficients only reach one way along the roller. Their reflection adds the conjugate, and
-  // row 0 is in both. The division makes up for the doubling in each `join`.
-  var gains = List.filled(frequencies * 3 * stride, 0.0)
-  for frequency in 0..frequencies {
-    for offset in -grid.half_columns..offsets {
-      gain = 2.0 * re[frequency * offsets + offset.abs()] - coefficients[offset.abs()]
-      gains[(frequency * 3 + 1) * stride + offset] = gain / F64(frequencies)
-    }
+  for offset in 0..grid.columns() {
+    load(List.filled_by(grid.rows, row => coefficients[row * grid.columns() + offset]), edit column)
+    precise.transform.split_column(edit column)
+    precise.set_gains(offset, column, coefficients[offset])
   }
 
-  empty = List.filled(frequencies * stride, 0.0)
-  Influence { grid, stride, roots, gains, re: empty, im: empty }
+  Influence { grid, precise }
 }
 
 // Works out each patch's deflection in mm, from all the pressures in MPa. Both are half grids.
-pub fn Influence.deflect(edit self, pressures: [F64], edit deflections: [F64]) {
+pub fn Influence.deflect(self, pressures: [F64], edit deflections: [F64]) {
   require pressures.size == @grid.half_size(), deflections.size == pressures.size
 
-  columns = @grid.half_columns
-  @re.fill(0.0)
-  @im.fill(0.0)
-  for row in 0..@grid.rows {
-    @re[row * @stride..][..columns].copy_from(pressures[row * columns..][..columns])
+  var scratch = @precise.new_scratch()
+  for i in 0..@grid.half_columns {
+    edit column = scratch.chunk(i, @precise.pitch())
+    load(pressures.chunk(i, @grid.rows), edit column)
+    @precise.transform.split_column(edit column)
   }
 
-  var scratch = List.filled(2 * @stride, 0.0)
-  convolve(edit @re, edit @im, @gains, @roots, 1, edit scratch)
-  for row in 0..@grid.rows {
-    deflections[row * columns..][..columns].copy_from(@re[row * @stride..][..columns])
+  @precise.mix_columns(edit scratch, @grid.half_columns)
+  for i in 0..@grid.half_columns {
+    edit column = scratch.chunk(i, @precise.pitch())
+    @precise.transform.join_column(edit column)
+    unload(column, edit deflections.chunk(i, @grid.rows))
   }
 }

@@ -6,8 +6,8 @@ type HalfColumns = Int where 1 <= it <= 10
 
 fn expect_plain_deflections(rows: Int, half_columns: Int, seed: u64) {
   grid = Grid { rows, half_columns, length: 20.0, half_width: 0.4 }
-  var rng = random.new(seed), influence = Influence(grid, 115_000.0)
-  var deflections = List.filled(grid.half_size(), 0.0)
+  influence = Influence(grid, 115_000.0)
+  var rng = random.new(seed), deflections = List.filled(grid.half_size(), 0.0)
 
   // The second round would show anything that the first left in the scratch space.
   for _ in 0..2 {

@@ -5,7 +5,8 @@ import ./half_space
 // Puts a half grid and its mirror image side by side.
 pub fn whole_grid(grid: Grid, half: [F64]) -> List<F64> {
   var whole = List<F64>()
-  for row in half.chunks(grid.half_columns) {
+  for i in 0..grid.rows {
+    row = List.filled_by(grid.half_columns, column => half[column * grid.rows + i])
     whole.append(row.reversed())
     whole.extend(row)
   }

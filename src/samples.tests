@@ -16,15 +16,17 @@ pub fn bearing_on(shape: RacewayShape) -> Bearing {
   }
 }
 
-// Makes a contact with exactly these pressures on its half grid, by shaping the surfaces to suit
-// them. Each patch is 1 mm square.
-pub fn contact_with(half: [F64], half_columns: Int = 1) -> Contact {
-  rows = half.size / half_columns
+// Makes a contact with exactly these pressures, row by row from the center line outward, by
+// shaping the surfaces to suit them. Each patch is 1 mm square.
+pub fn contact_with(by_rows: [F64], half_columns: Int = 1) -> Contact {
+  rows = by_rows.size / half_columns
+  half = List.filled_by(by_rows.size, i => by_rows[i % rows * half_columns + i / rows])
   grid = Grid { rows, half_columns, length: F64(rows), half_width: F64(half_columns) }
-  var influence = Influence(grid, steel_on_steel_mpa), deflections = List.filled(half.size, 0.0)
+  influence = Influence(grid, steel_on_steel_mpa)
+  var deflections = List.filled(half.size, 0.0)
   influence.deflect(half, edit deflections)
   separations = deflections.map(deflection => -deflection)
-  contact.check(edit influence, separations, 2.0 * math.sum(half), half) catch flaw {
+  contact.check(influence, separations, 2.0 * math.sum(half), half) catch flaw {
     panic("the sample contact isn't valid: {flaw}")
   }
 }

@@ -78,7 +78,7 @@ simd fn release_pulling(edit pressures: [F64], total: F64) -> Bool {
 // Returns pressures in MPa that add up to `total`, for surfaces that are `separations` mm apart
 // before they deform. Both are half grids.
 pub fn solve(
-  edit influence: Influence,
+  influence: Influence,
   separations: [F64],
   total: F64,
   max_iterations: Size,

@@ -17,9 +17,10 @@ test "rough surfaces meet where there's pressure, and overlap nowhere" (
 ) {
   grid = Grid { rows, half_columns, length: 10.0, half_width: 0.5 }
   total = F64(10.pow(decade))
-  var rng = random.new(seed), influence = Influence(grid, modulus), separations = List<F64>()
+  influence = Influence(grid, modulus)
+  var rng = random.new(seed), separations = List<F64>()
   for _ in 0..grid.half_size() { separations.push(0.01 * rng.float()) }
-  proposal = solve(edit influence, separations, total, 500)
+  proposal = solve(influence, separations, total, 500)
   expect proposal.iterations < 500
   expect math.exact_sum(proposal.pressures).is_near(total, 1e-12 * total)
 
@@ -35,14 +36,13 @@ test "rough surfaces meet where there's pressure, and overlap nowhere" (
 }
 
 test "a light load rests on the one highest patch" {
-  var influence =
-    Influence(Grid { rows: 3, half_columns: 1, length: 3.0, half_width: 1.0 }, modulus)
-  pressures = solve(edit influence, [0.1, 0.0, 0.1], 5.0, 100).pressures
+  influence = Influence(Grid { rows: 3, half_columns: 1, length: 3.0, half_width: 1.0 }, modulus)
+  pressures = solve(influence, [0.1, 0.0, 0.1], 5.0, 100).pressures
   expect pressures[0] == 0.0 and pressures[1].is_near(5.0, 1e-12) and pressures[2] == 0.0
 }
 
 test "the search stops at its limit" {
   grid = Grid { rows: 16, half_columns: 4, length: 10.0, half_width: 0.5 }
-  var influence = Influence(grid, modulus)
-  expect solve(edit influence, List.filled(64, 0.0), 1000.0, 2).iterations == 2
+  influence = Influence(grid, modulus)
+  expect solve(influence, List.filled(64, 0.0), 1000.0, 2).iterations == 2
 }

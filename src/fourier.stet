@@ -1,0 +1,191 @@
+// A Fourier transform of one column of patches, with neighboring rows in the vector lanes.
+//
+// The column's m values are read as a polynomial, and reduced modulo z^m - i, by splitting that in
+// two again and again. Convolving in this way needs no padding, since whatever wraps around a
+// roller's end is multiplied by i, and stays out of the real part.
+//
+// A column is a slice of vectors in which real and imaginary parts take turns.
+import math { pi }
+import ./lanes { Lanes, lanes_by, repeated, unzip, zip }
+
+pub data Complex<T: Float + Ordered, n> { re: Lanes<T, n>, im: Lanes<T, n> }
+
+// Two neighboring vectors of a column.
+pub type Pair<T: Float + Ordered, n> = (Complex<T, n>, Complex<T, n>)
+
+pub inline fn get<T: Float + Ordered, n>(column: [Lanes<T, n>], i: Int) -> Complex<T, n> {
+  Complex { re: column[2 * i], im: column[2 * i + 1] }
+}
+
+pub inline fn put<T: Float + Ordered, n>(edit column: [Lanes<T, n>], i: Int, value: Complex<T, n>) {
+  column[2 * i] = value.re
+  column[2 * i + 1] = value.im
+}
+
+pub data Root<T: Float + Ordered> { re: T, im: T }
+
+inline fn spread<T: Float + Ordered, n>(root: Root<T>) -> Complex<T, n> {
+  Complex { re: repeated<T, n>(root.re), im: repeated<T, n>(root.im) }
+}
+
+// Returns the roots that split z^m - i into its m factors, as a binary tree in which node k has the
+// children 2k and 2k + 1. A node with root w splits z^2h - w^2 into z^h - w and z^h + w.
+pub fn splitting_roots(m: Size) -> List<Root<F64>> {
+  var angles = List.filled(max(m, 2), pi / 4.0)
+  for node in 2..m {
+    angles[node] = angles[node / 2] / 2.0 + F64(node % 2) * pi / 2.0
+  }
+
+  angles.map(angle => Root { re: angle.cos(), im: angle.sin() })
+}
+
+// Returns (low + w high, low - w high).
+inline fn split<T: Float + Ordered, n>(
+  low: Complex<T, n>,
+  high: Complex<T, n>,
+  w: Complex<T, n>,
+) -> Pair<T, n> {
+  re = high.re.mul_add(w.re, -(high.im * w.im))
+  im = high.re.mul_add(w.im, high.im * w.re)
+  (Complex { re: low.re + re, im: low.im + im }, Complex { re: low.re - re, im: low.im - im })
+}
+
+// Undoes `split`, but leaves every number doubled.
+inline fn join<T: Float + Ordered, n>(
+  plus: Complex<T, n>,
+  minus: Complex<T, n>,
+  w: Complex<T, n>,
+) -> Pair<T, n> {
+  (re, im) = (plus.re - minus.re, plus.im - minus.im)
+  (
+    Complex { re: plus.re + minus.re, im: plus.im + minus.im },
+    Complex { re: re.mul_add(w.re, im * w.im), im: im.mul_add(w.re, -(re * w.im)) },
+  )
+}
+
+// The roots for columns of one length, which is a power of two and at least a pair of vectors.
+pub type Transform<T: Float + Ordered, n> {
+  // How many complex vectors a column has.
+  pub readonly vectors: Size,
+  roots: List<Root<T>>,
+  // For each pair of vectors, the roots of each level that splits a vector.
+  lane_roots: List<Complex<T, n>>,
+}
+
+inline fn lane_levels<n>() -> Int { Int(u64(n).trailing_zeros()) }
+
+// `roots` are the splitting roots for the column's length.
+pub fn transform_for<T: Float + Ordered, n>(roots: [Root<F64>]) -> Transform<T, n> {
+  vectors = roots.size / n
+  var lane_roots = List<Complex<T, n>>()
+  for node in vectors / 2..vectors {
+    for level in 1..=lane_levels<n>() {
+      below = roots[node << level..][..1 << level]
+      lane_roots.push(Complex {
+        re: lanes_by<T, n>(k => T(below[k & (below.size - 1)].re)),
+        im: lanes_by<T, n>(k => T(below[k & (below.size - 1)].im)),
+      })
+    }
+  }
+
+  Transform {
+    vectors,
+    roots: roots[..vectors].map(root => Root { re: T(root.re), im: T(root.im) }),
+    lane_roots,
+  }
+}
+
+// Splits a column as far as single vectors, two levels at a time.
+pub simd fn Transform.split_column(self, edit column: [Lanes<T, n>]) {
+  var nodes = 1, span = @vectors
+  if u64(span).trailing_zeros() % 2 == 1 {
+    (nodes, span) = (2, span / 2)
+    w = spread<T, n>(@roots[1])
+    for i in 0..span {
+      (low, high) = split(get(column, i), get(column, span + i), w)
+      put(edit column, i, low)
+      put(edit column, span + i, high)
+    }
+  }
+
+  while span > 1 {
+    quarter = span / 4
+    for node in nodes..2 * nodes {
+      edit part = column.chunk(node - nodes, 8 * quarter)
+      w = spread<T, n>(@roots[node])
+      (w_low, w_high) = (spread<T, n>(@roots[2 * node]), spread<T, n>(@roots[2 * node + 1]))
+      for i in 0..quarter {
+        (a, c) = split(get(part, i), get(part, 2 * quarter + i), w)
+        (b, d) = split(get(part, quarter + i), get(part, 3 * quarter + i), w)
+        (first, second) = split(a, b, w_low)
+        (third, fourth) = split(c, d, w_high)
+        put(edit part, i, first)
+        put(edit part, quarter + i, second)
+        put(edit part, 2 * quarter + i, third)
+        put(edit part, 3 * quarter + i, fourth)
+      }
+    }
+
+    (nodes, span) = (4 * nodes, quarter)
+  }
+}
+
+// Undoes `split_column`, apart from a doubling at each level.
+pub simd fn Transform.join_column(self, edit column: [Lanes<T, n>]) {
+  var nodes = @vectors / 4, quarter = 1
+  while nodes > 0 {
+    for node in nodes..2 * nodes {
+      edit part = column.chunk(node - nodes, 8 * quarter)
+      w = spread<T, n>(@roots[node])
+      (w_low, w_high) = (spread<T, n>(@roots[2 * node]), spread<T, n>(@roots[2 * node + 1]))
+      for i in 0..quarter {
+        (a, b) = join(get(part, i), get(part, quarter + i), w_low)
+        (c, d) = join(get(part, 2 * quarter + i), get(part, 3 * quarter + i), w_high)
+        (first, third) = join(a, c, w)
+        (second, fourth) = join(b, d, w)
+        put(edit part, i, first)
+        put(edit part, quarter + i, second)
+        put(edit part, 2 * quarter + i, third)
+        put(edit part, 3 * quarter + i, fourth)
+      }
+    }
+
+    (nodes, quarter) = (nodes / 4, 4 * quarter)
+  }
+
+  if quarter < @vectors {
+    w = spread<T, n>(@roots[1])
+    for i in 0..quarter {
+      (low, high) = join(get(column, i), get(column, quarter + i), w)
+      put(edit column, i, low)
+      put(edit column, quarter + i, high)
+    }
+  }
+}
+
+// Finishes the transform of one pair of a split column's vectors, which leaves a frequency in each
+// lane. Zipping the two puts the halves that are to be split next into different vectors.
+pub inline fn Transform.split_pair(self, pair: Size, values: Pair<T, n>) -> Pair<T, n> {
+  roots = @lane_roots.chunk(pair, lane_levels<n>())
+  var low = values.0, high = values.1
+  for level in 0..lane_levels<n>() {
+    (re, im) = (zip(low.re, high.re), zip(low.im, high.im))
+    (low, high) =
+      split(Complex { re: re.0, im: im.0 }, Complex { re: re.1, im: im.1 }, roots[level])
+  }
+
+  (low, high)
+}
+
+// Undoes `split_pair`, apart from a doubling at each level.
+pub inline fn Transform.join_pair(self, pair: Size, values: Pair<T, n>) -> Pair<T, n> {
+  roots = @lane_roots.chunk(pair, lane_levels<n>())
+  var low = values.0, high = values.1
+  for level in reverse 0..lane_levels<n>() {
+    (a, b) = join(low, high, roots[level])
+    (re, im) = (unzip(a.re, b.re), unzip(a.im, b.im))
+    (low, high) = (Complex { re: re.0, im: im.0 }, Complex { re: re.1, im: im.1 })
+  }
+
+  (low, high)
+}
