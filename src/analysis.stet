@@ -6,6 +6,7 @@ import ./grid { Count, Grid }
 import ./influence { Influence }
 import ./profile { Shape }
 import ./solver
+import ./summary { Summary }
 import ./study { LoadCase, Settings, Study }
 
 // A quick solution with this many columns on each side finds out how wide the real grid should be.
@@ -16,7 +17,7 @@ const widening = 1.5
 
 pub type Failure = unsolved(Flaw, iterations: Size) | wider_than_roller
 
-pub type Outcome = converged(Contact) | failed(Failure)
+pub type Outcome = converged(Summary) | failed(Failure)
 
 // One profile's outcomes, in the order of the study's load cases.
 pub data Trial { outcomes: List<Outcome> }
@@ -46,7 +47,12 @@ fn Problem.solve_on(self, grid: Grid) -> Contact {
   load = @load_case.load()
   half_total = load / 2.0 / grid.patch_area()
   proposal = solver.solve(influence, separations, half_total, @settings.max_iterations)
-  contact.check(influence, separations, load, proposal.pressures) catch flaw {
+  contact.check(
+    influence,
+    load,
+    proposal.pressures,
+    (column, edit out) => out.copy_from(separations.chunk(column, grid.rows)),
+  ) catch flaw {
     fail Failure.unsolved(flaw, iterations: proposal.iterations)
   }
 }
@@ -82,16 +88,17 @@ fn Problem.solve(self) -> Contact {
   @solve_fitted(half_columns, reach * F64(half_columns) / F64(half_columns - 1))
 }
 
-fn Problem.outcome(self) -> Outcome {
+fn Problem.outcome(self, map_cells: Size = 0) -> Outcome {
   // The load that a contact was checked against is the one that the engineer gave.
   claim if result is :converged(found) { identical(found.load, 1000.0 * @load_case.load_kn) }
 
   solved = @solve() catch failure { return :failed(failure) }
-  :converged(solved)
+  :converged(Summary(solved, map_cells))
 }
 
 // Returns a trial for each profile, in the study's order. The cases are solved on all cores.
-pub fn run(study: Study) -> List<Trial> {
+// `map_cells` is how many cells long the sheet's maps are, or 0 if there's no sheet.
+pub fn run(study: Study, map_cells: Size = 0) -> List<Trial> {
   parallel.map(study.profiles, profile => Trial {
     outcomes: parallel.map(study.load_cases, load_case => {
       Problem {
@@ -99,7 +106,7 @@ pub fn run(study: Study) -> List<Trial> {
         shape: profile.shape,
         load_case,
         settings: study.solver,
-      }.outcome()
+      }.outcome(map_cells)
     }),
   })
 }

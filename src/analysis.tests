@@ -19,6 +19,10 @@ fn problem(
   }
 }
 
+fn Contact.peak(self) -> F64 { contact.highest(@pressures) }
+
+fn Contact.all_row_peaks(self) -> List<F64> { @row_peaks(0, @grid.half_columns) }
+
 fn is_within(value: F64, percent: F64, expected: F64) -> Bool {
   value.is_near(expected, expected * percent / 100.0)
 }
@@ -35,33 +39,30 @@ test "a ball matches Hertz's peak, approach and area" {
   solved = ball.solve()
   expect is_within(solved.peak(), 0.3, 1.5 * 5000.0 / (pi * radius * radius))
   expect is_within(solved.approach, 0.3, radius * radius / 25.0)
-  expect is_within(
-    F64(solved.count(:touching)) * solved.grid.patch_area(),
-    3.0,
-    pi * radius * radius,
-  )
+  expect is_within(F64(solved.touching()) * solved.grid.patch_area(), 3.0, pi * radius * radius)
 }
 
 test "Lundberg's profile spreads its design load at Hertz's line pressure" {
   solved = problem(:logarithmic(Logarithmic { design_load_kn: 80.0 }), 80.0).solve()
-  for peak in solved.row_peaks()[1..31] { expect is_within(peak, 1.0, line_peak(80.0)) }
+  for peak in solved.all_row_peaks()[1..31] { expect is_within(peak, 1.0, line_peak(80.0)) }
 }
 
 test "a straight roller peaks at both ends, and higher on a finer grid" {
   solved = problem(:straight, 80.0).solve()
-  peaks = solved.row_peaks()
+  peaks = solved.all_row_peaks()
   expect peaks[0] > 1.1 * peaks[16] and is_within(peaks[31], 0.001, peaks[0])
   expect problem(:straight, 80.0, along: 64).solve().peak() > 1.05 * peaks[0]
 
   // The ends take load off the middle, which is a line contact under what's left.
-  newtons_per_mm = math.sum(solved.row(16)) * solved.grid.patch_width()
+  newtons_per_mm = 2.0 * math.sum(List.filled_by(8, column => solved.column(column)[16]))
+    * solved.grid.patch_width()
   expect is_within(peaks[16], 0.5, line_peak(newtons_per_mm * 80.0 / 1000.0))
 }
 
 test "misalignment moves the load to one end, and the opposite one mirrors it" {
-  peaks = problem(:straight, 20.0, tilt: 1.0).solve().row_peaks()
+  peaks = problem(:straight, 20.0, tilt: 1.0).solve().all_row_peaks()
   expect peaks[0] == 0.0 and peaks[31] == peaks.max()
-  mirrored = problem(:straight, 20.0, tilt: -1.0).solve().row_peaks().reversed()
+  mirrored = problem(:straight, 20.0, tilt: -1.0).solve().all_row_peaks().reversed()
   for row, peak in peaks { expect mirrored[row].is_near(peak, 0.01) }
 }
 
@@ -114,18 +115,19 @@ test "any realistic case converges, and fills its grid without reaching the side
     2 * half_across,
   ).solve()
   expect half_across / 2 <= solved.reach() < half_across
-  expect (math.exact_sum(solved.pressures) * solved.grid.patch_area()).is_near(
+  expect (2.0 * math.exact_sum(solved.pressures) * solved.grid.patch_area()).is_near(
     1000.0 * load_kn,
     1e-6,
   )
 
   // The surfaces' gaps, from the whole grid's pressures, one pair of patches at a time.
   grid = solved.grid
-  for patch, deflection in plain.deflections(grid, steel_on_steel_mpa, solved.pressures) {
+  pressures = plain.whole_grid(grid, solved.pressures)
+  for patch, deflection in plain.deflections(grid, steel_on_steel_mpa, pressures) {
     (x, y) = (grid.across(patch % grid.columns()), grid.along(patch / grid.columns()))
     drop = Shape.measured(Measured { points }).drop(bearing_on(:flat), y)
     gap = x * x / 50.0 + drop - F64(tilt) / 50_000.0 * y + deflection - solved.approach
-    expect gap > -1e-7 and (solved.classes[patch] is :clear or gap < 1e-7)
+    expect gap > -1e-7 and (contact.class_of(pressures[patch]) is :clear or gap < 1e-7)
   }
 }
 
@@ -135,5 +137,5 @@ test "absurd numbers end in an outcome, and never a panic or a hang" (
 ) {
   settings = Settings { patches_along: 3, patches_across: 4, max_iterations: 30 }
   outcome = Problem { bearing, shape: :straight, load_case, settings }.outcome()
-  if outcome is :converged(solved) { expect solved.peak().is_finite() and solved.peak() > 0.0 }
+  if outcome is :converged(solved) { expect solved.peak.is_finite() and solved.peak > 0.0 }
 }

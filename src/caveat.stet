@@ -1,5 +1,4 @@
 // Reasons that a converged peak may still be too low, because it depends on the grid.
-import ./contact { Contact }
 
 // With fewer patches than this along or across a contact, its peak is a rough average.
 const enough_patches = 8
@@ -24,12 +23,12 @@ fn peaks_in_a_spike(row_peaks: [F64]) -> Bool {
     and row_peaks[at] > spike_ratio * (row_peaks[at - 1] + row_peaks[at + 1]) / 2.0
 }
 
-pub fn all_for(contact: Contact) -> List<Caveat> {
-  row_peaks = contact.row_peaks()
+// Takes the highest pressure in each row, and how many columns the contact reaches out.
+pub fn all_for(row_peaks: [F64], reach: Size) -> List<Caveat> {
   touching_rows = row_peaks.count(peak => peak > 0.0)
   Caveat.all.filter(caveat => match caveat {
     :edge_peak => climbs_into_an_end(row_peaks)
     :spike => peaks_in_a_spike(row_peaks)
-    :coarse => min(touching_rows, 2 * contact.reach()) < enough_patches
+    :coarse => min(touching_rows, 2 * reach) < enough_patches
   })
 }

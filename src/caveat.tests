@@ -1,10 +1,4 @@
-import ./samples { contact_with }
-
-// Each row has one pressure, over `reach` of its 5 columns on each side.
-fn caveats(rows: [F64], reach: Int = 4) -> List<Caveat> {
-  half = List.filled_by(5 * rows.size, i => if i % 5 < reach { rows[i / 5] } else { 0.0 })
-  all_for(contact_with(half, half_columns: 5))
-}
+fn caveats(rows: [F64], reach: Int = 4) -> List<Caveat> { all_for(rows, reach) }
 
 test "a smooth contact on enough patches has no caveat" {
   expect caveats([1.0, 2.0, 3.95, 4.0, 4.0, 3.95, 2.0, 1.0]) == []

@@ -3,6 +3,7 @@
 import math
 import ./grid { Grid }
 import ./influence { Influence }
+import ./lanes { Doubles, lanes_by, repeated }
 
 // How far the carried load may be from the applied one, as a share of it.
 const load_tolerance = 1e-9
@@ -15,22 +16,24 @@ pub type Pressure = F64 where it >= 0.0
 
 pub type Class = touching | clear
 
-// `pressures` and `classes` go row by row over the whole grid. `load` is in N, and `approach` is
-// how far in mm the two bodies have moved together.
+pub fn class_of(pressure: F64) -> Class {
+  if pressure > 0.0 { :touching } else { :clear }
+}
+
+// `pressures` is a half grid, so each stands for a patch and its mirror image. `load` is in N, and
+// `approach` is how far in mm the two bodies have moved together.
 pub type Contact {
   pub readonly grid: Grid,
   pub readonly load: F64,
   pub readonly approach: F64,
   pub readonly pressures: List<F64>,
-  pub readonly classes: List<Class>,
 }
   // Pressure is never negative.
   claim every pressure in @pressures { pressure >= 0.0 }
   // It adds up to the applied load, within tolerance.
   claim carries(@pressures, @grid.patch_area(), @load)
-  // Every patch has exactly one class, which is touching just where there's pressure.
-  claim @pressures.size == @grid.rows * 2 * @grid.half_columns and @classes.size == @pressures.size
-  claim every i in 0..@classes.size { (@classes[i] is :touching) == (@pressures[i] > 0.0) }
+  // Every patch has one.
+  claim @pressures.size == @grid.rows * @grid.half_columns
 
 pub table Flaw | message: Str {
   bad_pressure | "a pressure is negative or not a number"
@@ -38,49 +41,106 @@ pub table Flaw | message: Str {
   gaps         | "the surfaces still overlap, or part under pressure"
 }
 
-fn carries(pressures: [F64], patch_area: F64, load: F64) -> Bool {
-  (math.sum(pressures) * patch_area - load).abs() <= load_tolerance * load
+simd fn has_no_negative(pressures: [F64]) -> Bool {
+  claim result == every pressure in pressures { pressure >= 0.0 }
+
+  pressures.all(pressure => pressure >= 0.0)
+}
+
+simd fn carries(pressures: [F64], patch_area: F64, load: F64) -> Bool {
+  (2.0 * math.sum(pressures) * patch_area - load).abs() <= load_tolerance * load
+}
+
+// The extremes of the patches that have been seen, lane by lane. A height is a separation plus a
+// deflection.
+data Extremes {
+  lowest: Doubles,
+  highest_touching: Doubles,
+  deflection: Doubles,
+  // This stays 0 while every height is finite, and otherwise isn't a number.
+  strays: Doubles,
+}
+
+inline fn Extremes.add(edit self, k: Int, pressure: F64, separation: F64, deflection: F64) {
+  height = separation + deflection
+  (lowest, highest, largest) = (@lowest.at[k], @highest_touching.at[k], @deflection.at[k])
+  @lowest.at[k] = if height < lowest { height } else { lowest }
+  @highest_touching.at[k] = if (pressure > 0.0) & (height > highest) { height } else { highest }
+  @deflection.at[k] = if deflection > largest { deflection } else { largest }
+  @strays.at[k] += height - height
+}
+
+simd fn Extremes.with_column(
+  self,
+  pressures: [F64],
+  separations: [F64],
+  deflections: [F64],
+) -> Extremes {
+  require separations.size == pressures.size, deflections.size == pressures.size
+
+  var seen = self, row: Size = 0
+  while row + 8 <= pressures.size {
+    for k in 0..8 {
+      seen.add(k, pressures[row + k], separations[row + k], deflections[row + k])
+    }
+
+    row += 8
+  }
+
+  var all = seen
+  for last in row..pressures.size {
+    all.add(0, pressures[last], separations[last], deflections[last])
+  }
+
+  all
 }
 
 // Returns how far the bodies have moved together, if the deformed surfaces meet wherever there's
-// pressure and overlap nowhere. The lists are half grids.
-fn approach_if_fitting(pressures: [F64], separations: [F64], deflections: [F64]) -> F64? {
-  heights = List.filled_by(pressures.size, i => separations[i] + deflections[i])
-  if not heights.all(height => height.is_finite()) { return none }
-  approach = try heights.min()
-  tolerance = gap_tolerance * (try deflections.max())
-  for i, pressure in pressures {
-    if pressure > 0.0 and heights[i] - approach > tolerance { return none }
+// pressure and overlap nowhere.
+fn approach_if_fitting(
+  influence: Influence,
+  pressures: [F64],
+  fill_separations: fn(Size, edit [F64]),
+) -> F64? {
+  infinity = repeated<F64, 8>(F64.infinity())
+  var seen = Extremes {
+    lowest: infinity,
+    highest_touching: -infinity,
+    deflection: -infinity,
+    strays: repeated<F64, 8>(0.0),
   }
 
-  approach
-}
-
-fn with_mirror_image(grid: Grid, half: [F64]) -> List<F64> {
-  claim result.size == grid.rows * 2 * grid.half_columns
-
-  List.filled_by(grid.patch_count(), patch => {
-    outward = patch % grid.columns() - grid.half_columns
-    column = if outward < 0 { -1 - outward } else { outward }
-    half[column * grid.rows + patch / grid.columns()]
+  var separations = List.filled(influence.grid.rows, 0.0)
+  influence.deflect_columns(pressures, (column, deflections) => {
+    fill_separations(column, edit separations)
+    seen = seen.with_column(pressures.chunk(column, separations.size), separations, deflections)
   })
+
+  if not seen.strays.at.all(stray => stray == 0.0) { return none }
+  approach = try seen.lowest.at.min()
+  tolerance = gap_tolerance * (try seen.deflection.at.max())
+  if (try seen.highest_touching.at.max()) - approach > tolerance { return none }
+  approach
 }
 
 // Accepts the proposed pressures if they solve the contact, and otherwise fails with a Flaw. It
 // works the deflections out afresh, and trusts none of the solver's running totals.
-pub fn check(influence: Influence, separations: [F64], load: F64, proposed: [F64]) -> Contact {
+// `fill_separations` gives how far apart the undeformed surfaces are, for one column.
+pub fn check(
+  influence: Influence,
+  load: F64,
+  take pressures: List<F64>,
+  fill_separations: fn(Size, edit [F64]),
+) -> Contact {
+  require pressures.size == influence.grid.rows * influence.grid.half_columns
+
   claim if succeeds { identical(result.load, load) }
 
   grid = influence.grid
-  pressures = with_mirror_image(grid, proposed)
-  if not pressures.all(pressure => pressure >= 0.0) { fail Flaw.bad_pressure }
+  if not has_no_negative(pressures) { fail Flaw.bad_pressure }
   if not carries(pressures, grid.patch_area(), load) { fail Flaw.unbalanced }
-
-  var deflections = List.filled(proposed.size, 0.0)
-  influence.deflect(proposed, edit deflections)
-  approach = approach_if_fitting(proposed, separations, deflections) else fail Flaw.gaps
-  classes = pressures.map(pressure => if pressure > 0.0 { Class.touching } else { Class.clear })
-  Contact { grid, load, approach, pressures, classes }
+  approach = approach_if_fitting(influence, pressures, fill_separations) else fail Flaw.gaps
+  Contact { grid, load, approach, pressures }
 }
 
 // Returns the highest of some pressures, or 0 if there are none.
@@ -96,38 +156,32 @@ pub fn highest(pressures: [F64]) -> Pressure {
   peak
 }
 
-pub fn Contact.peak(self) -> Pressure {
-  claim every pressure in @pressures { pressure <= result }
-  claim result == 0.0 or any pressure in @pressures { pressure == result }
+// Columns count from the center line outward.
+pub fn Contact.column(self, column: Size) -> [F64] { @pressures.chunk(column, @grid.rows) }
 
-  highest(@pressures)
+// Returns the highest pressure in each row, among some of the columns.
+pub simd fn Contact.row_peaks(self, first_column: Size, end_column: Size) -> List<F64> {
+  var peaks = List.filled(@grid.rows, 0.0)
+  for column in first_column..end_column {
+    pressures = @column(column)
+    for row in 0..peaks.size {
+      peaks[row] = if pressures[row] > peaks[row] { pressures[row] } else { peaks[row] }
+    }
+  }
+
+  peaks
 }
 
-pub fn Contact.row(self, row: Size) -> [F64] {
-  @pressures[row * @grid.columns()..][..@grid.columns()]
-}
-
-pub fn Contact.count(self, class: Class) -> Size { @classes.count(each => each == class) }
-
-// Returns the highest pressure in each row.
-pub fn Contact.row_peaks(self) -> List<F64> {
-  List.filled_by(@grid.rows, row => highest(@row(row)))
+// Returns how many of the whole grid's patches touch.
+pub simd fn Contact.touching(self) -> Size {
+  2 * @pressures.count(pressure => class_of(pressure) is :touching)
 }
 
 // Returns how many columns the contact reaches out from the center line, where it's widest.
-pub fn Contact.reach(self) -> Size {
-  var reach: Size = 0
-  for row in @classes.chunks(@grid.columns()) {
-    if row.find(:touching) is some(first) { reach = max(reach, @grid.half_columns - first) }
+pub simd fn Contact.reach(self) -> Size {
+  for column in reverse 0..@grid.half_columns {
+    if @column(column).any(pressure => class_of(pressure) is :touching) { return column + 1 }
   }
 
-  reach
+  0
 }
-
-// Returns how far the peak is from the middle of the roller, in mm.
-pub fn Contact.peak_position(self) -> F64 {
-  @grid.along(@row_peaks().find_max_by(peak => peak) else panic("a grid has at least one row"))
-}
-
-// Returns the contact's greatest width, in mm.
-pub fn Contact.width(self) -> F64 { 2.0 * F64(@reach()) * @grid.patch_width() }

@@ -1,3 +1,4 @@
+import ./samples { check_on }
 import ./solver
 
 // Each patch is 1 mm square, so a half grid's pressures add up to half of the load.
@@ -11,18 +12,18 @@ fn solved(load: F64) -> List<F64> {
 
 fn checked(load: F64, proposed: [F64]) -> Contact {
   influence = Influence(three_rows, 100_000.0)
-  check(influence, separations, load, proposed)
+  check_on(influence, separations, load, proposed)
 }
 
-test "a solution is accepted, mirrored and classed" {
+test "a solution is accepted and classed" {
   half = solved(2000.0)
   contact = checked(2000.0, half)
-  expect contact.row(0) == [half[3], half[0], half[0], half[3]]
-  expect contact.row(1) == [half[4], half[1], half[1], half[4]]
-  expect contact.classes == List.filled(8, Class.touching) + List.filled(4, Class.clear)
-  expect contact.count(:touching) == 8 and contact.count(:clear) == 4
-  expect contact.peak() == half.max()
-  expect contact.row_peaks() == [half[0], half[1], 0.0]
+  expect contact.column(0) == half[..3] and contact.column(1) == half[3..]
+  expect contact.pressures.map(pressure => class_of(pressure))
+    == [:touching, :touching, :clear, :touching, :touching, :clear]
+  expect contact.touching() == 8
+  expect contact.row_peaks(0, 2) == [half[0], half[1], 0.0]
+  expect contact.row_peaks(1, 2) == [half[3], half[4], 0.0]
 }
 
 test "a heavier load reaches more columns" {
@@ -58,4 +59,16 @@ test "a nearly right answer is refused" {
   half[0] += 0.01
   half[1] -= 0.01
   expect checked(2000.0, half) fails Flaw.gaps
+}
+
+test "a flaw at any one patch of a longer grid is found" {
+  influence = Influence(Grid { ..three_rows, rows: 19 }, 100_000.0)
+  half = List.filled(38, 1.0)
+  var shaped = List.filled(38, 0.0)
+  influence.deflect(half, edit shaped)
+  for edit separation in shaped { separation = -separation }
+  load = 76.0 * influence.grid.patch_area()
+  expect check_on(influence, shaped, load, half).touching() == 76
+  shaped[each(0..38)] += each(1e-9, -1e-9, F64.infinity(), F64.nan())
+  expect check_on(influence, shaped, load, half) fails Flaw.gaps
 }

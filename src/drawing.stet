@@ -2,17 +2,16 @@
 // case. Every panel has the same scales, so that any two can be compared by eye.
 import markup
 import ./analysis { Outcome, Trial }
-import ./caveat
-import ./contact { Contact }
-import ./pressure_map { PressureMap, band }
+import ./pressure_map { band }
 import ./ranking
 import ./report
 import ./study { Study }
+import ./summary { Summary }
 
 // In pixels.
 const margin = 24
 const header_height = 120
-const panel_width = 384
+pub const panel_width = 384
 const map_height = 72
 const chart_height = 72
 const column_pitch = panel_width + 32
@@ -42,7 +41,7 @@ fn scales_of(trials: [Trial]) -> Scales {
   for trial in trials {
     for outcome in trial.outcomes {
       :converged(solved) = outcome else continue
-      pressure = max(pressure, solved.peak())
+      pressure = max(pressure, solved.peak)
       half_width = max(half_width, solved.grid.half_width)
     }
   }
@@ -65,11 +64,13 @@ fn color(level: Int) -> Text {
 
 // Draws one path for each band, in which a run of equal cells is one rectangle. A cell is a whole
 // pixel, so that none is lost when the sheet is shown.
-fn map_of(solved: Contact, scales: Scales) -> Html {
+fn map_of(solved: Summary, scales: Scales) -> Html {
   share = solved.grid.half_width / scales.half_width
   half_height = (share * F64(map_height / 2)).round().to_int_clamped(1, map_height / 2)
   var outlines = List<Text>.filled(bands + 1, "")
-  for y, line in PressureMap(solved, panel_width, 2 * half_height).lines {
+  var line = List.filled(panel_width, 0.0)
+  for y in 0..2 * half_height {
+    solved.strips.fill_line(y, 2 * half_height, edit line)
     var x = 0
     levels = line.map(pressure => band(pressure, scales.darkest, bands))
     for run in levels.chunks_by(level => level) {
@@ -92,9 +93,11 @@ fn map_of(solved: Contact, scales: Scales) -> Html {
 }
 
 // Draws the highest pressure at each position along the roller.
-fn chart_of(solved: Contact, scales: Scales) -> Html {
+fn chart_of(solved: Summary, scales: Scales) -> Html {
   var outline = "M0 {chart_height}"
-  for x, peak in PressureMap(solved, panel_width, 1).lines[0] {
+  var peaks = List.filled(panel_width, 0.0)
+  solved.strips.fill_line(0, 1, edit peaks)
+  for x, peak in peaks {
     outline.add("V{(F64(chart_height) * (1.0 - peak / scales.pressure)).to_fixed(1)}H{x + 1}")
   }
 
@@ -107,9 +110,9 @@ fn chart_of(solved: Contact, scales: Scales) -> Html {
 fn panel(name: Str, outcome: Outcome, scales: Scales) -> Html {
   match outcome {
     :converged(solved) => {
-      caveats = caveat.all_for(solved).map(each => ", {each.label}").join("")
+      caveats = solved.caveats.map(each => ", {each.label}").join("")
       """
-        <text y="-6">{name}: {solved.peak().to_fixed(0)} MPa{caveats}</text>
+        <text y="-6">{name}: {solved.peak.to_fixed(0)} MPa{caveats}</text>
         {map_of(solved, scales)}
         <g transform="translate(0 {map_height + 6})">{chart_of(solved, scales)}</g>
         """

@@ -1,4 +1,4 @@
-import ./samples { contact_with, study_json }
+import ./samples { summary_with, study_json }
 
 test "the colors run from the palette's first to its last, and all differ" {
   expect color(1) == "#fff7bc" and color(bands) == "#100830"
@@ -7,22 +7,22 @@ test "the colors run from the palette's first to its last, and all differ" {
 
 test "a map is shaded on the sheet's scale, leaves clear patches bare, and is never too thin to see" {
   scales = Scales { pressure: 9000.0, darkest: 2000.0, half_width: 1000.0 }
-  drawn = map_of(contact_with([0.0, 500.0, 3000.0]), scales).text()
+  drawn = map_of(summary_with([0.0, 500.0, 3000.0]), scales).text()
   expect drawn.count("<path") == 2 and drawn.contains("translate(0 35)")
   expect drawn.contains("<path fill=\"{color(8)}\" d=\"M128 0h128v1h-128zM128 1h128v1h-128z\"")
   expect drawn.contains("<path fill=\"{color(32)}\" d=\"M256 0h128v1h-128zM256 1h128v1h-128z\"")
 }
 
 test "the colors end a little above the recommended profile's peak" {
-  trials = [9000.0, 1000.0].map(peak => Trial { outcomes: [:converged(contact_with([peak]))] })
+  trials = [9000.0, 1000.0].map(peak => Trial { outcomes: [:converged(summary_with([peak]))] })
   expect scales_of(trials) == Scales { pressure: 9000.0, darkest: 1250.0, half_width: 1.0 }
   expect scales_of(trials[..1]).darkest == 9000.0
 }
 
 test "the sheet has a panel for each case, marks the recommendation and escapes names" {
   given = study.parse(study_json.replace(`"log"`, `"<a> & b"`))
-  low: Outcome = :converged(contact_with([100.0]))
-  high: Outcome = :converged(contact_with([700.0]))
+  low: Outcome = :converged(summary_with([100.0]))
+  high: Outcome = :converged(summary_with([700.0]))
   sheet = svg(given, [
     Trial { outcomes: [low, :failed(:wider_than_roller)] },
     Trial { outcomes: [low, high] },

@@ -135,11 +135,11 @@ pub fn Influence.new(grid: Grid, modulus: F64) -> Influence {
   Influence { grid, precise }
 }
 
-// Works out each patch's deflection in mm, from all the pressures in MPa. Both are half grids.
-pub fn Influence.deflect(self, pressures: [F64], edit deflections: [F64]) {
-  require pressures.size == @grid.half_size(), deflections.size == pressures.size
+// Works out the deflections in mm from a half grid's pressures in MPa, and passes on each column's.
+pub fn Influence.deflect_columns(self, pressures: [F64], handle: fn(Size, [F64])) {
+  require pressures.size == @grid.half_size()
 
-  var scratch = @precise.new_scratch()
+  var scratch = @precise.new_scratch(), deflections = List.filled(@grid.rows, 0.0)
   for i in 0..@grid.half_columns {
     edit column = scratch.chunk(i, @precise.pitch())
     load(pressures.chunk(i, @grid.rows), edit column)
@@ -150,6 +150,12 @@ pub fn Influence.deflect(self, pressures: [F64], edit deflections: [F64]) {
   for i in 0..@grid.half_columns {
     edit column = scratch.chunk(i, @precise.pitch())
     @precise.transform.join_column(edit column)
-    unload(column, edit deflections.chunk(i, @grid.rows))
+    unload(column, edit deflections)
+    handle(i, deflections)
   }
+}
+
+// The same, into a half grid.
+pub fn Influence.deflect(self, pressures: [F64], edit deflections: [F64]) {
+  @deflect_columns(pressures, (i, column) => deflections.chunk(i, column.size).copy_from(column))
 }

@@ -38,7 +38,7 @@ fn refuse_to_overwrite(input: cli.FileOrDash, output: cli.File?) {
 fn run(options: Options) -> Bool {
   given = read_study(options.study)
   refuse_to_overwrite(options.study, options.svg)
-  trials = analysis.run(given)
+  trials = analysis.run(given, if options.svg is none { 0 } else { drawing.panel_width })
 
   // The files come first, since a closed pipe ends the program.
   if options.svg is some(file) {

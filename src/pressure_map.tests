@@ -17,20 +17,25 @@ test "a spike on one patch shows at full height, in just the cells that overlap 
   half[spike] = 500.0
   (row, outward) = (spike / half_columns, spike % half_columns)
   columns = [half_columns + outward, half_columns - 1 - outward]
-  lines = PressureMap(contact_with(half, half_columns), cells_along, cells_across).lines
+  solved = contact_with(half, half_columns)
+  strips = Strips(solved, 500.0, cells_along)
+  var lines = List.filled(cells_across, List.filled(cells_along, -1.0))
+  for across, edit line in lines { strips.fill_line(across, cells_across, edit line) }
+  drawn = text(solved, 500.0, cells_along, cells_across).lines().map(line => copy line)
   expect lines.any(line => line.has(500.0))
   for across in 0..cells_across {
     for along in 0..cells_along {
       has_spike = overlap(row, rows, along, cells_along)
         and columns.any(column => overlap(column, 2 * half_columns, across, cells_across))
       expect lines[across][along] == if has_spike { 500.0 } else { 1.0 }
+      expect drawn[across + 1][along + 1] == if has_spike { '@' } else { '.' }
     }
   }
 }
 
 test "only a clear cell is blank, and the peak has the darkest shade" {
   solved = contact_with([0.0, 0.0, 1e-9, 0.0, 450.0, 150.0, 900.0, 0.0], half_columns: 2)
-  expect text(solved, cells_along: 8, cells_across: 4) == """
+  expect text(solved, 900.0, cells_along: 8, cells_across: 4) == """
     +--------+
     |    ::  |
     |  ..++@@|

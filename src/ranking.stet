@@ -9,12 +9,10 @@ spec fn has_converged(trial: Trial) -> Bool {
   trial.outcomes.size > 0 and every outcome in trial.outcomes { outcome is :converged(_) }
 }
 
-// No patch, under any load case, has more pressure than `limit`.
+// No load case has a higher peak than `limit`.
 spec fn stays_under(trial: Trial, limit: F64) -> Bool {
   every outcome in trial.outcomes {
-    if outcome is :converged(solved) {
-      every pressure in solved.pressures { pressure <= limit }
-    }
+    if outcome is :converged(solved) { solved.peak <= limit }
   }
 }
 
@@ -25,22 +23,21 @@ pub fn worst_case(trial: Trial) -> Worst? {
   claim if result is some(worst) {
     worst.load_case < trial.outcomes.size
       and trial.outcomes[worst.load_case] is :converged(solved)
-      and (worst.peak == 0.0 or any pressure in solved.pressures { pressure == worst.peak })
+      and solved.peak == worst.peak
   }
 
   var worst: Worst? = none
   for load_case, outcome in trial.outcomes {
     invariant if worst is some(so_far) {
       every i in 0..load_case {
-        trial.outcomes[i] is :converged(earlier)
-          and every pressure in earlier.pressures { pressure <= so_far.peak }
+        trial.outcomes[i] is :converged(earlier) and earlier.peak <= so_far.peak
       }
     } else {
       load_case == 0
     }
 
     :converged(solved) = outcome else return none
-    peak = solved.peak()
+    peak = solved.peak
     if worst is some(so_far) and so_far.peak >= peak { continue }
     worst = Worst { load_case, peak }
   }

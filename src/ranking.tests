@@ -1,12 +1,12 @@
 import ./analysis { Outcome }
-import ./samples { contact_with }
+import ./samples { summary_with }
 
 // Makes a trial with these peaks, where none is a load case that failed.
 fn trial_of(peaks: [Int?]) -> Trial {
   Trial {
     outcomes: peaks.map(peak => {
       if peak is some(mpa) {
-        Outcome.converged(contact_with([F64(mpa)]))
+        Outcome.converged(summary_with([F64(mpa)]))
       } else {
         Outcome.failed(:wider_than_roller)
       }

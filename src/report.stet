@@ -3,7 +3,6 @@
 import unicode
 import ./analysis { Failure, Outcome, Trial }
 import ./caveat { Caveat }
-import ./pressure_map
 import ./ranking
 import ./study { LoadCase, Study }
 
@@ -18,7 +17,7 @@ pub fn describe_failure(failure: Failure) -> Text {
 fn caveats_of(trial: Trial) -> List<Caveat> {
   Caveat.all.filter(
     wanted => trial.outcomes.any(
-      outcome => outcome is :converged(solved) and caveat.all_for(solved).has(wanted)
+      outcome => outcome is :converged(solved) and solved.caveats.has(wanted)
     )
   )
 }
@@ -29,13 +28,13 @@ fn case_row(load_case: LoadCase, outcome: Outcome) -> List<Text> {
   given: List<Text> = [load_case.name, "{load_case.load_kn}", "{load_case.misalignment_mrad}"]
   found: List<Text> = match outcome {
     :converged(solved) => [
-      solved.peak().to_fixed(0),
-      solved.peak_position().to_fixed(1),
+      solved.peak.to_fixed(0),
+      solved.peak_position.to_fixed(1),
       solved.width().to_fixed(2),
       (1000.0 * solved.approach).to_fixed(1),
-      "{solved.count(:touching)}",
-      "{solved.count(:clear)}",
-      labels(caveat.all_for(solved)),
+      "{solved.touching}",
+      "{solved.clear}",
+      labels(solved.caveats),
     ]
     :failed(failure) => List<Text>.filled(6, "-") + [describe_failure(failure)]
   }
@@ -94,9 +93,7 @@ pub fn text(study: Study, trials: [Trial]) -> Text {
     out.add("== {study.profiles[i].name} ==\n{cases_table(study.load_cases, trial)}\n")
     if ranking.worst_case(trial) is some(worst)
         and trial.outcomes[worst.load_case] is :converged(solved) {
-      out.add(
-        "Worst case, {study.load_cases[worst.load_case].name}:\n{pressure_map.text(solved)}\n"
-      )
+      out.add("Worst case, {study.load_cases[worst.load_case].name}:\n{solved.terminal_map}\n")
     }
   }
 

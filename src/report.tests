@@ -1,6 +1,7 @@
-import ./samples { contact_with, study_json }
+import ./pressure_map
+import ./samples { contact_with, study_json, summary_with }
 
-fn converged(half: [F64]) -> Outcome { :converged(contact_with(half)) }
+fn converged(half: [F64]) -> Outcome { :converged(summary_with(half)) }
 
 test "the report lists each case, and ranks a failed profile last" {
   trials = [
@@ -22,7 +23,7 @@ test "the report lists each case, and ranks a failed profile last" {
     gust         90   0.4  1200  1.0   2.00       0.0         4        2  edge peak, coarse
 
     Worst case, gust:
-    {pressure_map.text(contact_with([0.0, 10.0, 1200.4]))}
+    {pressure_map.text(contact_with([0.0, 10.0, 1200.4]), 1200.4)}
     == Ranking ==
     profile   worst peak  load case
     log         1200 MPa  gust       edge peak, spike, coarse

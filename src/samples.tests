@@ -2,8 +2,10 @@
 import math
 import ./bearing { Bearing, Material, Raceway, RacewayShape, Roller }
 import ./contact { Contact }
+import ./drawing
 import ./grid { Grid }
 import ./influence { Influence }
+import ./summary { Summary }
 
 pub const steel = Material { youngs_modulus_gpa: 210.0, poisson_ratio: 0.3 }
 pub const steel_on_steel_mpa = 210_000.0 / (2.0 * 0.91)
@@ -16,6 +18,16 @@ pub fn bearing_on(shape: RacewayShape) -> Bearing {
   }
 }
 
+// Checks pressures against any separations. Both are half grids.
+pub fn check_on(influence: Influence, separations: [F64], load: F64, half: [F64]) -> Contact {
+  contact.check(
+    influence,
+    load,
+    half,
+    (column, edit out) => out.copy_from(separations.chunk(column, influence.grid.rows)),
+  )
+}
+
 // Makes a contact with exactly these pressures, row by row from the center line outward, by
 // shaping the surfaces to suit them. Each patch is 1 mm square.
 pub fn contact_with(by_rows: [F64], half_columns: Int = 1) -> Contact {
@@ -26,9 +38,13 @@ pub fn contact_with(by_rows: [F64], half_columns: Int = 1) -> Contact {
   var deflections = List.filled(half.size, 0.0)
   influence.deflect(half, edit deflections)
   separations = deflections.map(deflection => -deflection)
-  contact.check(influence, separations, 2.0 * math.sum(half), half) catch flaw {
+  check_on(influence, separations, 2.0 * math.sum(half), half) catch flaw {
     panic("the sample contact isn't valid: {flaw}")
   }
+}
+
+pub fn summary_with(by_rows: [F64]) -> Summary {
+  Summary(contact_with(by_rows), drawing.panel_width)
 }
 
 // A study whose grid is coarse enough for quick tests.

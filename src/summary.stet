@@ -1,0 +1,60 @@
+// What's kept of a contact for the ranking, the report and the sheet. A study has too many cases to
+// keep every patch's pressure.
+import ./caveat { Caveat }
+import ./contact { Contact, Pressure }
+import ./grid { Grid }
+import ./pressure_map { Strips }
+
+// `load` is in N, and the lengths are in mm.
+pub type Summary {
+  pub readonly grid: Grid,
+  pub readonly load: F64,
+  // How far the two bodies have moved together.
+  pub readonly approach: F64,
+  pub readonly peak: Pressure,
+  // How far the peak is from the middle of the roller.
+  pub readonly peak_position: F64,
+  // How many columns the contact reaches out from the center line, where it's widest.
+  pub readonly reach: Size,
+  pub readonly touching: Size,
+  pub readonly clear: Size,
+  pub readonly caveats: List<Caveat>,
+  pub readonly terminal_map: Text,
+  pub readonly strips: Strips,
+}
+
+// `map_cells` is how many cells long the sheet's maps are, or 0 if there's no sheet.
+pub fn Summary.new(solved: Contact, map_cells: Size) -> Summary {
+  claim identical(result.load, solved.load)
+
+  // The peak is the highest pressure on any patch.
+  tested claim every pressure in solved.pressures { pressure <= result.peak }
+  tested claim result.peak == 0.0 or any pressure in solved.pressures { pressure == result.peak }
+
+  // Every patch is counted once, as touching if it has pressure and otherwise as clear.
+  tested claim result.touching == 2 * solved.pressures.count(pressure => pressure > 0.0)
+  tested claim result.clear == 2 * solved.pressures.count(pressure => pressure == 0.0)
+  tested claim result.touching + result.clear == solved.grid.rows * 2 * solved.grid.half_columns
+
+  grid = solved.grid
+  row_peaks = solved.row_peaks(0, grid.half_columns)
+  peak = contact.highest(row_peaks)
+  reach = solved.reach()
+  touching = solved.touching()
+  Summary {
+    grid,
+    load: solved.load,
+    approach: solved.approach,
+    peak,
+    peak_position: grid.along(row_peaks.find(peak) else panic("a grid has at least one row")),
+    reach,
+    touching,
+    clear: grid.patch_count() - touching,
+    caveats: caveat.all_for(row_peaks, reach),
+    terminal_map: pressure_map.text(solved, peak),
+    strips: Strips(solved, peak, map_cells),
+  }
+}
+
+// Returns the contact's greatest width, in mm.
+pub fn Summary.width(self) -> F64 { 2.0 * F64(@reach) * @grid.patch_width() }
