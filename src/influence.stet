@@ -5,7 +5,7 @@
 // and the columns are transformed back.
 import ./fourier { Complex, Transform, get, put }
 import ./grid { Grid }
-import ./half_space
+import ./half_space { Coefficients }
 import ./lanes { Doubles, Lanes, lanes_by, repeated }
 
 // Columns are mixed in squares of this many, whose gains fit in registers.
@@ -80,10 +80,10 @@ simd fn Kernel.mix_columns(self, edit scratch: [Lanes<T, n>], loaded: Size) {
   }
 }
 
-simd fn Kernel.set_gains(edit self, offset: Size, split: [Lanes<T, n>], own: T) {
+simd fn Kernel.set_gains(edit self, offset: Size, split: [Lanes<T, n>], own: T, unit: T) {
   // The coefficients only reach one way along the roller. Their reflection adds the conjugate, and
   // row 0 is in both. The division makes up for the doubling in each join.
-  scale = repeated<T, n>(T(1) / T(@transform.vectors * n))
+  scale = repeated<T, n>(unit / T(@transform.vectors * n))
   for pair in 0..@transform.vectors / 2 {
     (low, high) = @transform.split_pair(pair, (get(split, 2 * pair), get(split, 2 * pair + 1)))
     @gains[4 * pair * @columns + offset] = (low.re + low.re - repeated<T, n>(own)) * scale
@@ -125,11 +125,13 @@ pub fn Influence.new(grid: Grid, modulus: F64) -> Influence {
   gains = List.filled(transform.vectors * 2 * columns, repeated<F64, 8>(0.0))
   var precise = Kernel { transform, columns, gains }
   var column = List.filled(precise.pitch(), repeated<F64, 8>(0.0))
-  coefficients = half_space.coefficients(grid, modulus)
+  coefficients = Coefficients(grid, frequencies, modulus)
+  var deflections = List.filled(frequencies, 0.0)
   for offset in 0..grid.columns() {
-    load(List.filled_by(grid.rows, row => coefficients[row * grid.columns() + offset]), edit column)
+    coefficients.fill(offset, edit deflections)
+    load(deflections, edit column)
     precise.transform.split_column(edit column)
-    precise.set_gains(offset, column, coefficients[offset])
+    precise.set_gains(offset, column, deflections[0], coefficients.unit)
   }
 
   Influence { grid, precise }
