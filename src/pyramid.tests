@@ -1,0 +1,57 @@
+import random
+
+type Rows = Int where 1 <= it <= 150
+
+// Every lane is filled, so that one which isn't a row would show if it were read.
+fn random_column(levels: [Level], seed: u64) -> List<Singles> {
+  var rng = random.new(seed)
+  var column = List.filled(levels[levels.size - 1].end(), repeated<F32, 16>(0.0))
+  for edit values in column {
+    for k in 0..16 { values.at[k] = F32(rng.float()) }
+  }
+
+  column
+}
+
+fn Level.row(self, column: [Singles], row: Int) -> F32 {
+  inside = row.clamp(0, @rows - 1)
+  column[@start + inside / 16].at[inside % 16]
+}
+
+test "each coarser row is a weighted mean of four" (rows: Rows, seed: u64) {
+  levels = levels_for(rows)
+  var column = random_column(levels, seed)
+  coarsen(levels, edit column)
+  for i in 1..levels.size {
+    for row in 0..levels[i].rows {
+      [a, b, c, d] =
+        [-1, 0, 1, 2].map(by => levels[i - 1].row(column, 2 * row + by)) else panic("four")
+      expect levels[i].row(column, row).is_near((a + 3.0 * (b + c) + d) / 8.0, 1e-6)
+    }
+  }
+}
+
+test "refining adds straight lines through the coarser rows" (rows: Rows, seed: u64) {
+  levels = levels_for(rows)
+  before = random_column(levels, seed)
+  var column = copy before
+  refine(levels, edit column)
+  for i in 1..levels.size {
+    (fine, coarse) = (levels[i - 1], levels[i])
+    for row in 0..fine.rows {
+      line =
+        0.75 * coarse.row(column, row / 2) + 0.25 * coarse.row(column, row / 2 + 2 * (row % 2) - 1)
+      expect fine.row(column, row).is_near(fine.row(before, row) + line, 1e-5)
+    }
+  }
+}
+
+test "smoothing adds a weighted mean of three" (rows: Rows, seed: u64) {
+  level = levels_for(rows)[0]
+  var more = random_column([level], seed), sums = List.filled(level.vectors, repeated<F32, 16>(1.0))
+  add_smoothed(edit more, rows, edit sums)
+  for row in 0..rows {
+    mean = (level.row(more, row - 1) + 2.0 * level.row(more, row) + level.row(more, row + 1)) / 4.0
+    expect level.row(sums, row).is_near(1.0 + mean, 1e-6)
+  }
+}
