@@ -189,3 +189,12 @@ pub inline fn Transform.join_pair(self, pair: Size, values: Pair<T, n>) -> Pair<
 
   (low, high)
 }
+
+// Returns the vector and the lane where `split_pair` leaves the frequency that turns by
+// (step + 1/2) pi / m from each row to the next, in one direction or the other.
+pub fn Transform.place_of(self, step: Size) -> (Int, Int) {
+  m = @vectors * n
+  turns = if step % 2 == 0 { step / 2 } else { m - (step + 1) / 2 }
+  leaf = Int(u64(turns).reverse_bits() >> (64 - Int(u64(m).trailing_zeros())))
+  (leaf / (2 * n) * 2 + leaf % 2, leaf / 2 % n)
+}

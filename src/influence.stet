@@ -3,6 +3,7 @@
 // Influence depends only on the offset between two patches, so along the roller it's a convolution.
 // Each column is transformed, each frequency then has a small real matrix that mixes its columns,
 // and the columns are transformed back.
+import math { pi }
 import ./fourier { Complex, Transform, get, put }
 import ./grid { Grid }
 import ./half_space { Coefficients }
@@ -115,7 +116,15 @@ simd fn unload(column: [Doubles], edit values: [F64]) {
   for row in 8 * whole..values.size { values[row] = column[2 * whole].at[row - 8 * whole] }
 }
 
-pub type Influence { pub readonly grid: Grid, precise: Kernel<F64, 8> }
+pub type Influence {
+  pub readonly grid: Grid,
+  // The deflection in mm that 1 MPa causes on its own patch.
+  pub readonly compliance: F64,
+  // As a share of that, the deflection at each offset across its own row and the next.
+  pub readonly own_row: List<F64>,
+  pub readonly next_row: List<F64>,
+  precise: Kernel<F64, 8>,
+}
 
 // `modulus` is the two bodies' combined stiffness, in MPa.
 pub fn Influence.new(grid: Grid, modulus: F64) -> Influence {
@@ -127,14 +136,40 @@ pub fn Influence.new(grid: Grid, modulus: F64) -> Influence {
   var column = List.filled(precise.pitch(), repeated<F64, 8>(0.0))
   coefficients = Coefficients(grid, frequencies, modulus)
   var deflections = List.filled(frequencies, 0.0)
+  var own_row = List<F64>(), next_row = List<F64>()
   for offset in 0..grid.columns() {
     coefficients.fill(offset, edit deflections)
+    own_row.push(deflections[0])
+    next_row.push(deflections[1])
     load(deflections, edit column)
     precise.transform.split_column(edit column)
     precise.set_gains(offset, column, deflections[0], coefficients.unit)
   }
 
-  Influence { grid, precise }
+  own = own_row[0]
+  Influence {
+    grid,
+    compliance: own * coefficients.unit,
+    own_row: own_row.map(deflection => deflection / own),
+    next_row: next_row.map(deflection => deflection / own),
+    precise,
+  }
+}
+
+// The influence of a wave of pressure that turns by `angle` from each row to the next, at each
+// offset between two columns, as a share of `compliance`.
+pub data Spectrum { angle: F64, by_offset: List<F64> }
+
+// Returns the spectrum at the transform's nearest frequency to an angle from 0 to pi.
+pub fn Influence.spectrum_near(self, angle: F64) -> Spectrum {
+  frequencies = 8 * @precise.transform.vectors
+  step = (angle / pi * F64(frequencies)).floor().to_int_clamped(0, frequencies - 1)
+  (vector, lane) = @precise.transform.place_of(step)
+  gains = @precise.gains.chunk(vector, 2 * @precise.columns)[..@grid.columns()]
+  Spectrum {
+    angle: pi * (F64(step) + 0.5) / F64(frequencies),
+    by_offset: gains.map(gain => gain.at[lane] * F64(frequencies) / @compliance),
+  }
 }
 
 // Works out the deflections in mm from a half grid's pressures in MPa, and passes on each column's.

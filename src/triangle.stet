@@ -4,7 +4,7 @@ import math
 // A lower triangular matrix W, row by row. For a symmetric matrix K, the inverse of K is W's
 // transpose times W, and that holds for their first rows and columns alone too. So one triangle
 // serves a contact of any width.
-pub type Triangle { pub readonly size: Size, entries: List<F64> }
+pub type Triangle { pub readonly size: Size, pub readonly entries: List<F64> }
 
 // Row i has i + 1 entries.
 pub fn Triangle.row(self, i: Size) -> [F64] { @entries[i * (i + 1) / 2..][..i + 1] }
