@@ -6,7 +6,7 @@
 //
 // A column is a slice of vectors in which real and imaginary parts take turns.
 import math { pi }
-import ./lanes { Lanes, lanes_by, repeated, unzip, zip }
+import ./lanes { Lanes, lane_levels, lanes_by, repeated, unzip, zip }
 
 pub data Complex<T: Float + Ordered, n> { re: Lanes<T, n>, im: Lanes<T, n> }
 
@@ -71,8 +71,6 @@ pub type Transform<T: Float + Ordered, n> {
   // For each pair of vectors, the roots of each level that splits a vector.
   lane_roots: List<Complex<T, n>>,
 }
-
-inline fn lane_levels<n>() -> Int { Int(u64(n).trailing_zeros()) }
 
 // `roots` are the splitting roots for the column's length.
 pub fn transform_for<T: Float + Ordered, n>(roots: [Root<F64>]) -> Transform<T, n> {

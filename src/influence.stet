@@ -7,7 +7,7 @@ import math { pi }
 import ./fourier { Complex, Transform, get, put }
 import ./grid { Grid }
 import ./half_space { Coefficients }
-import ./lanes { Doubles, Lanes, lanes_by, repeated }
+import ./lanes { Doubles, Lanes, Singles, lanes_by, narrowed, repeated }
 
 // Columns are mixed in squares of this many, whose gains fit in registers.
 const block = 4
@@ -15,17 +15,44 @@ const block = 4
 // The influence on one grid, at one precision.
 pub type Kernel<T: Float + Ordered, n> {
   transform: Transform<T, n>,
-  columns: Size,  // The half grid's, rounded up to whole blocks.
+  half_columns: Size,
+  columns: Size,  // That many, rounded up to whole blocks.
   // Each vector of frequencies has 2 * columns gains, one for each offset between two columns.
   gains: List<Lanes<T, n>>,
 }
 
-// How many vectors apart the columns are in scratch space. The odd one keeps a row's vectors from
-// competing for one place in the cache.
+// How many vectors apart the columns have to be in scratch space. The odd one keeps a row's vectors
+// from competing for one place in the cache.
 pub fn Kernel.pitch(self) -> Size { 2 * @transform.vectors + 1 }
 
 pub fn Kernel.new_scratch(self) -> List<Lanes<T, n>> {
-  List.filled(@columns * @pitch(), repeated<T, n>(T(0)))
+  List.filled(@half_columns * @pitch(), repeated<T, n>(T(0)))
+}
+
+// Works out the deflections from the pressures on the first `loaded` columns. `scratch` has an
+// equal part for each column. `load` puts a column's pressures into its part as complex vectors,
+// and returns how many. `unload` is given every part, whose real vectors are then the deflections.
+pub inline fn Kernel.convolve(
+  self,
+  edit scratch: [Lanes<T, n>],
+  loaded: Size,
+  load: fn(Size, edit [Lanes<T, n>]) -> Size,
+  unload: fn(Size, [Lanes<T, n>]),
+) {
+  pitch = scratch.size / @half_columns
+  for i in 0..loaded {
+    edit column = scratch[i * pitch..][..2 * @transform.vectors]
+    filled = load(i, edit column)
+    column[2 * filled..].fill(repeated<T, n>(T(0)))
+    @transform.split_column(edit column)
+  }
+
+  @mix_columns(edit scratch, loaded)
+  for i in 0..@half_columns {
+    edit column = scratch[i * pitch..][..2 * @transform.vectors]
+    @transform.join_column(edit column)
+    unload(i, column)
+  }
 }
 
 // Applies the matrices of one vector of frequencies. A column reaches another both directly and
@@ -59,7 +86,7 @@ simd fn mix<T: Float + Ordered, n>(
 // the transform back. It takes a pair of vectors from each at a time, which all fit in the cache.
 simd fn Kernel.mix_columns(self, edit scratch: [Lanes<T, n>], loaded: Size) {
   zero = repeated<T, n>(T(0))
-  pitch = @pitch()
+  pitch = scratch.size / @half_columns
   var lows = List.filled(2 * loaded.round_up(block), zero), highs = copy lows
   var mixed_lows = List.filled(2 * @columns, zero), mixed_highs = copy mixed_lows
   for pair in 0..@transform.vectors / 2 {
@@ -72,7 +99,7 @@ simd fn Kernel.mix_columns(self, edit scratch: [Lanes<T, n>], loaded: Size) {
 
     mix(@gains.chunk(2 * pair, 2 * @columns), lows, edit mixed_lows)
     mix(@gains.chunk(2 * pair + 1, 2 * @columns), highs, edit mixed_highs)
-    for column in 0..@columns {
+    for column in 0..@half_columns {
       (low, high) = @transform.join_pair(pair, (get(mixed_lows, column), get(mixed_highs, column)))
       edit values = scratch[column * pitch + 4 * pair..][..4]
       put(edit values, 0, low)
@@ -92,8 +119,26 @@ simd fn Kernel.set_gains(edit self, offset: Size, split: [Lanes<T, n>], own: T, 
   }
 }
 
-// Fills a column with real values, and then zeros.
-simd fn load(values: [F64], edit column: [Doubles]) {
+// A pair of single vectors holds the frequencies of two pairs of double ones.
+simd fn in_single_precision(
+  precise: Kernel<F64, 8>,
+  take transform: Transform<F32, 16>,
+  scale: F64,
+) -> Kernel<F32, 16> {
+  offsets = 2 * precise.columns
+  var gains = List<Singles>()
+  gains.reserve(transform.vectors * offsets)
+  for vector in 0..transform.vectors {
+    first = precise.gains.chunk(2 * vector - vector % 2, offsets)
+    second = precise.gains.chunk(2 * vector - vector % 2 + 2, offsets)
+    for i in 0..offsets { gains.push(narrowed(first[i] * scale, second[i] * scale)) }
+  }
+
+  Kernel { transform, half_columns: precise.half_columns, columns: precise.columns, gains }
+}
+
+// Puts real values into a column, and returns how many vectors they take.
+simd fn load(values: [F64], edit column: [Doubles]) -> Size {
   zero = repeated<F64, 8>(0.0)
   whole = values.size / 8
   for i in 0..whole {
@@ -101,8 +146,11 @@ simd fn load(values: [F64], edit column: [Doubles]) {
     put(edit column, i, Complex { re: lanes_by<F64, 8>(k => part[k]), im: zero })
   }
 
-  column[2 * whole..].fill(zero)
-  for k, value in values[8 * whole..] { column[2 * whole].at[k] = value }
+  rest = values[8 * whole..]
+  if rest.is_empty() { return whole }
+  put(edit column, whole, Complex { re: zero, im: zero })
+  for k, value in rest { column[2 * whole].at[k] = value }
+  whole + 1
 }
 
 simd fn unload(column: [Doubles], edit values: [F64]) {
@@ -123,16 +171,20 @@ pub type Influence {
   // As a share of that, the deflection at each offset across its own row and the next.
   pub readonly own_row: List<F64>,
   pub readonly next_row: List<F64>,
-  precise: Kernel<F64, 8>,
+  // This takes MPa and gives mm.
+  pub readonly precise: Kernel<F64, 8>,
+  // This gives multiples of `compliance`.
+  pub readonly quick: Kernel<F32, 16>,
 }
 
 // `modulus` is the two bodies' combined stiffness, in MPa.
 pub fn Influence.new(grid: Grid, modulus: F64) -> Influence {
   frequencies = max(1 << Int(u64(grid.rows - 1).bit_width()), 32)
-  transform = fourier.transform_for<F64, 8>(fourier.splitting_roots(frequencies))
+  roots = fourier.splitting_roots(frequencies)
+  transform = fourier.transform_for<F64, 8>(roots)
   columns = grid.half_columns.round_up(block)
   gains = List.filled(transform.vectors * 2 * columns, repeated<F64, 8>(0.0))
-  var precise = Kernel { transform, columns, gains }
+  var precise = Kernel { transform, half_columns: grid.half_columns, columns, gains }
   var column = List.filled(precise.pitch(), repeated<F64, 8>(0.0))
   coefficients = Coefficients(grid, frequencies, modulus)
   var deflections = List.filled(frequencies, 0.0)
@@ -141,7 +193,7 @@ pub fn Influence.new(grid: Grid, modulus: F64) -> Influence {
     coefficients.fill(offset, edit deflections)
     own_row.push(deflections[0])
     next_row.push(deflections[1])
-    load(deflections, edit column)
+    _ = load(deflections, edit column)
     precise.transform.split_column(edit column)
     precise.set_gains(offset, column, deflections[0], coefficients.unit)
   }
@@ -152,6 +204,11 @@ pub fn Influence.new(grid: Grid, modulus: F64) -> Influence {
     compliance: own * coefficients.unit,
     own_row: own_row.map(deflection => deflection / own),
     next_row: next_row.map(deflection => deflection / own),
+    quick: in_single_precision(
+      precise,
+      fourier.transform_for<F32, 16>(roots),
+      1.0 / (own * coefficients.unit),
+    ),
     precise,
   }
 }
@@ -177,19 +234,15 @@ pub fn Influence.deflect_columns(self, pressures: [F64], handle: fn(Size, [F64])
   require pressures.size == @grid.half_size()
 
   var scratch = @precise.new_scratch(), deflections = List.filled(@grid.rows, 0.0)
-  for i in 0..@grid.half_columns {
-    edit column = scratch.chunk(i, @precise.pitch())
-    load(pressures.chunk(i, @grid.rows), edit column)
-    @precise.transform.split_column(edit column)
-  }
-
-  @precise.mix_columns(edit scratch, @grid.half_columns)
-  for i in 0..@grid.half_columns {
-    edit column = scratch.chunk(i, @precise.pitch())
-    @precise.transform.join_column(edit column)
-    unload(column, edit deflections)
-    handle(i, deflections)
-  }
+  @precise.convolve(
+    edit scratch,
+    @grid.half_columns,
+    (i, edit column) => load(pressures.chunk(i, @grid.rows), edit column),
+    (i, column) => {
+      unload(column, edit deflections)
+      handle(i, deflections)
+    },
+  )
 }
 
 // The same, into a half grid.

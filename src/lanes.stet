@@ -22,6 +22,32 @@ pub inline fn Lanes.mul_add(self, factor: Lanes<T, n>, plus: Lanes<T, n>) -> Lan
   lanes_by<T, n>(k => @at[k].mul_add(factor.at[k], plus.at[k]))
 }
 
+pub inline fn Lanes.sqrt(self) -> Lanes<T, n> { lanes_by<T, n>(k => @at[k].sqrt()) }
+
+// Returns `then` in the lanes where `a` is above `b`, and `otherwise` in the rest.
+pub inline fn where_above(a: Singles, b: Singles, then: Singles, otherwise: Singles) -> Singles {
+  lanes_by<F32, 16>(k => if a.at[k] > b.at[k] { then.at[k] } else { otherwise.at[k] })
+}
+
+// Adds up the lanes, by folding the vector in half until one is left.
+pub inline fn Lanes.sum(self) -> F64 {
+  var folded = self
+  for level in 1..=lane_levels<n>() { folded += lanes_by<T, n>(k => folded.at[k ^ (n >> level)]) }
+
+  F64(folded.at[0])
+}
+
+// How many times a vector can be halved.
+pub inline fn lane_levels<n>() -> Int { Int(u64(n).trailing_zeros()) }
+
+pub inline fn widened(values: Singles) -> (Doubles, Doubles) {
+  (lanes_by<F64, 8>(k => F64(values.at[k])), lanes_by<F64, 8>(k => F64(values.at[8 + k])))
+}
+
+pub inline fn narrowed(first: Doubles, second: Doubles) -> Singles {
+  lanes_by<F32, 16>(k => if k < 8 { F32(first.at[k]) } else { F32(second.at[k - 8]) })
+}
+
 // Returns a0, b0, a1, b1 and so on, as two vectors.
 pub inline fn zip<T: Float + Ordered, n>(
   a: Lanes<T, n>,

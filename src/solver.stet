@@ -5,7 +5,7 @@ import math
 import ./influence { Influence }
 
 // The search stops when the gaps' errors, as a root sum of squares, are this share of the approach.
-const target_error = 1e-7
+pub const target_error = 1e-7
 
 pub data Proposal { pressures: List<F64>, iterations: Size }
 
