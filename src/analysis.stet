@@ -3,10 +3,14 @@ import parallel
 import ./bearing { Bearing }
 import ./contact { Contact, Flaw }
 import ./grid { Count, Grid }
+import ./guess { Guess }
 import ./influence { Influence }
+import ./preconditioner { Preconditioner }
 import ./profile { Shape }
-import ./solver
+import ./search { Search }
+import ./solver { Proposal }
 import ./summary { Summary }
+import ./surface { Surface }
 import ./study { LoadCase, Settings, Study }
 
 // A quick solution with this many columns on each side finds out how wide the real grid should be.
@@ -22,91 +26,234 @@ pub type Outcome = converged(Summary) | failed(Failure)
 // One profile's outcomes, in the order of the study's load cases.
 pub data Trial { outcomes: List<Outcome> }
 
-data Problem { bearing: Bearing, shape: Shape, load_case: LoadCase, settings: Settings }
+// A search that takes more steps than this is probably stuck, and the plain solver will be sooner.
+const most_steps = 200
 
-// Returns how far apart the undeformed surfaces are, over the half grid.
-fn Problem.separations(self, grid: Grid) -> List<F64> {
+// What a search needs for one grid. Cases with the same load often come to the same grid.
+data Tables { influence: Influence, steering: Preconditioner? }
+
+fn Tables.new(grid: Grid, bearing: Bearing) -> Tables {
+  influence = Influence(grid, bearing.modulus())
+  Tables { steering: preconditioner.for_influence(influence), influence }
+}
+
+// The grid that a case is to be solved on next, and what its last grid suggests.
+data Plan { grid: Grid, is_scout: Bool, start: Guess? }
+
+type Progress<T> = next(Plan) | solved(T)
+
+// `drops` is the profile at each row, in mm.
+data Problem { bearing: Bearing, drops: [F64], load_case: read LoadCase, settings: Settings }
+
+fn drops_of(shape: Shape, bearing: Bearing, rows: Count) -> List<F64> {
+  grid = Grid { rows, half_columns: 1, length: bearing.roller.length_mm, half_width: 1.0 }
+  List.filled_by(rows, row => shape.drop(bearing, grid.along(row)))
+}
+
+simd fn Problem.surface(self, grid: Grid) -> Surface {
   slope = @load_case.misalignment_mrad / 1000.0
-  radius = @bearing.radius()
-  var separations = List<F64>()
-  center_line = List.filled_by(
-    grid.rows,
-    row => @shape.drop(@bearing, grid.along(row)) - slope * grid.along(row),
-  )
-  for column in grid.half_columns..grid.columns() {
-    rise = grid.across(column).powi(2) / (2.0 * radius)
-    for separation in center_line { separations.push(separation + rise) }
-  }
-
-  separations
+  var center_line = copy @drops
+  for row, edit separation in center_line { separation -= slope * grid.along(row) }
+  Surface { center_line, radius: @bearing.radius() }
 }
 
-fn Problem.solve_on(self, grid: Grid) -> Contact {
-  influence = Influence(grid, @bearing.modulus())
-  separations = @separations(grid)
-  load = @load_case.load()
-  half_total = load / 2.0 / grid.patch_area()
-  proposal = solver.solve(influence, separations, half_total, @settings.max_iterations)
-  contact.check(
-    influence,
-    load,
-    proposal.pressures,
-    (column, edit out) => out.copy_from(separations.chunk(column, grid.rows)),
-  ) catch flaw {
-    fail Failure.unsolved(flaw, iterations: proposal.iterations)
+fn Problem.even_half_width(self) -> F64 { @bearing.even_half_width(@load_case.load()) }
+
+fn Problem.grid(self, half_columns: Count, half_width: F64) -> Grid {
+  Grid {
+    rows: @settings.patches_along,
+    half_columns,
+    length: @bearing.roller.length_mm,
+    half_width: min(half_width, @bearing.roller.diameter_mm / 2.0),
   }
 }
 
-// Widens the grid until its outermost columns are clear. Otherwise its sides would cut the contact
-// off, and make false peaks there.
-fn Problem.solve_fitted(self, half_columns: Count, first_half_width: F64) -> Contact {
-  roller_radius = @bearing.roller.diameter_mm / 2.0
-  var half_width = first_half_width
-  loop {
-    solved = @solve_on(Grid {
-      rows: @settings.patches_along,
-      half_columns,
-      length: @bearing.roller.length_mm,
-      half_width: min(half_width, roller_radius),
-    })
-
-    if solved.reach() < half_columns { return solved }
-    if half_width >= roller_radius { fail Failure.wider_than_roller }
-    half_width *= widening
-  }
+fn Problem.first_plan(self) -> Plan {
+  grid = @grid(scouting_half_columns, widening * @even_half_width())
+  Plan { grid, is_scout: true, start: none }
 }
 
-// The scout has to converge too. If it didn't, the real grid could be far too wide, and the few
-// patches that touched would average the peak away.
-fn Problem.solve(self) -> Contact {
-  even_half_width = @bearing.even_half_width(@load_case.load())
-  scout = @solve_fitted(scouting_half_columns, widening * even_half_width)
+// Returns the grid that follows one on which the contact reached out this many columns, or none if
+// that was the last. A grid is widened until its outermost columns are clear. Otherwise its sides
+// would cut the contact off, and make false peaks there.
+fn Problem.plan_after(self, plan: Plan, reach: Size, take start: Guess?) -> Plan? {
+  last = plan.grid
+  if reach == last.half_columns {
+    if last.half_width >= @bearing.roller.diameter_mm / 2.0 { fail Failure.wider_than_roller }
+    return Plan {
+      grid: @grid(last.half_columns, widening * last.half_width),
+      is_scout: plan.is_scout,
+      start,
+    }
+  }
+
+  if not plan.is_scout { return none }
 
   // The contact ends before the center of the first clear column. Leave one column beyond that.
-  reach = (F64(scout.reach()) + 0.5) * scout.grid.patch_width()
+  edge = (F64(reach) + 0.5) * last.patch_width()
   half_columns = @settings.patches_across / 2
-  @solve_fitted(half_columns, reach * F64(half_columns) / F64(half_columns - 1))
+  Plan {
+    grid: @grid(half_columns, edge * F64(half_columns) / F64(half_columns - 1)),
+    is_scout: false,
+    start,
+  }
 }
 
-fn Problem.outcome(self, map_cells: Size = 0) -> Outcome {
+// A scout only has to find its reach, so it may stop once nothing that's left could change that.
+type Found = reach(Size, Guess) | pressures(List<F64>, Guess) | nothing
+
+fn Problem.search(self, tables: Tables, plan: Plan, surface: Surface, total: F64) -> Found {
+  some(steering) = tables.steering else return :nothing
+  even_half_width = @even_half_width()
+  var search = if plan.start is some(start) {
+    Search(tables.influence, steering, surface, total, start)
+  } else {
+    Search(
+      tables.influence,
+      steering,
+      surface,
+      total,
+      guess.from_surface(surface, plan.grid.length, even_half_width),
+    )
+  }
+
+  for _ in 0..min(@settings.max_iterations, most_steps) {
+    if search.has_broken_down() { break }
+    if plan.is_scout and search.is_reach_certain() {
+      return :reach(search.reach, search.guess(even_half_width))
+    }
+
+    if search.has_converged() {
+      start = search.guess(even_half_width)
+      return :pressures(search.into_pressures(), start)
+    }
+
+    search.step(if plan.is_scout { 1e-3 } else { 1.0 })
+  }
+
+  :nothing
+}
+
+fn Problem.checked(
+  self,
+  influence: Influence,
+  surface: Surface,
+  take pressures: List<F64>,
+) -> Contact {
+  contact.check(influence, @load_case.load(), pressures, (column, edit separations) => {
+    surface.fill_column(influence.grid, column, edit separations)
+  })
+}
+
+fn Problem.progress_from(
+  self,
+  plan: Plan,
+  take solved: Contact,
+  take start: Guess?,
+) -> Progress<Contact> {
+  next = @plan_after(plan, solved.reach(), start) else return :solved(solved)
+  :next(next)
+}
+
+// Solves the case on one grid. If the quick search finds nothing that passes the check, the plain
+// solver has the last word. A scout that neither can solve fails the case, since the real grid
+// could otherwise be far too wide, and the few patches that touched would average the peak away.
+fn Problem.attempt(self, tables: Tables, plan: Plan) -> Progress<Contact> {
   // The load that a contact was checked against is the one that the engineer gave.
-  claim if result is :converged(found) { identical(found.load, 1000.0 * @load_case.load_kn) }
+  tested claim if succeeds and result is :solved(found) {
+    identical(found.load, 1000.0 * @load_case.load_kn)
+  }
 
-  solved = @solve() catch failure { return :failed(failure) }
-  :converged(Summary(solved, map_cells))
+  influence = tables.influence
+  surface = @surface(plan.grid)
+  total = @load_case.load() / 2.0 / plan.grid.patch_area()
+  match take @search(tables, plan, surface, total) {
+    :reach(reach, start) =>
+      return :next(@plan_after(plan, reach, start) else panic("a grid follows a scout"))
+    :pressures(pressures, start) => {
+      checked: Contact? = @checked(influence, surface, pressures) catch _ { none }
+      if take checked is some(solved) { return @progress_from(plan, solved, start) }
+    }
+    :nothing => {}
+  }
+
+  Proposal { pressures, iterations } =
+    solver.solve(influence, surface.half_grid(plan.grid), total, @settings.max_iterations)
+  solved = @checked(influence, surface, pressures) catch flaw {
+    fail Failure.unsolved(flaw, iterations)
+  }
+
+  @progress_from(plan, solved, none)
 }
+
+fn Problem.advance(self, tables: Tables, plan: Plan, map_cells: Size) -> Progress<Outcome> {
+  tested claim if result is :solved(:converged(found)) {
+    identical(found.load, 1000.0 * @load_case.load_kn)
+  }
+
+  match take (@attempt(tables, plan) catch failure { return :solved(:failed(failure)) }) {
+    :next(next) => :next(next)
+    :solved(solved) => :solved(:converged(Summary(solved, map_cells)))
+  }
+}
+
+// A case that's waiting for its next grid. Cases are numbered profile by profile.
+data Waiting { case: Size, plan: Plan }
 
 // Returns a trial for each profile, in the study's order. The cases are solved on all cores.
 // `map_cells` is how many cells long the sheet's maps are, or 0 if there's no sheet.
 pub fn run(study: Study, map_cells: Size = 0) -> List<Trial> {
-  parallel.map(study.profiles, profile => Trial {
-    outcomes: parallel.map(study.load_cases, load_case => {
-      Problem {
-        bearing: study.bearing(),
-        shape: profile.shape,
-        load_case,
-        settings: study.solver,
-      }.outcome(map_cells)
-    }),
-  })
+  bearing = study.bearing()
+  drops =
+    study.profiles.map(profile => drops_of(profile.shape, bearing, study.solver.patches_along))
+  var problems = List<Problem>()
+  for profile_drops in drops {
+    for load_case in study.load_cases {
+      problems.push(Problem { bearing, drops: profile_drops, load_case, settings: study.solver })
+    }
+  }
+
+  var waiting =
+    List.filled_by(problems.size, case => Waiting { case, plan: problems[case].first_plan() })
+  var outcomes = List<Outcome?>.filled(problems.size, none)
+  while not waiting.is_empty() {
+    // The scouts all finish first, so that the slow cases start together and keep every core busy.
+    is_scouting = waiting.any(each => each.plan.is_scout)
+    var groups = Map<u64, List<Waiting>>(), later = List<Waiting>()
+    for each in take waiting {
+      if each.plan.is_scout == is_scouting {
+        groups.get_or_insert(each.plan.grid.half_width.bits(), []).push(each)
+      } else {
+        later.push(each)
+      }
+    }
+
+    var batches = List<List<Waiting>>()
+    for _, group in take groups { batches.push(group) }
+    results = parallel.map(batches, batch => {
+      tables = Tables(batch[0].plan.grid, bearing)
+      parallel.map(
+        batch,
+        each => (each.case, problems[each.case].advance(tables, each.plan, map_cells)),
+      )
+    })
+
+    for batch in take results {
+      for (case, progress) in take batch {
+        match take progress {
+          :next(plan) => later.push(Waiting { case, plan })
+          :solved(outcome) => outcomes[case] = outcome
+        }
+      }
+    }
+
+    waiting = later
+  }
+
+  var trials = List.filled(study.profiles.size, Trial { outcomes: [] })
+  for case, outcome in take outcomes {
+    trials[case / study.load_cases.size].outcomes.push(outcome else panic("every case has ended"))
+  }
+
+  trials
 }

@@ -2,21 +2,41 @@ import math { pi }
 import ./plain
 import ./profile { Crown, Logarithmic, Measured, Point }
 import ./samples { bearing_on, steel_on_steel_mpa, study_json }
+import ./study { Profile }
+
+data Case { bearing: Bearing, shape: Shape, load_case: LoadCase, settings: Settings }
 
 // The roller is 50 mm across and 80 mm long, on a flat raceway.
-fn problem(
-  shape: Shape,
-  load_kn: F64,
-  tilt: F64 = 0.0,
-  along: Int = 32,
-  across: Int = 16,
-) -> Problem {
-  Problem {
+fn problem(shape: Shape, load_kn: F64, tilt: F64 = 0.0, along: Int = 32, across: Int = 16) -> Case {
+  Case {
     bearing: bearing_on(:flat),
     shape,
     load_case: LoadCase { name: "case", load_kn, misalignment_mrad: tilt },
     settings: Settings { patches_along: along, patches_across: across },
   }
+}
+
+// Takes one case from grid to grid as `run` does, but keeps all of its pressures.
+fn Case.solve(self) -> Contact {
+  drops = drops_of(@shape, @bearing, @settings.patches_along)
+  alone = Problem { bearing: @bearing, drops, load_case: @load_case, settings: @settings }
+  var plan = alone.first_plan()
+  loop {
+    match alone.attempt(Tables(plan.grid, @bearing), plan) {
+      :next(next) => plan = next
+      :solved(solved) => return solved
+    }
+  }
+}
+
+fn Case.outcome(self) -> Outcome {
+  run(Study {
+    roller: @bearing.roller,
+    raceway: @bearing.raceway,
+    profiles: [Profile { name: "profile", shape: @shape }],
+    load_cases: [@load_case],
+    solver: @settings,
+  })[0].outcomes[0]
 }
 
 fn Contact.peak(self) -> F64 { contact.highest(@pressures) }
@@ -136,6 +156,75 @@ test "absurd numbers end in an outcome, and never a panic or a hang" (
   load_case: LoadCase,
 ) {
   settings = Settings { patches_along: 3, patches_across: 4, max_iterations: 30 }
-  outcome = Problem { bearing, shape: :straight, load_case, settings }.outcome()
+  outcome = Case { bearing, shape: :straight, load_case, settings }.outcome()
   if outcome is :converged(solved) { expect solved.peak.is_finite() and solved.peak > 0.0 }
+}
+
+// Fits the grid as `run` does, but with nothing except the plain solver, run to the end each time.
+fn Case.solve_plainly(self) -> Contact {
+  half_columns = @settings.patches_across / 2
+  scout = @fit_plainly(8, 1.5 * @bearing.even_half_width(@load_case.load()))
+  edge = (F64(scout.reach()) + 0.5) * scout.grid.patch_width()
+  @fit_plainly(half_columns, edge * F64(half_columns) / F64(half_columns - 1))
+}
+
+fn Case.fit_plainly(self, half_columns: Count, half_width: F64) -> Contact {
+  grid = Grid { rows: @settings.patches_along, half_columns, length: 80.0, half_width }
+  separations = List.filled_by(grid.half_size(), i => {
+    (x, y) = (grid.across(half_columns + i / grid.rows), grid.along(i % grid.rows))
+    @shape.drop(@bearing, y) - @load_case.misalignment_mrad / 1000.0 * y + x * x / 50.0
+  })
+
+  (influence, load) = (Influence(grid, @bearing.modulus()), @load_case.load())
+  proposal = solver.solve(influence, separations, load / 2.0 / grid.patch_area(), 2000)
+  solved = samples.check_on(influence, separations, load, proposal.pressures)
+  if solved.reach() < half_columns { solved } else { @fit_plainly(half_columns, 1.5 * half_width) }
+}
+
+fn expect_plain_answer(case: Case) {
+  (quick, expected) = (case.solve(), case.solve_plainly())
+  expect quick.grid == expected.grid
+  expect quick.approach.is_near(expected.approach, 1e-7)
+  for i, pressure in quick.pressures {
+    expect pressure.is_near(expected.pressures[i], 1e-5 * expected.peak())
+  }
+}
+
+test "each kind of profile gets the plain solver's grid and pressures" {
+  chamfer = [(-40.0, 80.0), (-34.0, 0.0), (34.0, 0.0), (40.0, 80.0)]
+  shape: Shape = each(
+    :straight,
+    :crowned(Crown { radius_mm: 1500.0, flat_length_mm: 50.0 }),
+    :logarithmic(Logarithmic { design_load_kn: 150.0 }),
+    :measured(Measured { points: chamfer.map(((at_mm, drop_um)) => Point { at_mm, drop_um }) }),
+  )
+
+  (load_kn, tilt) = each((15.0, -0.5), (260.0, 1.0))
+  expect_plain_answer(problem(shape, load_kn, tilt, along: 100, across: 24))
+}
+
+type LongAlong = Int where 1 <= it <= 40
+
+test "so does any measured profile" (
+  drops: [u8; 9],
+  load: u8,
+  tilt: i8,
+  along: LongAlong,
+  half_across: HalfAcross,
+) {
+  points = List.filled_by(9, i => Point { at_mm: 10.0 * F64(i - 4), drop_um: F64(drops[i]) / 8.0 })
+  expect_plain_answer(
+    problem(
+      :measured(Measured { points }),
+      0.1 + F64(load),
+      F64(tilt) / 50.0,
+      along,
+      2 * half_across,
+    )
+  )
+}
+
+test "a grid with no preconditioner is left to the plain solver" {
+  case = problem(:straight, 80.0, along: 1, across: 260)
+  expect Tables(case.solve().grid, case.bearing).steering is none
 }

@@ -166,6 +166,7 @@ simd fn unload(column: [Doubles], edit values: [F64]) {
 
 pub type Influence {
   pub readonly grid: Grid,
+  modulus: F64,
   // The deflection in mm that 1 MPa causes on its own patch.
   pub readonly compliance: F64,
   // As a share of that, the deflection at each offset across its own row and the next.
@@ -201,6 +202,7 @@ pub fn Influence.new(grid: Grid, modulus: F64) -> Influence {
   own = own_row[0]
   Influence {
     grid,
+    modulus,
     compliance: own * coefficients.unit,
     own_row: own_row.map(deflection => deflection / own),
     next_row: next_row.map(deflection => deflection / own),
@@ -211,6 +213,13 @@ pub fn Influence.new(grid: Grid, modulus: F64) -> Influence {
     ),
     precise,
   }
+}
+
+// Returns a lower limit on the deflection that any pattern of pressure causes for its size, as a
+// share of `compliance`. The least is a checkerboard's, which is 0.59 to 0.75 of a patch's shorter
+// side over the modulus.
+pub fn Influence.least_response(self) -> F64 {
+  0.55 * min(@grid.patch_length(), @grid.patch_width()) / (@modulus * @compliance)
 }
 
 // The influence of a wave of pressure that turns by `angle` from each row to the next, at each

@@ -1,3 +1,4 @@
+import math
 import random
 import ./plain
 
@@ -32,4 +33,30 @@ test "it matches the sum over every pair of patches" (
 test "it matches that sum on long grids and on wide ones" {
   (rows, half_columns) = each((128, 2), (129, 1), (4, 32), (3, 33))
   expect_plain_deflections(rows, half_columns, 1)
+}
+
+test "no pattern of pressure deflects less than the least response says" {
+  grid = Grid {
+    rows: 24,
+    half_columns: 12,
+    length: 24.0,
+    half_width: each(0.1, 4.0, 12.0, 40.0, 1000.0),
+  }
+
+  influence = Influence(grid, 115_000.0)
+  var pattern = List.filled_by(grid.half_size(), i => {
+    (row, column) = (F64(i % 24 + 1), F64(i / 24 + 1))
+    (row * math.pi * 24.0 / 25.0).sin() * (column * math.pi * 12.0 / 13.0).sin()
+  })
+
+  var deflections = copy pattern
+
+  // Taking off some of its own deflection turns a tapered checkerboard toward the stiffest pattern
+  // there is.
+  for _ in 0..30 {
+    influence.deflect(pattern, edit deflections)
+    response = math.dot(pattern, deflections) / math.dot(pattern, pattern) / influence.compliance
+    expect influence.least_response() < response < 1.5 * influence.least_response()
+    for i, edit pressure in pattern { pressure -= 0.02 * deflections[i] / influence.compliance }
+  }
 }

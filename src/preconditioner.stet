@@ -77,10 +77,12 @@ simd fn fitted_terms(influence: Influence, levels: Size) -> List<List<F64>>? {
   terms
 }
 
-// Returns none if the grid is so odd that its influence can't be factored.
+// Returns none if the grid is so odd that its influence can't be factored, or so much wider than
+// it's long that factoring would cost more than it saved.
 pub fn for_influence(influence: Influence) -> Preconditioner? {
   grid = influence.grid
   columns = grid.half_columns
+  if columns > max(4 * grid.rows, 128) { return none }
   levels = pyramid.levels_for(grid.rows)
   (coarsest, smoothed) = (levels.size - 1, levels.size)
   var terms = try fitted_terms(influence, levels.size)

@@ -122,6 +122,28 @@ pub fn Search.has_converged(self) -> Bool { @is_precise and @relative_error() <=
 
 pub fn Search.has_broken_down(self) -> Bool { not @error.is_finite() or @reach == 0 }
 
+// Returns whether the exact solution must have the same reach. These pressures are exact for a
+// surface that's off by the error, which limits how far any pressure or gap can be from its exact
+// value.
+pub simd fn Search.is_reach_certain(self) -> Bool {
+  rounding = if @is_precise {
+    0.0
+  } else {
+    1e-6 * @approach.abs() / @gap_unit() * F64(16 * @gaps.size).sqrt()
+  }
+
+  error = @error + rounding
+  least = @influence.least_response()
+  var pressure = zeros(), gap = repeated<F32, 16>(F32.infinity())
+  for each in @pressures.chunk(@reach - 1, @vectors) {
+    pressure = where_above(each, pressure, each, pressure)
+  }
+
+  for each in @gaps[@reach * @vectors..] { gap = where_above(gap, each, each, gap) }
+  pressure.at.any(each => F64(each) > error / least)
+    and gap.at.all(each => F64(each) > error * (1.0 + 2.0 / least.sqrt()))
+}
+
 simd fn Search.update_reach(edit self) {
   var widest = zeros()
   for widths in @widths { widest = where_above(widths, widest, widths, widest) }
