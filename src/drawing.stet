@@ -1,7 +1,9 @@
 // Draws a whole study as one SVG sheet, with a row for each profile and a column for each load
 // case. Every panel has the same scales, so that any two can be compared by eye.
 import markup
+import parallel
 import ./analysis { Outcome, Trial }
+import ./outline { Run }
 import ./pressure_map { band }
 import ./ranking
 import ./report
@@ -62,67 +64,91 @@ fn color(level: Int) -> Text {
   "#" + [0, 1, 2].map(c => (from[c] + (to[c] - from[c]) * past / (bands - 1)).hex(2)).join("")
 }
 
+const colors = List.filled_by(bands, i => color(i + 1))
+
+// Returns each band's runs of equal cells, line by line. The lower half mirrors the upper.
+simd fn runs_by_band(solved: Summary, half_height: Size, darkest: F64) -> List<List<Run>> {
+  var pressures = List.filled(panel_width, 0.0), levels = [i32(0); panel_width]
+  var runs = List<(Int, Run)>(), line_starts: List<Int> = [0]
+  for y in 0..half_height {
+    solved.strips.fill_line(y, 2 * half_height, edit pressures)
+    for x in 0..panel_width { levels[x] = i32(band(pressures[x], darkest, bands)) }
+    var start = 0
+    for x in 1..=panel_width {
+      if x < panel_width and levels[x] == levels[start] { continue }
+      if levels[start] > 0 {
+        runs.push((Int(levels[start]), Run { x: start, y, width: x - start }))
+      }
+
+      start = x
+    }
+
+    line_starts.push(runs.size)
+  }
+
+  var by_band = List.filled(bands, List<Run>())
+  for y in 0..2 * half_height {
+    line = min(y, 2 * half_height - 1 - y)
+    for (level, run) in runs[line_starts[line]..line_starts[line + 1]] {
+      by_band[level - 1].push(Run { ..run, y })
+    }
+  }
+
+  by_band
+}
+
 // Draws one path for each band, in which a run of equal cells is one rectangle. A cell is a whole
 // pixel, so that none is lost when the sheet is shown.
-fn map_of(solved: Summary, scales: Scales) -> Html {
+fn add_map(edit out: List<u8>, solved: Summary, scales: Scales) {
   share = solved.grid.half_width / scales.half_width
   half_height = (share * F64(map_height / 2)).round().to_int_clamped(1, map_height / 2)
-  var outlines = List<Text>.filled(bands + 1, "")
-  var line = List.filled(panel_width, 0.0)
-  for y in 0..2 * half_height {
-    solved.strips.fill_line(y, 2 * half_height, edit line)
-    var x = 0
-    levels = line.map(pressure => band(pressure, scales.darkest, bands))
-    for run in levels.chunks_by(level => level) {
-      if run[0] > 0 { outlines[run[0]].add("M{x} {y}h{run.size}v1h-{run.size}z") }
-      x += run.size
-    }
+  out.extend("<rect width=\"{panel_width}\" height=\"{map_height}\" fill=\"#e8edf2\"/>\n")
+  out.extend(
+    "<g transform=\"translate(0 {map_height / 2 - half_height})\" shape-rendering=\"crispEdges\">"
+  )
+  for i, runs in runs_by_band(solved, half_height, scales.darkest) {
+    if runs.is_empty() { continue }
+    out.extend("<path fill=\"{colors[i]}\" d=\"")
+    outline.add_runs(edit out, runs)
+    out.extend("\"/>")
   }
 
-  var paths = List<Html>()
-  for level, outline in outlines {
-    if not outline.is_empty() {
-      paths.push("<path fill=\"{color(level)}\" d=\"{outline}\"/>")
-    }
-  }
-
-  """
-    <rect width="{panel_width}" height="{map_height}" fill="#e8edf2"/>
-    <g transform="translate(0 {map_height / 2 - half_height})" shape-rendering="crispEdges">{paths}</g>
-    """
+  out.extend("</g>")
 }
 
 // Draws the highest pressure at each position along the roller.
-fn chart_of(solved: Summary, scales: Scales) -> Html {
-  var outline = "M0 {chart_height}"
+simd fn add_chart(edit out: List<u8>, solved: Summary, scales: Scales) {
   var peaks = List.filled(panel_width, 0.0)
   solved.strips.fill_line(0, 1, edit peaks)
-  for x, peak in peaks {
-    outline.add("V{(F64(chart_height) * (1.0 - peak / scales.pressure)).to_fixed(1)}H{x + 1}")
-  }
-
-  """
-    <rect width="{panel_width}" height="{chart_height}" fill="#f6f8fa"/>
-    <path d="{outline}V{chart_height}z" fill="#b9cbe0" stroke="#28527a"/>
-    """
+  tenths = peaks.map(
+    peak => (10.0 * F64(chart_height) * (1.0 - peak / scales.pressure)).round()
+      .to_int_clamped(0, 10 * chart_height)
+  )
+  out.extend("<rect width=\"{panel_width}\" height=\"{chart_height}\" fill=\"#f6f8fa\"/>\n")
+  out.extend("<path d=\"M0 {chart_height}")
+  outline.add_steps(edit out, tenths)
+  out.extend("V{chart_height}z\" fill=\"#b9cbe0\" stroke=\"#28527a\"/>")
 }
 
-fn panel(name: Str, outcome: Outcome, scales: Scales) -> Html {
-  match outcome {
-    :converged(solved) => {
-      caveats = solved.caveats.map(each => ", {each.label}").join("")
-      """
-        <text y="-6">{name}: {solved.peak.to_fixed(0)} MPa{caveats}</text>
-        {map_of(solved, scales)}
-        <g transform="translate(0 {map_height + 6})">{chart_of(solved, scales)}</g>
-        """
-    }
-    :failed(_) => """
+// Only Html is given the user's names, so that they're escaped.
+fn panel(x: Int, y: Int, name: Str, outcome: Outcome, scales: Scales) -> List<u8> {
+  :converged(solved) = outcome else {
+    return moved(x, y, """
       <text y="-6">{name}</text>
       <rect width="{panel_width}" height="{map_height + 6 + chart_height}" fill="#fbeaea"/>
       <text x="{panel_width / 2}" y="{map_height + 6}" text-anchor="middle">no convergence</text>
-      """
+      """)
+      .into_bytes()
   }
+
+  caveats = solved.caveats.map(each => ", {each.label}").join("")
+  caption: Html = "<text y=\"-6\">{name}: {solved.peak.to_fixed(0)} MPa{caveats}</text>"
+  var out = "<g transform=\"translate({x} {y})\">{caption.xml()}\n".into_bytes()
+  add_map(edit out, solved, scales)
+  out.extend("\n<g transform=\"translate(0 {map_height + 6})\">")
+  add_chart(edit out, solved, scales)
+  out.extend("</g></g>\n")
+  out
 }
 
 fn legend(length: F64, scales: Scales) -> Html {
@@ -141,39 +167,45 @@ fn legend(length: F64, scales: Scales) -> Html {
     """
 }
 
-fn moved(x: Int, y: Int, content: Html) -> Html {
-  "<g transform=\"translate({x} {y})\">{content}</g>\n"
+fn moved(x: Int, y: Int, content: Html) -> Text {
+  "<g transform=\"translate({x} {y})\">{content.xml()}</g>\n"
 }
 
-pub fn svg(study: Study, trials: [Trial]) -> Text {
+// Passes the sheet to `add` a piece at a time. Each profile's panels are drawn on all cores.
+pub fn svg<E>(study: Study, trials: [Trial], add: fn([u8]) fails E) {
   scales = scales_of(trials)
   best = ranking.recommend(trials)
-  var parts = List<Html>()
+
+  // The heading needs the room of two columns.
+  width = margin + max(study.load_cases.size, 2) * column_pitch
+  height = header_height + trials.size * row_pitch
+  heading: Html = "<text x=\"{margin}\" y=\"32\" font-size=\"15\" font-weight=\"bold\">{report.verdict(study, trials)}</text>"
+  add("""
+    <svg xmlns="http://www.w3.org/2000/svg" width="{width}" height="{height}" viewBox="0 0 {width} {height}" font-family="sans-serif" font-size="12">
+    <rect width="{width}" height="{height}" fill="#ffffff"/>
+    {heading.xml()}
+
+    """)
   if scales.pressure > 0.0 {
-    parts.push(moved(margin, 70, legend(study.roller.length_mm, scales)))
+    add(moved(margin, 70, legend(study.roller.length_mm, scales)))
   }
 
   for row, trial in trials {
     top = header_height + row * row_pitch
     title = study.profiles[row].name + if best == row { " (recommended)" } else { "" }
-    parts.push(
-      moved(margin, top + 16, "<text font-size=\"15\" font-weight=\"bold\">{title}</text>")
-    )
-    for column, outcome in trial.outcomes {
-      content = panel(study.load_cases[column].name, outcome, scales)
-      parts.push(moved(margin + column * column_pitch, top + 44, content))
-    }
+    add(moved(margin, top + 16, "<text font-size=\"15\" font-weight=\"bold\">{title}</text>"))
+    panels = parallel.filled_by(trial.outcomes.size, column => {
+      panel(
+        margin + column * column_pitch,
+        top + 44,
+        study.load_cases[column].name,
+        trial.outcomes[column],
+        scales,
+      )
+    })
+
+    for each in panels { add(each) }
   }
 
-  // The heading needs the room of two columns.
-  width = margin + max(study.load_cases.size, 2) * column_pitch
-  height = header_height + trials.size * row_pitch
-  sheet: Html = """
-    <svg xmlns="http://www.w3.org/2000/svg" width="{width}" height="{height}" viewBox="0 0 {width} {height}" font-family="sans-serif" font-size="12">
-    <rect width="{width}" height="{height}" fill="#ffffff"/>
-    <text x="{margin}" y="32" font-size="15" font-weight="bold">{report.verdict(study, trials)}</text>
-    {parts}</svg>
-
-    """
-  sheet.xml()
+  add("</svg>\n")
 }

@@ -1,5 +1,24 @@
 import ./samples { summary_with, study_json }
 
+fn sheet_of(given: Study, trials: [Trial]) -> Text {
+  var out = List<u8>()
+  svg(given, trials, piece => out.extend(piece))
+  out.into_text() else panic("a sheet is text")
+}
+
+test "a chart's steps rise with the peak, to the top of its box" {
+  var out = List<u8>()
+  add_chart(edit out, summary_with([0.0, 0.05, 0.1]), Scales {
+    pressure: 0.1,
+    darkest: 0.1,
+    half_width: 1.0,
+  })
+
+  drawn = out.utf8_lossy()
+  expect drawn.contains("M0 72V72.0H1V") and drawn.contains("V72.0H128V36.0H129V")
+  expect drawn.contains("V36.0H256V0.0H257V") and drawn.contains("V0.0H384V72z")
+}
+
 test "the colors run from the palette's first to its last, and all differ" {
   expect color(1) == "#fff7bc" and color(bands) == "#100830"
   expect Set.of(List.filled_by(bands, i => color(i + 1))).size == bands
@@ -7,7 +26,9 @@ test "the colors run from the palette's first to its last, and all differ" {
 
 test "a map is shaded on the sheet's scale, leaves clear patches bare, and is never too thin to see" {
   scales = Scales { pressure: 9000.0, darkest: 2000.0, half_width: 1000.0 }
-  drawn = map_of(summary_with([0.0, 500.0, 3000.0]), scales).text()
+  var out = List<u8>()
+  add_map(edit out, summary_with([0.0, 500.0, 3000.0]), scales)
+  drawn = out.utf8_lossy()
   expect drawn.count("<path") == 2 and drawn.contains("translate(0 35)")
   expect drawn.contains("<path fill=\"{color(8)}\" d=\"M128 0h128v1h-128zM128 1h128v1h-128z\"")
   expect drawn.contains("<path fill=\"{color(32)}\" d=\"M256 0h128v1h-128zM256 1h128v1h-128z\"")
@@ -23,7 +44,7 @@ test "the sheet has a panel for each case, marks the recommendation and escapes 
   given = study.parse(study_json.replace(`"log"`, `"<a> & b"`))
   low: Outcome = :converged(summary_with([100.0]))
   high: Outcome = :converged(summary_with([700.0]))
-  sheet = svg(given, [
+  sheet = sheet_of(given, [
     Trial { outcomes: [low, :failed(:wider_than_roller)] },
     Trial { outcomes: [low, high] },
   ])
@@ -34,6 +55,6 @@ test "the sheet has a panel for each case, marks the recommendation and escapes 
 
 test "a sheet of failures has no scale" {
   failed = Trial { outcomes: [:failed(:wider_than_roller), :failed(:wider_than_roller)] }
-  sheet = svg(study.parse(study_json), [failed, failed])
+  sheet = sheet_of(study.parse(study_json), [failed, failed])
   expect sheet.count(">no convergence<") == 4 and not sheet.contains("MPa")
 }

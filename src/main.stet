@@ -42,7 +42,9 @@ fn run(options: Options) -> Bool {
 
   // The files come first, since a closed pipe ends the program.
   if options.svg is some(file) {
-    io.save(file.path(), drawing.svg(given, trials)) catch e { fail Failure.write_failed("{e}") }
+    io.save_or_print(file.path(), add => drawing.svg(given, trials, add)) catch e {
+      fail Failure.write_failed("{e}")
+    }
   }
 
   io.with_stdout(add => add(report.text(given, trials))) catch e {

@@ -69,9 +69,9 @@ pub simd fn Strips.fill_line(self, line: Size, lines: Size, edit pressures: [F64
 
 // Returns 0 for a clear cell, and otherwise which of `bands` equal steps up to `top` it's in. The
 // last takes anything higher.
-pub fn band(pressure: F64, top: F64, bands: Int) -> Int {
-  if pressure == 0.0 { return 0 }
-  (pressure / top * F64(bands)).ceil().to_int_clamped(1, bands)
+pub inline fn band(pressure: F64, top: F64, bands: Int) -> Int {
+  step = (pressure / top * F64(bands)).ceil().to_int_clamped(1, bands)
+  if pressure == 0.0 { 0 } else { step }
 }
 
 const shades = " .:-=+*#%@"
