@@ -35,11 +35,11 @@ pub fn Kernel.new_scratch(self) -> List<Lanes<T, n>> {
 pub inline fn Kernel.convolve(
   self,
   edit scratch: [Lanes<T, n>],
+  pitch: Size,
   loaded: Size,
   load: fn(Size, edit [Lanes<T, n>]) -> Size,
   unload: fn(Size, [Lanes<T, n>]),
 ) {
-  pitch = scratch.size / @half_columns
   for i in 0..loaded {
     edit column = scratch[i * pitch..][..2 * @transform.vectors]
     filled = load(i, edit column)
@@ -47,7 +47,7 @@ pub inline fn Kernel.convolve(
     @transform.split_column(edit column)
   }
 
-  @mix_columns(edit scratch, loaded)
+  @mix_columns(edit scratch, pitch, loaded)
   for i in 0..@half_columns {
     edit column = scratch[i * pitch..][..2 * @transform.vectors]
     @transform.join_column(edit column)
@@ -84,9 +84,8 @@ simd fn mix<T: Float + Ordered, n>(
 
 // Finishes the transform of the first `loaded` columns, mixes them into all the columns, and starts
 // the transform back. It takes a pair of vectors from each at a time, which all fit in the cache.
-simd fn Kernel.mix_columns(self, edit scratch: [Lanes<T, n>], loaded: Size) {
+simd fn Kernel.mix_columns(self, edit scratch: [Lanes<T, n>], pitch: Size, loaded: Size) {
   zero = repeated<T, n>(T(0))
-  pitch = scratch.size / @half_columns
   var lows = List.filled(2 * loaded.round_up(block), zero), highs = copy lows
   var mixed_lows = List.filled(2 * @columns, zero), mixed_highs = copy mixed_lows
   for pair in 0..@transform.vectors / 2 {
@@ -245,6 +244,7 @@ pub fn Influence.deflect_columns(self, pressures: [F64], handle: fn(Size, [F64])
   var scratch = @precise.new_scratch(), deflections = List.filled(@grid.rows, 0.0)
   @precise.convolve(
     edit scratch,
+    @precise.pitch(),
     @grid.half_columns,
     (i, edit column) => load(pressures.chunk(i, @grid.rows), edit column),
     (i, column) => {

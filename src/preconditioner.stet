@@ -11,16 +11,74 @@
 //
 // Deflections are in multiples of the one that a unit of pressure causes on its own patch.
 import math { pi }
+import ./grid { Grid }
 import ./influence { Influence }
 import ./lanes { Singles, repeated }
-import ./pyramid { Level, group }
+import ./pyramid { Level, Tap, group }
 import ./triangle { Triangle, inverse_factor }
 
-// What one column takes from each of those from `first` on.
-data Stencil { first: Size, weights: List<F32> }
+// The coarser levels' columns are worked out in blocks of this many, which share their loads.
+pub const block = 4
 
-// W or its transpose. Each column has a stencil for each level, and then the smoothed one.
-pub type Factor { levels: List<Level>, stencils: List<List<Stencil>> }
+// What each of a block's columns takes from each column from `first` on.
+data Stencil { first: Size, weights: List<[F32; block]> }
+
+// W or its transpose.
+pub type Factor {
+  levels: List<Level>,
+  is_outward: Bool,
+  // For each column, the first level's weights, from its own column to the farthest.
+  taps: List<List<Tap>>,
+  // For each level after the first, a stencil for each block.
+  stencils: List<List<Stencil>>,
+}
+
+// A triangle's entries, of which only those within `band` of the diagonal are used.
+data Term { entries: List<F64>, band: Size }
+
+// Returns what one column takes from another.
+fn Term.weight(self, is_outward: Bool, to: Int, from: Int, columns: Size) -> F32 {
+  (i, j) = if is_outward { (to, from) } else { (from, to) }
+  if i < columns and j <= i <= j + @band { F32(@entries[i * (i + 1) / 2 + j]) } else { 0.0 }
+}
+
+// The last term is the smoothed one.
+fn Factor.new(levels: [Level], terms: [Term], columns: Size, is_outward: Bool) -> Factor {
+  (plain, smoothed) = (terms[0], terms[levels.size])
+  taps = List.filled_by(columns, to => {
+    count = 1 + min(plain.band, if is_outward { to } else { columns - 1 - to })
+    List.filled_by(count, away => {
+      column = if is_outward { to - away } else { to + away }
+      Tap {
+        column,
+        plain: plain.weight(is_outward, to, column, columns),
+        smoothed: smoothed.weight(is_outward, to, column, columns),
+      }
+    })
+  })
+
+  stencils = terms[1..levels.size].map(term => List.filled_by(columns.ceil_div(block), number => {
+    to = number * block
+    (first, end) = if is_outward {
+      (max(to - term.band, 0), to + block)
+    } else {
+      (to, to + block + term.band)
+    }
+
+    weights = List.filled_by(min(end, columns) - first, from => {
+      var each = [F32(0); block]
+      for i in 0..block {
+        each[i] = term.weight(is_outward, to + i, first + from, columns)
+      }
+
+      each
+    })
+
+    Stencil { first, weights }
+  }))
+
+  Factor { levels, is_outward, taps, stencils }
+}
 
 pub type Preconditioner {
   pub readonly levels: List<Level>,
@@ -46,7 +104,7 @@ simd fn fitted_terms(influence: Influence, levels: Size) -> List<List<F64>>? {
   count = 2 * levels + 4
   spectra = List.filled_by(
     count,
-    i => influence.spectrum_near(pi * F64(2 * grid.rows).pow(-F64(i) / F64(count - 1))),
+    i => influence.spectrum_near(pi * F64(2 * max(grid.rows, 4)).pow(-F64(i) / F64(count - 1))),
   )
   responses = spectra.map(spectrum => List.filled_by(levels + 1, term => {
     if term < levels {
@@ -77,6 +135,28 @@ simd fn fitted_terms(influence: Influence, levels: Size) -> List<List<F64>>? {
   terms
 }
 
+// Narrows each level's matrix to the columns that its quick changes reach. What's outside its band
+// moves to the next level, so that slow changes still see all of it.
+fn banded(take matrices: List<List<F64>>, grid: Grid) -> List<Term> {
+  columns = grid.half_columns
+  (coarsest, smoothed) = (matrices.size - 2, matrices.size - 1)
+  var terms = List<Term>()
+  for entries in take matrices { terms.push(Term { entries, band: columns }) }
+  for term in [smoothed] + List.filled_by(coarsest, level => level) {
+    level = if term == smoothed { 0 } else { term }
+    spread = (0.5 * grid.patch_length() / grid.patch_width()).ldexp(level)
+    band = spread.ceil().to_int_clamped(2, max(columns, 2))
+    terms[term].band = band
+    for i in band..columns {
+      for k in i * (i + 1) / 2..i * (i + 1) / 2 + i - band {
+        terms[level + 1].entries[k] += replace(edit terms[term].entries[k], 0.0)
+      }
+    }
+  }
+
+  terms
+}
+
 // Returns none if the grid is so odd that its influence can't be factored, or so much wider than
 // it's long that factoring would cost more than it saved.
 pub fn for_influence(influence: Influence) -> Preconditioner? {
@@ -84,38 +164,14 @@ pub fn for_influence(influence: Influence) -> Preconditioner? {
   columns = grid.half_columns
   if columns > max(4 * grid.rows, 128) { return none }
   levels = pyramid.levels_for(grid.rows)
-  (coarsest, smoothed) = (levels.size - 1, levels.size)
-  var terms = try fitted_terms(influence, levels.size)
-  var outward = List.filled(columns, List.filled(terms.size, Stencil { first: 0, weights: [] }))
-  var inward =
-    List.filled_by(columns, first => List.filled(terms.size, Stencil { first, weights: [] }))
-  var level_response = List.filled(columns, 0.0)
-
-  // What's outside a term's band moves to the next level, so that slow changes still see all of it.
-  for term in [smoothed] + List.filled_by(levels.size, level => level) {
-    level = if term == smoothed { 0 } else { term }
-    spread = (0.5 * grid.patch_length() / grid.patch_width()).ldexp(level).ceil()
-    band = if level == coarsest { columns } else { spread.to_int_clamped(2, max(columns, 2)) }
-    for i in 0..columns {
-      (row, first) = (i * (i + 1) / 2, max(i - band, 0))
-      for j in 0..first { terms[level + 1][row + j] += terms[term][row + j] }
-      outward[i][term] = Stencil {
-        first,
-        weights: terms[term][row + first..=row + i].map(entry => F32(entry)),
-      }
-
-      for k, weight in outward[i][term].weights {
-        inward[first + k][term].weights.push(weight)
-        level_response[i] += F64(weight)
-      }
-    }
-  }
-
+  terms = banded(try fitted_terms(influence, levels.size), grid)
+  level_response =
+    List.filled_by(columns, i => terms.sum(term => math.sum(term.entries[i * (i + 1) / 2..][..=i])))
   (own_row, next_row) = (influence.own_row, influence.next_row)
   Preconditioner {
     levels,
-    outward: Factor { levels, stencils: outward },
-    inward: Factor { levels, stencils: inward },
+    outward: Factor(levels, terms, columns, is_outward: true),
+    inward: Factor(levels, terms, columns, is_outward: false),
     level_response,
     end_row: try triangle_for(own_row),
     reflected_end_row: try triangle_for(
@@ -134,65 +190,75 @@ pub fn Preconditioner.end_correction(self, deflections: [F64]) -> List<F64> {
   List.filled_by(alone.size, i => alone[i] - reflected[i])
 }
 
-inline fn weighted_group<size>(
-  weights: [F32],
-  pyramids: [Singles],
+// Replaces `size` vectors in each of a block's columns. They start at `to`, and the first source at
+// `from`.
+inline fn weigh_group<size>(
+  weights: [[F32; block]],
+  edit pyramids: [Singles],
   pitch: Size,
-  start: Size,
-  edit sums: [Singles],
+  from: Size,
+  to: Size,
 ) {
-  var sum = [repeated<F32, 16>(0.0); size], at = start
-  for weight in weights {
+  var sums = [repeated<F32, 16>(0.0); block * size], at = from
+  for each in weights {
     values = pyramids[at..][..size]
-    for i in 0..size {
-      sum[i] = values[i].mul_add(repeated<F32, 16>(weight), sum[i])
+    for i in 0..block {
+      for v in 0..size {
+        sums[i * size + v] = values[v].mul_add(repeated<F32, 16>(each[i]), sums[i * size + v])
+      }
     }
 
     at += pitch
   }
 
-  edit out = sums[..size]
-  for i in 0..size { out[i] = sum[i] }
-}
-
-inline fn Stencil.apply(
-  self,
-  level: Level,
-  pyramids: [Singles],
-  pitch: Size,
-  reach: Size,
-  edit sums: [Singles],
-) {
-  weights = @weights.first_items(reach - @first)
-  start = @first * pitch + level.start
-  var at: Size = 0
-  while at + group < level.vectors {
-    weighted_group<2 * group>(weights, pyramids, pitch, start + at, edit sums[at..])
-    at += 2 * group
-  }
-
-  if at < level.vectors {
-    weighted_group<group>(weights, pyramids, pitch, start + at, edit sums[at..])
+  for i in 0..block {
+    edit out = pyramids[to + i * pitch..][..size]
+    for v in 0..size { out[v] = sums[i * size + v] }
   }
 }
 
-// Works out one column of the product, at the start of `out`, which needs room for two pyramids.
-// `pyramids` has one for each of the first `reach` columns, `pitch` vectors apart.
-pub simd fn Factor.apply(
+// Starts a product. `pyramids` has whole blocks of columns, `pitch` vectors apart, and the first
+// `reach` have their first two levels. This leaves the coarser levels' share of the product in the
+// second level.
+pub simd fn Factor.start(self, edit pyramids: [Singles], pitch: Size, reach: Size) {
+  pyramid.coarsen(@levels, edit pyramids, pitch, reach)
+  blocks = reach.ceil_div(block)
+  for i, stencils in @stencils {
+    level = @levels[i + 1]
+    for turn in 0..blocks {
+      // In this order, no block replaces a column that a later one takes from.
+      number = if @is_outward { blocks - 1 - turn } else { turn }
+      stencil = stencils[number]
+      weights = stencil.weights.first_items(reach - stencil.first)
+      (from, to) = (stencil.first * pitch + level.start, number * block * pitch + level.start)
+      match level.vectors {
+        1 => weigh_group<1>(weights, edit pyramids, pitch, from, to)
+        2 => weigh_group<2>(weights, edit pyramids, pitch, from, to)
+        else => for at in 0..level.vectors by group {
+          weigh_group<group>(weights, edit pyramids, pitch, from + at, to + at)
+        }
+      }
+    }
+  }
+
+  pyramid.refine(@levels, edit pyramids, pitch, reach)
+}
+
+// Finishes one column of the product, into `out`, which needs the room of a first level.
+pub simd fn Factor.finish(
   self,
   column: Size,
-  pyramids: [Singles],
+  edit pyramids: [Singles],
   pitch: Size,
   reach: Size,
   edit out: [Singles],
 ) {
-  stencils = @stencils[column]
-  (top, spare) = (@levels[0], out.size / 2)
-  stencils[@levels.size].apply(top, pyramids, pitch, reach, edit out[spare..])
-  for i, level in @levels {
-    stencils[i].apply(level, pyramids, pitch, reach, edit out[level.start..])
+  (first, second) = (@levels[0], @levels[1])
+  pyramid.double(edit pyramids[column * pitch + second.start..], second.rows, edit out, adds: false)
+  taps = @taps[column].first_items(if @is_outward { reach } else { reach - column })
+  unused = Tap { column, plain: 0.0, smoothed: 0.0 }
+  for at in 0..taps.size by 3 {
+    three = [taps[at], taps.get(at + 1) else unused, taps.get(at + 2) else unused]
+    pyramid.add_weighted(three, pyramids, pitch, edit out[..first.vectors])
   }
-
-  pyramid.refine(@levels, edit out)
-  pyramid.add_smoothed(edit out[spare..], top.rows, edit out[..spare][..top.vectors])
 }

@@ -1,6 +1,7 @@
 // A column of patches, followed by ever smoother copies that each have half as many rows. It costs
 // far less than a Fourier transform, and tells slow changes along the roller from quick ones well
 // enough to steer a search. Past either end, a level repeats its outermost row.
+import arrays
 import ./lanes { Singles, lanes_by, repeated, unzip, zip }
 
 // A level's vectors are worked on in groups of this many, so it has room for whole groups.
@@ -11,11 +12,11 @@ pub data Level { start: Size, rows: Size, vectors: Size }
 
 pub fn Level.end(self) -> Size { @start + @vectors.round_up(group) + 2 }
 
-// Returns the levels for a column, down to one of at most four rows.
+// Returns at least two levels for a column, down to one of at most four rows.
 pub fn levels_for(rows: Size) -> List<Level> {
   var level = Level { start: 0, rows, vectors: rows.ceil_div(16) }
   var levels: List<Level> = [level]
-  while level.rows > 4 {
+  while level.rows > 4 or levels.size < 2 {
     half = level.rows.ceil_div(2)
     level = Level { start: level.end(), rows: half, vectors: half.ceil_div(16) }
     levels.push(level)
@@ -32,7 +33,7 @@ pub fn response(angle: F64, times: Int) -> F64 {
   share
 }
 
-// The same for `add_smoothed`.
+// The same for `add_weighted`'s smoothing.
 pub fn smoothed_response(angle: F64) -> F64 { (angle / 2.0).cos().powi(2) }
 
 // Returns each lane's row before, given the vector before.
@@ -54,16 +55,14 @@ inline fn repeat_last(edit values: [Singles], rows: Size) {
   end[2] = repeated<F32, 16>(last)
 }
 
-// Works out the other levels from the first. A row is the four nearest above it, in the ratio
+// Works out one level from the one before. A row is the four nearest above it, in the ratio
 // 1 : 3 : 3 : 1.
-pub simd fn coarsen(levels: [Level], edit column: [Singles]) {
-  for i in 1..levels.size {
-    (from, to) = (levels[i - 1], levels[i])
-    halve(edit column[from.start..to.start], from.rows, edit column[to.start..][..to.vectors])
-  }
+pub inline fn halve(from: Level, to: Level, edit column: [Singles]) {
+  edit both = column[from.start..to.start + to.vectors]
+  halve_into(edit both[..to.start - from.start], from.rows, edit both[to.start - from.start..])
 }
 
-inline fn halve(edit fine: [Singles], rows: Size, edit coarse: [Singles]) {
+inline fn halve_into(edit fine: [Singles], rows: Size, edit coarse: [Singles]) {
   require 2 * coarse.size < fine.size
 
   var before = repeated<F32, 16>(fine[0].at[0])
@@ -76,50 +75,70 @@ inline fn halve(edit fine: [Singles], rows: Size, edit coarse: [Singles]) {
   }
 }
 
-// Adds each level to the one above it, by straight lines between its rows, so that the first ends
-// up with them all.
-pub simd fn refine(levels: [Level], edit column: [Singles]) {
-  for i in reverse 1..levels.size {
-    (to, from) = (levels[i - 1], levels[i])
-    add_doubled(
-      edit column[from.start..][..from.vectors + 2],
-      from.rows,
-      edit column[to.start..from.start],
-    )
-  }
+// Returns two vectors of finer rows, on straight lines between the coarse ones in `values`.
+inline fn doubled(before: Singles, values: Singles, after: Singles) -> (Singles, Singles) {
+  quarter = repeated<F32, 16>(0.25)
+  zip(
+    earlier(before, values).mul_add(quarter, values * 0.75),
+    later(values, after).mul_add(quarter, values * 0.75),
+  )
 }
 
-inline fn add_doubled(edit coarse: [Singles], rows: Size, edit fine: [Singles]) {
-  require 2 * (coarse.size - 2) <= fine.size
-
+// Doubles a level's rows, by straight lines between them. With `adds` they're added to `fine`, and
+// otherwise they replace it.
+pub inline fn double(edit coarse: [Singles], rows: Size, edit fine: [Singles], adds: Bool) {
+  vectors = rows.ceil_div(16)
   var before = repeated<F32, 16>(coarse[0].at[0])
   repeat_last(edit coarse, rows)
-  quarter = repeated<F32, 16>(0.25)
-  for i in 0..coarse.size - 2 {
-    values = coarse[i]
-    (first, second) = zip(
-      earlier(before, values).mul_add(quarter, values * 0.75),
-      later(values, coarse[i + 1]).mul_add(quarter, values * 0.75),
-    )
-
-    fine[2 * i] += first
-    fine[2 * i + 1] += second
-    before = values
+  source = coarse[..vectors + 1]
+  edit target = fine[..2 * vectors]
+  for i in 0..vectors {
+    (first, second) = doubled(before, source[i], source[i + 1])
+    target[2 * i] = if adds { target[2 * i] + first } else { first }
+    target[2 * i + 1] = if adds { target[2 * i + 1] + second } else { second }
+    before = source[i]
   }
 }
 
-// Adds to each row the three nearest of `more`, in the ratio 1 : 2 : 1. `more` needs the room that
-// a level has.
-pub simd fn add_smoothed(edit more: [Singles], rows: Size, edit values: [Singles]) {
-  require values.size < more.size
+// Works out the levels after the second, in the first `count` columns. They're `pitch` vectors
+// apart. Going level by level keeps one short level from waiting for the last.
+pub simd fn coarsen(levels: [Level], edit columns: [Singles], pitch: Size, count: Size) {
+  for i in 2..levels.size {
+    (from, to) = (levels[i - 1], levels[i])
+    for column in 0..count { halve(from, to, edit columns[column * pitch..]) }
+  }
+}
 
-  var before = repeated<F32, 16>(more[0].at[0])
-  repeat_last(edit more, rows)
-  for i in 0..values.size {
-    middle = more[i]
-    beside = earlier(before, middle) + later(middle, more[i + 1])
-    values[i] =
-      beside.mul_add(repeated<F32, 16>(0.25), middle.mul_add(repeated<F32, 16>(0.5), values[i]))
-    before = middle
+// Adds each level after the second to the one above it, so that the second ends up with them all.
+pub simd fn refine(levels: [Level], edit columns: [Singles], pitch: Size, count: Size) {
+  for i in reverse 2..levels.size {
+    (to, from) = (levels[i - 1], levels[i])
+    (gap, size) = (from.start - to.start, from.end() - to.start)
+    for column in 0..count {
+      edit both = columns[column * pitch + to.start..][..size]
+      double(edit both[gap..], from.rows, edit both[..gap], adds: true)
+    }
+  }
+}
+
+// How much of a column's first level to take as it is, and how much smoothed, in the ratio 1 : 2
+// : 1.
+pub data Tap { column: Size, plain: F32, smoothed: F32 }
+
+// Adds up three columns' first levels into `sums`. They have to have been halved, which repeats
+// their last rows.
+pub inline fn add_weighted(taps: [Tap; 3], columns: [Singles], pitch: Size, edit sums: [Singles]) {
+  a = columns[taps[0].column * pitch..][..sums.size + 1]
+  b = columns[taps[1].column * pitch..][..sums.size + 1]
+  c = columns[taps[2].column * pitch..][..sums.size + 1]
+  sides = arrays.map(taps, tap => repeated<F32, 16>(0.25 * tap.smoothed))
+  middles = arrays.map(taps, tap => repeated<F32, 16>(tap.plain + 0.5 * tap.smoothed))
+  var side = a[0].mul_add(sides[0], b[0].mul_add(sides[1], c[0] * sides[2]))
+  var before = repeated<F32, 16>(side.at[0])
+  for i in 0..sums.size {
+    after = a[i + 1].mul_add(sides[0], b[i + 1].mul_add(sides[1], c[i + 1] * sides[2]))
+    middle = a[i].mul_add(middles[0], b[i].mul_add(middles[1], c[i].mul_add(middles[2], sums[i])))
+    sums[i] = middle + (earlier(before, side) + later(side, after))
+    (before, side) = (side, after)
   }
 }

@@ -21,7 +21,8 @@ fn Level.row(self, column: [Singles], row: Int) -> F32 {
 test "each coarser row is a weighted mean of four" (rows: Rows, seed: u64) {
   levels = levels_for(rows)
   var column = random_column(levels, seed)
-  coarsen(levels, edit column)
+  halve(levels[0], levels[1], edit column)
+  coarsen(levels, edit column, column.size, 1)
   for i in 1..levels.size {
     for row in 0..levels[i].rows {
       [a, b, c, d] =
@@ -35,7 +36,9 @@ test "refining adds straight lines through the coarser rows" (rows: Rows, seed: 
   levels = levels_for(rows)
   before = random_column(levels, seed)
   var column = copy before
-  refine(levels, edit column)
+  refine(levels, edit column, column.size, 1)
+  second = levels[1].start
+  double(edit column[second..], levels[1].rows, edit column[..second], adds: true)
   for i in 1..levels.size {
     (fine, coarse) = (levels[i - 1], levels[i])
     for row in 0..fine.rows {
@@ -46,12 +49,29 @@ test "refining adds straight lines through the coarser rows" (rows: Rows, seed: 
   }
 }
 
-test "smoothing adds a weighted mean of three" (rows: Rows, seed: u64) {
-  level = levels_for(rows)[0]
-  var more = random_column([level], seed), sums = List.filled(level.vectors, repeated<F32, 16>(1.0))
-  add_smoothed(edit more, rows, edit sums)
+test "a tap adds a share of each row, and of a weighted mean of three" (rows: Rows, seed: u64) {
+  levels = levels_for(rows)
+  level = levels[0]
+  var sums = List.filled(level.vectors, repeated<F32, 16>(1.0))
+  var columns = [seed, seed ^ 1, seed ^ 2].map(each => random_column(levels, each))
+  for edit column in columns { halve(level, levels[1], edit column) }
+  taps = [
+    Tap { column: 2, plain: 0.5, smoothed: -1.0 },
+    Tap { column: 0, plain: -2.0, smoothed: 0.25 },
+    Tap { column: 1, plain: 1.5, smoothed: 3.0 },
+  ]
+
+  add_weighted(taps, columns.flatten(), columns[0].size, edit sums)
   for row in 0..rows {
-    mean = (level.row(more, row - 1) + 2.0 * level.row(more, row) + level.row(more, row + 1)) / 4.0
-    expect level.row(sums, row).is_near(1.0 + mean, 1e-6)
+    var expected: F32 = 1.0
+    for tap in taps {
+      column = columns[tap.column]
+      mean = (
+        level.row(column, row - 1) + 2.0 * level.row(column, row) + level.row(column, row + 1)
+      ) / 4.0
+      expected += tap.plain * level.row(column, row) + tap.smoothed * mean
+    }
+
+    expect level.row(sums, row).is_near(expected, 1e-5)
   }
 }

@@ -95,9 +95,9 @@ pub fn Search.new(
     error: 0.0,
     is_precise: false,
     last_slope: F64.infinity(),
-    scratch: List.filled(grid.half_columns * pitch, zeros()),
+    scratch: List.filled(grid.half_columns.round_up(preconditioner.block) * pitch, zeros()),
     pitch,
-    product: List.filled(2 * pitch, zeros()),
+    product: List.filled(steering.levels[0].end(), zeros()),
     carried: List.filled(vectors, zeros()),
   }
 
@@ -170,6 +170,7 @@ simd fn Search.find_rough_gaps(edit self) {
 
   @influence.quick.convolve(
     edit @scratch,
+    @pitch,
     @reach,
     (column, edit values) => {
       for i, pressures in @pressures.chunk(column, @vectors) {
@@ -196,6 +197,7 @@ simd fn Search.find_precise_gaps(edit self) {
   var scratch = @influence.precise.new_scratch()
   @influence.precise.convolve(
     edit scratch,
+    @influence.precise.pitch(),
     @reach,
     (column, edit values) => {
       for i, pressures in @pressures.chunk(column, @vectors) {
@@ -292,12 +294,13 @@ simd fn Search.steer_outward(edit self) -> (F64, F64) {
       levels[i] = @carried[i]
     }
 
-    pyramid.coarsen(@steering.levels, edit levels)
+    pyramid.halve(@steering.levels[0], @steering.levels[1], edit levels)
   }
 
+  @steering.outward.start(edit @scratch, @pitch, @reach)
   var slope = 0.0, load = 0.0, stiffness = 0.0
   for column in reverse 0..@reach {
-    @steering.outward.apply(column, @scratch, @pitch, @reach, edit @product)
+    @steering.outward.finish(column, edit @scratch, @pitch, @reach, edit @product)
     var sums = zeros(), squares = zeros(), counts = zeros()
     for i, edit values in @scratch[column * @pitch..][..@vectors] {
       values = by_width(@widths[i], column, @product[i], zeros())
@@ -320,7 +323,7 @@ simd fn Search.steer_outward(edit self) -> (F64, F64) {
       levels[i] = by_width(widths, column, levels[i] + more, zeros())
     }
 
-    pyramid.coarsen(@steering.levels, edit levels)
+    pyramid.halve(@steering.levels[0], @steering.levels[1], edit levels)
   }
 
   (slope + closing * load, closing)
@@ -343,10 +346,12 @@ simd fn Search.steer(edit self) -> Bool {
   (first_end, last_end) = (@end_correction(0, closing), @end_correction(last_row, closing))
   var released = zeros(), gained = 0.0
 
+  @steering.inward.start(edit @scratch, @pitch, @reach)
+
   // Whatever lands past a row's edge is carried inward, to its outermost patch.
   @carried.fill(zeros())
   for column in reverse 0..@reach {
-    @steering.inward.apply(column, @scratch, @pitch, @reach, edit @product)
+    @steering.inward.finish(column, edit @scratch, @pitch, @reach, edit @product)
     if first_end.get(column) is some(more) { @product[0].at[0] += F32(more) }
     if last_end.get(column) is some(more) { @product[last_row / 16].at[last_row % 16] += F32(more) }
     pressures = @pressures.chunk(column, @vectors)
@@ -403,6 +408,7 @@ pub simd fn Search.step(edit self, precise_from: F64) {
   var slope = 0.0, curvature = 0.0, gap_sum = 0.0, response_sum = 0.0
   @influence.quick.convolve(
     edit @scratch,
+    @pitch,
     @reach,
     (column, edit values) => {
       for i, change in @direction.chunk(column, @vectors) {
