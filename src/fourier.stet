@@ -161,10 +161,17 @@ pub simd fn Transform.join_column(self, edit column: [Lanes<T, n>]) {
   }
 }
 
+// Returns the roots for `split_pair` and `join_pair`.
+pub inline fn Transform.pair_roots(self, pair: Size) -> [Complex<T, n>] {
+  @lane_roots[pair * lane_levels<n>()..][..lane_levels<n>()]
+}
+
 // Finishes the transform of one pair of a split column's vectors, which leaves a frequency in each
 // lane. Zipping the two puts the halves that are to be split next into different vectors.
-pub inline fn Transform.split_pair(self, pair: Size, values: Pair<T, n>) -> Pair<T, n> {
-  roots = @lane_roots.chunk(pair, lane_levels<n>())
+pub inline fn split_pair<T: Float + Ordered, n>(
+  roots: [Complex<T, n>],
+  values: Pair<T, n>,
+) -> Pair<T, n> {
   var low = values.0, high = values.1
   for level in 0..lane_levels<n>() {
     (re, im) = (zip(low.re, high.re), zip(low.im, high.im))
@@ -176,8 +183,10 @@ pub inline fn Transform.split_pair(self, pair: Size, values: Pair<T, n>) -> Pair
 }
 
 // Undoes `split_pair`, apart from a doubling at each level.
-pub inline fn Transform.join_pair(self, pair: Size, values: Pair<T, n>) -> Pair<T, n> {
-  roots = @lane_roots.chunk(pair, lane_levels<n>())
+pub inline fn join_pair<T: Float + Ordered, n>(
+  roots: [Complex<T, n>],
+  values: Pair<T, n>,
+) -> Pair<T, n> {
   var low = values.0, high = values.1
   for level in reverse 0..lane_levels<n>() {
     (a, b) = join(low, high, roots[level])

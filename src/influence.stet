@@ -4,20 +4,18 @@
 // Each column is transformed, each frequency then has a small real matrix that mixes its columns,
 // and the columns are transformed back.
 import math { pi }
-import ./fourier { Complex, Transform, get, put }
+import ./cosine { Mixer }
+import ./fourier { Complex, Transform, get, join_pair, put, split_pair }
 import ./grid { Grid }
 import ./half_space { Coefficients }
 import ./lanes { Doubles, Lanes, Singles, lanes_by, narrowed, repeated }
 
-// Columns are mixed in squares of this many, whose gains fit in registers.
-const block = 4
-
 // The influence on one grid, at one precision.
 pub type Kernel<T: Float + Ordered, n> {
   transform: Transform<T, n>,
+  mixer: Mixer<T>,
   half_columns: Size,
-  columns: Size,  // That many, rounded up to whole blocks.
-  // Each vector of frequencies has 2 * columns gains, one for each offset between two columns.
+  // Each vector of frequencies has a gain for each of the mixer's waves.
   gains: List<Lanes<T, n>>,
 }
 
@@ -55,52 +53,33 @@ pub inline fn Kernel.convolve(
   }
 }
 
-// Applies the matrices of one vector of frequencies. A column reaches another both directly and
-// from its mirror image.
-simd fn mix<T: Float + Ordered, n>(
-  gains: [Lanes<T, n>],
-  sources: [Lanes<T, n>],
-  edit mixed: [Lanes<T, n>],
-) {
-  for to in 0..mixed.size / 2 by block {
-    var re = [repeated<T, n>(T(0)); block], im = copy re
-    for from in 0..sources.size / 2 by block {
-      var direct = [repeated<T, n>(T(0)); 2 * block - 1]
-      for i in 0..2 * block - 1 { direct[i] = gains[(to - from + i - (block - 1)).abs()] }
-      mirrored = gains[to + from + 1..][..2 * block - 1]
-      values = sources[2 * from..][..2 * block]
-      for j in 0..block {
-        for i in 0..block {
-          gain = direct[block - 1 + i - j] + mirrored[i + j]
-          re[i] = gain.mul_add(values[2 * j], re[i])
-          im[i] = gain.mul_add(values[2 * j + 1], im[i])
-        }
-      }
-    }
-
-    for i in 0..block { put(edit mixed, to + i, Complex { re: re[i], im: im[i] }) }
-  }
-}
-
 // Finishes the transform of the first `loaded` columns, mixes them into all the columns, and starts
 // the transform back. It takes a pair of vectors from each at a time, which all fit in the cache.
 simd fn Kernel.mix_columns(self, edit scratch: [Lanes<T, n>], pitch: Size, loaded: Size) {
   zero = repeated<T, n>(T(0))
-  var lows = List.filled(2 * loaded.round_up(block), zero), highs = copy lows
-  var mixed_lows = List.filled(2 * @columns, zero), mixed_highs = copy mixed_lows
+  m = @mixer.columns
+  var runs = List.filled(4 * m, zero), waves = List.filled(2 * m, zero)
   for pair in 0..@transform.vectors / 2 {
-    for column in 0..loaded {
-      values = scratch[column * pitch + 4 * pair..][..4]
-      (low, high) = @transform.split_pair(pair, (get(values, 0), get(values, 1)))
-      put(edit lows, column, low)
-      put(edit highs, column, high)
+    roots = @transform.pair_roots(pair)
+    for i in 0..loaded {
+      values = scratch[i * pitch + 4 * pair..][..4]
+      (low, high) = split_pair(roots, (get(values, 0), get(values, 1)))
+      (runs[i], runs[m + i], runs[2 * m + i], runs[3 * m + i]) = (low.re, low.im, high.re, high.im)
     }
 
-    mix(@gains.chunk(2 * pair, 2 * @columns), lows, edit mixed_lows)
-    mix(@gains.chunk(2 * pair + 1, 2 * @columns), highs, edit mixed_highs)
-    for column in 0..@half_columns {
-      (low, high) = @transform.join_pair(pair, (get(mixed_lows, column), get(mixed_highs, column)))
-      edit values = scratch[column * pitch + 4 * pair..][..4]
+    for i in loaded..m {
+      (runs[i], runs[m + i], runs[2 * m + i], runs[3 * m + i]) = (zero, zero, zero, zero)
+    }
+
+    @mixer.mix(@gains.chunk(2 * pair, 2 * m), edit runs[..2 * m], edit waves)
+    @mixer.mix(@gains.chunk(2 * pair + 1, 2 * m), edit runs[2 * m..], edit waves)
+    for i in 0..@half_columns {
+      mixed = (
+        Complex { re: runs[i], im: runs[m + i] },
+        Complex { re: runs[2 * m + i], im: runs[3 * m + i] },
+      )
+      (low, high) = join_pair(roots, mixed)
+      edit values = scratch[i * pitch + 4 * pair..][..4]
       put(edit values, 0, low)
       put(edit values, 1, high)
     }
@@ -112,9 +91,11 @@ simd fn Kernel.set_gains(edit self, offset: Size, split: [Lanes<T, n>], own: T, 
   // row 0 is in both. The division makes up for the doubling in each join.
   scale = repeated<T, n>(unit / T(@transform.vectors * n))
   for pair in 0..@transform.vectors / 2 {
-    (low, high) = @transform.split_pair(pair, (get(split, 2 * pair), get(split, 2 * pair + 1)))
-    @gains[4 * pair * @columns + offset] = (low.re + low.re - repeated<T, n>(own)) * scale
-    @gains[(4 * pair + 2) * @columns + offset] = (high.re + high.re - repeated<T, n>(own)) * scale
+    (low, high) =
+      split_pair(@transform.pair_roots(pair), (get(split, 2 * pair), get(split, 2 * pair + 1)))
+    @gains[4 * pair * @mixer.columns + offset] = (low.re + low.re - repeated<T, n>(own)) * scale
+    @gains[(4 * pair + 2) * @mixer.columns + offset] =
+      (high.re + high.re - repeated<T, n>(own)) * scale
   }
 }
 
@@ -124,7 +105,7 @@ simd fn in_single_precision(
   take transform: Transform<F32, 16>,
   scale: F64,
 ) -> Kernel<F32, 16> {
-  offsets = 2 * precise.columns
+  offsets = 2 * precise.mixer.columns
   var gains = List<Singles>()
   gains.reserve(transform.vectors * offsets)
   for vector in 0..transform.vectors {
@@ -133,7 +114,12 @@ simd fn in_single_precision(
     for i in 0..offsets { gains.push(narrowed(first[i] * scale, second[i] * scale)) }
   }
 
-  Kernel { transform, half_columns: precise.half_columns, columns: precise.columns, gains }
+  Kernel {
+    transform,
+    mixer: cosine.mixer_for<F32>(precise.half_columns),
+    half_columns: precise.half_columns,
+    gains,
+  }
 }
 
 // Puts real values into a column, and returns how many vectors they take.
@@ -171,6 +157,8 @@ pub type Influence {
   // As a share of that, the deflection at each offset across its own row and the next.
   pub readonly own_row: List<F64>,
   pub readonly next_row: List<F64>,
+  // About two for each octave, from the shortest wave to one that's longer than the roller.
+  pub readonly spectra: List<Spectrum>,
   // This takes MPa and gives mm.
   pub readonly precise: Kernel<F64, 8>,
   // This gives multiples of `compliance`.
@@ -182,9 +170,10 @@ pub fn Influence.new(grid: Grid, modulus: F64) -> Influence {
   frequencies = max(1 << Int(u64(grid.rows - 1).bit_width()), 32)
   roots = fourier.splitting_roots(frequencies)
   transform = fourier.transform_for<F64, 8>(roots)
-  columns = grid.half_columns.round_up(block)
-  gains = List.filled(transform.vectors * 2 * columns, repeated<F64, 8>(0.0))
-  var precise = Kernel { transform, half_columns: grid.half_columns, columns, gains }
+  mixer = cosine.mixer_for<F64>(grid.half_columns)
+  waves = 2 * mixer.columns
+  gains = List.filled(transform.vectors * waves, repeated<F64, 8>(0.0))
+  var precise = Kernel { transform, mixer, half_columns: grid.half_columns, gains }
   var column = List.filled(precise.pitch(), repeated<F64, 8>(0.0))
   coefficients = Coefficients(grid, frequencies, modulus)
   var deflections = List.filled(frequencies, 0.0)
@@ -199,12 +188,23 @@ pub fn Influence.new(grid: Grid, modulus: F64) -> Influence {
   }
 
   own = own_row[0]
+  count = 2 * Int(u64(max(grid.rows, 8) - 1).bit_width()) + 2
+  spectra = List.filled_by(count, i => {
+    angle = pi * F64(2 * max(grid.rows, 4)).pow(-F64(i) / F64(count - 1))
+    spectrum_near(precise, angle, own * coefficients.unit)
+  })
+
+  for vector in 0..precise.transform.vectors {
+    precise.mixer.diagonalize(edit precise.gains.chunk(vector, waves))
+  }
+
   Influence {
     grid,
     modulus,
     compliance: own * coefficients.unit,
     own_row: own_row.map(deflection => deflection / own),
     next_row: next_row.map(deflection => deflection / own),
+    spectra,
     quick: in_single_precision(
       precise,
       fourier.transform_for<F32, 16>(roots),
@@ -225,15 +225,16 @@ pub fn Influence.least_response(self) -> F64 {
 // offset between two columns, as a share of `compliance`.
 pub data Spectrum { angle: F64, by_offset: List<F64> }
 
-// Returns the spectrum at the transform's nearest frequency to an angle from 0 to pi.
-pub fn Influence.spectrum_near(self, angle: F64) -> Spectrum {
-  frequencies = 8 * @precise.transform.vectors
+// Returns the spectrum at the transform's nearest frequency to an angle from 0 to pi, from gains
+// that are still for each offset.
+fn spectrum_near(kernel: Kernel<F64, 8>, angle: F64, compliance: F64) -> Spectrum {
+  frequencies = 8 * kernel.transform.vectors
   step = (angle / pi * F64(frequencies)).floor().to_int_clamped(0, frequencies - 1)
-  (vector, lane) = @precise.transform.place_of(step)
-  gains = @precise.gains.chunk(vector, 2 * @precise.columns)[..@grid.columns()]
+  (vector, lane) = kernel.transform.place_of(step)
+  gains = kernel.gains.chunk(vector, 2 * kernel.mixer.columns)[..2 * kernel.half_columns]
   Spectrum {
     angle: pi * (F64(step) + 0.5) / F64(frequencies),
-    by_offset: gains.map(gain => gain.at[lane] * F64(frequencies) / @compliance),
+    by_offset: gains.map(gain => gain.at[lane] * F64(frequencies) / compliance),
   }
 }
 

@@ -10,7 +10,7 @@
 // levels' matrices are narrow bands.
 //
 // Deflections are in multiples of the one that a unit of pressure causes on its own patch.
-import math { pi }
+import math
 import ./grid { Grid }
 import ./influence { Influence }
 import ./lanes { Singles, repeated }
@@ -101,11 +101,7 @@ fn triangle_for(by_offset: [F64]) -> Triangle? {
 // least squares. Each is laid out as a triangle's entries are.
 simd fn fitted_terms(influence: Influence, levels: Size) -> List<List<F64>>? {
   grid = influence.grid
-  count = 2 * levels + 4
-  spectra = List.filled_by(
-    count,
-    i => influence.spectrum_near(pi * F64(2 * max(grid.rows, 4)).pow(-F64(i) / F64(count - 1))),
-  )
+  spectra = influence.spectra
   responses = spectra.map(spectrum => List.filled_by(levels + 1, term => {
     if term < levels {
       pyramid.response(spectrum.angle, term)
