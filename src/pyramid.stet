@@ -1,7 +1,6 @@
 // A column of patches, followed by ever smoother copies that each have half as many rows. It costs
 // far less than a Fourier transform, and tells slow changes along the roller from quick ones well
 // enough to steer a search. Past either end, a level repeats its outermost row.
-import arrays
 import ./lanes { Singles, lanes_by, repeated, unzip, zip }
 
 // A level's vectors are worked on in groups of this many, so it has room for whole groups.
@@ -131,8 +130,12 @@ pub inline fn add_weighted(taps: [Tap; 3], columns: [Singles], pitch: Size, edit
   a = columns[taps[0].column * pitch..][..sums.size + 1]
   b = columns[taps[1].column * pitch..][..sums.size + 1]
   c = columns[taps[2].column * pitch..][..sums.size + 1]
-  sides = arrays.map(taps, tap => repeated<F32, 16>(0.25 * tap.smoothed))
-  middles = arrays.map(taps, tap => repeated<F32, 16>(tap.plain + 0.5 * tap.smoothed))
+  var sides = [repeated<F32, 16>(0.0); 3], middles = copy sides
+  for i in 0..3 {
+    sides[i] = repeated<F32, 16>(0.25 * taps[i].smoothed)
+    middles[i] = repeated<F32, 16>(taps[i].plain + 0.5 * taps[i].smoothed)
+  }
+
   var side = a[0].mul_add(sides[0], b[0].mul_add(sides[1], c[0] * sides[2]))
   var before = repeated<F32, 16>(side.at[0])
   for i in 0..sums.size {

@@ -17,6 +17,10 @@ import ./surface { Surface }
 // When a row's outermost patch stops pulling, the next one takes about this share of the pull.
 const inherited_pull: F32 = 0.6
 
+// The steering isn't quite symmetric, so momentum that's kept for long builds up and stalls the
+// search.
+const restart_every = 4
+
 // The separation in the lanes past the last row, in mm, so that they never touch.
 const far_apart = 1e12
 
@@ -52,6 +56,7 @@ pub type Search {
   is_precise: Bool,
   // The last step's slope, or infinity if the next shouldn't keep any of its direction.
   last_slope: F64,
+  steps: Size = 0,
   // Each column's part holds a pyramid while steering, and then a transform. That leaves the
   // deflections from `direction` in its real parts.
   scratch: List<Singles>,
@@ -391,7 +396,8 @@ simd fn Search.steer(edit self) -> Bool {
 
   @direction[@reach * @vectors..].fill(zeros())
   has_released = released.sum() > 0.0
-  @last_slope = if has_released { F64.infinity() } else { slope }
+  @steps += 1
+  @last_slope = if has_released or @steps % restart_every == 0 { F64.infinity() } else { slope }
   has_released
 }
 

@@ -10,13 +10,7 @@ type HalfColumns = Int where 2 <= it <= 10
 const load = 60_000.0
 
 // The surface has a crown, a tilt and some roughness.
-test "it finds the plain solver's pressures in a few steps" (
-  rows: Rows,
-  half_columns: HalfColumns,
-  crown: u8,
-  tilt: i8,
-  seed: u64,
-) {
+fn expect_plain_pressures(rows: Rows, half_columns: HalfColumns, crown: u8, tilt: i8, seed: u64) {
   bearing = bearing_on(:flat)
   even_half_width = bearing.even_half_width(load)
   grid = Grid { rows, half_columns, length: 80.0, half_width: 2.0 * even_half_width }
@@ -45,3 +39,15 @@ test "it finds the plain solver's pressures in a few steps" (
     expect found[i].is_near(pressure, 0.02)
   }
 }
+
+test "it finds the plain solver's pressures in a few steps" (
+  rows: Rows,
+  half_columns: HalfColumns,
+  crown: u8,
+  tilt: i8,
+  seed: u64,
+) {
+  expect_plain_pressures(rows, half_columns, crown, tilt, seed)
+}
+
+test "momentum doesn't stall it" { expect_plain_pressures(25, 7, 56, 78, 15) }
