@@ -160,7 +160,7 @@ fn Problem.progress_from(
 // could otherwise be far too wide, and the few patches that touched would average the peak away.
 fn Problem.attempt(self, tables: Tables, plan: Plan) -> Progress<Contact> {
   // The load that a contact was checked against is the one that the engineer gave.
-  tested claim if succeeds and result is :solved(found) {
+  claim if succeeds and result is :solved(found) {
     identical(found.load, 1000.0 * @load_case.load_kn)
   }
 
@@ -187,7 +187,7 @@ fn Problem.attempt(self, tables: Tables, plan: Plan) -> Progress<Contact> {
 }
 
 fn Problem.advance(self, tables: Tables, plan: Plan, map_cells: Size) -> Progress<Outcome> {
-  tested claim if result is :solved(:converged(found)) {
+  claim if result is :solved(:converged(found)) {
     identical(found.load, 1000.0 * @load_case.load_kn)
   }
 

@@ -39,8 +39,6 @@ fn Case.outcome(self) -> Outcome {
   })[0].outcomes[0]
 }
 
-fn Contact.peak(self) -> F64 { contact.highest(@pressures) }
-
 fn Contact.all_row_peaks(self) -> List<F64> { @row_peaks(0, @grid.half_columns) }
 
 fn is_within(value: F64, percent: F64, expected: F64) -> Bool {

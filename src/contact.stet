@@ -156,6 +156,32 @@ pub fn highest(pressures: [F64]) -> Pressure {
   peak
 }
 
+pub simd fn Contact.peak(self) -> Pressure {
+  claim every pressure in @pressures { pressure <= result }
+  claim result == 0.0 or any pressure in @pressures { pressure == result }
+
+  var peaks = [0.0; 8], at: Size = 0
+  while at + 8 <= @pressures.size {
+    invariant at <= @pressures.size
+    invariant every i in 0..at {
+      any k in 0..8 { @pressures[i] <= peaks[k] }
+    }
+
+    invariant every k in 0..8 {
+      peaks[k] == 0.0 or any pressure in @pressures { pressure == peaks[k] }
+    }
+
+    for k in 0..8 {
+      peaks[k] = if @pressures[at + k] > peaks[k] { @pressures[at + k] } else { peaks[k] }
+    }
+
+    at += 8
+  }
+
+  (of_lanes, of_rest) = (highest(peaks), highest(@pressures[at..]))
+  if of_lanes > of_rest { of_lanes } else { of_rest }
+}
+
 // Columns count from the center line outward.
 pub fn Contact.column(self, column: Size) -> [F64] { @pressures.chunk(column, @grid.rows) }
 

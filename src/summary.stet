@@ -28,17 +28,17 @@ pub fn Summary.new(solved: Contact, map_cells: Size) -> Summary {
   claim identical(result.load, solved.load)
 
   // The peak is the highest pressure on any patch.
-  tested claim every pressure in solved.pressures { pressure <= result.peak }
-  tested claim result.peak == 0.0 or any pressure in solved.pressures { pressure == result.peak }
+  claim every pressure in solved.pressures { pressure <= result.peak }
+  claim result.peak == 0.0 or any pressure in solved.pressures { pressure == result.peak }
 
   // Every patch is counted once, as touching if it has pressure and otherwise as clear.
-  tested claim result.touching == 2 * solved.pressures.count(pressure => pressure > 0.0)
-  tested claim result.clear == 2 * solved.pressures.count(pressure => pressure == 0.0)
-  tested claim result.touching + result.clear == solved.grid.rows * 2 * solved.grid.half_columns
+  claim result.touching == 2 * solved.pressures.count(pressure => pressure > 0.0)
+  claim result.clear == 2 * solved.pressures.count(pressure => pressure == 0.0)
+  claim result.touching + result.clear == solved.grid.rows * 2 * solved.grid.half_columns
 
   grid = solved.grid
   row_peaks = solved.row_peaks(0, grid.half_columns)
-  peak = contact.highest(row_peaks)
+  peak = solved.peak()
   reach = solved.reach()
   touching = solved.touching()
   Summary {
