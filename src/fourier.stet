@@ -93,19 +93,64 @@ pub fn transform_for<T: Float + Ordered, n>(roots: [Root<F64>]) -> Transform<T, 
   }
 }
 
-// Splits a column as far as single vectors, two levels at a time.
-pub simd fn Transform.split_column(self, edit column: [Lanes<T, n>]) {
-  var nodes = 1, span = @vectors
-  if u64(span).trailing_zeros() % 2 == 1 {
-    (nodes, span) = (2, span / 2)
-    w = spread<T, n>(@roots[1])
-    for i in 0..span {
-      (low, high) = split(get(column, i), get(column, span + i), w)
+// Returns (low + w high, low - w high) for real values.
+inline fn split_real<T: Float + Ordered, n>(
+  low: Lanes<T, n>,
+  high: Lanes<T, n>,
+  w: Complex<T, n>,
+) -> Pair<T, n> {
+  im = high * w.im
+  (Complex { re: high.mul_add(w.re, low), im }, Complex { re: (-high).mul_add(w.re, low), im: -im })
+}
+
+// Returns the real parts of what `join` does.
+inline fn join_real<T: Float + Ordered, n>(
+  plus: Complex<T, n>,
+  minus: Complex<T, n>,
+  w: Complex<T, n>,
+) -> (Lanes<T, n>, Lanes<T, n>) {
+  (plus.re + minus.re, (plus.re - minus.re).mul_add(w.re, (plus.im - minus.im) * w.im))
+}
+
+// Levels are taken two at a time, so if their number is odd, the first is taken alone.
+fn Transform.first_parts(self) -> Int {
+  if u64(@vectors).trailing_zeros() % 2 == 1 { 2 } else { 4 }
+}
+
+// Splits a column of real values as far as single vectors. `real` gives each vector of them.
+pub inline fn Transform.split_column(
+  self,
+  edit column: [Lanes<T, n>],
+  real: fn(Size) -> Lanes<T, n>,
+) {
+  w = spread<T, n>(@roots[1])
+  if @first_parts() == 2 {
+    half = @vectors / 2
+    for i in 0..half {
+      (low, high) = split_real(real(i), real(half + i), w)
       put(edit column, i, low)
-      put(edit column, span + i, high)
+      put(edit column, half + i, high)
+    }
+  } else {
+    quarter = @vectors / 4
+    (w_low, w_high) = (spread<T, n>(@roots[2]), spread<T, n>(@roots[3]))
+    for i in 0..quarter {
+      (a, c) = split_real(real(i), real(2 * quarter + i), w)
+      (b, d) = split_real(real(quarter + i), real(3 * quarter + i), w)
+      (first, second) = split(a, b, w_low)
+      (third, fourth) = split(c, d, w_high)
+      put(edit column, i, first)
+      put(edit column, quarter + i, second)
+      put(edit column, 2 * quarter + i, third)
+      put(edit column, 3 * quarter + i, fourth)
     }
   }
 
+  @split_parts(edit column)
+}
+
+simd fn Transform.split_parts(self, edit column: [Lanes<T, n>]) {
+  var nodes = @first_parts(), span = @vectors / nodes
   while span > 1 {
     quarter = span / 4
     for node in nodes..2 * nodes {
@@ -128,10 +173,10 @@ pub simd fn Transform.split_column(self, edit column: [Lanes<T, n>]) {
   }
 }
 
-// Undoes `split_column`, apart from a doubling at each level.
+// Undoes `split_column`, apart from a doubling at each level. It only works out the real parts.
 pub simd fn Transform.join_column(self, edit column: [Lanes<T, n>]) {
   var nodes = @vectors / 4, quarter = 1
-  while nodes > 0 {
+  while nodes > 1 {
     for node in nodes..2 * nodes {
       edit part = column.chunk(node - nodes, 8 * quarter)
       w = spread<T, n>(@roots[node])
@@ -151,12 +196,19 @@ pub simd fn Transform.join_column(self, edit column: [Lanes<T, n>]) {
     (nodes, quarter) = (nodes / 4, 4 * quarter)
   }
 
-  if quarter < @vectors {
-    w = spread<T, n>(@roots[1])
+  w = spread<T, n>(@roots[1])
+  if @first_parts() == 2 {
     for i in 0..quarter {
-      (low, high) = join(get(column, i), get(column, quarter + i), w)
-      put(edit column, i, low)
-      put(edit column, quarter + i, high)
+      (column[2 * i], column[2 * (quarter + i)]) =
+        join_real(get(column, i), get(column, quarter + i), w)
+    }
+  } else {
+    (w_low, w_high) = (spread<T, n>(@roots[2]), spread<T, n>(@roots[3]))
+    for i in 0..quarter {
+      (a, b) = join(get(column, i), get(column, quarter + i), w_low)
+      (c, d) = join(get(column, 2 * quarter + i), get(column, 3 * quarter + i), w_high)
+      (column[2 * i], column[2 * (2 * quarter + i)]) = join_real(a, c, w)
+      (column[2 * (quarter + i)], column[2 * (3 * quarter + i)]) = join_real(b, d, w)
     }
   }
 }

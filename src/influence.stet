@@ -12,7 +12,7 @@ import ./lanes { Doubles, Lanes, Singles, lanes_by, narrowed, repeated }
 
 // The influence on one grid, at one precision.
 pub type Kernel<T: Float + Ordered, n> {
-  transform: Transform<T, n>,
+  pub readonly transform: Transform<T, n>,
   mixer: Mixer<T>,
   half_columns: Size,
   // Each vector of frequencies has a gain for each of the mixer's waves.
@@ -27,22 +27,20 @@ pub fn Kernel.new_scratch(self) -> List<Lanes<T, n>> {
   List.filled(@half_columns * @pitch(), repeated<T, n>(T(0)))
 }
 
-// Works out the deflections from the pressures on the first `loaded` columns. `scratch` has an
-// equal part for each column. `load` puts a column's pressures into its part as complex vectors,
-// and returns how many. `unload` is given every part, whose real vectors are then the deflections.
+// Works out the deflections from the pressures on the first `loaded` columns. `scratch` has a part
+// for each column, `pitch` vectors apart. `load` has to split a column's pressures into its part,
+// by `transform`. `unload` is given every part, whose real vectors are then the deflections.
 pub inline fn Kernel.convolve(
   self,
   edit scratch: [Lanes<T, n>],
   pitch: Size,
   loaded: Size,
-  load: fn(Size, edit [Lanes<T, n>]) -> Size,
+  load: fn(Size, edit [Lanes<T, n>]),
   unload: fn(Size, [Lanes<T, n>]),
 ) {
   for i in 0..loaded {
     edit column = scratch[i * pitch..][..2 * @transform.vectors]
-    filled = load(i, edit column)
-    column[2 * filled..].fill(repeated<T, n>(T(0)))
-    @transform.split_column(edit column)
+    load(i, edit column)
   }
 
   @mix_columns(edit scratch, pitch, loaded)
@@ -122,20 +120,20 @@ simd fn in_single_precision(
   }
 }
 
-// Puts real values into a column, and returns how many vectors they take.
-simd fn load(values: [F64], edit column: [Doubles]) -> Size {
-  zero = repeated<F64, 8>(0.0)
+// Splits a column that has these values, and then zeros.
+simd fn load(transform: Transform<F64, 8>, values: [F64], edit column: [Doubles]) {
   whole = values.size / 8
-  for i in 0..whole {
-    part = values[8 * i..][..8]
-    put(edit column, i, Complex { re: lanes_by<F64, 8>(k => part[k]), im: zero })
-  }
-
-  rest = values[8 * whole..]
-  if rest.is_empty() { return whole }
-  put(edit column, whole, Complex { re: zero, im: zero })
-  for k, value in rest { column[2 * whole].at[k] = value }
-  whole + 1
+  var last = repeated<F64, 8>(0.0)
+  for k, value in values[8 * whole..] { last.at[k] = value }
+  transform.split_column(edit column, i => {
+    if i < whole {
+      lanes_by<F64, 8>(k => values[8 * i + k])
+    } else if i == whole {
+      last
+    } else {
+      repeated<F64, 8>(0.0)
+    }
+  })
 }
 
 simd fn unload(column: [Doubles], edit values: [F64]) {
@@ -182,8 +180,7 @@ pub fn Influence.new(grid: Grid, modulus: F64) -> Influence {
     coefficients.fill(offset, edit deflections)
     own_row.push(deflections[0])
     next_row.push(deflections[1])
-    _ = load(deflections, edit column)
-    precise.transform.split_column(edit column)
+    load(precise.transform, deflections, edit column)
     precise.set_gains(offset, column, deflections[0], coefficients.unit)
   }
 
@@ -247,7 +244,7 @@ pub fn Influence.deflect_columns(self, pressures: [F64], handle: fn(Size, [F64])
     edit scratch,
     @precise.pitch(),
     @grid.half_columns,
-    (i, edit column) => load(pressures.chunk(i, @grid.rows), edit column),
+    (i, edit column) => load(@precise.transform, pressures.chunk(i, @grid.rows), edit column),
     (i, column) => {
       unload(column, edit deflections)
       handle(i, deflections)

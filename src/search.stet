@@ -5,7 +5,6 @@
 // It works in single precision, with pressures of the order of 1, and gaps in multiples of the
 // deflection that such a pressure causes on its own patch. Once the gaps are small they're worked
 // out afresh in double precision, and from there single precision is enough for their changes.
-import ./fourier { Complex, put }
 import ./guess { Guess }
 import ./influence { Influence }
 import ./lanes { Doubles, Singles, lanes_by, narrowed, repeated, where_above, widened }
@@ -165,6 +164,14 @@ simd fn Search.update_sum(edit self) {
   @sum = (first + second).sum()
 }
 
+simd fn split_into(influence: Influence, pressures: [Singles], edit part: [Singles]) {
+  influence.quick.transform.split_column(edit part, i => if i < pressures.size {
+    pressures[i]
+  } else {
+    zeros()
+  })
+}
+
 // Works the gaps out from the pressures, in single precision.
 simd fn Search.find_rough_gaps(edit self) {
   @update_sum()
@@ -177,13 +184,7 @@ simd fn Search.find_rough_gaps(edit self) {
     edit @scratch,
     @pitch,
     @reach,
-    (column, edit values) => {
-      for i, pressures in @pressures.chunk(column, @vectors) {
-        put(edit values, i, Complex { re: pressures, im: zeros() })
-      }
-
-      @vectors
-    },
+    (column, edit part) => split_into(@influence, @pressures.chunk(column, @vectors), edit part),
     (column, deflections) => {
       rise = repeated<F32, 16>(F32(@surface.rise(@influence.grid, column) * per_mm))
       for i, edit gaps in @gaps.chunk(column, @vectors) {
@@ -200,18 +201,17 @@ simd fn Search.find_precise_gaps(edit self) {
   @update_sum()
   (unit, per_mm) = (repeated<F64, 8>(@pressure_unit()), 1.0 / @gap_unit())
   var scratch = @influence.precise.new_scratch()
+  var doubles = List.filled(@influence.precise.transform.vectors, repeated<F64, 8>(0.0))
   @influence.precise.convolve(
     edit scratch,
     @influence.precise.pitch(),
     @reach,
-    (column, edit values) => {
+    (column, edit part) => {
       for i, pressures in @pressures.chunk(column, @vectors) {
-        halves = widened(pressures)
-        put(edit values, 2 * i, Complex { re: halves.0, im: repeated<F64, 8>(0.0) })
-        put(edit values, 2 * i + 1, Complex { re: halves.1, im: repeated<F64, 8>(0.0) })
+        (doubles[2 * i], doubles[2 * i + 1]) = widened(pressures)
       }
 
-      2 * @vectors
+      @influence.precise.transform.split_column(edit part, i => doubles[i])
     },
     (column, deflections) => {
       rise = repeated<F64, 8>(@surface.rise(@influence.grid, column) - @approach)
@@ -416,13 +416,7 @@ pub simd fn Search.step(edit self, precise_from: F64) {
     edit @scratch,
     @pitch,
     @reach,
-    (column, edit values) => {
-      for i, change in @direction.chunk(column, @vectors) {
-        put(edit values, i, Complex { re: change, im: zeros() })
-      }
-
-      @vectors
-    },
+    (column, edit part) => split_into(@influence, @direction.chunk(column, @vectors), edit part),
     (column, response) => {
       gaps = @gaps.chunk(column, @vectors)
       var slopes = zeros(), curvatures = zeros(), gap_sums = zeros(), response_sums = zeros()
@@ -465,7 +459,9 @@ pub simd fn Search.into_pressures(take self) -> List<F64> {
     whole = grid.rows / 16
     for i in 0..whole {
       edit part = pressures[16 * i..][..16]
-      for k in 0..16 { part[k] = F64(source[i].at[k]) * unit }
+      (low, high) = widened(source[i])
+      for k in 0..8 { part[k] = low.at[k] * unit }
+      for k in 0..8 { part[8 + k] = high.at[k] * unit }
     }
 
     for row in 16 * whole..grid.rows { pressures[row] = F64(source[whole].at[row % 16]) * unit }
