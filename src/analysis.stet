@@ -1,5 +1,4 @@
 // Solves each profile under each load case, on a grid whose width is fitted to the contact.
-import parallel
 import ./bearing { Bearing }
 import ./contact { Contact, Flaw }
 import ./grid { Count, Grid }
@@ -197,8 +196,19 @@ fn Problem.advance(self, tables: Tables, plan: Plan, map_cells: Size) -> Progres
   }
 }
 
-// A case that's waiting for its next grid. Cases are numbered profile by profile.
-data Waiting { case: Size, plan: Plan }
+// Cases are numbered profile by profile.
+data Job { number: Size, progress: Progress<Outcome> }
+
+// Solves some cases on the grid that they're all waiting for.
+fn advance_all(problems: [Problem], edit jobs: [Job], map_cells: Size) {
+  :next(first) = jobs[0].progress else panic("the jobs are waiting")
+  tables = Tables(first.grid, problems[jobs[0].number].bearing)
+  jobs.parallel_each((_, edit job) => {
+    if job.progress is :next(plan) {
+      job.progress = problems[job.number].advance(tables, plan, map_cells)
+    }
+  })
+}
 
 // Returns a trial for each profile, in the study's order. The cases are solved on all cores.
 // `map_cells` is how many cells long the sheet's maps are, or 0 if there's no sheet.
@@ -213,46 +223,37 @@ pub fn run(study: Study, map_cells: Size = 0) -> List<Trial> {
     }
   }
 
-  var waiting =
-    List.filled_by(problems.size, case => Waiting { case, plan: problems[case].first_plan() })
-  var outcomes = List<Outcome?>.filled(problems.size, none)
-  while not waiting.is_empty() {
+  var jobs = List.filled_by(problems.size, number => Job {
+    number,
+    progress: :next(problems[number].first_plan()),
+  })
+
+  while jobs.any(job => job.progress is :next(_)) {
     // The scouts all finish first, so that the slow cases start together and keep every core busy.
-    is_scouting = waiting.any(each => each.plan.is_scout)
-    var groups = Map<u64, List<Waiting>>(), later = List<Waiting>()
-    for each in take waiting {
-      if each.plan.is_scout == is_scouting {
-        groups.get_or_insert(each.plan.grid.half_width.bits(), []).push(each)
+    is_scouting = jobs.any(job => job.progress is :next(plan) and plan.is_scout)
+    var by_width = Map<u64, List<Job>>(), others = List<Job>()
+    for job in take jobs {
+      if job.progress is :next(plan) and plan.is_scout == is_scouting {
+        width = plan.grid.half_width.bits()
+        by_width.get_or_insert(width, []).push(job)
       } else {
-        later.push(each)
+        others.push(job)
       }
     }
 
-    var batches = List<List<Waiting>>()
-    for _, group in take groups { batches.push(group) }
-    results = parallel.map(batches, batch => {
-      tables = Tables(batch[0].plan.grid, bearing)
-      parallel.map(
-        batch,
-        each => (each.case, problems[each.case].advance(tables, each.plan, map_cells)),
-      )
-    })
-
-    for batch in take results {
-      for (case, progress) in take batch {
-        match take progress {
-          :next(plan) => later.push(Waiting { case, plan })
-          :solved(outcome) => outcomes[case] = outcome
-        }
-      }
-    }
-
-    waiting = later
+    var batches = List<List<Job>>()
+    for _, batch in take by_width { batches.push(batch) }
+    batches.parallel_each((_, edit batch) => advance_all(problems, edit batch, map_cells))
+    for batch in take batches { others.append(batch) }
+    jobs = others
   }
 
+  jobs.sort_by(job => job.number)
   var trials = List.filled(study.profiles.size, Trial { outcomes: [] })
-  for case, outcome in take outcomes {
-    trials[case / study.load_cases.size].outcomes.push(outcome else panic("every case has ended"))
+  for job in take jobs {
+    Job { number, progress } = take job
+    :solved(outcome) = take progress else panic("every case has ended")
+    trials[number / study.load_cases.size].outcomes.push(outcome)
   }
 
   trials

@@ -62,6 +62,9 @@ simd fn Kernel.mix_columns(self, edit scratch: [Lanes<T, n>], pitch: Size, loade
     for i in 0..loaded {
       values = scratch[i * pitch + 4 * pair..][..4]
       (low, high) = split_pair(roots, (get(values, 0), get(values, 1)))
+
+      // The processor can't follow this many columns ahead by itself.
+      for k in 4..8 { scratch.prefetch(i * pitch + 4 * pair + k) }
       (runs[i], runs[m + i], runs[2 * m + i], runs[3 * m + i]) = (low.re, low.im, high.re, high.im)
     }
 
@@ -77,6 +80,9 @@ simd fn Kernel.mix_columns(self, edit scratch: [Lanes<T, n>], pitch: Size, loade
         Complex { re: runs[2 * m + i], im: runs[3 * m + i] },
       )
       (low, high) = join_pair(roots, mixed)
+
+      // The next pair's gains are seldom still in the cache.
+      for k in 0..4 { @gains.prefetch(4 * (m * (pair + 1) + i) + k) }
       edit values = scratch[i * pitch + 4 * pair..][..4]
       put(edit values, 0, low)
       put(edit values, 1, high)

@@ -1,5 +1,6 @@
 // The command line: reads a study, solves it and writes the results.
 import cli
+import cores
 import io
 import system
 import ./analysis
@@ -16,6 +17,10 @@ data Options {
 }
 
 Options is cli.Cli { study as "STUDY" }
+
+// From this many patches, a case's lists fill huge pages, which are quicker to get. On a smaller
+// grid they would only waste memory.
+const large_grid = 1 << 18
 
 // Each case holds the message for the user.
 type Failure = bad_input(Text) | write_failed(Text)
@@ -38,6 +43,10 @@ fn refuse_to_overwrite(input: cli.FileOrDash, output: cli.File?) {
 fn run(options: Options) -> Bool {
   given = read_study(options.study)
   refuse_to_overwrite(options.study, options.svg)
+  if given.solver.patches_along * given.solver.patches_across >= large_grid {
+    cores.use_huge_pages()
+  }
+
   trials = analysis.run(given, if options.svg is none { 0 } else { drawing.panel_width })
 
   // The files come first, since a closed pipe ends the program.
