@@ -23,8 +23,13 @@
 ## Other rules that a user would notice
 - The grid covers the roller's whole length. Its width is fitted to each case, so that the outermost
   columns are clear, and so counts of touching patches can't be compared between cases.
-- A case is first solved 16 patches across, to find that width. `max_iterations` applies to each
-  solution, and the case fails if any of them doesn't converge.
+- A case is first solved 16 patches across, to find that width. That solution stops once its error is
+  too small to change the width. The case fails if one can neither get that far nor converge.
+- On each grid, the quick search gets `max_iterations` steps, or 200 if that's fewer. If it finds
+  nothing that passes the checks, the plain solver gets `max_iterations` of its own, and a failure
+  reports those.
+- Where two rows' peaks, or two load cases', are equal to about seven digits, rounding decides which
+  is named. So an aligned, symmetric roller's peak may be reported on either side of the middle.
 - A contact as wide as the roller counts as a failure to converge, as do numbers so extreme that
   the arithmetic overflows.
 - A profile is sampled at the patches' centers, so a feature shorter than a patch can be missed.
@@ -38,4 +43,4 @@
   1.25 times the recommended profile's peak, or at the highest peak if that's lower.
 - Unknown fields in a study are refused. Names are one line of printable text, and no two profiles
   or two load cases share one.
-- `--svg` replaces its file, but refuses to replace the study that's named.
+- `--svg` replaces its file or writes to a pipe, but refuses to replace the study that's named.

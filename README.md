@@ -43,15 +43,19 @@ positions are measured along the roller from its middle.
 ## How it works, and how far to trust it
 Both bodies are frictionless elastic half-spaces, so there's no yielding, oil film, skew or softening
 at the roller's end faces. The influence of every patch on every other (Love's solution) is applied
-by a SIMD Fourier transform along the roller and a SIMD matrix product across it. Conjugate gradients
-adjust which patches touch.
+by a SIMD Fourier transform along the roller and a SIMD cosine transform across it. Preconditioned
+conjugate gradients adjust which patches touch, usually in under ten steps. Those run mostly in single
+precision, and each answer is then checked in double precision. A plainer, slower solver takes over
+any case that they don't settle.
 
 **A peak marked `edge peak`, `spike` or `coarse` depends on the grid, and may be too low.** At a sharp
 end or a corner the elastic peak is infinite. On a grid of 8,192 by 256 patches, the example's
 straight roller goes from 7,200 to 27,905 MPa, while its three smooth profiles move by 1 MPa at most.
 
-On four cores, the example's 15 cases of 32,768 patches take 0.15 s, and 1,000 such cases take 9 s
-and 350 MB. Fifteen cases of two million patches take about a minute and 600 MB.
+On four cores with AVX-512, the example's 15 cases of 32,768 patches take under 0.01 s. A sweep of
+480 cases of 65,536 patches takes about 0.15 s and 35 MB with its sheet. Fifteen cases of half a
+million patches take about 0.06 s and 75 MB, or of two million 0.5 s and 270 MB. With only AVX2 they
+take about twice as long. `bench/time.py tmp/roller tmp/bench` times a build.
 
 ## What's proved, checked and tested
 **Proved**
@@ -59,8 +63,8 @@ and 350 MB. Fifteen cases of two million patches take about a minute and 600 MB.
   such case, one is recommended.
 - Among those profiles, it's the one whose highest patch pressure over all load cases is lowest, and
   the first if they tie.
-- Every patch of a converged case has exactly one class: touching if it has pressure, and otherwise
-  clear.
+- Every patch of a converged case is counted exactly once: as touching if it has pressure, and
+  otherwise as clear.
 
 **Checked on every case as it runs.** A case that fails one of these hasn't converged. It's proved
 that no result gets past the first two, and the third is only tested.
@@ -70,7 +74,9 @@ that no result gets past the first two, and the third is only tested.
   largest deflection.
 
 **Only tested**
-- The SIMD code agrees with a plain sum over every pair of patches.
-- The solver converges, and agrees with Hertz for a ball, an ellipse and a line, and with Lundberg.
+- The SIMD code agrees with a plain sum of Love's solution over every pair of patches.
+- The solvers converge, and agree with Hertz for a ball, an ellipse and a line, and with Lundberg.
+- The quick search comes to the same grid and pressures as the plain solver.
+- Each result is listed under its own profile and load case.
 - Reading a study, the profiles' shapes, the patches' sizes, and fitting the grid to the contact.
 - The report, its warnings and the maps, including that a map never hides a peak.

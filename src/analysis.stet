@@ -1,4 +1,5 @@
-// Solves each profile under each load case, on a grid whose width is fitted to the contact.
+// Solves each profile under each load case, on a grid whose width is fitted to the contact. A case
+// goes from grid to grid, and the cases that have come to the same one are solved together.
 import ./bearing { Bearing }
 import ./contact { Contact, Flaw }
 import ./grid { Count, Grid }
@@ -25,7 +26,7 @@ pub type Outcome = converged(Summary) | failed(Failure)
 // One profile's outcomes, in the order of the study's load cases.
 pub data Trial { outcomes: List<Outcome> }
 
-// A search that takes more steps than this is probably stuck, and the plain solver will be sooner.
+// A search that takes more steps than this is probably stuck, so the plain solver takes over.
 const most_steps = 200
 
 // What a search needs for one grid. Cases with the same load often come to the same grid.

@@ -1,6 +1,6 @@
-// Searches for the pressures that carry a load, by conjugate gradients with a changing set of
-// touching patches, after Polonsky and Keer (Wear 231, 1999). It only proposes an answer. Whether
-// that has converged is for contact.stet to decide.
+// The plain solver, for whatever search.stet can't do, and for the tests to compare that with. It
+// uses conjugate gradients with a changing set of touching patches, after Polonsky and Keer (Wear
+// 231, 1999). It only proposes an answer. Whether that has converged is for contact.stet to decide.
 import math
 import ./influence { Influence }
 
