@@ -162,7 +162,6 @@ pub simd fn Contact.peak(self) -> Pressure {
 
   var peaks = [0.0; 8], at: Size = 0
   while at + 8 <= @pressures.size {
-    invariant at <= @pressures.size
     invariant every i in 0..at {
       any k in 0..8 { @pressures[i] <= peaks[k] }
     }

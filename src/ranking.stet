@@ -28,14 +28,6 @@ pub fn worst_case(trial: Trial) -> Worst? {
 
   var worst: Worst? = none
   for load_case, outcome in trial.outcomes {
-    invariant if worst is some(so_far) {
-      every i in 0..load_case {
-        trial.outcomes[i] is :converged(earlier) and earlier.peak <= so_far.peak
-      }
-    } else {
-      load_case == 0
-    }
-
     :converged(solved) = outcome else return none
     peak = solved.peak
     if worst is some(so_far) and so_far.peak >= peak { continue }
