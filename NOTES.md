@@ -31,7 +31,8 @@
 - Where two rows' peaks, or two load cases', are equal to about seven digits, rounding decides which
   is named. So an aligned, symmetric roller's peak may be reported on either side of the middle.
 - A contact as wide as the roller counts as a failure to converge, as do numbers so extreme that
-  the arithmetic overflows.
+  the arithmetic overflows. So does an approach of over a billion times the largest deflection,
+  since rounding would then hide a gap.
 - A profile is sampled at the patches' centers, so a feature shorter than a patch can be missed.
 - A grid may have 1 to 2^24 patches along and 4 to 2^24 across, and is otherwise limited by memory.
 - `approach` is measured at the roller's middle, from where a plain, aligned cylinder would just

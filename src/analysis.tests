@@ -90,6 +90,21 @@ test "a misalignment is the same as a taper of that slope" {
   expect tapered.peak().is_near(problem(:straight, 50.0, tilt: 0.5).solve().peak(), 0.01)
 }
 
+// A straight roller, measured from another zero.
+fn lowered(drop_um: F64) -> Shape {
+  :measured(Measured { points: [-40.0, 40.0].map(at_mm => Point { at_mm, drop_um }) })
+}
+
+test "moving a profile's zero leaves its peak as it was" {
+  solved = problem(lowered(each(-1e4, 1e10)), 80.0).solve()
+  expect solved.peak().is_near(problem(:straight, 80.0).solve().peak(), 0.01)
+}
+
+// This once converged, with a fifth of the true peak.
+test "a case fails if its deflections are lost in rounding" {
+  expect problem(lowered(1e18), 80.0).outcome() is :failed(:unsolved(:too_slight, _))
+}
+
 test "a load that would flatten the roller fails" {
   expect problem(:straight, 1e6, along: 4).outcome() is :failed(:wider_than_roller)
 }

@@ -11,6 +11,10 @@ const load_tolerance = 1e-9
 // How much the surfaces may overlap, or part under pressure, as a share of the largest deflection.
 const gap_tolerance = 1e-6
 
+// How many times the largest deflection the approach may be. Rounding a height then costs about a
+// tenth of `gap_tolerance`. Far past that, all heights round alike and any pressures seem to fit.
+const farthest_approach = 1e9
+
 // In MPa.
 pub type Pressure = F64 where it >= 0.0
 
@@ -39,6 +43,7 @@ pub table Flaw | message: Str {
   bad_pressure | "a pressure is negative or not a number"
   unbalanced   | "the pressure doesn't add up to the load"
   gaps         | "the surfaces still overlap, or part under pressure"
+  too_slight   | "the deflections are lost in rounding, beside the profile's drop and tilt"
 }
 
 simd fn has_no_negative(pressures: [F64]) -> Bool {
@@ -95,13 +100,13 @@ simd fn Extremes.with_column(
   all
 }
 
-// Returns how far the bodies have moved together, if the deformed surfaces meet wherever there's
-// pressure and overlap nowhere.
-fn approach_if_fitting(
+// Returns how far the bodies have moved together. It fails with a Flaw unless the deformed surfaces
+// meet wherever there's pressure and overlap nowhere.
+fn fitting_approach(
   influence: Influence,
   pressures: [F64],
   fill_separations: fn(Size, edit [F64]),
-) -> F64? {
+) -> F64 {
   infinity = repeated<F64, 8>(F64.infinity())
   var seen = Extremes {
     lowest: infinity,
@@ -116,10 +121,12 @@ fn approach_if_fitting(
     seen = seen.with_column(pressures.chunk(column, separations.size), separations, deflections)
   })
 
-  if not seen.strays.at.all(stray => stray == 0.0) { return none }
-  approach = try seen.lowest.at.min()
-  tolerance = gap_tolerance * (try seen.deflection.at.max())
-  if (try seen.highest_touching.at.max()) - approach > tolerance { return none }
+  if not seen.strays.at.all(stray => stray == 0.0) { fail Flaw.gaps }
+  approach = seen.lowest.at.min() else panic("a vector has lanes")
+  highest_touching = seen.highest_touching.at.max() else panic("a vector has lanes")
+  largest = seen.deflection.at.max() else panic("a vector has lanes")
+  if highest_touching - approach > gap_tolerance * largest { fail Flaw.gaps }
+  if approach.abs() > farthest_approach * largest { fail Flaw.too_slight }
   approach
 }
 
@@ -139,7 +146,7 @@ pub fn check(
   grid = influence.grid
   if not has_no_negative(pressures) { fail Flaw.bad_pressure }
   if not carries(pressures, grid.patch_area(), load) { fail Flaw.unbalanced }
-  approach = approach_if_fitting(influence, pressures, fill_separations) else fail Flaw.gaps
+  approach = fitting_approach(influence, pressures, fill_separations)
   Contact { grid, load, approach, pressures }
 }
 
