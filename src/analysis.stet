@@ -77,6 +77,10 @@ fn Problem.first_plan(self) -> Plan {
 // that was the last. A grid is widened until its outermost columns are clear. Otherwise its sides
 // would cut the contact off, and make false peaks there.
 fn Problem.plan_after(self, plan: Plan, reach: Size, take start: Guess?) -> Plan? {
+  claim if succeeds {
+    (result is none) == (not plan.is_scout and reach != plan.grid.half_columns)
+  }
+
   last = plan.grid
   if reach == last.half_columns {
     if last.half_width >= @bearing.roller.diameter_mm / 2.0 { fail Failure.wider_than_roller }
@@ -159,10 +163,15 @@ fn Problem.progress_from(
 // solver has the last word. A scout that neither can solve fails the case, since the real grid
 // could otherwise be far too wide, and the few patches that touched would average the peak away.
 fn Problem.attempt(self, tables: Tables, plan: Plan) -> Progress<Contact> {
+  require tables.influence.grid.half_columns == plan.grid.half_columns
+
   // The load that a contact was checked against is the one that the engineer gave.
   claim if succeeds and result is :solved(found) {
     identical(found.load, 1000.0 * @load_case.load_kn)
   }
+
+  // A contact that the grid's sides cut off is never the answer.
+  claim if succeeds and result is :solved(found) { found.has_clear_sides() }
 
   influence = tables.influence
   surface = @surface(plan.grid)

@@ -16,11 +16,21 @@ fn problem(shape: Shape, load_kn: F64, tilt: F64 = 0.0, along: Int = 32, across:
   }
 }
 
-// Takes one case from grid to grid as `run` does, but keeps all of its pressures.
-fn Case.solve(self) -> Contact {
+// Takes one case from grid to grid as `run` does, but keeps all of its pressures. With a
+// `final_half_width`, it skips the scout and starts from a final grid of that width.
+fn Case.solve(self, final_half_width: F64? = none) -> Contact {
   drops = drops_of(@shape, @bearing, @settings.patches_along)
   alone = Problem { bearing: @bearing, drops, load_case: @load_case, settings: @settings }
-  var plan = alone.first_plan()
+  var plan = if final_half_width is some(half_width) {
+    Plan {
+      grid: alone.grid(@settings.patches_across / 2, half_width),
+      is_scout: false,
+      start: none,
+    }
+  } else {
+    alone.first_plan()
+  }
+
   loop {
     match alone.attempt(Tables(plan.grid, @bearing), plan) {
       :next(next) => plan = next
@@ -88,6 +98,14 @@ test "a misalignment is the same as a taper of that slope" {
   points: List<Point> = [Point { at_mm: -40.0, drop_um: 40.0 }, Point { at_mm: 40.0, drop_um: 0.0 }]
   tapered = problem(:measured(Measured { points }), 50.0).solve()
   expect tapered.peak().is_near(problem(:straight, 50.0, tilt: 0.5).solve().peak(), 0.01)
+}
+
+test "a final grid that cuts the contact off is widened until it doesn't" {
+  case = problem(:crowned(Crown { radius_mm: 9000.0 }), 80.0, across: 32)
+  fitted = case.solve()
+  widened = case.solve(final_half_width: each(0.1, 0.5, 0.8) * fitted.grid.half_width)
+  expect widened.grid.half_columns == 16 and 8 < widened.reach() < 16
+  expect is_within(widened.peak(), 0.2, fitted.peak())
 }
 
 // A straight roller, measured from another zero.

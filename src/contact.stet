@@ -141,7 +141,9 @@ pub fn check(
 ) -> Contact {
   require pressures.size == influence.grid.rows * influence.grid.half_columns
 
-  claim if succeeds { identical(result.load, load) }
+  claim if succeeds {
+    identical(result.load, load) and identical(result.grid, influence.grid)
+  }
 
   grid = influence.grid
   if not has_no_negative(pressures) { fail Flaw.bad_pressure }
@@ -209,9 +211,20 @@ pub simd fn Contact.touching(self) -> Size {
   2 * @pressures.count(pressure => class_of(pressure) is :touching)
 }
 
+// No patch in the outermost column on either side has any pressure.
+pub spec fn Contact.has_clear_sides(self) -> Bool {
+  every i in (@grid.half_columns - 1) * @grid.rows..@pressures.size { @pressures[i] == 0.0 }
+}
+
 // Returns how many columns the contact reaches out from the center line, where it's widest.
 pub simd fn Contact.reach(self) -> Size {
+  claim result <= @grid.half_columns
+  claim every pressure in @pressures[result * @grid.rows..] { pressure == 0.0 }
+  claim result == 0 or any pressure in @column(result - 1) { pressure > 0.0 }
+
   for column in reverse 0..@grid.half_columns {
+    invariant every i in column * @grid.rows..@pressures.size { @pressures[i] == 0.0 }
+
     if @column(column).any(pressure => class_of(pressure) is :touching) { return column + 1 }
   }
 
