@@ -32,7 +32,13 @@ const most_steps = 200
 // What a search needs for one grid. Cases with the same load often come to the same grid.
 data Tables { influence: Influence, steering: Preconditioner? }
 
+spec fn Tables.are_for(self, grid: Grid, bearing: Bearing) -> Bool {
+  identical(@influence.grid, grid) and identical(@influence.modulus, bearing.modulus())
+}
+
 fn Tables.new(grid: Grid, bearing: Bearing) -> Tables {
+  claim result.are_for(grid, bearing)
+
   influence = Influence(grid, bearing.modulus())
   Tables { steering: preconditioner.for_influence(influence), influence }
 }
@@ -163,7 +169,7 @@ fn Problem.progress_from(
 // solver has the last word. A scout that neither can solve fails the case, since the real grid
 // could otherwise be far too wide, and the few patches that touched would average the peak away.
 fn Problem.attempt(self, tables: Tables, plan: Plan) -> Progress<Contact> {
-  require tables.influence.grid.half_columns == plan.grid.half_columns
+  proved require tables.are_for(plan.grid, @bearing)
 
   // The load that a contact was checked against is the one that the engineer gave.
   claim if succeeds and result is :solved(found) {
@@ -196,6 +202,8 @@ fn Problem.attempt(self, tables: Tables, plan: Plan) -> Progress<Contact> {
 }
 
 fn Problem.advance(self, tables: Tables, plan: Plan, map_cells: Size) -> Progress<Outcome> {
+  proved require tables.are_for(plan.grid, @bearing)
+
   claim if result is :solved(:converged(found)) {
     identical(found.load, 1000.0 * @load_case.load_kn)
   }
@@ -209,15 +217,71 @@ fn Problem.advance(self, tables: Tables, plan: Plan, map_cells: Size) -> Progres
 // Cases are numbered profile by profile.
 data Job { number: Size, progress: Progress<Outcome> }
 
-// Solves some cases on the grid that they're all waiting for.
-fn advance_all(problems: [Problem], edit jobs: [Job], map_cells: Size) {
-  :next(first) = jobs[0].progress else panic("the jobs are waiting")
-  tables = Tables(first.grid, problems[jobs[0].number].bearing)
-  jobs.parallel_each((_, edit job) => {
+// Some cases, and the grid that they've all come to.
+data Batch { grid: Grid, jobs: List<Job> }
+
+spec fn Batch.is_on_its_grid(self) -> Bool {
+  every job in @jobs {
+    if job.progress is :next(plan) { identical(plan.grid, @grid) }
+  }
+}
+
+fn Batch.advance(edit self, problems: [Problem], bearing: Bearing, map_cells: Size) {
+  proved require @is_on_its_grid()
+  proved require every problem in problems { identical(problem.bearing, bearing) }
+
+  tables = Tables(@grid, bearing)
+  @jobs.parallel_each((_, edit job) => {
     if job.progress is :next(plan) {
       job.progress = problems[job.number].advance(tables, plan, map_cells)
     }
   })
+}
+
+// Two grids only have the same key if they're the same to the last bit.
+type GridKey = (Count, Count, u64, u64)
+
+fn key_of(grid: Grid) -> GridKey {
+  (grid.rows, grid.half_columns, grid.length.bits(), grid.half_width.bits())
+}
+
+// Groups the cases that are to be solved next by their grids. Each keeps its place in `cases`, and
+// only gives up its guess. The scouts all finish first, so that the slow cases start together and
+// keep every core busy.
+fn next_batches(edit cases: [Progress<Outcome>]) -> List<Batch> {
+  claim every batch in result { batch.is_on_its_grid() }
+
+  is_scouting = cases.any(progress => progress is :next(plan) and plan.is_scout)
+  var by_grid = Map<GridKey, Batch>()
+  for number in 0..cases.size {
+    invariant every key, batch in by_grid { key == key_of(batch.grid) and batch.is_on_its_grid() }
+
+    if edit cases[number] is :next(plan) and plan.is_scout == is_scouting {
+      start = plan.start.take()
+      edit batch = by_grid.get_or_insert(key_of(plan.grid), Batch { grid: plan.grid, jobs: [] })
+      batch.jobs.push(Job { number, progress: :next(Plan { ..plan, start }) })
+    }
+  }
+
+  var batches = List<Batch>()
+  for _, batch in take by_grid { batches.push(batch) }
+  batches
+}
+
+// Takes every case from grid to grid until it ends.
+fn solve_all(problems: [Problem], bearing: Bearing, map_cells: Size) -> List<Progress<Outcome>> {
+  proved require every problem in problems { identical(problem.bearing, bearing) }
+
+  var cases = problems.map(problem => Progress<Outcome>.next(problem.first_plan()))
+  while cases.any(progress => progress is :next(_)) {
+    var batches = next_batches(edit cases)
+    batches.parallel_each((_, edit batch) => batch.advance(problems, bearing, map_cells))
+    for batch in take batches {
+      for job in take batch.jobs { cases[job.number] = job.progress }
+    }
+  }
+
+  cases
 }
 
 // Returns a trial for each profile, in the study's order. The cases are solved on all cores.
@@ -233,35 +297,8 @@ pub fn run(study: Study, map_cells: Size = 0) -> List<Trial> {
     }
   }
 
-  var jobs = List.filled_by(problems.size, number => Job {
-    number,
-    progress: :next(problems[number].first_plan()),
-  })
-
-  while jobs.any(job => job.progress is :next(_)) {
-    // The scouts all finish first, so that the slow cases start together and keep every core busy.
-    is_scouting = jobs.any(job => job.progress is :next(plan) and plan.is_scout)
-    var by_width = Map<u64, List<Job>>(), others = List<Job>()
-    for job in take jobs {
-      if job.progress is :next(plan) and plan.is_scout == is_scouting {
-        width = plan.grid.half_width.bits()
-        by_width.get_or_insert(width, []).push(job)
-      } else {
-        others.push(job)
-      }
-    }
-
-    var batches = List<List<Job>>()
-    for _, batch in take by_width { batches.push(batch) }
-    batches.parallel_each((_, edit batch) => advance_all(problems, edit batch, map_cells))
-    for batch in take batches { others.append(batch) }
-    jobs = others
-  }
-
-  jobs.sort_by(job => job.number)
   var trials = List.filled(study.profiles.size, Trial { outcomes: [] })
-  for job in take jobs {
-    Job { number, progress } = take job
+  for number, progress in take solve_all(problems, bearing, map_cells) {
     :solved(outcome) = take progress else panic("every case has ended")
     trials[number / study.load_cases.size].outcomes.push(outcome)
   }

@@ -133,16 +133,49 @@ test "a case that runs out of iterations fails" {
   expect hurried.outcome() is :failed(:unsolved(:gaps, 3))
 }
 
-test "every profile is tried under every load case, in order" {
-  sample = study.parse(study_json)
-  trials = run(sample)
-  expect trials.map(trial => trial.outcomes.size) == [2, 2]
+// Runs a study, and expects each case to end just as it would if it were the only one.
+fn run_as_if_alone(given: Study) -> List<Trial> {
+  trials = run(given)
+  expect trials.size == given.profiles.size
   for p, trial in trials {
+    expect trial.outcomes.size == given.load_cases.size
     for c, outcome in trial.outcomes {
-      alone = Study { ..sample, profiles: [sample.profiles[p]], load_cases: [sample.load_cases[c]] }
+      alone = Study { ..given, profiles: [given.profiles[p]], load_cases: [given.load_cases[c]] }
       expect outcome == run(alone)[0].outcomes[0]
+    }
+  }
+
+  trials
+}
+
+test "every profile is tried under every load case, in order" {
+  for trial in run_as_if_alone(study.parse(study_json)) {
+    for c, outcome in trial.outcomes {
       expect outcome is :converged(solved) and solved.load == [60_000.0, 90_000.0][c]
     }
+  }
+}
+
+fn study_under(loads: [(F64, F64)]) -> Study {
+  load_cases = loads.map(((load_kn, tilt)) => LoadCase {
+    name: "{load_kn} kN",
+    load_kn,
+    misalignment_mrad: tilt,
+  })
+
+  Study { ..study.parse(study_json), load_cases }
+}
+
+test "cases whose grids are equal, or nearly so, all converge as they would alone" {
+  nearly = 60.0 + each(1e-12, 1e-5, 0.5)
+  for trial in run_as_if_alone(study_under([(60.0, 0.0), (nearly, 0.0), (60.0, 0.01)])) {
+    expect trial.outcomes.all(outcome => outcome is :converged(_))
+  }
+}
+
+test "cases that fail, or need more grids than the rest, keep their places" {
+  for trial in run_as_if_alone(study_under([(5.0, 3.0), (1e6, 0.0), (60.0, 0.0)])) {
+    expect trial.outcomes is [:converged(_), :failed(:wider_than_roller), :converged(_)]
   }
 }
 

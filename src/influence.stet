@@ -155,7 +155,7 @@ simd fn unload(column: [Doubles], edit values: [F64]) {
 
 pub type Influence {
   pub readonly grid: Grid,
-  modulus: F64,
+  pub readonly modulus: F64,
   // The deflection in mm that 1 MPa causes on its own patch.
   pub readonly compliance: F64,
   // As a share of that, the deflection at each offset across its own row and the next.
@@ -171,6 +171,8 @@ pub type Influence {
 
 // `modulus` is the two bodies' combined stiffness, in MPa.
 pub fn Influence.new(grid: Grid, modulus: F64) -> Influence {
+  claim identical(result.grid, grid) and identical(result.modulus, modulus)
+
   frequencies = max(1 << Int(u64(grid.rows - 1).bit_width()), 32)
   roots = fourier.splitting_roots(frequencies)
   transform = fourier.transform_for<F64, 8>(roots)
