@@ -150,8 +150,8 @@ fn Problem.checked(
   surface: Surface,
   take pressures: List<F64>,
 ) -> Contact {
-  contact.check(influence, @load_case.load(), pressures, (column, edit separations) => {
-    surface.fill_column(influence.grid, column, edit separations)
+  contact.check(influence, @load_case.load(), pressures, (column, row) => {
+    surface.center_line[row] + surface.rise(influence.grid, column)
   })
 }
 

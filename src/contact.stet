@@ -1,19 +1,12 @@
 // A solved contact. The only way to get one is `check`, so whatever is ranked or drawn has passed
 // it.
 import math
+import ./fit
 import ./grid { Grid }
 import ./influence { Influence }
-import ./lanes { Doubles, lanes_by, repeated }
 
 // How far the carried load may be from the applied one, as a share of it.
 const load_tolerance = 1e-9
-
-// How much the surfaces may overlap, or part under pressure, as a share of the largest deflection.
-const gap_tolerance = 1e-6
-
-// How many times the largest deflection the approach may be. Rounding a height then costs about a
-// tenth of `gap_tolerance`. Far past that, all heights round alike and any pressures seem to fit.
-const farthest_approach = 1e9
 
 // In MPa.
 pub type Pressure = F64 where it >= 0.0
@@ -56,88 +49,14 @@ simd fn carries(pressures: [F64], patch_area: F64, load: F64) -> Bool {
   (2.0 * math.sum(pressures) * patch_area - load).abs() <= load_tolerance * load
 }
 
-// The extremes of the patches that have been seen, lane by lane. A height is a separation plus a
-// deflection.
-data Extremes {
-  lowest: Doubles,
-  highest_touching: Doubles,
-  deflection: Doubles,
-  // This stays 0 while every height is finite, and otherwise isn't a number.
-  strays: Doubles,
-}
-
-inline fn Extremes.add(edit self, k: Int, pressure: F64, separation: F64, deflection: F64) {
-  height = separation + deflection
-  (lowest, highest, largest) = (@lowest.at[k], @highest_touching.at[k], @deflection.at[k])
-  @lowest.at[k] = if height < lowest { height } else { lowest }
-  @highest_touching.at[k] = if (pressure > 0.0) & (height > highest) { height } else { highest }
-  @deflection.at[k] = if deflection > largest { deflection } else { largest }
-  @strays.at[k] += height - height
-}
-
-simd fn Extremes.with_column(
-  self,
-  pressures: [F64],
-  separations: [F64],
-  deflections: [F64],
-) -> Extremes {
-  require separations.size == pressures.size, deflections.size == pressures.size
-
-  var seen = self, row: Size = 0
-  while row + 8 <= pressures.size {
-    for k in 0..8 {
-      seen.add(k, pressures[row + k], separations[row + k], deflections[row + k])
-    }
-
-    row += 8
-  }
-
-  var all = seen
-  for last in row..pressures.size {
-    all.add(0, pressures[last], separations[last], deflections[last])
-  }
-
-  all
-}
-
-// Returns how far the bodies have moved together. It fails with a Flaw unless the deformed surfaces
-// meet wherever there's pressure and overlap nowhere.
-fn fitting_approach(
-  influence: Influence,
-  pressures: [F64],
-  fill_separations: fn(Size, edit [F64]),
-) -> F64 {
-  infinity = repeated<F64, 8>(F64.infinity())
-  var seen = Extremes {
-    lowest: infinity,
-    highest_touching: -infinity,
-    deflection: -infinity,
-    strays: repeated<F64, 8>(0.0),
-  }
-
-  var separations = List.filled(influence.grid.rows, 0.0)
-  influence.deflect_columns(pressures, (column, deflections) => {
-    fill_separations(column, edit separations)
-    seen = seen.with_column(pressures.chunk(column, separations.size), separations, deflections)
-  })
-
-  if not seen.strays.at.all(stray => stray == 0.0) { fail Flaw.gaps }
-  approach = seen.lowest.at.min() else panic("a vector has lanes")
-  highest_touching = seen.highest_touching.at.max() else panic("a vector has lanes")
-  largest = seen.deflection.at.max() else panic("a vector has lanes")
-  if highest_touching - approach > gap_tolerance * largest { fail Flaw.gaps }
-  if approach.abs() > farthest_approach * largest { fail Flaw.too_slight }
-  approach
-}
-
 // Accepts the proposed pressures if they solve the contact, and otherwise fails with a Flaw. It
 // works the deflections out afresh, and trusts none of the solver's running totals.
-// `fill_separations` gives how far apart the undeformed surfaces are, for one column.
+// `separation` says how far apart the undeformed surfaces are, at a column and a row.
 pub fn check(
   influence: Influence,
   load: F64,
   take pressures: List<F64>,
-  fill_separations: fn(Size, edit [F64]),
+  separation: fn(Size, Size) -> F64,
 ) -> Contact {
   require pressures.size == influence.grid.rows * influence.grid.half_columns
 
@@ -148,8 +67,11 @@ pub fn check(
   grid = influence.grid
   if not has_no_negative(pressures) { fail Flaw.bad_pressure }
   if not carries(pressures, grid.patch_area(), load) { fail Flaw.unbalanced }
-  approach = fitting_approach(influence, pressures, fill_separations)
-  Contact { grid, load, approach, pressures }
+  found = fit.judge(pressures, influence.deflections(pressures), separation) catch misfit {
+    fail if misfit is :gaps { Flaw.gaps } else { Flaw.too_slight }
+  }
+
+  Contact { grid, load, approach: found.approach, pressures }
 }
 
 // Returns the highest of some pressures, or 0 if there are none.

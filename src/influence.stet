@@ -143,6 +143,10 @@ simd fn load(transform: Transform<F64, 8>, values: [F64], edit column: [Doubles]
 }
 
 simd fn unload(column: [Doubles], edit values: [F64]) {
+  claim every row in 0..values.size {
+    2 * (row / 8) < column.size and identical(values[row], column[2 * (row / 8)].at[row % 8])
+  }
+
   whole = values.size / 8
   for i in 0..whole {
     real = column[2 * i]
@@ -243,24 +247,58 @@ fn spectrum_near(kernel: Kernel<F64, 8>, angle: F64, compliance: F64) -> Spectru
   }
 }
 
-// Works out the deflections in mm from a half grid's pressures in MPa, and passes on each column's.
-pub fn Influence.deflect_columns(self, pressures: [F64], handle: fn(Size, [F64])) {
+// The deflections in mm that some pressures cause, as the transform leaves them. Only
+// `Influence.deflections` makes one, so the first three fields say what it was worked out from.
+pub type Deflections {
+  pub readonly grid: Grid,
+  pub readonly modulus: F64,
+  pub readonly pressures: ProofOnly<List<F64>>,
+  parts: List<Doubles>,
+  pitch: Size,
+}
+
+pub spec fn Deflections.at(self, column: Int, row: Int) -> F64 {
+  if @parts.get(column * @pitch + 2 * (row / 8)) is some(real) and row >= 0 {
+    real.at[row % 8]
+  } else {
+    F64.nan()
+  }
+}
+
+pub spec fn Deflections.has(self, deflection: F64) -> Bool {
+  any column in 0..@grid.half_columns {
+    any row in 0..@grid.rows { @at(column, row) == deflection }
+  }
+}
+
+pub fn Deflections.fill_column(self, column: Size, edit values: [F64]) {
+  claim every row in 0..values.size { identical(values[row], @at(column, row)) }
+
+  unload(@parts.chunk(column, @pitch), edit values)
+}
+
+// Works out the deflections from a half grid's pressures in MPa.
+pub fn Influence.deflections(self, pressures: [F64]) -> Deflections {
   require pressures.size == @grid.half_size()
 
-  var scratch = @precise.new_scratch(), deflections = List.filled(@grid.rows, 0.0)
+  claim identical(result.grid, @grid) and identical(result.modulus, @modulus)
+  claim identical(result.pressures, pressures)
+
+  var parts = @precise.new_scratch()
+  pitch = @precise.pitch()
   @precise.convolve(
-    edit scratch,
-    @precise.pitch(),
+    edit parts,
+    pitch,
     @grid.half_columns,
     (i, edit column) => load(@precise.transform, pressures.chunk(i, @grid.rows), edit column),
-    (i, column) => {
-      unload(column, edit deflections)
-      handle(i, deflections)
-    },
+    (_, _) => {},
   )
+
+  Deflections { grid: @grid, modulus: @modulus, pressures: proof_only(pressures), parts, pitch }
 }
 
 // The same, into a half grid.
 pub fn Influence.deflect(self, pressures: [F64], edit deflections: [F64]) {
-  @deflect_columns(pressures, (i, column) => deflections.chunk(i, column.size).copy_from(column))
+  found = @deflections(pressures)
+  for i in 0..@grid.half_columns { found.fill_column(i, edit deflections.chunk(i, @grid.rows)) }
 }

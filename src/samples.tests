@@ -24,7 +24,7 @@ pub fn check_on(influence: Influence, separations: [F64], load: F64, half: [F64]
     influence,
     load,
     half,
-    (column, edit out) => out.copy_from(separations.chunk(column, influence.grid.rows)),
+    (column, row) => separations[column * influence.grid.rows + row],
   )
 }
 

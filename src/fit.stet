@@ -1,0 +1,179 @@
+// Judges whether two deformed surfaces fit together. A patch's height is its separation plus its
+// deflection, so the heights are level wherever the surfaces meet, and higher where they're apart.
+import ./influence { Deflections }
+import ./lanes { Doubles, repeated }
+
+// How much the surfaces may part under pressure, as a share of the largest deflection.
+const gap_tolerance = 1e-6
+
+// How many times the largest deflection the approach may be. Rounding a height then costs about a
+// tenth of `gap_tolerance`. Far past that, all heights round alike and any pressures seem to fit.
+const farthest_approach = 1e9
+
+pub type Misfit = gaps | lost_in_rounding
+
+// In mm. `approach` is how far the two bodies have moved together.
+pub data Fit { approach: F64, largest_deflection: F64 }
+
+// At this patch the surfaces don't pass through each other, and if there's pressure they meet.
+pub spec fn Fit.holds_at(self, pressure: F64, height: F64) -> Bool {
+  @approach <= height < F64.infinity()
+    and if pressure > 0.0 { height <= @approach + 1e-6 * @largest_deflection }
+}
+
+// The tolerance comes from a real deflection, and isn't lost in the rounding of a height.
+pub spec fn Fit.is_strict(self, deflections: Deflections) -> Bool {
+  @approach.abs() <= 1e9 * @largest_deflection and deflections.has(@largest_deflection)
+}
+
+// The extremes of some patches.
+data Extremes { lowest: F64, highest_touching: F64, deflection: F64 }
+
+spec fn Extremes.cover(self, pressure: F64, height: F64) -> Bool {
+  @lowest <= height < F64.infinity() and if pressure > 0.0 { height <= @highest_touching }
+}
+
+// The same, lane by lane. `strays` stays 0 while every height is finite.
+data LaneExtremes {
+  lowest: Doubles,
+  highest_touching: Doubles,
+  deflection: Doubles,
+  strays: Doubles,
+}
+
+spec fn LaneExtremes.cover(self, k: Int, pressure: F64, height: F64) -> Bool {
+  require 0 <= k < 8
+
+  if @strays.at[k] == 0.0 {
+    @lowest.at[k] <= height < F64.infinity()
+      and if pressure > 0.0 { height <= @highest_touching.at[k] }
+  } else {
+    true
+  }
+}
+
+spec fn LaneExtremes.are_numbers(self) -> Bool {
+  every k in 0..8 {
+    @lowest.at[k] <= F64.infinity() and @highest_touching.at[k] <= F64.infinity()
+  }
+}
+
+spec fn LaneExtremes.come_from(self, deflections: [F64]) -> Bool {
+  every k in 0..8 {
+    @deflection.at[k] == 0.0 or deflections.has(@deflection.at[k])
+  }
+}
+
+inline fn LaneExtremes.add(edit self, k: Int, pressure: F64, separation: F64, deflection: F64) {
+  height = separation + deflection
+  (lowest, highest, largest) = (@lowest.at[k], @highest_touching.at[k], @deflection.at[k])
+  @lowest.at[k] = if height < lowest { height } else { lowest }
+  @highest_touching.at[k] = if (pressure > 0.0) & (height > highest) { height } else { highest }
+  @deflection.at[k] = if deflection > largest { deflection } else { largest }
+  @strays.at[k] = if height.abs() < F64.infinity() { @strays.at[k] } else { 1.0 }
+}
+
+// Returns none if a height isn't finite.
+simd fn extremes_of(pressures: [F64], separations: [F64], deflections: [F64]) -> Extremes? {
+  require separations.size == pressures.size, deflections.size == pressures.size
+
+  claim if result is some(found) {
+    every row in 0..pressures.size {
+      found.cover(pressures[row], separations[row] + deflections[row])
+    }
+  }
+
+  claim if result is some(found) { found.deflection == 0.0 or deflections.has(found.deflection) }
+
+  (zero, infinity) = (repeated<F64, 8>(0.0), repeated<F64, 8>(F64.infinity()))
+  var seen = LaneExtremes {
+    lowest: infinity,
+    highest_touching: repeated<F64, 8>(-F64.infinity()),
+    deflection: zero,
+    strays: zero,
+  }
+
+  var row: Size = 0
+  while row + 8 <= pressures.size {
+    invariant row % 8 == 0 and seen.are_numbers() and seen.come_from(deflections)
+    invariant every i in 0..row {
+      seen.cover(i % 8, pressures[i], separations[i] + deflections[i])
+    }
+
+    for k in 0..8 {
+      seen.add(k, pressures[row + k], separations[row + k], deflections[row + k])
+    }
+
+    row += 8
+  }
+
+  var all = copy seen
+  for last in row..pressures.size {
+    invariant all.are_numbers() and all.come_from(deflections)
+    invariant every i in 0..last {
+      all.cover(i % 8, pressures[i], separations[i] + deflections[i])
+    }
+
+    all.add(last % 8, pressures[last], separations[last], deflections[last])
+  }
+
+  if not all.strays.at.all(stray => stray == 0.0) { return none }
+  Extremes {
+    lowest: try all.lowest.at.min(),
+    highest_touching: try all.highest_touching.at.max(),
+    deflection: try all.deflection.at.max(),
+  }
+}
+
+// Fails with a Misfit unless the surfaces meet wherever there's pressure, and overlap nowhere.
+// `separation` says how far apart the undeformed surfaces are, at a column and a row.
+pub simd fn judge(
+  pressures: [F64],
+  deflections: Deflections,
+  separation: fn(Size, Size) -> F64,
+) -> Fit {
+  require pressures.size == deflections.grid.rows * deflections.grid.half_columns
+
+  claim if succeeds { result.is_strict(deflections) }
+  claim if succeeds {
+    every column in 0..deflections.grid.half_columns {
+      every row in 0..deflections.grid.rows {
+        result.holds_at(
+          pressures[column * deflections.grid.rows + row],
+          separation(column, row) + deflections.at(column, row),
+        )
+      }
+    }
+  }
+
+  rows = deflections.grid.rows
+  var seen = Extremes { lowest: F64.infinity(), highest_touching: -F64.infinity(), deflection: 0.0 }
+  var separations = List.filled(rows, 0.0), deflected = List.filled(rows, 0.0)
+  for column in 0..deflections.grid.half_columns {
+    invariant seen.deflection == 0.0 or deflections.has(seen.deflection)
+    invariant seen.lowest <= F64.infinity() and seen.highest_touching <= F64.infinity()
+    invariant every done in 0..column {
+      every row in 0..rows {
+        seen.cover(pressures[done * rows + row], separation(done, row) + deflections.at(done, row))
+      }
+    }
+
+    for row in 0..rows { separations[row] = separation(column, row) }
+    deflections.fill_column(column, edit deflected)
+    found = extremes_of(pressures.chunk(column, rows), separations, deflected) else fail Misfit.gaps
+    if found.lowest < seen.lowest { seen.lowest = found.lowest }
+    if found.highest_touching > seen.highest_touching {
+      seen.highest_touching = found.highest_touching
+    }
+
+    if found.deflection > seen.deflection { seen.deflection = found.deflection }
+  }
+
+  approach = seen.lowest
+  if not (seen.highest_touching <= approach + gap_tolerance * seen.deflection) { fail Misfit.gaps }
+  if not (seen.deflection > 0.0 and approach.abs() <= farthest_approach * seen.deflection) {
+    fail Misfit.lost_in_rounding
+  }
+
+  Fit { approach, largest_deflection: seen.deflection }
+}
