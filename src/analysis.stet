@@ -51,12 +51,67 @@ type Progress<T> = next(Plan) | solved(T)
 // `drops` is the profile at each row, in mm.
 data Problem { bearing: Bearing, drops: [F64], load_case: read LoadCase, settings: Settings }
 
+// The contact is on a grid of the size that was asked for, whose sides don't cut it off. It carries
+// this load, and it fits this profile at this tilt.
+spec fn Problem.is_solved_by(self, found: Contact) -> Bool {
+  grid = found.grid
+  grid.rows == @settings.patches_along
+    and 2 * grid.half_columns == @settings.patches_across
+    and identical(grid.length, @bearing.roller.length_mm)
+    and found.has_clear_sides()
+    and identical(found.load, 1000.0 * @load_case.load_kn)
+    and @is_fitted_by(found)
+}
+
+spec fn Problem.is_fitted_by(self, found: Contact) -> Bool {
+  found.fits(@bearing.modulus(), (column, row) => @separation(found.grid, column, row))
+}
+
+// How far apart the undeformed surfaces are at a patch: the profile, less the tilt, plus the
+// roller's curve.
+spec fn Problem.separation(self, grid: Grid, column: Int, row: Int) -> F64 {
+  if not (0 <= column < grid.half_columns and 0 <= row < @drops.size) { return F64.nan() }
+  (along, across) = (grid.along(row), grid.across(grid.half_columns + column))
+  @drops[row]
+    - @load_case.misalignment_mrad / 1000.0 * along
+    + across.powi(2) / (2.0 * @bearing.radius())
+}
+
+spec fn Problem.has_surface(self, grid: Grid, surface: Surface) -> Bool {
+  surface.center_line.size == @drops.size and every column in 0..grid.half_columns {
+    every row, separation in surface.center_line {
+      identical(separation + surface.rise(grid, column), @separation(grid, column, row))
+    }
+  }
+}
+
+// Only a scout may have other columns than those that were asked for.
+spec fn Problem.allows(self, plan: Plan) -> Bool {
+  plan.grid.rows == @settings.patches_along
+    and identical(plan.grid.length, @bearing.roller.length_mm)
+    and (plan.is_scout or 2 * plan.grid.half_columns == @settings.patches_across)
+    and @drops.size == plan.grid.rows
+}
+
+spec fn Problem.can_end_in(self, outcome: Outcome) -> Bool {
+  if outcome is :converged(found) { @is_solved_by(found.source) }
+}
+
+spec fn Problem.owns(self, progress: Progress<Outcome>) -> Bool {
+  match progress {
+    :next(plan) => @allows(plan)
+    :solved(outcome) => @can_end_in(outcome)
+  }
+}
+
 fn drops_of(shape: Shape, bearing: Bearing, rows: Count) -> List<F64> {
   grid = Grid { rows, half_columns: 1, length: bearing.roller.length_mm, half_width: 1.0 }
   List.filled_by(rows, row => shape.drop(bearing, grid.along(row)))
 }
 
 simd fn Problem.surface(self, grid: Grid) -> Surface {
+  claim @has_surface(grid, result)
+
   slope = @load_case.misalignment_mrad / 1000.0
   var center_line = copy @drops
   for row, edit separation in center_line { separation -= slope * grid.along(row) }
@@ -150,6 +205,15 @@ fn Problem.checked(
   surface: Surface,
   take pressures: List<F64>,
 ) -> Contact {
+  proved require @has_surface(influence.grid, surface) and @drops.size == influence.grid.rows
+  proved require identical(influence.modulus, @bearing.modulus())
+
+  claim if succeeds {
+    identical(result.grid, influence.grid) and @is_fitted_by(result)
+  }
+
+  claim if succeeds { identical(result.load, 1000.0 * @load_case.load_kn) }
+
   contact.check(influence, @load_case.load(), pressures, (column, row) => {
     surface.center_line[row] + surface.rise(influence.grid, column)
   })
@@ -161,6 +225,13 @@ fn Problem.progress_from(
   take solved: Contact,
   take start: Guess?,
 ) -> Progress<Contact> {
+  proved require @allows(plan) and identical(solved.grid, plan.grid)
+
+  claim if succeeds and result is :next(next) { @allows(next) }
+  claim if succeeds and result is :solved(found) {
+    identical(found, old solved) and found.has_clear_sides() and not plan.is_scout
+  }
+
   next = @plan_after(plan, solved.reach(), start) else return :solved(solved)
   :next(next)
 }
@@ -169,15 +240,10 @@ fn Problem.progress_from(
 // solver has the last word. A scout that neither can solve fails the case, since the real grid
 // could otherwise be far too wide, and the few patches that touched would average the peak away.
 fn Problem.attempt(self, tables: Tables, plan: Plan) -> Progress<Contact> {
-  proved require tables.are_for(plan.grid, @bearing)
+  proved require tables.are_for(plan.grid, @bearing) and @allows(plan)
 
-  // The load that a contact was checked against is the one that the engineer gave.
-  claim if succeeds and result is :solved(found) {
-    identical(found.load, 1000.0 * @load_case.load_kn)
-  }
-
-  // A contact that the grid's sides cut off is never the answer.
-  claim if succeeds and result is :solved(found) { found.has_clear_sides() }
+  claim if succeeds and result is :solved(found) { @is_solved_by(found) }
+  claim if succeeds and result is :next(next) { @allows(next) }
 
   influence = tables.influence
   surface = @surface(plan.grid)
@@ -202,11 +268,9 @@ fn Problem.attempt(self, tables: Tables, plan: Plan) -> Progress<Contact> {
 }
 
 fn Problem.advance(self, tables: Tables, plan: Plan, map_cells: Size) -> Progress<Outcome> {
-  proved require tables.are_for(plan.grid, @bearing)
+  proved require tables.are_for(plan.grid, @bearing) and @allows(plan)
 
-  claim if result is :solved(:converged(found)) {
-    identical(found.load, 1000.0 * @load_case.load_kn)
-  }
+  claim @owns(result)
 
   match take (@attempt(tables, plan) catch failure { return :solved(:failed(failure)) }) {
     :next(next) => :next(next)
@@ -220,6 +284,17 @@ data Job { number: Size, progress: Progress<Outcome> }
 // Some cases, and the grid that they've all come to.
 data Batch { grid: Grid, jobs: List<Job> }
 
+spec fn Batch.is_owned_by(self, problems: [Problem]) -> Bool {
+  every job in @jobs {
+    job.number < problems.size and problems[job.number].owns(job.progress)
+  }
+}
+
+spec fn are_in_place(cases: [Progress<Outcome>], problems: [Problem]) -> Bool {
+  cases.size == problems.size
+    and every number, progress in cases { problems[number].owns(progress) }
+}
+
 spec fn Batch.is_on_its_grid(self) -> Bool {
   every job in @jobs {
     if job.progress is :next(plan) { identical(plan.grid, @grid) }
@@ -227,8 +302,10 @@ spec fn Batch.is_on_its_grid(self) -> Bool {
 }
 
 fn Batch.advance(edit self, problems: [Problem], bearing: Bearing, map_cells: Size) {
-  proved require @is_on_its_grid()
+  proved require @is_on_its_grid() and @is_owned_by(problems)
   proved require every problem in problems { identical(problem.bearing, bearing) }
+
+  claim @is_owned_by(problems)
 
   tables = Tables(@grid, bearing)
   @jobs.parallel_each((_, edit job) => {
@@ -248,12 +325,17 @@ fn key_of(grid: Grid) -> GridKey {
 // Groups the cases that are to be solved next by their grids. Each keeps its place in `cases`, and
 // only gives up its guess. The scouts all finish first, so that the slow cases start together and
 // keep every core busy.
-fn next_batches(edit cases: [Progress<Outcome>]) -> List<Batch> {
-  claim every batch in result { batch.is_on_its_grid() }
+fn next_batches(edit cases: [Progress<Outcome>], problems: [Problem]) -> List<Batch> {
+  proved require are_in_place(cases, problems)
+
+  claim are_in_place(cases, problems)
+  claim every batch in result { batch.is_on_its_grid() and batch.is_owned_by(problems) }
 
   is_scouting = cases.any(progress => progress is :next(plan) and plan.is_scout)
   var by_grid = Map<GridKey, Batch>()
   for number in 0..cases.size {
+    invariant are_in_place(cases, problems)
+    invariant every _, batch in by_grid { batch.is_owned_by(problems) }
     invariant every key, batch in by_grid { key == key_of(batch.grid) and batch.is_on_its_grid() }
 
     if edit cases[number] is :next(plan) and plan.is_scout == is_scouting {
@@ -269,38 +351,91 @@ fn next_batches(edit cases: [Progress<Outcome>]) -> List<Batch> {
 }
 
 // Takes every case from grid to grid until it ends.
-fn solve_all(problems: [Problem], bearing: Bearing, map_cells: Size) -> List<Progress<Outcome>> {
+fn solve_all(problems: [Problem], bearing: Bearing, map_cells: Size) -> List<Outcome> {
   proved require every problem in problems { identical(problem.bearing, bearing) }
+  proved require every problem in problems { problem.drops.size == problem.settings.patches_along }
+
+  claim result.size == problems.size
+  claim every number, outcome in result { problems[number].can_end_in(outcome) }
 
   var cases = problems.map(problem => Progress<Outcome>.next(problem.first_plan()))
   while cases.any(progress => progress is :next(_)) {
-    var batches = next_batches(edit cases)
+    invariant are_in_place(cases, problems)
+
+    var batches = next_batches(edit cases, problems)
     batches.parallel_each((_, edit batch) => batch.advance(problems, bearing, map_cells))
     for batch in take batches {
       for job in take batch.jobs { cases[job.number] = job.progress }
     }
   }
 
-  cases
+  var outcomes = List<Outcome>()
+  for progress in take cases {
+    :solved(outcome) = take progress else panic("every case has ended")
+    outcomes.push(outcome)
+  }
+
+  outcomes
+}
+
+// Returns the study's cases, profile by profile.
+fn problems_of(study: read Study, drops: [List<F64>]) -> List<Problem> {
+  claim result.size == drops.size * study.load_cases.size
+  claim every number, problem in result {
+    identical(
+      problem,
+      study_case(
+        study,
+        drops[number / study.load_cases.size],
+        study.load_cases[number % study.load_cases.size],
+      ),
+    )
+  }
+
+  count = study.load_cases.size
+  List.filled_by(
+    drops.size * count,
+    number => study_case(study, drops[number / count], study.load_cases[number % count]),
+  )
+}
+
+fn study_case(study: Study, drops: [F64], load_case: read LoadCase) -> Problem {
+  Problem { bearing: study.bearing(), drops, load_case, settings: study.solver }
+}
+
+spec fn Trial.is_of(self, study: Study, drops: [F64]) -> Bool {
+  @outcomes.size == study.load_cases.size and every c, outcome in @outcomes {
+    study_case(study, drops, study.load_cases[c]).can_end_in(outcome)
+  }
 }
 
 // Returns a trial for each profile, in the study's order. The cases are solved on all cores.
 // `map_cells` is how many cells long the sheet's maps are, or 0 if there's no sheet.
 pub fn run(study: Study, map_cells: Size = 0) -> List<Trial> {
+  // There's one outcome for each profile and load case.
+  claim result.size == study.profiles.size
+  claim every trial in result { trial.outcomes.size == study.load_cases.size }
+
+  // One that converged solves the case whose place it's in.
+  claim every p, trial in result {
+    trial.is_of(
+      study,
+      drops_of(study.profiles[p].shape, study.bearing(), study.solver.patches_along),
+    )
+  }
+
   bearing = study.bearing()
   drops =
     study.profiles.map(profile => drops_of(profile.shape, bearing, study.solver.patches_along))
-  var problems = List<Problem>()
-  for profile_drops in drops {
-    for load_case in study.load_cases {
-      problems.push(Problem { bearing, drops: profile_drops, load_case, settings: study.solver })
-    }
-  }
+  problems = problems_of(study, drops)
+  var outcomes = solve_all(problems, bearing, map_cells)
+  var trials = List.filled(drops.size, Trial { outcomes: [] })
+  for p in reverse 0..drops.size {
+    invariant outcomes.size == p * study.load_cases.size
+    invariant every number, outcome in outcomes { problems[number].can_end_in(outcome) }
+    invariant every done in p..drops.size { trials[done].is_of(study, drops[done]) }
 
-  var trials = List.filled(study.profiles.size, Trial { outcomes: [] })
-  for number, progress in take solve_all(problems, bearing, map_cells) {
-    :solved(outcome) = take progress else panic("every case has ended")
-    trials[number / study.load_cases.size].outcomes.push(outcome)
+    trials[p].outcomes = outcomes.split_off(p * study.load_cases.size)
   }
 
   trials

@@ -133,6 +133,21 @@ test "a case that runs out of iterations fails" {
   expect hurried.outcome() is :failed(:unsolved(:gaps, 3))
 }
 
+// A summary has a field that only proofs can read, and so has no `==`. This compares all the rest.
+fn Outcome.is_same_as(self, other: Outcome) -> Bool {
+  match (self, other) {
+    (:failed(a), :failed(b)) => a == b
+    (:converged(a), :converged(b)) => (a.grid, a.load, a.approach, a.peak)
+        == (b.grid, b.load, b.approach, b.peak)
+      and (a.peak_position, a.reach) == (b.peak_position, b.reach)
+      and (a.touching, a.clear) == (b.touching, b.clear)
+      and a.caveats == b.caveats
+      and a.terminal_map == b.terminal_map
+      and a.strips == b.strips
+    else => false
+  }
+}
+
 // Runs a study, and expects each case to end just as it would if it were the only one.
 fn run_as_if_alone(given: Study) -> List<Trial> {
   trials = run(given)
@@ -141,7 +156,7 @@ fn run_as_if_alone(given: Study) -> List<Trial> {
     expect trial.outcomes.size == given.load_cases.size
     for c, outcome in trial.outcomes {
       alone = Study { ..given, profiles: [given.profiles[p]], load_cases: [given.load_cases[c]] }
-      expect outcome == run(alone)[0].outcomes[0]
+      expect outcome.is_same_as(run(alone)[0].outcomes[0])
     }
   }
 

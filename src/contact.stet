@@ -1,9 +1,9 @@
 // A solved contact. The only way to get one is `check`, so whatever is ranked or drawn has passed
 // it.
 import math
-import ./fit
+import ./fit { Fit }
 import ./grid { Grid }
-import ./influence { Influence }
+import ./influence { Deflections, Influence }
 
 // How far the carried load may be from the applied one, as a share of it.
 const load_tolerance = 1e-9
@@ -24,6 +24,9 @@ pub type Contact {
   pub readonly load: F64,
   pub readonly approach: F64,
   pub readonly pressures: List<F64>,
+  // What the check found, for `fits` to speak of.
+  largest_deflection: ProofOnly<F64>,
+  deflections: ProofOnly<Deflections>,
 }
   // Pressure is never negative.
   claim every pressure in @pressures { pressure >= 0.0 }
@@ -31,6 +34,17 @@ pub type Contact {
   claim carries(@pressures, @grid.patch_area(), @load)
   // Every patch has one.
   claim @pressures.size == @grid.rows * @grid.half_columns
+
+// Surfaces of this stiffness, which were this far apart until these pressures deflected them, meet
+// wherever there's pressure and overlap nowhere.
+pub spec fn Contact.fits(self, modulus: F64, separation: fn(Size, Size) -> F64) -> Bool {
+  identical(@deflections.grid, @grid)
+    and identical(@deflections.modulus, modulus)
+    and identical(@deflections.pressures, @pressures)
+    and Fit { approach: @approach, largest_deflection: @largest_deflection }.holds(
+      @deflections, separation,
+    )
+}
 
 pub table Flaw | message: Str {
   bad_pressure | "a pressure is negative or not a number"
@@ -64,14 +78,24 @@ pub fn check(
     identical(result.load, load) and identical(result.grid, influence.grid)
   }
 
+  claim if succeeds { result.fits(influence.modulus, separation) }
+
   grid = influence.grid
   if not has_no_negative(pressures) { fail Flaw.bad_pressure }
   if not carries(pressures, grid.patch_area(), load) { fail Flaw.unbalanced }
-  found = fit.judge(pressures, influence.deflections(pressures), separation) catch misfit {
+  deflections = influence.deflections(pressures)
+  found = fit.judge(pressures, deflections, separation) catch misfit {
     fail if misfit is :gaps { Flaw.gaps } else { Flaw.too_slight }
   }
 
-  Contact { grid, load, approach: found.approach, pressures }
+  Contact {
+    grid,
+    load,
+    approach: found.approach,
+    pressures,
+    largest_deflection: proof_only(found.largest_deflection),
+    deflections: proof_only(deflections),
+  }
 }
 
 // Returns the highest of some pressures, or 0 if there are none.

@@ -16,14 +16,26 @@ pub type Misfit = gaps | lost_in_rounding
 pub data Fit { approach: F64, largest_deflection: F64 }
 
 // At this patch the surfaces don't pass through each other, and if there's pressure they meet.
-pub spec fn Fit.holds_at(self, pressure: F64, height: F64) -> Bool {
+spec fn Fit.holds_at(self, pressure: F64, height: F64) -> Bool {
   @approach <= height < F64.infinity()
     and if pressure > 0.0 { height <= @approach + 1e-6 * @largest_deflection }
 }
 
-// The tolerance comes from a real deflection, and isn't lost in the rounding of a height.
-pub spec fn Fit.is_strict(self, deflections: Deflections) -> Bool {
-  @approach.abs() <= 1e9 * @largest_deflection and deflections.has(@largest_deflection)
+// It holds at every patch. The tolerance comes from a real deflection, and isn't lost in the
+// rounding of a height.
+pub spec fn Fit.holds(self, deflections: Deflections, separation: fn(Size, Size) -> F64) -> Bool {
+  (grid, pressures) = (deflections.grid, deflections.pressures)
+  deflections.has(@largest_deflection)
+    and @approach.abs() <= 1e9 * @largest_deflection
+    and pressures.size == grid.rows * grid.half_columns
+    and every column in 0..grid.half_columns {
+      every row in 0..grid.rows {
+        @holds_at(
+          pressures[column * grid.rows + row],
+          separation(column, row) + deflections.at(column, row),
+        )
+      }
+    }
 }
 
 // The extremes of some patches.
@@ -134,17 +146,9 @@ pub simd fn judge(
 ) -> Fit {
   require pressures.size == deflections.grid.rows * deflections.grid.half_columns
 
-  claim if succeeds { result.is_strict(deflections) }
-  claim if succeeds {
-    every column in 0..deflections.grid.half_columns {
-      every row in 0..deflections.grid.rows {
-        result.holds_at(
-          pressures[column * deflections.grid.rows + row],
-          separation(column, row) + deflections.at(column, row),
-        )
-      }
-    }
-  }
+  proved require identical(deflections.pressures, pressures)
+
+  claim if succeeds { result.holds(deflections, separation) }
 
   rows = deflections.grid.rows
   var seen = Extremes { lowest: F64.infinity(), highest_touching: -F64.infinity(), deflection: 0.0 }

@@ -21,20 +21,20 @@ pub type Summary {
   pub readonly caveats: List<Caveat>,
   pub readonly terminal_map: Text,
   pub readonly strips: Strips,
+  pub readonly source: ProofOnly<Contact>,
 }
+  claim identical(@grid, @source.grid) and identical(@load, @source.load)
+  // The peak is the highest pressure on any patch.
+  claim every pressure in @source.pressures { pressure <= @peak }
+  claim @peak == 0.0 or any pressure in @source.pressures { pressure == @peak }
+  // Every patch is counted once, as touching if it has pressure and otherwise as clear.
+  claim @touching == 2 * @source.pressures.count(pressure => pressure > 0.0)
+  claim @clear == 2 * @source.pressures.count(pressure => pressure == 0.0)
+  claim @touching + @clear == @grid.rows * 2 * @grid.half_columns
 
 // `map_cells` is how many cells long the sheet's maps are, or 0 if there's no sheet.
 pub fn Summary.new(solved: Contact, map_cells: Size) -> Summary {
-  claim identical(result.load, solved.load)
-
-  // The peak is the highest pressure on any patch.
-  claim every pressure in solved.pressures { pressure <= result.peak }
-  claim result.peak == 0.0 or any pressure in solved.pressures { pressure == result.peak }
-
-  // Every patch is counted once, as touching if it has pressure and otherwise as clear.
-  claim result.touching == 2 * solved.pressures.count(pressure => pressure > 0.0)
-  claim result.clear == 2 * solved.pressures.count(pressure => pressure == 0.0)
-  claim result.touching + result.clear == solved.grid.rows * 2 * solved.grid.half_columns
+  claim identical(result.source, solved)
 
   grid = solved.grid
   row_peaks = solved.row_peaks(0, grid.half_columns)
@@ -53,6 +53,7 @@ pub fn Summary.new(solved: Contact, map_cells: Size) -> Summary {
     caveats: caveat.all_for(row_peaks, reach),
     terminal_map: pressure_map.text(solved, peak),
     strips: Strips(solved, peak, map_cells),
+    source: proof_only(solved),
   }
 }
 
