@@ -51,6 +51,7 @@ pub table Flaw | message: Str {
   unbalanced   | "the pressure doesn't add up to the load"
   gaps         | "the surfaces still overlap, or part under pressure"
   too_slight   | "the deflections are lost in rounding, beside the profile's drop and tilt"
+  inconsistent | "two ways of working out a deflection disagree"
 }
 
 simd fn has_no_negative(pressures: [F64]) -> Bool {
@@ -61,6 +62,23 @@ simd fn has_no_negative(pressures: [F64]) -> Bool {
 
 simd fn carries(pressures: [F64], patch_area: F64, load: F64) -> Bool {
   (2.0 * math.sum(pressures) * patch_area - load).abs() <= load_tolerance * load
+}
+
+// The solvers share their transforms with the check, so a fault in those would fool both. This
+// compares them with a direct sum, at the center line's peak and at the farthest corner from it.
+fn agrees_with_direct_sum(
+  influence: Influence,
+  pressures: [F64],
+  deflections: Deflections,
+  tolerance: F64,
+) -> Bool {
+  grid = influence.grid
+  peak_row = pressures[..grid.rows].find_max_by(pressure => pressure) else panic("a grid has a row")
+  far_row = if 2 * peak_row < grid.rows { grid.rows - 1 } else { 0 }
+  [(0, peak_row), (grid.half_columns - 1, far_row)].all(((column, row)) => {
+    summed = influence.summed_deflection(pressures, column, row)
+    (summed - deflections.get(column, row)).abs() <= tolerance
+  })
 }
 
 // Accepts the proposed pressures if they solve the contact, and otherwise fails with a Flaw. It
@@ -86,6 +104,11 @@ pub fn check(
   deflections = influence.deflections(pressures)
   found = fit.judge(pressures, deflections, separation) catch misfit {
     fail if misfit is :gaps { Flaw.gaps } else { Flaw.too_slight }
+  }
+
+  tolerance = fit.gap_tolerance * found.largest_deflection
+  if not agrees_with_direct_sum(influence, pressures, deflections, tolerance) {
+    fail Flaw.inconsistent
   }
 
   Contact {

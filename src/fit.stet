@@ -4,7 +4,7 @@ import ./influence { Deflections }
 import ./lanes { Doubles, repeated }
 
 // How much the surfaces may part under pressure, as a share of the largest deflection.
-const gap_tolerance = 1e-6
+pub const gap_tolerance = 1e-6
 
 // How many times the largest deflection the approach may be. Rounding a height then costs about a
 // tenth of `gap_tolerance`. Far past that, all heights round alike and any pressures seem to fit.

@@ -5,6 +5,7 @@
 // and the columns are transformed back.
 import math { pi }
 import ./cosine { Mixer }
+import ./direct_sum { DirectSum }
 import ./fourier { Complex, Transform, get, join_pair, put, split_pair }
 import ./grid { Grid }
 import ./half_space { Coefficients }
@@ -171,6 +172,7 @@ pub type Influence {
   pub readonly precise: Kernel<F64, 8>,
   // This gives multiples of `compliance`.
   pub readonly quick: Kernel<F32, 16>,
+  direct_sum: DirectSum,
 }
 
 // `modulus` is the two bodies' combined stiffness, in MPa.
@@ -187,11 +189,12 @@ pub fn Influence.new(grid: Grid, modulus: F64) -> Influence {
   var column = List.filled(precise.pitch(), repeated<F64, 8>(0.0))
   coefficients = Coefficients(grid, frequencies, modulus)
   var deflections = List.filled(frequencies, 0.0)
-  var own_row = List<F64>(), next_row = List<F64>()
+  var own_row = List<F64>(), next_row = List<F64>(), direct_sum = DirectSum(grid)
   for offset in 0..grid.columns() {
     coefficients.fill(offset, edit deflections)
     own_row.push(deflections[0])
     next_row.push(deflections[1])
+    direct_sum.push(deflections[..grid.rows], own_row[0])
     load(precise.transform, deflections, edit column)
     precise.set_gains(offset, column, deflections[0], coefficients.unit)
   }
@@ -220,6 +223,7 @@ pub fn Influence.new(grid: Grid, modulus: F64) -> Influence {
       1.0 / (own * coefficients.unit),
     ),
     precise,
+    direct_sum,
   }
 }
 
@@ -265,6 +269,10 @@ pub spec fn Deflections.at(self, column: Int, row: Int) -> F64 {
   }
 }
 
+pub fn Deflections.get(self, column: Size, row: Size) -> F64 {
+  @parts[column * @pitch + 2 * (row / 8)].at[row % 8]
+}
+
 pub spec fn Deflections.has(self, deflection: F64) -> Bool {
   any column in 0..@grid.half_columns {
     any row in 0..@grid.rows { @at(column, row) == deflection }
@@ -301,4 +309,9 @@ pub fn Influence.deflections(self, pressures: [F64]) -> Deflections {
 pub fn Influence.deflect(self, pressures: [F64], edit deflections: [F64]) {
   found = @deflections(pressures)
   for i in 0..@grid.half_columns { found.fill_column(i, edit deflections.chunk(i, @grid.rows)) }
+}
+
+// Returns one patch's deflection in mm, without using a transform.
+pub fn Influence.summed_deflection(self, pressures: [F64], column: Size, row: Size) -> F64 {
+  @compliance * @direct_sum.at(pressures, column, row)
 }

@@ -27,7 +27,7 @@ peak = 1.5 * LOAD / (math.pi * half_length * half_width)
 approach_um = 1000 * peak * half_width * K / MODULUS
 
 steel = {"youngs_modulus_gpa": 210, "poisson_ratio": 0.3}
-for along, across in [(512, 64), (1000, 90), (4096, 128)]:
+for along, across in [(512, 64), (1000, 90), (4096, 128), (8192, 256)]:
     study = {
         "roller": {"diameter_mm": 50, "length_mm": 80, "material": steel},
         "raceway": {"shape": {"type": "outer", "diameter_mm": 800}, "material": steel},
