@@ -347,7 +347,9 @@ fn next_batches(edit cases: [Progress<Outcome>], problems: [Problem]) -> List<Ba
 
   var batches = List<Batch>()
   for _, batch in take by_grid { batches.push(batch) }
-  batches
+
+  // If a large batch started last, it would leave cores idle at the end.
+  batches.sorted_by(batch => -batch.jobs.size)
 }
 
 // Takes every case from grid to grid until it ends.
