@@ -71,3 +71,43 @@ pub fn recommend(trials: [Trial]) -> Size? {
 
   best
 }
+
+// Profile `a` has the lower worst-case peak, or only `b` is ruled out. If neither is better, the
+// one that the study lists first is ahead.
+spec fn is_ahead(trials: [Trial], a: Int, b: Int) -> Bool {
+  require 0 <= a < trials.size, 0 <= b < trials.size
+
+  match (worst_case(trials[a]), worst_case(trials[b])) {
+    (some(first), some(second)) => first.peak < second.peak or (first.peak == second.peak and a < b)
+    (some(_), none) => true
+    (none, some(_)) => false
+    (none, none) => a < b
+  }
+}
+
+// Returns the profiles' positions, from the best to the worst.
+pub fn order(trials: [Trial]) -> List<Int> {
+  claim is_permutation(result, range_list(0, trials.size))
+  claim every later in 0..result.size {
+    every earlier in 0..later { is_ahead(trials, result[earlier], result[later]) }
+  }
+
+  // The ranking never contradicts the recommendation.
+  claim if recommend(trials) is some(best) { result[0] == best }
+
+  worsts = trials.map(trial => worst_case(trial))
+  ranked = List
+    .filled_by(trials.size, i => i)
+    .sorted_by(i => (worsts[i] is none, worsts[i]?.peak else 0.0))
+  prove is_permutation(ranked, range_list(0, trials.size))
+  prove every later in 1..ranked.size { is_ahead(trials, ranked[0], ranked[later]) }
+  prove every best in 0..trials.size {
+    if recommend(trials) == best { ranked[0] == best }
+  } by {
+    prove range_list(0, trials.size)[best] == best
+    prove ranked.has(best)
+    prove not is_ahead(trials, ranked[0], best)
+  }
+
+  ranked
+}

@@ -36,3 +36,9 @@ test "a profile that was never loaded isn't recommended" {
   expect recommend([]) is none
   expect recommend([trial_of([])]) is none
 }
+
+test "the order runs from the lowest worst case up, with ties and the ruled out as they were given" {
+  peaks: List<List<Int?>> = [[1, none], [9, 2], [5, 5], [none, 1], [1, 7], [5, 1]]
+  expect order(peaks.map(trial_of)) == [2, 5, 4, 1, 0, 3]
+  expect order([]) == []
+}

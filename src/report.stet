@@ -52,29 +52,37 @@ fn cases_table(load_cases: [LoadCase], trial: Trial) -> Text {
   unicode.format_table(rows, [unicode.Align.left] + List.filled(8, unicode.Align.right))
 }
 
-fn ranking_table(study: Study, trials: [Trial]) -> Text {
-  worsts = trials.map(trial => ranking.worst_case(trial))
-  order = List
-    .filled_by(trials.size, i => i)
-    .sorted_by(i => (worsts[i] is none, worsts[i]?.peak else 0.0))
-  var rows: List<List<Text>> = [["profile", "worst peak", "load case"]]
-  for i in order {
-    name = study.profiles[i].name
-    rows.push(
-      if worsts[i] is some(worst) {
-        [
-          name,
-          "{worst.peak.to_fixed(0)} MPa",
-          study.load_cases[worst.load_case].name,
-          labels(caveats_of(trials[i])),
-        ]
-      } else {
-        [name, "-", "-", "ruled out: a load case didn't converge"]
-      }
-    )
+fn ranking_row(study: Study, trials: [Trial], profile: Size) -> List<Text> {
+  claim result.size == 4 and result[0] == study.profiles[profile].name
+  claim if ranking.worst_case(trials[profile]) is some(worst) {
+    result[1] == "{worst.peak.to_fixed(0)} MPa"
+      and result[2] == study.load_cases[worst.load_case].name
   }
 
-  unicode.format_table(rows, [:left, :right])
+  name = study.profiles[profile].name
+  worst = ranking.worst_case(trials[profile])
+    else return [name, "-", "-", "ruled out: a load case didn't converge"]
+  [
+    name,
+    "{worst.peak.to_fixed(0)} MPa",
+    study.load_cases[worst.load_case].name,
+    labels(caveats_of(trials[profile])),
+  ]
+}
+
+fn ranking_rows(study: Study, trials: [Trial]) -> List<List<Text>> {
+  // Below the heading, each profile has one row, in the ranking's order.
+  claim result.size == trials.size + 1
+  claim every place, profile in ranking.order(trials) {
+    result[place + 1] == ranking_row(study, trials, profile)
+  }
+
+  heading: List<List<Text>> = [["profile", "worst peak", "load case"]]
+  heading + ranking.order(trials).map(profile => ranking_row(study, trials, profile))
+}
+
+fn ranking_table(study: Study, trials: [Trial]) -> Text {
+  unicode.format_table(ranking_rows(study, trials), [:left, :right])
 }
 
 // Says which profile is recommended, in one sentence.

@@ -1,5 +1,7 @@
 import ./pressure_map
+import ./profile { Shape }
 import ./samples { contact_with, study_json, summary_with }
+import ./study { Profile }
 
 fn converged(half: [F64]) -> Outcome { :converged(summary_with(half)) }
 
@@ -36,6 +38,29 @@ test "the report lists each case, and ranks a failed profile last" {
     Recommended: log, with a worst-case peak of 1200 MPa, which may be too low (edge peak, spike, coarse).
 
     """
+}
+
+test "the ranking is printed from the lowest worst-case peak up, and its first is recommended" {
+  profiles =
+    ["middling", "failed", "worst", "best"].map(name => Profile { name, shape: Shape.straight })
+  trials = [
+    Trial { outcomes: [converged([1000.0]), converged([20.0])] },
+    Trial { outcomes: [:failed(:wider_than_roller), converged([1.0])] },
+    Trial { outcomes: [converged([10.0]), converged([1000.4])] },
+    Trial { outcomes: [converged([800.0]), converged([900.0])] },
+  ]
+
+  printed = text(Study { ..study.parse(study_json), profiles }, trials)
+  expect printed.contains("""
+    == Ranking ==
+    profile   worst peak  load case
+    best         900 MPa  gust       coarse
+    middling    1000 MPa  rated      coarse
+    worst       1000 MPa  gust       coarse
+    failed             -  -          ruled out: a load case didn't converge
+
+    """)
+  expect printed.contains("\nRecommended: best, with a worst-case peak of 900 MPa")
 }
 
 test "nothing is recommended if every profile has a failure" {
