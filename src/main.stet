@@ -3,7 +3,7 @@ import cli
 import cores
 import io
 import system
-import ./analysis
+import ./analysis { Trial }
 import ./drawing
 import ./ranking
 import ./report
@@ -39,6 +39,14 @@ fn refuse_to_overwrite(input: cli.FileOrDash, output: cli.File?) {
   }
 }
 
+fn print_report(given: Study, trials: [Trial]) {
+  claim if succeeds { io.printed() == report.text(given, trials).bytes }
+
+  io.with_stdout(add => add(report.text(given, trials))) catch e {
+    fail Failure.write_failed("the report is incomplete: {e}")
+  }
+}
+
 // Returns whether a profile could be recommended.
 fn run(options: Options) -> Bool {
   given = read_study(options.study)
@@ -56,10 +64,7 @@ fn run(options: Options) -> Bool {
     }
   }
 
-  io.with_stdout(add => add(report.text(given, trials))) catch e {
-    fail Failure.write_failed("the report is incomplete: {e}")
-  }
-
+  print_report(given, trials)
   ranking.recommend(trials) is not none
 }
 
@@ -68,6 +73,31 @@ fn report_error(exit_code: u8, message: Str) -> u8 {
 }
 
 fn main() -> u8 {
+  // The study that's solved is the one that was read, and it's solved once.
+  claim before analysis.run(given, _) {
+    last study.parse returned parsed and identical(parsed, given)
+  }
+
+  claim analysis.run.calls.size <= 1
+
+  // The report is printed once, from that study's results.
+  claim print_report.calls.size <= 1
+  claim before print_report(given, trials) {
+    any analysis.run(solved, _) returned found {
+      identical(solved, given) and identical(found, trials)
+    }
+  }
+
+  // Unless it only showed its help, an exit code of 0 or 1 means that the whole report was printed,
+  // and 0 that it recommends a profile.
+  claim if result <= 1 {
+    after cli.read<Options> returned _ {
+      any print_report(_, trials) returned _ {
+        (result == 0) == (ranking.recommend(trials) is not none)
+      }
+    }
+  }
+
   options = cli.read<Options>("roller") catch e { return cli.report(e) }
   has_recommendation = run(options) catch failure {
     return match failure {

@@ -26,6 +26,23 @@ test "if nothing converges, nothing is recommended and the exit code is 1" with 
   })
 }
 
+test "a profile that fails under one load is passed over, and the exit code is 0" with scenarios {
+  with_tool(() => {
+    // This roller rests on a ridge, so the gust would spread its contact as wide as the roller.
+    points =
+      `[{"at_mm": -40, "drop_um": 1e6}, {"at_mm": 0, "drop_um": 0}, {"at_mm": 40, "drop_um": 1e6}]`
+    pointed = study_json
+      .replace(`{"type": "straight"}`, `{"type": "measured", "points": ` + points + "}")
+      .replace(`"load_kn": 90`, `"load_kn": 50000`)
+    result = run_command("- --svg maps.svg", input: pointed)
+    expect result.exit_code == 0 and result.stdout.count("no convergence") == 1
+    expect result.stdout.contains("\nRecommended: log, with a worst-case peak of ")
+    expect read_file("maps.svg") is some(sheet)
+      and sheet.count("(recommended)") == 1
+      and sheet.contains(">log (recommended)<")
+  })
+}
+
 test "bad input is explained, and the exit code is 2" with scenarios {
   with_tool(() => {
     expect run_command("x")

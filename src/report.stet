@@ -87,6 +87,15 @@ fn ranking_table(study: Study, trials: [Trial]) -> Text {
 
 // Says which profile is recommended, in one sentence.
 pub fn verdict(study: Study, trials: [Trial]) -> Text {
+  claim if ranking.recommend(trials) is some(best) {
+    ranking.worst_case(trials[best]) is some(worst)
+      and result.starts_with(
+        "Recommended: {study.profiles[best].name}, with a worst-case peak of {worst.peak.to_fixed(0)} MPa"
+      )
+  } else {
+    result.starts_with("No recommendation")
+  }
+
   best = ranking.recommend(trials)
     else return "No recommendation: every profile has a load case that didn't converge."
   worst = ranking.worst_case(trials[best]) else panic("a recommended profile has a worst case")
@@ -96,6 +105,9 @@ pub fn verdict(study: Study, trials: [Trial]) -> Text {
 }
 
 pub fn text(study: Study, trials: [Trial]) -> Text {
+  claim result.contains("== Ranking ==\n{ranking_table(study, trials)}\n")
+  claim result.ends_with("{verdict(study, trials)}\n")
+
   var out = ""
   for i, trial in trials {
     out.add("== {study.profiles[i].name} ==\n{cases_table(study.load_cases, trial)}\n")
