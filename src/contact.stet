@@ -162,10 +162,24 @@ pub simd fn Contact.peak(self) -> Pressure {
 // Columns count from the center line outward.
 pub fn Contact.column(self, column: Size) -> [F64] { @pressures.chunk(column, @grid.rows) }
 
+pub spec fn Contact.at(self, column: Int, row: Int) -> F64 {
+  @pressures.get(column * @grid.rows + row) else 0.0
+}
+
 // Returns the highest pressure in each row, among some of the columns.
 pub simd fn Contact.row_peaks(self, first_column: Size, end_column: Size) -> List<F64> {
+  claim result.size == @grid.rows
+  claim every column in first_column..end_column {
+    every row in 0..@grid.rows { @at(column, row) <= result[row] }
+  }
+
   var peaks = List.filled(@grid.rows, 0.0)
   for column in first_column..end_column {
+    invariant every peak in peaks { peak >= 0.0 }
+    invariant every done in first_column..column {
+      every row in 0..@grid.rows { @at(done, row) <= peaks[row] }
+    }
+
     pressures = @column(column)
     for row in 0..peaks.size {
       peaks[row] = if pressures[row] > peaks[row] { pressures[row] } else { peaks[row] }
