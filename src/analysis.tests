@@ -133,6 +133,12 @@ test "a case that runs out of iterations fails" {
   expect hurried.outcome() is :failed(:unsolved(:gaps, 3))
 }
 
+fn Summary.sheet_lines(self) -> List<List<F64>> {
+  var lines = List.filled(@grid.columns(), List.filled(@strips.cells, 0.0))
+  for i, edit line in lines { @strips.fill_line(i, @grid.columns(), edit line) }
+  lines
+}
+
 // A summary has a field that only proofs can read, and so has no `==`. This compares all the rest.
 fn Outcome.is_same_as(self, other: Outcome) -> Bool {
   match (self, other) {
@@ -143,20 +149,20 @@ fn Outcome.is_same_as(self, other: Outcome) -> Bool {
       and (a.touching, a.clear) == (b.touching, b.clear)
       and a.caveats == b.caveats
       and a.terminal_map == b.terminal_map
-      and a.strips == b.strips
+      and a.sheet_lines() == b.sheet_lines()
     else => false
   }
 }
 
 // Runs a study, and expects each case to end just as it would if it were the only one.
 fn run_as_if_alone(given: Study) -> List<Trial> {
-  trials = run(given)
+  trials = run(given, map_cells: 16)
   expect trials.size == given.profiles.size
   for p, trial in trials {
     expect trial.outcomes.size == given.load_cases.size
     for c, outcome in trial.outcomes {
       alone = Study { ..given, profiles: [given.profiles[p]], load_cases: [given.load_cases[c]] }
-      expect outcome.is_same_as(run(alone)[0].outcomes[0])
+      expect outcome.is_same_as(run(alone, map_cells: 16)[0].outcomes[0])
     }
   }
 

@@ -58,47 +58,209 @@ fn columns_under(line: Size, lines: Size, half_columns: Size) -> (Int, Int) {
   )
 }
 
+type Unit = F64 where 0.0 < it < F64.infinity()
+
 // The cells of one column, from the first that has pressure to the last.
 data Strip { first_cell: Size, values: List<F32> }
+
+spec fn Strip.at(self, cell: Int) -> F32 { @values.get(cell - @first_cell) else 0.0 }
+
+// Each cell has at least the pressure of every patch that it overlaps, as an F32 rounds it.
+spec fn Strip.covers(self, solved: Contact, column: Int, cells: Int, unit: Unit) -> Bool {
+  every cell in 0..cells {
+    every row in 0..solved.grid.rows {
+      if overlaps(cell, cells, row, solved.grid.rows) {
+        0.0 <= F32(solved.at(column, row) / unit) <= @at(cell)
+      }
+    }
+  }
+}
 
 // A map that's only been resampled along the roller, since its height on the sheet isn't known
 // until every case is solved. Values are in multiples of `unit`, a power of two that suits an F32's
 // range.
-pub type Strips { cells: Size, unit: F64, columns: List<Strip> }
+pub type Strips {
+  pub readonly cells: Size,
+  unit: Unit,
+  columns: List<Strip>,
+  pub readonly source: ProofOnly<Contact>,
+}
+  claim every strip in @columns {
+    every value in strip.values { 0.0 <= value <= 2.0 }
+  }
+  claim @cells == 0 or @columns.size == @source.grid.half_columns
+  claim every column, strip in @columns { strip.covers(@source, column, @cells, @unit) }
 
-pub fn Strips.new(solved: Contact, peak: F64, cells: Size) -> Strips {
-  unit = (1.0).ldexp(peak.frexp().1 - 1)
-  if cells == 0 { return Strips { cells, unit, columns: [] } }
-  spans = List.filled_by(cells, cell => overlapped(cell, cells, solved.grid.rows))
-  columns =
-    List.filled_by(solved.grid.half_columns, column => strip_of(solved.column(column), spans, unit))
-  Strips { cells, unit, columns }
+// A patch's pressure, to the seven digits of the peak that a strip keeps.
+pub spec fn Strips.rounded(self, column: Int, row: Int) -> F64 {
+  F64(F32(@source.at(column, row) / @unit)) * @unit
 }
 
-simd fn strip_of(pressures: [F64], spans: [(Int, Int)], unit: F64) -> Strip {
+// `pressure` is at least that of every patch under this cell of this line.
+pub spec fn Strips.are_under(self, pressure: F64, line: Int, lines: Int, cell: Int) -> Bool {
+  grid = @source.grid
+  every column in 0..grid.half_columns {
+    every row in 0..grid.rows {
+      if crosses(line, lines, column, grid.half_columns)
+          and overlaps(cell, @cells, row, grid.rows) {
+        0.0 <= @rounded(column, row) <= pressure
+      }
+    }
+  }
+}
+
+pub fn Strips.new(solved: Contact, peak: F64, cells: Size) -> Strips {
+  proved require every pressure in solved.pressures { pressure <= peak }
+
+  claim identical(result.source, solved) and result.cells == cells
+
+  unit = unit_for(peak)
+  if cells == 0 {
+    return Strips { cells, unit, columns: [], source: proof_only(solved) }
+  }
+
+  spans = List.filled_by(cells, cell => overlapped(cell, cells, solved.grid.rows))
+  prove every pressure in solved.pressures { 0.0 <= pressure / unit <= peak / unit }
+  columns =
+    List.filled_by(solved.grid.half_columns, column => strip_of(solved, column, spans, unit))
+  Strips { cells, unit, columns, source: proof_only(solved) }
+}
+
+// Returns the highest power of two that isn't above the peak.
+fn unit_for(peak: F64) -> Unit {
+  claim 1.0 <= peak / result <= 2.0
+
+  unit = (1.0).ldexp(peak.frexp().1 - 1)
+  if 0.0 < unit < F64.infinity() and 1.0 <= peak / unit <= 2.0 { return unit }
+  panic("a contact's peak is finite and above 0")
+}
+
+simd fn strip_of(solved: Contact, column: Size, spans: [(Int, Int)], unit: Unit) -> Strip {
+  proved require every pressure in solved.pressures { pressure / unit <= 2.0 }
+  proved require every cell, span in spans {
+    every row in 0..solved.grid.rows {
+      overlaps(cell, spans.size, row, solved.grid.rows) == (span.0 <= row < span.1)
+    }
+  }
+
+  claim result.covers(solved, column, spans.size, unit)
+  claim every value in result.values { 0.0 <= value <= 2.0 }
+
+  pressures = solved.column(column)
+  prove pressures.size == solved.grid.rows
+  prove every row, pressure in pressures {
+    identical(pressure, solved.at(column, row)) and pressure >= 0.0 and pressure / unit <= 2.0
+  }
+
+  prove every pressure in pressures { 0.0 <= F32(pressure / unit) }
+  prove every pressure in pressures {
+    if pressure == 0.0 { F32(pressure / unit) == 0.0 }
+  } by {
+    zero_stays_zero(pressure, unit)
+  }
+
   first_row = pressures.find_where(pressure => pressure > 0.0)
     else return Strip { first_cell: 0, values: [] }
   last_row = pressures.find_last_where(pressure => pressure > 0.0) else first_row
-  first_cell = spans.partition_point(span => span.1 <= first_row)
-  end_cell = spans.partition_point(span => span.0 <= last_row)
-  values = spans[first_cell..end_cell].map(
-    ((first, end)) => F32(contact.highest(pressures[first..end]) / unit)
-  )
+  first_cell = first_row * spans.size / pressures.size
+  end_cell = ((last_row + 1) * spans.size).ceil_div(pressures.size)
+  prove every cell in 0..spans.size {
+    every row in first_row..last_row + 1 {
+      if overlaps(cell, spans.size, row, pressures.size) { first_cell <= cell < end_cell }
+    }
+  }
+
+  values =
+    spans[first_cell..end_cell].map(((first, end)) => cell_value(pressures, first, end, unit))
+  prove every cell in first_cell..end_cell {
+    every row in spans[cell].0..spans[cell].1 {
+      F32(pressures[row] / unit) <= values[cell - first_cell]
+    }
+  }
+
   Strip { first_cell, values }
+}
+
+proof fn zero_stays_zero(pressure: F64, unit: Unit) {
+  require pressure == 0.0
+
+  claim F32(pressure / unit) == 0.0
+
+  prove pressure / unit == 0.0
+  prove identical(pressure / unit, 0.0) or identical(pressure / unit, -0.0)
+}
+
+inline fn cell_value(pressures: [F64], first: Int, end: Int, unit: Unit) -> F32 {
+  proved require every pressure in pressures { pressure >= 0.0 and pressure / unit <= 2.0 }
+
+  claim 0.0 <= result <= 2.0
+  claim every row in first..end { F32(pressures[row] / unit) <= result }
+
+  highest = contact.highest(pressures[first..end])
+  prove every row in first..end { pressures[row] / unit <= highest / unit }
+  prove 0.0 <= highest / unit <= 2.0
+  F32(highest / unit)
 }
 
 // Fills in the pressures of one of the map's lines, if it has `lines` of them.
 pub simd fn Strips.fill_line(self, line: Size, lines: Size, edit pressures: [F64]) {
   require pressures.size == @cells
 
+  claim every cell, pressure in pressures {
+    pressure >= 0.0 and @are_under(pressure, line, lines, cell)
+  }
+
   pressures.fill(0.0)
   (first, end) = columns_under(line, lines, @columns.size)
-  for strip in @columns[first..end] {
-    edit part = pressures[strip.first_cell..][..strip.values.size]
-    for i, value in strip.values {
-      pressure = F64(value) * @unit
-      part[i] = if pressure > part[i] { pressure } else { part[i] }
+  for column in first..end {
+    invariant every pressure in pressures { pressure >= 0.0 }
+    invariant every done in first..column {
+      every cell, pressure in pressures { F64(@columns[done].at(cell)) * @unit <= pressure }
     }
+
+    @columns[column].raise(edit pressures, @unit)
+  }
+
+  prove every less: F32 {
+    every more: F32 {
+      if 0.0 <= less <= more <= 2.0 { 0.0 <= F64(less) * @unit <= F64(more) * @unit }
+    }
+  } by {
+    widening_keeps_order(less, more, @unit)
+  }
+
+  prove every column in first..end {
+    every cell, pressure in pressures {
+      every row in 0..@source.grid.rows {
+        if overlaps(cell, @cells, row, @source.grid.rows) {
+          0.0 <= @rounded(column, row) <= pressure
+        }
+      }
+    }
+  }
+}
+
+proof fn widening_keeps_order(less: F32, more: F32, unit: Unit) {
+  require 0.0 <= less <= more <= 2.0
+
+  claim 0.0 <= F64(less) * unit <= F64(more) * unit
+
+  prove 0.0 <= F64(less) <= F64(more)
+}
+
+// Raises each cell's pressure to the strip's, if that's higher.
+inline fn Strip.raise(self, edit pressures: [F64], unit: Unit) {
+  proved require every value in @values { 0.0 <= value <= 2.0 }
+  proved require every pressure in pressures { pressure >= 0.0 }
+
+  claim every cell, pressure in pressures {
+    pressure >= (old pressures)[cell] and pressure >= F64(@at(cell)) * unit
+  }
+
+  edit part = pressures[@first_cell..][..@values.size]
+  for i, value in @values {
+    pressure = F64(value) * unit
+    part[i] = if pressure > part[i] { pressure } else { part[i] }
   }
 }
 

@@ -46,3 +46,9 @@ test "only a clear cell is blank, and the peak has the darkest shade" {
 
     """
 }
+
+test "any peak that a contact can have has a unit" {
+  expect unit_for(1944.0) == 1024.0 and unit_for(1024.0) == 1024.0
+  expect unit_for(5e-324) == 5e-324 and unit_for(1.5e-323) == 1e-323
+  expect unit_for(F64.max_value()) == (1.0).ldexp(1023)
+}

@@ -24,6 +24,7 @@ pub type Summary {
   pub readonly source: ProofOnly<Contact>,
 }
   claim identical(@grid, @source.grid) and identical(@load, @source.load)
+  claim identical(@strips.source, @source)
   // The peak is the highest pressure on any patch.
   claim every pressure in @source.pressures { pressure <= @peak }
   claim @peak == 0.0 or any pressure in @source.pressures { pressure == @peak }
