@@ -1,4 +1,4 @@
-import ./samples { summary_with, study_json }
+import ./samples { contact_with, summary_with, study_json }
 
 fn sheet_of(given: Study, trials: [Trial]) -> Text {
   var out = List<u8>()
@@ -34,6 +34,25 @@ test "a map is shaded on the sheet's scale, leaves clear patches bare, and is ne
   expect drawn.contains("<path fill=\"{color(32)}\" d=\"M256 0h128v1h-128zM256 1h128v1h-128z\"")
 }
 
+test "a spike narrower than a pixel is drawn on both sides, and in the chart" {
+  // There are two rows to a pixel and two columns to a line. The spike is in the last of each.
+  var half = List.filled(768 * 4, 0.0)
+  (half[767 * 4 + 3], half[767 * 4 + 2], half[766 * 4 + 3], half[767 * 4]) =
+    (3200.0, 50.0, 50.0, 150.0)
+  solved = Summary(contact_with(half, half_columns: 4), panel_width)
+  var out = List<u8>()
+  add_map(edit out, solved, Scales { pressure: 3200.0, darkest: 3200.0, half_width: 72.0 })
+  expect out.utf8_lossy().ends_with(
+    "translate(0 34)\" shape-rendering=\"crispEdges\">"
+      + "<path fill=\"{color(2)}\" d=\"M383 1h1v1h-1zM383 2h1v1h-1z\"/>"
+      + "<path fill=\"{color(32)}\" d=\"M383 0h1v1h-1zM383 3h1v1h-1z\"/></g>"
+  )
+
+  out.clear()
+  add_chart(edit out, solved, Scales { pressure: 3200.0, darkest: 3200.0, half_width: 72.0 })
+  expect out.utf8_lossy().contains("V72.0H383V0.0H384V72z")
+}
+
 test "the colors end a little above the recommended profile's peak" {
   trials = [9000.0, 1000.0].map(peak => Trial { outcomes: [:converged(summary_with([peak]))] })
   expect scales_of(trials) == Scales { pressure: 9000.0, darkest: 1250.0, half_width: 1.0 }
@@ -51,6 +70,12 @@ test "the sheet has a panel for each case, marks the recommendation and escapes 
   expect sheet.contains(">&lt;a&gt; &amp; b (recommended)<") and sheet.contains(">straight<")
   expect sheet.count("rated: 100 MPa") == 2 and sheet.count("gust: 700 MPa") == 1
   expect sheet.count(">no convergence<") == 1
+
+  // Each is in its own profile's row and its own load case's column.
+  expect sheet.contains(`translate(24 368)"><text font-size="15" font-weight="bold">&lt;a&gt;`)
+  expect sheet.contains(`translate(24 164)"><text y="-6">rated: 100 MPa`)
+  expect sheet.contains(`translate(440 164)"><text y="-6">gust</text>`)
+  expect sheet.contains(`translate(440 396)"><text y="-6">gust: 700 MPa`)
 }
 
 test "a sheet of failures has no scale" {
