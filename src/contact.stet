@@ -31,7 +31,8 @@ pub type Contact {
   // Pressure is never negative.
   claim every pressure in @pressures { pressure >= 0.0 }
   // It adds up to the applied load, within tolerance.
-  claim carries(@pressures, @grid.patch_area(), @load)
+  claim @load < F64.infinity()
+  claim (2.0 * math.sum(@pressures) * @grid.patch_area() - @load).abs() <= 1e-9 * @load
   // Every patch has one.
   claim @pressures.size == @grid.rows * @grid.half_columns
 
@@ -61,7 +62,9 @@ simd fn has_no_negative(pressures: [F64]) -> Bool {
 }
 
 simd fn carries(pressures: [F64], patch_area: F64, load: F64) -> Bool {
-  (2.0 * math.sum(pressures) * patch_area - load).abs() <= load_tolerance * load
+  // An infinite load would have an infinite tolerance.
+  load < F64.infinity()
+    and (2.0 * math.sum(pressures) * patch_area - load).abs() <= load_tolerance * load
 }
 
 // The solvers share their transforms with the check, so a fault in those would fool both. This

@@ -41,6 +41,7 @@ test "pressures that carry another load are refused" {
   expect checked(each(2000.00001, 1999.99999), solved(2000.0)) fails Flaw.unbalanced
   expect checked(2000.0, [F64.infinity(), 0.0, 0.0, 0.0, 0.0, 0.0]) fails Flaw.unbalanced
   expect checked(2000.0, List.filled(6, 0.0)) fails Flaw.unbalanced
+  expect checked(F64.infinity(), solved(2000.0)) fails Flaw.unbalanced
 }
 
 test "pressure across a gap is refused" {
