@@ -264,8 +264,19 @@ fn moved(x: Int, y: Int, content: Html) -> Text {
   "<g transform=\"translate({x} {y})\">{content.xml()}</g>\n"
 }
 
+fn title_of(name: Str, row: Size, best: Size?) -> Text {
+  claim (result == name) == (best != row)
+
+  if best == row { "{name} (recommended)" } else { name }
+}
+
 // Passes the sheet to `add` a piece at a time. Each profile's panels are drawn on all cores.
 pub fn svg<E>(study: Study, trials: [Trial], add: fn([u8]) fails E) {
+  // Only the recommended profile is marked as such, and under its own name.
+  claim before title_of(name, row, best) {
+    name == study.profiles[row].name and best == ranking.recommend(trials)
+  }
+
   scales = scales_of(trials)
   best = ranking.recommend(trials)
 
@@ -285,7 +296,7 @@ pub fn svg<E>(study: Study, trials: [Trial], add: fn([u8]) fails E) {
 
   for row, trial in trials {
     top = header_height + row * row_pitch
-    title = study.profiles[row].name + if best == row { " (recommended)" } else { "" }
+    title = title_of(study.profiles[row].name, row, best)
     add(moved(margin, top + 16, "<text font-size=\"15\" font-weight=\"bold\">{title}</text>"))
     panels = parallel.filled_by(trial.outcomes.size, column => {
       panel(

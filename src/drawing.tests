@@ -78,6 +78,14 @@ test "the sheet has a panel for each case, marks the recommendation and escapes 
   expect sheet.contains(`translate(440 396)"><text y="-6">gust: 700 MPa`)
 }
 
+test "the sheet marks the recommended profile, wherever it's listed" {
+  (first, second, name) = each((100.0, 700.0, "straight"), (700.0, 100.0, "log"))
+  trials = [first, second].map(peak => Trial { outcomes: [:converged(summary_with([peak]))] })
+  sheet = sheet_of(study.parse(study_json), trials)
+  expect sheet.count("(recommended)") == 1 and sheet.contains(">{name} (recommended)<")
+  expect sheet.contains(">Recommended: {name}, with a worst-case peak of 100 MPa")
+}
+
 test "a sheet of failures has no scale" {
   failed = Trial { outcomes: [:failed(:wider_than_roller), :failed(:wider_than_roller)] }
   sheet = sheet_of(study.parse(study_json), [failed, failed])
