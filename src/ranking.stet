@@ -28,6 +28,13 @@ pub fn worst_case(trial: Trial) -> Worst? {
 
   var worst: Worst? = none
   for load_case, outcome in trial.outcomes {
+    // The worst so far is as high as any case that's been seen.
+    invariant every done in 0..load_case {
+      trial.outcomes[done] is :converged(seen)
+        and worst is some(so_far)
+        and seen.peak <= so_far.peak
+    }
+
     :converged(solved) = outcome else return none
     peak = solved.peak
     if worst is some(so_far) and so_far.peak >= peak { continue }
