@@ -334,7 +334,6 @@ fn next_batches(edit cases: [Progress<Outcome>], problems: [Problem]) -> List<Ba
   is_scouting = cases.any(progress => progress is :next(plan) and plan.is_scout)
   var by_grid = Map<GridKey, Batch>()
   for number in 0..cases.size {
-    invariant are_in_place(cases, problems)
     invariant every _, batch in by_grid { batch.is_owned_by(problems) }
     invariant every key, batch in by_grid { key == key_of(batch.grid) and batch.is_on_its_grid() }
 

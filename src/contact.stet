@@ -179,9 +179,6 @@ pub simd fn Contact.row_peaks(self, first_column: Size, end_column: Size) -> Lis
   var peaks = List.filled(@grid.rows, 0.0)
   for column in first_column..end_column {
     invariant every peak in peaks { peak >= 0.0 }
-    invariant every done in first_column..column {
-      every row in 0..@grid.rows { @at(done, row) <= peaks[row] }
-    }
 
     pressures = @column(column)
     for row in 0..peaks.size {
@@ -209,8 +206,6 @@ pub simd fn Contact.reach(self) -> Size {
   claim result == 0 or any pressure in @column(result - 1) { pressure > 0.0 }
 
   for column in reverse 0..@grid.half_columns {
-    invariant every i in column * @grid.rows..@pressures.size { @pressures[i] == 0.0 }
-
     if @column(column).any(pressure => class_of(pressure) is :touching) { return column + 1 }
   }
 

@@ -91,6 +91,8 @@ inline fn stretches_of(levels: [i32; panel_width]) -> List<Stretch> {
     invariant 0 <= start <= x
       and (start < x or x > panel_width)
       and (x <= panel_width or start == panel_width)
+
+    // The cells before `start` have their stretches, and those from there on are all alike.
     invariant every i in 0..start { has_cell(stretches, i, Int(levels[i])) }
     invariant every i in start..min(x, panel_width) { levels[i] == levels[start] }
 
@@ -120,11 +122,7 @@ simd fn Line.new(strips: Strips, y: Size, height: Size, darkest: F64) -> Line {
 
   var pressures = List.filled(panel_width, 0.0), levels = [i32(0); panel_width]
   strips.fill_line(y, height, edit pressures)
-  for x in 0..panel_width {
-    invariant every i in 0..x { levels[i] == band(pressures[i], darkest, bands) }
-
-    levels[x] = i32(band(pressures[x], darkest, bands))
-  }
+  for x in 0..panel_width { levels[x] = i32(band(pressures[x], darkest, bands)) }
 
   Line { stretches: stretches_of(levels), pressures: proof_only(pressures) }
 }
@@ -136,13 +134,7 @@ fn Line.paint(self, edit by_band: [List<Run>], y: Pixels) {
       and by_band[each.level - 1].has(Run { x: each.x, y, width: each.width })
   }
 
-  for at, each in @stretches {
-    invariant every i, runs in old by_band { runs.is_prefix_of(by_band[i]) }
-    invariant every done in @stretches[..at] {
-      1 <= done.level <= by_band.size
-        and by_band[done.level - 1].has(Run { x: done.x, y, width: done.width })
-    }
-
+  for each in @stretches {
     by_band[each.level - 1].push(Run { x: each.x, y, width: each.width })
   }
 }

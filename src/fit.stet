@@ -108,6 +108,8 @@ simd fn extremes_of(pressures: [F64], separations: [F64], deflections: [F64]) ->
   var row: Size = 0
   while row + 8 <= pressures.size {
     invariant row % 8 == 0 and seen.are_numbers() and seen.come_from(deflections)
+
+    // Each patch so far is within the extremes of its own lane.
     invariant every i in 0..row {
       seen.cover(i % 8, pressures[i], separations[i] + deflections[i])
     }

@@ -187,7 +187,6 @@ proof fn zero_stays_zero(pressure: F64, unit: Unit) {
   claim F32(pressure / unit) == 0.0
 
   prove pressure / unit == 0.0
-  prove identical(pressure / unit, 0.0) or identical(pressure / unit, -0.0)
 }
 
 inline fn cell_value(pressures: [F64], first: Int, end: Int, unit: Unit) -> F32 {

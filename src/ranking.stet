@@ -106,14 +106,9 @@ pub fn order(trials: [Trial]) -> List<Int> {
   ranked = List
     .filled_by(trials.size, i => i)
     .sorted_by(i => (worsts[i] is none, worsts[i]?.peak else 0.0))
-  prove is_permutation(ranked, range_list(0, trials.size))
   prove every later in 1..ranked.size { is_ahead(trials, ranked[0], ranked[later]) }
   prove every best in 0..trials.size {
     if recommend(trials) == best { ranked[0] == best }
-  } by {
-    prove range_list(0, trials.size)[best] == best
-    prove ranked.has(best)
-    prove not is_ahead(trials, ranked[0], best)
   }
 
   ranked
