@@ -19,6 +19,10 @@
 6. A load case only counts as converged if the surfaces meet wherever there's pressure, and pass
    through each other nowhere.
 7. A map never hides a peak, however few cells it has to draw it in.
+8. Every profile and load case has one outcome, in its own place. One that converged is on the grid
+   size that the study asked for, and doesn't reach that grid's sides.
+9. The ranking runs from the lowest worst-case peak up. The printed name, the sheet's mark and the
+   exit code all follow the recommendation.
 
 ## Other rules that a user would notice
 - The grid covers the roller's whole length. Its width is fitted to each case, so that the outermost
@@ -33,6 +37,9 @@
 - A contact as wide as the roller counts as a failure to converge, as do numbers so extreme that
   the arithmetic overflows. So does an approach of over a billion times the largest deflection,
   since rounding would then hide a gap.
+- A case also fails if the transforms and a direct sum disagree about a deflection, which would be a
+  fault in the program.
+- In the ranking, profiles that tie, and those that are ruled out, stay in the study's order.
 - A profile is sampled at the patches' centers, so a feature shorter than a patch can be missed.
 - A grid may have 1 to 2^24 patches along and 4 to 2^24 across, and is otherwise limited by memory.
 - `approach` is measured at the roller's middle, from where a plain, aligned cylinder would just

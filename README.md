@@ -53,30 +53,52 @@ end or a corner the elastic peak is infinite. On a grid of 8,192 by 256 patches,
 straight roller goes from 7,200 to 27,905 MPa, while its three smooth profiles move by 1 MPa at most.
 
 On four cores with AVX-512, the example's 15 cases of 32,768 patches take under 0.01 s. A sweep of
-480 cases of 65,536 patches takes about 0.15 s and 35 MB with its sheet. Fifteen cases of half a
-million patches take about 0.06 s and 75 MB, or of two million 0.5 s and 270 MB. With only AVX2 they
+480 cases of 65,536 patches takes about 0.15 s and 37 MB with its sheet. Fifteen cases of half a
+million patches take about 0.06 s and 80 MB, or of two million 0.5 s and 300 MB. With only AVX2 they
 take about twice as long. `bench/time.py tmp/roller tmp/bench` times a build.
 
 ## What's proved, checked and tested
+The proofs are about runs that end without a panic, and about the computer's own arithmetic.
+
 **Proved**
+- There's one outcome for each profile and load case. One that converged was solved with its own
+  grid's tables, on the grid size that the study asked for, and has no pressure in its outermost
+  columns. It passed the first three checks below for the profile, load and tilt that it's listed
+  under. That a failure is listed under its own case is only tested.
+- A converged case's peak is its highest patch pressure. Every patch is counted exactly once: as
+  touching if it has pressure, and otherwise as clear.
 - A profile with a load case that failed to converge is never recommended, and if any profile has no
-  such case, one is recommended.
-- Among those profiles, it's the one whose highest patch pressure over all load cases is lowest, and
-  the first if they tie.
-- Every patch of a converged case is counted exactly once: as touching if it has pressure, and
-  otherwise as clear.
+  such case, one is recommended. It's the one whose highest peak is lowest, and the first if they tie.
+- The ranking has one row for each profile, from the lowest worst-case peak up, with the ruled out
+  last. It starts with the recommended one. Lining the rows up as text is only tested.
+- The report ends by naming that profile and its peak, or by saying that there's none. Apart from
+  `--help`, an exit code of 0 or 1 means that the report was written for the study that was read, and
+  0 that it recommends a profile.
+- Every patch is under some cell of a map. A terminal map's cell is at least as dark as every patch
+  that it overlaps. A cell on the sheet is painted for at least the pressure of each, once that's
+  rounded to single precision. More pressure is never in a lower band, and the top of a scale is in
+  the highest. These proofs stop at the lines of shades and the runs of pixels. The choice of scale,
+  the colors, the charts and the text around them are only tested.
 
 **Checked on every case as it runs.** A case that fails one of these hasn't converged. It's proved
-that no result gets past the first two, and the third is only tested.
+that no result gets past the first three, and the fourth is only tested.
 - No pressure is negative.
 - The pressure adds up to the case's load, within one part in a billion.
 - The surfaces meet wherever there's pressure and overlap at no patch, within a millionth of the
-  largest deflection.
+  largest deflection, and that margin isn't lost in rounding. The proof takes the deflections as the
+  transforms give them.
+- Those deflections agree with a direct sum over every patch, which uses no transform, at two places:
+  the center line's peak and the corner that's farthest from it. Both start from the same values of
+  Love's solution.
 
 **Only tested**
-- The SIMD code agrees with a plain sum of Love's solution over every pair of patches.
-- The solvers converge, and agree with Hertz for a ball, an ellipse and a line, and with Lundberg.
-- The quick search comes to the same grid and pressures as the plain solver.
-- Each result is listed under its own profile and load case.
-- Reading a study, the profiles' shapes, the patches' sizes, and fitting the grid to the contact.
-- The report, its warnings and the maps, including that a map never hides a peak.
+- The transforms agree with a plain sum of Love's solution: over every pair of patches on small grids,
+  and from a few loaded patches to all the rest on full-sized ones.
+- The solvers converge, and agree with Hertz for a ball, an ellipse and a line, and with Lundberg. A
+  program in which every case failed would meet all the proofs.
+- The quick search comes to the same grid and pressures as the plain solver, so a scout that stops
+  early doesn't leave the grid too wide.
+- A case ends the same way in a study as it does alone.
+- Reading a study, the profiles' shapes, the bearing's stiffness and radius, and the patches' sizes
+  and places. The proofs use these as they are.
+- The report's tables of cases, the warnings, and where each panel goes on the sheet.
