@@ -25,5 +25,9 @@ expect_text out 'Recommended: logarithmic'
 expect_exit 2 "$PROGRAM" missing
 expect_text err 'no such file or folder'
 
+cp "$example" study.json
+expect_exit 2 "$PROGRAM" - --svg study.json < study.json
+cmp study.json "$example"
+
 expect_exit 0 "$PROGRAM" --help
 expect_text out usage
