@@ -73,10 +73,20 @@ test "--svg saves the maps, and leaves the report as it was" with scenarios {
   })
 }
 
-test "an output never replaces the study" with scenarios {
+test "an output never replaces the study, however either is given" with scenarios {
   with_tool(() => {
-    expect run_command("study.json --svg ./study.json").exit_code == 2
+    source = each("study.json", "./study.json", "-")
+    output = each("study.json", "./study.json")
+    expect run_command("{source} --svg {output}", input: study_json).exit_code == 2
     expect read_file("study.json") == study_json
+  })
+}
+
+test "an output replaces any other file, even one of the study's size" with scenarios {
+  with_tool(() => {
+    scenarios.write_file("maps.svg", each("", "old", "x".repeat(study_json.size)))
+    expect run_command("{each("study.json", "-")} --svg maps.svg", input: study_json).exit_code == 0
+    expect read_file("maps.svg") is some(sheet) and sheet.starts_with("<svg")
   })
 }
 
