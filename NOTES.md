@@ -51,4 +51,5 @@
   1.25 times the recommended profile's peak, or at the highest peak if that's lower.
 - Unknown fields in a study are refused. Names are one line of printable text, and no two profiles
   or two load cases share one.
-- `--svg` replaces its file or writes to a pipe, but refuses to replace the study that's named.
+- `--svg` replaces its file or writes to a pipe. It refuses the study that's named, and any file that
+  holds the same bytes as the study, since one from standard input has no name.

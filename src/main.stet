@@ -25,18 +25,33 @@ const large_grid = 1 << 18
 // Each case holds the message for the user.
 type Failure = bad_input(Text) | write_failed(Text)
 
-fn read_study(file: cli.FileOrDash) -> Study {
-  source = io.reader_or_stdin(file.path()).read_all() catch e { fail Failure.bad_input("{e}") }
-  study.parse(source) catch e { fail Failure.bad_input(e.message) }
+// A study that's piped in has no name, so its file can only be known by what it holds.
+fn is_the_study(output: Path, input: cli.FileOrDash, source: [u8]) -> Bool {
+  if input.path() is some(named) and io.is_same_file(named, output) { return true }
+  io.stat(output) is some(found)
+    and found.kind is :file
+    and found.size == source.size
+    and io.read(output) == source
 }
 
-fn refuse_to_overwrite(input: cli.FileOrDash, output: cli.File?) {
-  if input.path() is some(from) and output is some(to) {
-    is_same = io.is_same_file(from, to.path()) catch e { fail Failure.bad_input("{e}") }
-    if is_same {
-      fail Failure.bad_input("{to.text()} is the study, so it can't be an output")
+// Fails if the sheet would replace the study.
+fn read_study(options: Options) -> Study {
+  source = io.reader_or_stdin(options.study.path()).read_all() catch e {
+    fail Failure.bad_input("{e}")
+  }
+
+  given = study.parse(source) catch e { fail Failure.bad_input(e.message) }
+  if options.svg is some(file) {
+    is_study = is_the_study(file.path(), options.study, source) catch e {
+      fail Failure.bad_input("{e}")
+    }
+
+    if is_study {
+      fail Failure.bad_input("{file.text()} is the study, so it can't be an output")
     }
   }
+
+  given
 }
 
 fn print_report(given: Study, trials: [Trial]) {
@@ -49,8 +64,7 @@ fn print_report(given: Study, trials: [Trial]) {
 
 // Returns whether a profile could be recommended.
 fn run(options: Options) -> Bool {
-  given = read_study(options.study)
-  refuse_to_overwrite(options.study, options.svg)
+  given = read_study(options)
   if given.solver.patches_along * given.solver.patches_across >= large_grid {
     cores.use_huge_pages()
   }
@@ -79,6 +93,9 @@ fn main() -> u8 {
   }
 
   claim analysis.run.calls.size <= 1
+
+  // A file is only written once it's known not to be the study.
+  claim before io.save_or_print(_, _) { last is_the_study returned false }
 
   // The report is printed once, from that study's results.
   claim print_report.calls.size <= 1
