@@ -313,3 +313,15 @@ test "a grid with no preconditioner is left to the plain solver" {
   case = problem(:straight, 80.0, along: 1, across: 260)
   expect Tables(case.solve().grid, case.bearing).steering is none
 }
+
+// Half of the shortest length rounds to 0, and at five times that, rows round past the ends.
+test "a measured profile on an absurdly short roller is refused or fails" {
+  least = F64.from_bits(1)
+  (length, positions): (F64, List<F64>) =
+    each((least, [0.0]), (5.0 * least, [-2.0 * least, 2.0 * least]))
+  shape: Shape =
+    :measured(Measured { points: positions.map(at_mm => Point { at_mm, drop_um: 0.0 }) })
+  var short = problem(shape, 80.0, along: 9)
+  short.bearing.roller.length_mm = length
+  expect shape.misfit(length) is not none or short.outcome() is :failed(_)
+}
