@@ -27,6 +27,8 @@ pub table Misfit   | message: Str {
 
 // Returns the reason, if this shape doesn't describe the whole of a roller of that length.
 pub fn Shape.misfit(self, length: F64) -> Misfit? {
+  claim if result is none and self is :measured(measured) { measured.points.size >= 2 }
+
   match self {
     :straight | :logarithmic(_) => none
     :crowned(crown) => {
@@ -62,6 +64,10 @@ fn Logarithmic.drop(self, bearing: Bearing, along: F64) -> F64 {
 }
 
 fn Measured.drop(self, along: F64) -> F64 {
+  require @points.size >= 2
+
+  claim never panics
+
   next = 1 + @points[1..].partition_point(point => point.at_mm < along)
   (before, after) = (@points[next - 1], @points[next])
   share = (along - before.at_mm) / (after.at_mm - before.at_mm)
