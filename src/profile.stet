@@ -44,7 +44,7 @@ pub fn Shape.misfit(self, length: F64) -> Misfit? {
 
       reaches_start = points.any(point => point.at_mm <= -length / 2.0)
       reaches_end = points.any(point => point.at_mm >= length / 2.0)
-      if reaches_start and reaches_end { none } else { :points_too_short }
+      if points.size >= 2 and reaches_start and reaches_end { none } else { :points_too_short }
     }
   }
 }
@@ -68,7 +68,7 @@ fn Measured.drop(self, along: F64) -> F64 {
 
   claim never panics
 
-  next = 1 + @points[1..].partition_point(point => point.at_mm < along)
+  next = 1 + @points[1..@points.size - 1].partition_point(point => point.at_mm < along)
   (before, after) = (@points[next - 1], @points[next])
   share = (along - before.at_mm) / (after.at_mm - before.at_mm)
   (before.drop_um + share * (after.drop_um - before.drop_um)) / 1000.0
