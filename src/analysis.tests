@@ -1,4 +1,5 @@
 import math { pi }
+import ./caveat { Caveat }
 import ./plain
 import ./profile { Crown, Logarithmic, Measured, Point }
 import ./samples { bearing_on, steel_on_steel_mpa, study_json }
@@ -324,4 +325,41 @@ test "a measured profile on an absurdly short roller is refused or fails" {
   var short = problem(shape, 80.0, along: 9)
   short.bearing.roller.length_mm = length
   expect shape.misfit(length) is not none or short.outcome() is :failed(_)
+}
+
+fn through(points: [(F64, F64)]) -> Shape {
+  :measured(Measured { points: points.map(((at_mm, drop_um)) => Point { at_mm, drop_um }) })
+}
+
+// A crown of 9 m radius, measured at each millimeter. `extra` adds to each point's drop.
+fn crown_points(extra: fn(F64) -> F64) -> List<(F64, F64)> {
+  List.filled_by(81, i => F64(i - 40)).map(at => (at, at * at / 18.0 + extra(at)))
+}
+
+fn Case.caveats(self) -> List<Caveat> {
+  :converged(solved) = @outcome() else panic("the case converges")
+  solved.caveats
+}
+
+test "a smooth profile has no caveat, even if it's measured" {
+  shape = each(Shape.crowned(Crown { radius_mm: 9000.0 }), through(crown_points(_ => 0.0)))
+  expect problem(shape, 80.0, along: 128).caveats() == []
+}
+
+test "pressure that levels off into an end of the roller is an edge peak" {
+  relieved: Shape = :crowned(Crown { radius_mm: 1825.0, flat_length_mm: 59.0 })
+  expect problem(relieved, 47.0, tilt: each(1.1, -1.1), along: 64).caveats() == [:edge_peak]
+}
+
+test "a corner is a spike, even if the middle is higher on this grid" {
+  cornered = through(crown_points(at => 20.0 * max(at.abs() - 25.0, 0.0)))
+  expect problem(cornered, 80.0, along: 256).caveats() == [:spike]
+}
+
+test "a burr between two rows is a spike" {
+  var points = crown_points(at => if at == 0.0 { -2.0 } else { 0.0 })
+  points.insert(41, (0.05, 0.0))
+  points.insert(40, (-0.05, 0.0))
+  burred = through(points)
+  expect problem(burred, 80.0, along: 128).caveats() == [:spike]
 }
