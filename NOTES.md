@@ -44,9 +44,10 @@
 - A grid may have 1 to 2^24 patches along and 4 to 2^24 across, and is otherwise limited by memory.
 - `approach` is measured at the roller's middle, from where a plain, aligned cylinder would just
   touch. It can be negative for a tilted roller under a light load.
-- `edge peak` means that an end row's pressure is above the next row's. `spike` means that the peak
-  is over 1% above the mean of the rows beside it. `coarse` means that under 8 rows or columns touch.
-  None of them changes the ranking.
+- `edge peak` means that an end row's pressure is above the next row's, or that its fall slows over
+  the last three rows.
+- `spike` means that the peak is over 1% above the mean of the rows beside it.
+- `coarse` means that under 8 rows or columns touch. No warning changes the ranking.
 - A terminal map is shaded up to its own peak. The SVG's maps share one scale, whose colors end at
   1.25 times the recommended profile's peak, or at the highest peak if that's lower.
 - Unknown fields in a study are refused. Names are one line of printable text, and no two profiles

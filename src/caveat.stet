@@ -12,9 +12,17 @@ pub table Caveat | label: Str  | explanation: Str {
   coarse         | "coarse"    | "the contact is under 8 patches long or wide, so use a finer grid"
 }
 
+// Takes the peaks of an end row and the next two. Pressure that ends smoothly falls ever faster. If
+// its fall slows instead, it climbs again within the last patch.
+fn turns_upward(end: F64, next: F64, third: F64) -> Bool {
+  end > next or (end > 0.0 and next - end < third - next)
+}
+
 fn climbs_into_an_end(row_peaks: [F64]) -> Bool {
   last = row_peaks.size - 1
-  last > 0 and (row_peaks[0] > row_peaks[1] or row_peaks[last] > row_peaks[last - 1])
+  if last < 2 { return row_peaks.first() != row_peaks.last() }
+  turns_upward(row_peaks[0], row_peaks[1], row_peaks[2])
+    or turns_upward(row_peaks[last], row_peaks[last - 1], row_peaks[last - 2])
 }
 
 fn peaks_in_a_spike(row_peaks: [F64]) -> Bool {

@@ -1,21 +1,26 @@
 fn caveats(rows: [F64], reach: Int = 4) -> List<Caveat> { all_for(rows, reach) }
 
 test "a smooth contact on enough patches has no caveat" {
-  expect caveats([1.0, 2.0, 3.95, 4.0, 4.0, 3.95, 2.0, 1.0]) == []
+  expect caveats([0.5, 2.5, 3.95, 4.0, 4.0, 3.95, 2.5, 0.5]) == []
 }
 
 test "an edge peak counts at either end, even if the middle is higher" {
-  expect caveats([3.0, 2.0, 3.95, 4.0, 4.0, 3.95, 2.0, 1.0]) == [:edge_peak]
-  expect caveats([1.0, 2.0, 3.95, 4.0, 4.0, 3.95, 2.0, 3.0]) == [:edge_peak]
+  expect caveats([3.0, 2.0, 3.95, 4.0, 4.0, 3.95, 2.5, 0.5]) == [:edge_peak]
+  expect caveats([0.5, 2.5, 3.95, 4.0, 4.0, 3.95, 2.0, 3.0]) == [:edge_peak]
+}
+
+test "so does pressure whose fall slows at either end" {
+  rows = [0.5, 2.5, 3.95, 4.0, 4.0, 3.95, 3.0, 2.5]
+  expect caveats(each(rows[..], rows.reversed())) == [:edge_peak]
 }
 
 test "a short or narrow contact is coarse" {
-  expect caveats([0.0, 2.0, 3.95, 4.0, 4.0, 3.95, 2.0, 1.0]) == [:coarse]
-  expect caveats([1.0, 2.0, 3.95, 4.0, 4.0, 3.95, 2.0, 1.0], reach: 3) == [:coarse]
+  expect caveats([0.0, 2.0, 3.95, 4.0, 4.0, 3.95, 2.5, 0.5]) == [:coarse]
+  expect caveats([0.5, 2.5, 3.95, 4.0, 4.0, 3.95, 2.5, 0.5], reach: 3) == [:coarse]
   expect caveats([5.0]) == [:coarse]
 }
 
 test "a peak that stands above the rows beside it is a spike" {
-  expect caveats([1.0, 2.0, 4.0, 4.05, 4.0, 4.0, 2.0, 1.0]) == [:spike]
-  expect caveats([1.0, 2.0, 4.0, 4.03, 4.0, 4.0, 2.0, 1.0]) == []
+  expect caveats([0.5, 2.5, 4.0, 4.05, 4.0, 4.0, 2.5, 0.5]) == [:spike]
+  expect caveats([0.5, 2.5, 4.0, 4.03, 4.0, 4.0, 2.5, 0.5]) == []
 }
