@@ -46,7 +46,8 @@
   touch. It can be negative for a tilted roller under a light load.
 - `edge peak` means that an end row's pressure is above the next row's, or that its fall slows over
   the last three rows.
-- `spike` means that the peak is over 1% above the mean of the rows beside it.
+- `spike` means that the peak is over 1% above the mean of the rows beside it, or that any row is
+  over 1% above both of its neighbors.
 - `coarse` means that under 8 rows or columns touch. No warning changes the ranking.
 - A terminal map is shaded up to its own peak. The SVG's maps share one scale, whose colors end at
   1.25 times the recommended profile's peak, or at the highest peak if that's lower.

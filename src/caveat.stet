@@ -8,7 +8,7 @@ const spike_ratio = 1.01
 
 pub table Caveat | label: Str  | explanation: Str {
   edge_peak      | "edge peak" | "pressure climbs into an end of the roller, and will be higher there on a finer grid"
-  spike          | "spike"     | "the peak is too narrow for the grid, as at a corner in the profile"
+  spike          | "spike"     | "a peak is too narrow for the grid, as at a corner in the profile"
   coarse         | "coarse"    | "the contact is under 8 patches long or wide, so use a finer grid"
 }
 
@@ -31,12 +31,21 @@ fn peaks_in_a_spike(row_peaks: [F64]) -> Bool {
     and row_peaks[at] > spike_ratio * (row_peaks[at - 1] + row_peaks[at + 1]) / 2.0
 }
 
+// A corner's spike may be below the peak on this grid, and far above it on a finer one.
+fn has_a_lower_spike(row_peaks: [F64]) -> Bool {
+  for at in 1..row_peaks.size - 1 {
+    if row_peaks[at] > spike_ratio * max(row_peaks[at - 1], row_peaks[at + 1]) { return true }
+  }
+
+  false
+}
+
 // Takes the highest pressure in each row, and how many columns the contact reaches out.
 pub fn all_for(row_peaks: [F64], reach: Size) -> List<Caveat> {
   touching_rows = row_peaks.count(peak => peak > 0.0)
   Caveat.all.filter(caveat => match caveat {
     :edge_peak => climbs_into_an_end(row_peaks)
-    :spike => peaks_in_a_spike(row_peaks)
+    :spike => peaks_in_a_spike(row_peaks) or has_a_lower_spike(row_peaks)
     :coarse => min(touching_rows, 2 * reach) < enough_patches
   })
 }

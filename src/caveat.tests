@@ -24,3 +24,8 @@ test "a peak that stands above the rows beside it is a spike" {
   expect caveats([0.5, 2.5, 4.0, 4.05, 4.0, 4.0, 2.5, 0.5]) == [:spike]
   expect caveats([0.5, 2.5, 4.0, 4.03, 4.0, 4.0, 2.5, 0.5]) == []
 }
+
+test "so is a lower row that stands above both" {
+  expect caveats([0.5, 2.5, 3.05, 3.0, 3.95, 4.0, 4.0, 3.95, 2.5, 0.5]) == [:spike]
+  expect caveats([0.5, 2.5, 3.02, 3.0, 3.95, 4.0, 4.0, 3.95, 2.5, 0.5]) == []
+}
