@@ -40,14 +40,16 @@
 - A case also fails if the transforms and a direct sum disagree about a deflection, which would be a
   fault in the program.
 - In the ranking, profiles that tie, and those that are ruled out, stay in the study's order.
-- A profile is sampled at the patches' centers, so a feature shorter than a patch can be missed.
+- A profile is sampled at the patches' centers, so a feature shorter than a patch adds nothing to the
+  pressures. It can only cause a warning.
 - A grid may have 1 to 2^24 patches along and 4 to 2^24 across, and is otherwise limited by memory.
 - `approach` is measured at the roller's middle, from where a plain, aligned cylinder would just
   touch. It can be negative for a tilted roller under a light load.
 - `edge peak` means that an end row's pressure is above the next row's, or that its fall slows over
   the last three rows.
 - `spike` means that the peak is over 1% above the mean of the rows beside it, or that any row is
-  over 1% above both of its neighbors.
+  over 1% above both of its neighbors, or that a measured high spot between rows is estimated to
+  carry 1% more than the peak. That estimate errs toward warning, so a smooth trace may be marked.
 - `coarse` means that under 8 rows or columns touch. No warning changes the ranking.
 - A terminal map is shaded up to its own peak. The SVG's maps share one scale, whose colors end at
   1.25 times the recommended profile's peak, or at the highest peak if that's lower.

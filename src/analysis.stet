@@ -8,7 +8,7 @@ import ./grid { Count, Grid }
 import ./guess { Guess }
 import ./influence { Influence }
 import ./preconditioner { Preconditioner }
-import ./profile { Shape }
+import ./profile { Sampled }
 import ./search { Search }
 import ./solver { Proposal }
 import ./summary { Summary }
@@ -20,6 +20,10 @@ const scouting_half_columns = 8
 
 // What a grid's width is multiplied by when the contact doesn't fit in it.
 const widening = 1.5
+
+// Flattening a bump takes about this many times the modulus, times its height over the length of a
+// patch. It's an estimate, which test/refine.py tries against finer grids.
+const bump_stiffness = 2.0
 
 pub type Failure = unsolved(Flaw, iterations: Size) | wider_than_roller
 
@@ -50,8 +54,12 @@ data Plan { grid: Grid, is_scout: Bool, start: Guess? }
 
 type Progress<T> = next(Plan) | solved(T)
 
-// `drops` is the profile at each row, in mm.
-data Problem { bearing: Bearing, drops: [F64], load_case: read LoadCase, settings: Settings }
+data Problem {
+  bearing: Bearing,
+  profile: read Sampled,
+  load_case: read LoadCase,
+  settings: Settings,
+}
 
 // The contact is on a grid of the size that was asked for, whose sides don't cut it off. It carries
 // this load, and it fits this profile at this tilt.
@@ -72,15 +80,15 @@ spec fn Problem.is_fitted_by(self, found: Contact) -> Bool {
 // How far apart the undeformed surfaces are at a patch: the profile, less the tilt, plus the
 // roller's curve.
 spec fn Problem.separation(self, grid: Grid, column: Int, row: Int) -> F64 {
-  if not (0 <= column < grid.half_columns and 0 <= row < @drops.size) { return F64.nan() }
+  if not (0 <= column < grid.half_columns and 0 <= row < @profile.drops.size) { return F64.nan() }
   (along, across) = (grid.along(row), grid.across(grid.half_columns + column))
-  @drops[row]
+  @profile.drops[row]
     - @load_case.misalignment_mrad / 1000.0 * along
     + across.powi(2) / (2.0 * @bearing.radius())
 }
 
 spec fn Problem.has_surface(self, grid: Grid, surface: Surface) -> Bool {
-  surface.center_line.size == @drops.size and every column in 0..grid.half_columns {
+  surface.center_line.size == @profile.drops.size and every column in 0..grid.half_columns {
     every row, separation in surface.center_line {
       identical(separation + surface.rise(grid, column), @separation(grid, column, row))
     }
@@ -92,7 +100,7 @@ spec fn Problem.allows(self, plan: Plan) -> Bool {
   plan.grid.rows == @settings.patches_along
     and identical(plan.grid.length, @bearing.roller.length_mm)
     and (plan.is_scout or 2 * plan.grid.half_columns == @settings.patches_across)
-    and @drops.size == plan.grid.rows
+    and @profile.drops.size == plan.grid.rows
 }
 
 // Any case may fail, but it only converges on a solution of its own.
@@ -107,16 +115,11 @@ spec fn Problem.owns(self, progress: Progress<Outcome>) -> Bool {
   }
 }
 
-fn drops_of(shape: Shape, bearing: Bearing, rows: Count) -> List<F64> {
-  grid = Grid { rows, half_columns: 1, length: bearing.roller.length_mm, half_width: 1.0 }
-  List.filled_by(rows, row => shape.drop(bearing, grid.along(row)))
-}
-
 simd fn Problem.surface(self, grid: Grid) -> Surface {
   claim @has_surface(grid, result)
 
   slope = @load_case.misalignment_mrad / 1000.0
-  var center_line = copy @drops
+  var center_line = copy @profile.drops
   for row, edit separation in center_line { separation -= slope * grid.along(row) }
   Surface { center_line, radius: @bearing.radius() }
 }
@@ -208,7 +211,8 @@ fn Problem.checked(
   surface: Surface,
   take pressures: List<F64>,
 ) -> Contact {
-  proved require @has_surface(influence.grid, surface) and @drops.size == influence.grid.rows
+  proved require @has_surface(influence.grid, surface)
+    and @profile.drops.size == influence.grid.rows
   proved require identical(influence.modulus, @bearing.modulus())
 
   claim if succeeds {
@@ -270,6 +274,17 @@ fn Problem.attempt(self, tables: Tables, plan: Plan) -> Progress<Contact> {
   @progress_from(plan, solved, none)
 }
 
+// Estimates the pressure in MPa that each row's bump would add, if the grid could see it. A bump
+// first has to cross the row's gap, which is at least its separation less the approach.
+simd fn Problem.bump_pressures(self, solved: Contact) -> List<F64> {
+  stiffness = bump_stiffness * @bearing.modulus() / solved.grid.patch_length()
+  separations = @surface(solved.grid).center_line
+  List.filled_by(separations.size, row => {
+    gap = max(separations[row] - solved.approach, 0.0)
+    stiffness * max(@profile.bumps[row] - gap, 0.0)
+  })
+}
+
 fn Problem.advance(self, tables: Tables, plan: Plan, map_cells: Size) -> Progress<Outcome> {
   proved require tables.are_for(plan.grid, @bearing) and @allows(plan)
 
@@ -277,19 +292,19 @@ fn Problem.advance(self, tables: Tables, plan: Plan, map_cells: Size) -> Progres
 
   match take (@attempt(tables, plan) catch failure { return :solved(:failed(failure)) }) {
     :next(next) => :next(next)
-    :solved(solved) => :solved(:converged(Summary(solved, map_cells)))
+    :solved(solved) => :solved(:converged(Summary(solved, map_cells, @bump_pressures(solved))))
   }
 }
 
 // Returns the study's cases, profile by profile.
-fn problems_of(study: read Study, drops: [List<F64>]) -> List<Problem> {
-  claim result.size == drops.size * study.load_cases.size
+fn problems_of(study: read Study, profiles: [Sampled]) -> List<Problem> {
+  claim result.size == profiles.size * study.load_cases.size
   claim every number, problem in result {
     identical(
       problem,
       study_case(
         study,
-        drops[number / study.load_cases.size],
+        profiles[number / study.load_cases.size],
         study.load_cases[number % study.load_cases.size],
       ),
     )
@@ -297,19 +312,19 @@ fn problems_of(study: read Study, drops: [List<F64>]) -> List<Problem> {
 
   count = study.load_cases.size
   List.filled_by(
-    drops.size * count,
-    number => study_case(study, drops[number / count], study.load_cases[number % count]),
+    profiles.size * count,
+    number => study_case(study, profiles[number / count], study.load_cases[number % count]),
   )
 }
 
-fn study_case(study: Study, drops: [F64], load_case: read LoadCase) -> Problem {
-  Problem { bearing: study.bearing(), drops, load_case, settings: study.solver }
+fn study_case(study: Study, profile: read Sampled, load_case: read LoadCase) -> Problem {
+  Problem { bearing: study.bearing(), profile, load_case, settings: study.solver }
 }
 
-// The trial is that of a profile with these drops, under each of the study's load cases in turn.
-spec fn Trial.is_of(self, study: Study, drops: [F64]) -> Bool {
+// The trial is that of this profile, under each of the study's load cases in turn.
+spec fn Trial.is_of(self, study: Study, profile: Sampled) -> Bool {
   @outcomes.size == study.load_cases.size and every c, outcome in @outcomes {
-    study_case(study, drops, study.load_cases[c]).can_end_in(outcome)
+    study_case(study, profile, study.load_cases[c]).can_end_in(outcome)
   }
 }
 
@@ -322,22 +337,19 @@ pub fn run(study: Study, map_cells: Size = 0) -> List<Trial> {
 
   // One that converged solves the case whose place it's in.
   claim every p, trial in result {
-    trial.is_of(
-      study,
-      drops_of(study.profiles[p].shape, study.bearing(), study.solver.patches_along),
-    )
+    trial.is_of(study, study.profiles[p].shape.sampled(study.bearing(), study.solver.patches_along))
   }
 
   bearing = study.bearing()
-  drops =
-    study.profiles.map(profile => drops_of(profile.shape, bearing, study.solver.patches_along))
-  problems = problems_of(study, drops)
+  profiles =
+    study.profiles.map(profile => profile.shape.sampled(bearing, study.solver.patches_along))
+  problems = problems_of(study, profiles)
   var outcomes = solve_all(problems, bearing, map_cells)
-  var trials = List.filled(drops.size, Trial { outcomes: [] })
-  for p in reverse 0..drops.size {
+  var trials = List.filled(profiles.size, Trial { outcomes: [] })
+  for p in reverse 0..profiles.size {
     invariant outcomes.size == p * study.load_cases.size
     invariant every number, outcome in outcomes { problems[number].can_end_in(outcome) }
-    invariant every done in p..drops.size { trials[done].is_of(study, drops[done]) }
+    invariant every done in p..profiles.size { trials[done].is_of(study, profiles[done]) }
 
     trials[p].outcomes = outcomes.split_off(p * study.load_cases.size)
   }

@@ -1,7 +1,7 @@
 import math { pi }
 import ./caveat { Caveat }
 import ./plain
-import ./profile { Crown, Logarithmic, Measured, Point }
+import ./profile { Crown, Logarithmic, Measured, Point, Shape }
 import ./samples { bearing_on, steel_on_steel_mpa, study_json }
 import ./study { Profile }
 
@@ -20,8 +20,14 @@ fn problem(shape: Shape, load_kn: F64, tilt: F64 = 0.0, along: Int = 32, across:
 // Takes one case from grid to grid as `run` does, but keeps all of its pressures. With a
 // `final_half_width`, it skips the scout and starts from a final grid of that width.
 fn Case.solve(self, final_half_width: F64? = none) -> Contact {
-  drops = drops_of(@shape, @bearing, @settings.patches_along)
-  alone = Problem { bearing: @bearing, drops, load_case: @load_case, settings: @settings }
+  sampled = @shape.sampled(@bearing, @settings.patches_along)
+  alone = Problem {
+    bearing: @bearing,
+    profile: sampled,
+    load_case: @load_case,
+    settings: @settings,
+  }
+
   var plan = if final_half_width is some(half_width) {
     Plan {
       grid: alone.grid(@settings.patches_across / 2, half_width),
@@ -362,4 +368,11 @@ test "a burr between two rows is a spike" {
   points.insert(40, (-0.05, 0.0))
   burred = through(points)
   expect problem(burred, 80.0, along: 128).caveats() == [:spike]
+}
+
+test "a burr at an end is a spike only if it's high enough to touch" {
+  (height_um, expected): (F64, List<Caveat>) = each((60.0, [:spike]), (10.0, []))
+  var points = crown_points(at => if at == 40.0 { -height_um } else { 0.0 })
+  points.insert(80, (39.9, 39.9 * 39.9 / 18.0))
+  expect problem(through(points), 80.0, along: 128).caveats() == expected
 }

@@ -77,7 +77,9 @@ fn next_batches(edit cases: [Progress<Outcome>], problems: [Problem]) -> List<Ba
 // Takes every case from grid to grid until it ends.
 fn solve_all(problems: [Problem], bearing: Bearing, map_cells: Size) -> List<Outcome> {
   proved require every problem in problems { identical(problem.bearing, bearing) }
-  proved require every problem in problems { problem.drops.size == problem.settings.patches_along }
+  proved require every problem in problems {
+    problem.profile.drops.size == problem.settings.patches_along
+  }
 
   claim result.size == problems.size
   claim every number, outcome in result { problems[number].can_end_in(outcome) }

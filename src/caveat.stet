@@ -8,7 +8,7 @@ const spike_ratio = 1.01
 
 pub table Caveat | label: Str  | explanation: Str {
   edge_peak      | "edge peak" | "pressure climbs into an end of the roller, and will be higher there on a finer grid"
-  spike          | "spike"     | "a peak is too narrow for the grid, as at a corner in the profile"
+  spike          | "spike"     | "a peak is too narrow for the grid, as at a corner or a burr in the profile"
   coarse         | "coarse"    | "the contact is under 8 patches long or wide, so use a finer grid"
 }
 
@@ -40,12 +40,24 @@ fn has_a_lower_spike(row_peaks: [F64]) -> Bool {
   false
 }
 
-// Takes the highest pressure in each row, and how many columns the contact reaches out.
-pub fn all_for(row_peaks: [F64], reach: Size) -> List<Caveat> {
+fn misses_a_spike(row_peaks: [F64], bump_pressures: [F64]) -> Bool {
+  peak = row_peaks.max() else return false
+  for row, added in bump_pressures {
+    if row_peaks[row] + added > spike_ratio * peak { return true }
+  }
+
+  false
+}
+
+// Takes the highest pressure in each row, what the bumps between rows would add to it, and how many
+// columns the contact reaches out.
+pub fn all_for(row_peaks: [F64], bump_pressures: [F64], reach: Size) -> List<Caveat> {
   touching_rows = row_peaks.count(peak => peak > 0.0)
   Caveat.all.filter(caveat => match caveat {
     :edge_peak => climbs_into_an_end(row_peaks)
-    :spike => peaks_in_a_spike(row_peaks) or has_a_lower_spike(row_peaks)
+    :spike => peaks_in_a_spike(row_peaks)
+      or has_a_lower_spike(row_peaks)
+      or misses_a_spike(row_peaks, bump_pressures)
     :coarse => min(touching_rows, 2 * reach) < enough_patches
   })
 }

@@ -1,4 +1,4 @@
-fn caveats(rows: [F64], reach: Int = 4) -> List<Caveat> { all_for(rows, reach) }
+fn caveats(rows: [F64], reach: Int = 4) -> List<Caveat> { all_for(rows, [], reach) }
 
 test "a smooth contact on enough patches has no caveat" {
   expect caveats([0.5, 2.5, 3.95, 4.0, 4.0, 3.95, 2.5, 0.5]) == []
@@ -28,4 +28,14 @@ test "a peak that stands above the rows beside it is a spike" {
 test "so is a lower row that stands above both" {
   expect caveats([0.5, 2.5, 3.05, 3.0, 3.95, 4.0, 4.0, 3.95, 2.5, 0.5]) == [:spike]
   expect caveats([0.5, 2.5, 3.02, 3.0, 3.95, 4.0, 4.0, 3.95, 2.5, 0.5]) == []
+}
+
+test "so is a bump that would raise any row past the peak" {
+  rows = [0.5, 2.5, 3.95, 4.0, 4.0, 3.95, 2.5, 0.5]
+  at = each(0..8)
+  var added = [0.0; 8]
+  added[at] = 4.05 - rows[at]
+  expect all_for(rows, added, 4) == [:spike]
+  added[at] = 4.03 - rows[at]
+  expect all_for(rows, added, 4) == []
 }

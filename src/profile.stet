@@ -2,6 +2,7 @@
 import json { Json }
 import math { pi }
 import ./bearing { Bearing, Finite, Positive }
+import ./grid { Count, Grid }
 
 pub type Shape = straight | crowned(Crown) | logarithmic(Logarithmic) | measured(Measured)
 pub Shape is Json { tag = :member("type") }
@@ -83,4 +84,43 @@ pub fn Shape.drop(self, bearing: Bearing, along: F64) -> F64 {
     :logarithmic(logarithmic) => logarithmic.drop(bearing, along)
     :measured(measured) => measured.drop(along)
   }
+}
+
+// A profile as a grid's rows see it, in mm. `drops` are at the rows' centers. `bumps` are what that
+// misses: on either side of each row, the most that the surface rises above a straight line from
+// one center to the next.
+pub data Sampled { drops: List<F64>, bumps: List<F64> }
+
+// The first and last lines run on to the roller's ends, but never above the end row.
+fn Measured.bumps(self, grid: Grid, drops: [F64]) -> List<F64> {
+  var bumps = List.filled(drops.size, 0.0)
+  if drops.size < 2 { return bumps }
+  for point in @points {
+    along = point.at_mm.clamp(-grid.length / 2.0, grid.length / 2.0)
+    place = (along - grid.along(0)) / grid.patch_length()
+    row = place.floor().to_int_clamped(0, drops.size - 2)
+    (share, slope) = (place - F64(row), drops[row + 1] - drops[row])
+    line = drops[row] + max(share * slope, share.clamp(0.0, 1.0) * slope)
+    height = line - @drop(along)
+    for edit bump in bumps[row..row + 2] {
+      if height > bump { bump = height }
+    }
+  }
+
+  bumps
+}
+
+// The shape has to have no misfit. Only a measured one has bumps, since the others are smooth.
+pub fn Shape.sampled(self, bearing: Bearing, rows: Count) -> Sampled {
+  claim result.drops.size == rows
+
+  grid = Grid { rows, half_columns: 1, length: bearing.roller.length_mm, half_width: 1.0 }
+  drops = List.filled_by(rows, row => @drop(bearing, grid.along(row)))
+  bumps = if self is :measured(measured) {
+    measured.bumps(grid, drops)
+  } else {
+    List.filled(rows, 0.0)
+  }
+
+  Sampled { drops, bumps }
 }

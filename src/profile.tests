@@ -35,3 +35,22 @@ test "a shape has to describe the whole roller" {
   expect through([(-40.0, 0.0), (39.0, 0.0)]).misfit(80.0) == :points_too_short
   expect through([(-40.0, 0.0), (40.0, 0.0), (40.0, 1.0)]).misfit(80.0) == :points_unsorted
 }
+
+test "a bump counts for the rows on both sides of it, and a dent for none" {
+  // The rows' centers are at -30, -10, 10 and 30.
+  (tip_um, height_um) = each((-3.0, 3.0), (3.0, 0.0))
+  shape = through([(-40.0, 0.0), (-1.0, 0.0), (2.0, tip_um), (3.0, 0.0), (40.0, 0.0)])
+  found = shape.sampled(bearing_on(:flat), 4)
+  expect found.drops == [0.0, 0.0, 0.0, 0.0]
+  expect found.bumps == [0.0, height_um / 1000.0, height_um / 1000.0, 0.0]
+}
+
+test "only the part of a bump that's on the roller counts" {
+  shape = through([(-50.0, -90.0), (-40.0, 0.0), (38.0, 0.0), (46.0, -8.0)])
+  expect shape.sampled(bearing_on(:flat), 4).bumps == [0.0, 0.0, 0.002, 0.002]
+}
+
+test "a rise into an end counts from the end row, which is on its flank" {
+  shape = through([(-40.0, 0.0), (20.0, 0.0), (40.0, -4.0)])
+  expect shape.sampled(bearing_on(:flat), 4).bumps == [0.0, 0.0, 0.002, 0.002]
+}

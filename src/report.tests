@@ -32,7 +32,7 @@ test "the report lists each case, and ranks a failed profile last" {
     straight           -  -          ruled out: a load case didn't converge
 
     edge peak: pressure climbs into an end of the roller, and will be higher there on a finer grid.
-    spike: a peak is too narrow for the grid, as at a corner in the profile.
+    spike: a peak is too narrow for the grid, as at a corner or a burr in the profile.
     coarse: the contact is under 8 patches long or wide, so use a finer grid.
 
     Recommended: log, with a worst-case peak of 1200 MPa, which may be too low (edge peak, spike, coarse).

@@ -34,7 +34,8 @@ pub type Summary {
   claim @touching + @clear == @grid.rows * 2 * @grid.half_columns
 
 // `map_cells` is how many cells long the sheet's maps are, or 0 if there's no sheet.
-pub fn Summary.new(solved: Contact, map_cells: Size) -> Summary {
+// `bump_pressures` is what the profile's bumps between rows would add to each row, if it has any.
+pub fn Summary.new(solved: Contact, map_cells: Size, bump_pressures: [F64] = []) -> Summary {
   claim identical(result.source, solved)
 
   grid = solved.grid
@@ -51,7 +52,7 @@ pub fn Summary.new(solved: Contact, map_cells: Size) -> Summary {
     reach,
     touching,
     clear: grid.patch_count() - touching,
-    caveats: caveat.all_for(row_peaks, reach),
+    caveats: caveat.all_for(row_peaks, bump_pressures, reach),
     terminal_map: pressure_map.text(solved, peak),
     strips: Strips(solved, peak, map_cells),
     source: proof_only(solved),
