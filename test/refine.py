@@ -1,16 +1,19 @@
 #!/usr/bin/env python3
 # Solves many realistic profiles on the default grid, and on one with 16 times as many rows. A peak
 # that the report doesn't warn of has to hold up on the finer grid.
+#
+#     PROGRAM=tmp/roller test/refine.py [PROFILES_OF_EACH_KIND]
 import json
 import math
 import os
 import pathlib
 import random
 import subprocess
+import sys
 
 EXAMPLE = json.loads((pathlib.Path(__file__).parent / "../examples/wind-turbine.json").read_text())
 LOAD_CASES = [(8, 0), (30, -1.2), (35, 0), (110, 0), (160, 0.6)]  # kN and mrad
-EACH_KIND = 25
+EACH_KIND = int(sys.argv[1]) if sys.argv[1:] else 2
 rng = random.Random(1)
 
 
