@@ -31,3 +31,19 @@ cmp study.json "$example"
 
 expect_exit 0 "$PROGRAM" --help
 expect_text out usage
+
+# The quick search stalls on this burr, so it's up to the plain solver.
+steel='"material": {"youngs_modulus_gpa": 210, "poisson_ratio": 0.3}'
+cat > burr.json <<END
+{
+  "roller": {"diameter_mm": 50, "length_mm": 80, $steel},
+  "raceway": {"shape": {"type": "inner", "diameter_mm": 600}, $steel},
+  "profiles": [{"name": "burr", "shape": {"type": "measured", "points": [
+    {"at_mm": -40, "drop_um": 0}, {"at_mm": -0.05, "drop_um": 0}, {"at_mm": 0, "drop_um": -50},
+    {"at_mm": 0.05, "drop_um": 0}, {"at_mm": 40, "drop_um": 0}
+  ]}}],
+  "load_cases": [{"name": "light", "load_kn": 2}],
+  "solver": {"patches_along": 4096, "patches_across": 16}
+}
+END
+expect_exit 0 "$PROGRAM" burr.json
