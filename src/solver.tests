@@ -35,6 +35,36 @@ test "rough surfaces meet where there's pressure, and overlap nowhere" (
   }
 }
 
+// The solution is the pressures with the least energy.
+fn energy(influence: Influence, separations: [F64], pressures: [F64]) -> F64 {
+  var deflections = List.filled(pressures.size, 0.0)
+  influence.deflect(pressures, edit deflections)
+  math.dot(pressures, separations) + math.dot(pressures, deflections) / 2.0
+}
+
+// Otherwise the solver could come back to where it has been, and never end.
+test "no step raises the energy, with a burr of any height and place" (
+  height_um: u8,
+  load: u8,
+  burr_row: u8,
+  length_mm: Rows,
+) {
+  grid = Grid { rows: 32, half_columns: 4, length: F64(length_mm), half_width: 0.5 }
+  influence = Influence(grid, modulus)
+  separations = List.filled_by(grid.half_size(), i => {
+    drop = if i % 32 == Int(burr_row) % 32 { 0.0 } else { F64(height_um) / 1000.0 }
+    drop + grid.across(4 + i / 32).powi(2) / 50.0
+  })
+
+  total = 20.0 * (1.0 + F64(load)) / grid.patch_area()
+  var last = F64.infinity()
+  for steps in 0..6 {
+    now = energy(influence, separations, solve(influence, separations, total, steps).pressures)
+    expect now <= last * (1.0 + 1e-12)
+    last = now
+  }
+}
+
 test "a light load rests on the one highest patch" {
   influence = Influence(Grid { rows: 3, half_columns: 1, length: 3.0, half_width: 1.0 }, modulus)
   pressures = solve(influence, [0.1, 0.0, 0.1], 5.0, 100).pressures
