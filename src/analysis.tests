@@ -376,3 +376,11 @@ test "a burr at an end is a spike only if it's high enough to touch" {
   points.insert(80, (39.9, 39.9 * 39.9 / 18.0))
   expect problem(through(points), 80.0, along: 128).caveats() == expected
 }
+
+// A study like this one is slow if the plain solver may halve a step without limit.
+test "a case whose steps are all rounding fails promptly" {
+  var long =
+    problem(:logarithmic(Logarithmic { design_load_kn: 0.15 }), 2.8e-237, along: 3, across: 12)
+  long.bearing.roller.length_mm = 3.29e34
+  expect long.outcome() is :failed(_)
+}

@@ -7,7 +7,18 @@ import ./influence { Influence }
 // The search stops when the gaps' errors, as a root sum of squares, are this share of the approach.
 pub const target_error = 1e-7
 
+// A step that still raises the energy at a millionth of its size only does so by rounding.
+const most_halvings = 20
+
 pub data Proposal { pressures: List<F64>, iterations: Size }
+
+// A height is a separation plus a deflection, so it's level across a solved contact.
+data State { pressures: List<F64>, heights: List<F64> }
+
+fn State.find_heights(edit self, influence: Influence, separations: [F64]) {
+  influence.deflect(@pressures, edit @heights)
+  add_scaled(edit @heights, separations, 1.0)
+}
 
 // Returns the mean of the values at the patches that have pressure.
 simd fn touching_mean(values: [F64], pressures: [F64], touching: F64) -> F64 {
@@ -75,6 +86,17 @@ simd fn release_pulling(edit pressures: [F64], total: F64) -> Bool {
   true
 }
 
+// Returns twice what the energy gains from one state to another with the same load. Any `level`
+// gives the same answer, and one near the heights loses least to rounding.
+simd fn energy_gain(from: State, to: State, level: F64) -> F64 {
+  var gain = 0.0
+  for i, pressure in to.pressures {
+    gain += (pressure - from.pressures[i]) * ((from.heights[i] - level) + (to.heights[i] - level))
+  }
+
+  gain
+}
+
 // Returns pressures in MPa that add up to `total`, for surfaces that are `separations` mm apart
 // before they deform. Both are half grids.
 pub fn solve(
@@ -86,41 +108,56 @@ pub fn solve(
   size = separations.size
   closest = separations.min() else panic("a grid has at least one patch")
   zeros = List.filled(size, 0.0)
-  var pressures = List.filled(size, total / F64(size))
+  var now = State { pressures: List.filled(size, total / F64(size)), heights: zeros }
+  now.find_heights(influence, separations)
 
-  // A height is a separation plus a deflection, so it's level across a solved contact. `response`
-  // is the deflection that `direction` causes.
-  var heights = copy zeros, errors = copy zeros, last_errors = copy zeros
+  // `response` is the deflection that `direction` causes.
+  var next = copy now, errors = copy zeros, last_errors = copy zeros
   var direction = copy zeros, response = copy zeros
-  var last_error = F64.infinity(), are_heights_stale = true
+  var last_error = F64.infinity()
 
   for iteration in 0..max_iterations {
-    if are_heights_stale {
-      influence.deflect(pressures, edit heights)
-      add_scaled(edit heights, separations, 1.0)
-    }
-
-    touching = touching_count(pressures)
-    approach = touching_mean(heights, pressures, touching)
+    touching = touching_count(now.pressures)
+    approach = touching_mean(now.heights, now.pressures, touching)
     swap(edit errors, edit last_errors)
-    find_errors(edit errors, heights, pressures, approach)
+    find_errors(edit errors, now.heights, now.pressures, approach)
     error = math.dot(errors, errors)
 
     // This is also the way out if the numbers have overflowed, and the error isn't a number.
     if not (error.sqrt() > target_error * (approach - closest)) {
-      return Proposal { pressures, iterations: iteration }
+      return Proposal { pressures: now.pressures, iterations: iteration }
     }
 
-    // Polak and Ribiere's momentum fades by itself when the touching patches change a lot.
+    // Polak and Ribiere's momentum fades by itself when the touching patches change a lot. It's
+    // dropped if it would lead uphill.
     momentum = max((error - math.dot(errors, last_errors)) / last_error, 0.0)
     last_error = error
-    steer(edit direction, errors, pressures, momentum, touching)
+    steer(edit direction, errors, now.pressures, momentum, touching)
+    if math.dot(errors, direction) >= 0.0 {
+      steer(edit direction, errors, now.pressures, 0.0, touching)
+    }
+
     influence.deflect(direction, edit response)
-    step = -math.dot(errors, direction) / math.dot(response, direction)
-    add_scaled(edit pressures, direction, step)
-    add_scaled(edit heights, response, step)
-    are_heights_stale = release_pulling(edit pressures, total)
+    var step = -math.dot(errors, direction) / math.dot(response, direction)
+
+    // Letting go of patches can undo more than the step gained, and then the solver could circle
+    // for ever. So the step is halved until the energy doesn't rise.
+    for _ in 0..=most_halvings {
+      next.pressures.copy_from(now.pressures)
+      add_scaled(edit next.pressures, direction, step)
+      if not release_pulling(edit next.pressures, total) {
+        next.heights.copy_from(now.heights)
+        add_scaled(edit next.heights, response, step)
+        break
+      }
+
+      next.find_heights(influence, separations)
+      if not (energy_gain(now, next, approach) > 0.0) { break }
+      step /= 2.0
+    }
+
+    swap(edit now, edit next)
   }
 
-  Proposal { pressures, iterations: max_iterations }
+  Proposal { pressures: now.pressures, iterations: max_iterations }
 }
