@@ -105,6 +105,13 @@ fn main() -> u8 {
     }
   }
 
+  // So is the sheet drawn from them.
+  claim before drawing.svg(given, trials, _) {
+    any analysis.run(solved, _) returned found {
+      identical(solved, given) and identical(found, trials)
+    }
+  }
+
   // Unless it only showed its help, an exit code of 0 or 1 means that the whole report was printed,
   // and 0 that it recommends a profile.
   claim if result <= 1 {

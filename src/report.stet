@@ -14,7 +14,13 @@ pub fn describe_failure(failure: Failure) -> Text {
   }
 }
 
+spec fn has_a_caveat(trial: Trial) -> Bool {
+  any outcome in trial.outcomes { outcome is :converged(solved) and solved.caveats.size > 0 }
+}
+
 fn caveats_of(trial: Trial) -> List<Caveat> {
+  claim (result.size > 0) == has_a_caveat(trial)
+
   Caveat.all.filter(
     wanted => trial.outcomes.any(
       outcome => outcome is :converged(solved) and solved.caveats.has(wanted)
@@ -94,6 +100,11 @@ pub fn verdict(study: Study, trials: [Trial]) -> Text {
       )
   } else {
     result.starts_with("No recommendation")
+  }
+
+  // A warning on any of its load cases reaches the verdict.
+  claim if ranking.recommend(trials) is some(best) and has_a_caveat(trials[best]) {
+    result.contains(", which may be too low (")
   }
 
   best = ranking.recommend(trials)
