@@ -7,6 +7,10 @@
 - **What is the peak at a sharp end?** In elastic theory it's infinite, so the calculated one grows
   as the grid is refined. Such a profile is still ranked by its calculated peak, as the spec asks,
   and the report warns of it.
+- **Should a profile be recommended while its peak has a warning?** Here it is, with the warning
+  beside it. A burr narrower than a patch adds nothing to the calculated peak, so a burred roller can
+  rank above a clean one until the grid is refined. The alternatives are to refine such cases
+  automatically, which is slower and has no end at a sharp corner, or to rank them last.
 - **How wide is "within tolerance"?** The spec gives no number. It's one part in a billion of the
   load.
 
@@ -23,6 +27,8 @@
    size that the study asked for, and doesn't reach that grid's sides.
 9. The ranking runs from the lowest worst-case peak up. The printed name, the sheet's mark and the
    exit code all follow the recommendation.
+10. A warning on any of the recommended profile's cases is repeated in the recommendation.
+11. The sheet never replaces the study.
 
 ## Other rules that a user would notice
 - The grid covers the roller's whole length. Its width is fitted to each case, so that the outermost

@@ -18,7 +18,7 @@ That prints a table and a map for each profile, and then the ranking:
 
 `--svg` is optional, and draws every case on one sheet. A study named `-` is read from standard
 input. The exit code is 0 if a profile is recommended, 1 if none can be, 2 for bad input, and 3 if
-output couldn't be written.
+output couldn't be written. A reader that closes its pipe early gives 141, as with any command.
 
 ## A study
 Start from [the example](examples/wind-turbine.json). Each field's name ends in its unit, and
@@ -51,11 +51,14 @@ any case that they don't settle.
 **A peak marked `edge peak`, `spike` or `coarse` depends on the grid, and may be too low.** At a sharp
 end or a corner the elastic peak is infinite. On a grid of 8,192 by 256 patches, the example's
 straight roller goes from 7,200 to 27,905 MPa, while its three smooth profiles move by 1 MPa at most.
+The marks are estimates, and include a measured burr that falls between the grid's rows. **If the
+recommended profile has one, run the study again with more `patches_along`:** the ranking may change.
 
 On four cores with AVX-512, the example's 15 cases of 32,768 patches take under 0.01 s. A sweep of
 480 cases of 65,536 patches takes about 0.15 s and 37 MB with its sheet. Fifteen cases of half a
 million patches take about 0.06 s and 80 MB, or of two million 0.5 s and 300 MB. With only AVX2 they
-take about twice as long. `bench/time.py tmp/roller tmp/bench` times a build.
+take about twice as long. `bench/time.py tmp/roller tmp/bench` times a build. From about 65,000
+patches along, the quick search can stall, and a case then takes from ten seconds to minutes.
 
 ## What's proved, checked and tested
 The proofs are about runs that end without a panic, and about the computer's own arithmetic.
@@ -73,7 +76,8 @@ The proofs are about runs that end without a panic, and about the computer's own
   last. It starts with the recommended one. Lining the rows up as text is only tested.
 - The report ends by naming that profile and its peak, or by saying that there's none. Apart from
   `--help`, an exit code of 0 or 1 means that the report was written for the study that was read, and
-  0 that it recommends a profile.
+  0 that it recommends a profile. If any of that profile's cases has a warning, so does this last
+  line. The sheet is drawn from the same results.
 - Every patch is under some cell of a map. A terminal map's cell is at least as dark as every patch
   that it overlaps. A cell on the sheet is painted for at least the pressure of each, once that's
   rounded to single precision. More pressure is never in a lower band, and the top of a scale is in
@@ -101,4 +105,8 @@ that no result gets past the first three, and the fourth is only tested.
 - A case ends the same way in a study as it does alone.
 - Reading a study, the profiles' shapes, the bearing's stiffness and radius, and the patches' sizes
   and places. The proofs use these as they are.
-- The report's tables of cases, the warnings, and where each panel goes on the sheet.
+- On drawn profiles with crowns, corners, roughness and burrs, a peak with no warning on the default
+  grid rises by at most 5% on 16 times as many rows. `slow/refine.sh` tries 5,000 cases.
+- No step of the plain solver raises the energy, so it doesn't circle.
+- `--svg` never replaces the study. It's proved that nothing is saved until that has been checked.
+- The report's tables of cases, and where each panel goes on the sheet.
