@@ -105,8 +105,10 @@ that no result gets past the first three, and the fourth is only tested.
 - A case ends the same way in a study as it does alone.
 - Reading a study, the profiles' shapes, the bearing's stiffness and radius, and the patches' sizes
   and places. The proofs use these as they are.
-- On drawn profiles with crowns, corners, roughness and burrs, a peak with no warning on the default
-  grid rises by at most 5% on 16 times as many rows. `slow/refine.sh` tries 5,000 cases.
+- Which peaks get a warning. On drawn profiles with crowns, corners, roughness and burrs, a peak
+  with none on the default grid rises by at most 5% on 16 times as many rows. `slow/refine.sh` tries
+  5,000 cases.
 - No step of the plain solver raises the energy, so it doesn't circle.
-- `--svg` never replaces the study. It's proved that nothing is saved until that has been checked.
+- `--svg` doesn't replace a file that holds the study, even if that was piped in. It's proved that
+  nothing is saved until this has been checked.
 - The report's tables of cases, and where each panel goes on the sheet.
