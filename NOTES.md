@@ -1,36 +1,38 @@
 # Notes
 
 ## Open questions about the spec
-- **Is every load tried at every misalignment?** Here a load case is one load with one
-  misalignment, since a heavy load and a large tilt may never come together. To cross them, list
-  each pair.
-- **What is the peak at a sharp end?** In elastic theory it's infinite, so the calculated one grows
-  as the grid is refined. Such a profile is still ranked by its calculated peak, as the spec asks,
-  and the report warns of it.
-- **Should a profile be recommended while its peak has a warning?** Here it is, with the warning
-  beside it. A burr narrower than a patch adds nothing to the calculated peak, so a burred roller can
-  rank above a clean one until the grid is refined. The alternatives are to refine such cases
-  automatically, which is slower and has no end at a sharp corner, or to rank them last.
-- **How wide is "within tolerance"?** The spec gives no number. It's one part in a billion of the
-  load.
+None.
 
 ## Rules that must always hold
 1. Pressure is never negative.
-2. The pressure adds up to the applied load, within tolerance.
+2. The pressure adds up to the applied load, within one part in a billion.
 3. Every patch is classed exactly once, as touching or clear.
-4. A profile is never recommended if any of its load cases failed to converge.
+4. A profile is never recommended if any of its load cases failed to converge or is unsettled.
 5. Of the other profiles, the recommended one has the lowest worst-case peak.
 6. A load case only counts as converged if the surfaces meet wherever there's pressure, and pass
    through each other nowhere.
 7. A map never hides a peak, however few cells it has to draw it in.
 8. Every profile and load case has one outcome, in its own place. One that converged is on the grid
-   size that the study asked for, and doesn't reach that grid's sides.
-9. The ranking runs from the lowest worst-case peak up. The printed name, the sheet's mark and the
-   exit code all follow the recommendation.
+   size that the study asked for, or has its rows doubled to no more than `max_patches_along`. It
+   doesn't reach that grid's sides.
+9. The ranking has the profiles that could be recommended, then those with an unsettled case, each
+   from the lowest worst-case peak up, and then those with a failed case. The printed name, the
+   sheet's heading, mark and colors, and the exit code all follow the recommendation.
 10. A warning on any of the recommended profile's cases is repeated in the recommendation.
 11. The sheet never replaces the study.
+12. A settled case's peak differs from its peak on half as many rows by at most 1% of the settled one.
+13. A refined case passes every check that any other does. Its numbers, warnings and maps are those
+    of a study whose `patches_along` is the rows that it ended on.
 
 ## Other rules that a user would notice
+- A load case is one load with one misalignment. To cross them, list each pair.
+- Without `max_patches_along`, no case is unsettled. A sharp end or any other peak with a warning is
+  ranked as it's calculated, and may be recommended with its warning.
+- `max_patches_along` can't be `null`. It needn't be one of the grids: from 128 rows, a maximum of
+  1,000 makes 512 the last.
+- A profile with both a failed case and an unsettled one is ruled out. Its unsettled case is still
+  marked, listed under its table and explained, but doesn't change the report's last line.
+- With `max_patches_along`, every caption on the sheet gives its case's rows, even a failed one's.
 - The grid covers the roller's whole length. Its width is fitted to each case, so that the outermost
   columns are clear, and so counts of touching patches can't be compared between cases.
 - A case is first solved 16 patches across, to find that width. That solution stops once its error is
@@ -56,7 +58,8 @@
 - `spike` means that the peak is over 1% above the mean of the rows beside it, or that any row is
   over 1% above both of its neighbors, or that a measured high spot between rows is estimated to
   carry 1% more than the peak. That estimate errs toward warning, so a smooth trace may be marked.
-- `coarse` means that under 8 rows or columns touch. No warning changes the ranking.
+- `coarse` means that under 8 rows or columns touch. A warning only changes the ranking by keeping a
+  case from settling.
 - A terminal map is shaded up to its own peak. The SVG's maps share one scale, whose colors end at
   1.25 times the recommended profile's peak, or at the highest peak if that's lower.
 - Unknown fields in a study are refused. Names are one line of printable text, and no two profiles
