@@ -27,7 +27,15 @@ const bump_stiffness = 2.0
 
 pub type Failure = unsolved(Flaw, iterations: Size) | wider_than_roller
 
-pub type Outcome = converged(Summary) | failed(Failure)
+pub type Outcome = converged(Summary) | failed(Failure, rows: Count)
+
+// How many rows the case ended on.
+pub fn Outcome.rows(self) -> Count {
+  match self {
+    :converged(solved) => solved.grid.rows
+    :failed(_, rows) => rows
+  }
+}
 
 // One profile's outcomes, in the order of the study's load cases.
 pub data Trial { outcomes: List<Outcome> }
@@ -290,7 +298,11 @@ fn Problem.advance(self, tables: Tables, plan: Plan, map_cells: Size) -> Progres
 
   claim @owns(result)
 
-  match take (@attempt(tables, plan) catch failure { return :solved(:failed(failure)) }) {
+  progress = @attempt(tables, plan) catch failure {
+    return :solved(:failed(failure, plan.grid.rows))
+  }
+
+  match take progress {
     :next(next) => :next(next)
     :solved(solved) => :solved(:converged(Summary(solved, map_cells, @bump_pressures(solved))))
   }

@@ -127,17 +127,17 @@ test "moving a profile's zero leaves its peak as it was" {
 
 // This once converged, with a fifth of the true peak.
 test "a case fails if its deflections are lost in rounding" {
-  expect problem(lowered(1e18), 80.0).outcome() is :failed(:unsolved(:too_slight, _))
+  expect problem(lowered(1e18), 80.0).outcome() is :failed(:unsolved(:too_slight, _), 32)
 }
 
 test "a load that would flatten the roller fails" {
-  expect problem(:straight, 1e6, along: 4).outcome() is :failed(:wider_than_roller)
+  expect problem(:straight, 1e6, along: 4).outcome() is :failed(:wider_than_roller, 4)
 }
 
 test "a case that runs out of iterations fails" {
   var hurried = problem(:straight, 80.0)
   hurried.settings.max_iterations = 3
-  expect hurried.outcome() is :failed(:unsolved(:gaps, 3))
+  expect hurried.outcome() is :failed(:unsolved(:gaps, 3), 32)
 }
 
 fn Summary.sheet_lines(self) -> List<List<F64>> {
@@ -149,7 +149,7 @@ fn Summary.sheet_lines(self) -> List<List<F64>> {
 // A summary has a field that only proofs can read, and so has no `==`. This compares all the rest.
 fn Outcome.is_same_as(self, other: Outcome) -> Bool {
   match (self, other) {
-    (:failed(a), :failed(b)) => a == b
+    (:failed(a, a_rows), :failed(b, b_rows)) => a == b and a_rows == b_rows
     (:converged(a), :converged(b)) => (a.grid, a.load, a.approach, a.peak)
         == (b.grid, b.load, b.approach, b.peak)
       and (a.peak_position, a.reach) == (b.peak_position, b.reach)
@@ -203,7 +203,7 @@ test "cases whose grids are equal, or nearly so, all converge as they would alon
 
 test "cases that fail, or need more grids than the rest, keep their places" {
   for trial in run_as_if_alone(study_under([(5.0, 3.0), (1e6, 0.0), (60.0, 0.0)])) {
-    expect trial.outcomes is [:converged(_), :failed(:wider_than_roller), :converged(_)]
+    expect trial.outcomes is [:converged(_), :failed(:wider_than_roller, 32), :converged(_)]
   }
 }
 
@@ -330,7 +330,7 @@ test "a measured profile on an absurdly short roller is refused or fails" {
     :measured(Measured { points: positions.map(at_mm => Point { at_mm, drop_um: 0.0 }) })
   var short = problem(shape, 80.0, along: 9)
   short.bearing.roller.length_mm = length
-  expect shape.misfit(length) is not none or short.outcome() is :failed(_)
+  expect shape.misfit(length) is not none or short.outcome() is :failed(_, _)
 }
 
 fn through(points: [(F64, F64)]) -> Shape {
@@ -382,5 +382,5 @@ test "a case whose steps are all rounding fails promptly" {
   var long =
     problem(:logarithmic(Logarithmic { design_load_kn: 0.15 }), 2.8e-237, along: 3, across: 12)
   long.bearing.roller.length_mm = 3.29e34
-  expect long.outcome() is :failed(_)
+  expect long.outcome() is :failed(_, _)
 }

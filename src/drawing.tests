@@ -64,7 +64,7 @@ test "the sheet has a panel for each case, marks the recommendation and escapes 
   low: Outcome = :converged(summary_with([100.0]))
   high: Outcome = :converged(summary_with([700.0]))
   sheet = sheet_of(given, [
-    Trial { outcomes: [low, :failed(:wider_than_roller)] },
+    Trial { outcomes: [low, :failed(:wider_than_roller, rows: 32)] },
     Trial { outcomes: [low, high] },
   ])
   expect sheet.contains(">&lt;a&gt; &amp; b (recommended)<") and sheet.contains(">straight<")
@@ -87,7 +87,10 @@ test "the sheet marks the recommended profile, wherever it's listed" {
 }
 
 test "a sheet of failures has no scale" {
-  failed = Trial { outcomes: [:failed(:wider_than_roller), :failed(:wider_than_roller)] }
+  failed = Trial {
+    outcomes: [:failed(:wider_than_roller, rows: 32), :failed(:wider_than_roller, rows: 32)],
+  }
+
   sheet = sheet_of(study.parse(study_json), [failed, failed])
   expect sheet.count(">no convergence<") == 4 and not sheet.contains("MPa")
 }

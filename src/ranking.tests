@@ -8,7 +8,7 @@ fn trial_of(peaks: [Int?]) -> Trial {
       if peak is some(mpa) {
         Outcome.converged(summary_with([F64(mpa)]))
       } else {
-        Outcome.failed(:wider_than_roller)
+        Outcome.failed(:wider_than_roller, rows: 32)
       }
     }),
   }

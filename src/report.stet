@@ -42,7 +42,7 @@ fn case_row(load_case: LoadCase, outcome: Outcome) -> List<Text> {
       "{solved.clear}",
       labels(solved.caveats),
     ]
-    :failed(failure) => List<Text>.filled(6, "-") + [describe_failure(failure)]
+    :failed(failure, _) => List<Text>.filled(6, "-") + [describe_failure(failure)]
   }
 
   given + found

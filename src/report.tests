@@ -7,7 +7,9 @@ fn converged(half: [F64]) -> Outcome { :converged(summary_with(half)) }
 
 test "the report lists each case, and ranks a failed profile last" {
   trials = [
-    Trial { outcomes: [converged([1.0, 2.0, 1.0]), :failed(:unsolved(:gaps, iterations: 7))] },
+    Trial {
+      outcomes: [converged([1.0, 2.0, 1.0]), :failed(:unsolved(:gaps, iterations: 7), rows: 32)],
+    },
     Trial { outcomes: [converged([0.0, 900.0, 0.0]), converged([0.0, 10.0, 1200.4])] },
   ]
 
@@ -45,7 +47,7 @@ test "the ranking is printed from the lowest worst-case peak up, and its first i
     ["middling", "failed", "worst", "best"].map(name => Profile { name, shape: Shape.straight })
   trials = [
     Trial { outcomes: [converged([1000.0]), converged([20.0])] },
-    Trial { outcomes: [:failed(:wider_than_roller), converged([1.0])] },
+    Trial { outcomes: [:failed(:wider_than_roller, rows: 32), converged([1.0])] },
     Trial { outcomes: [converged([10.0]), converged([1000.4])] },
     Trial { outcomes: [converged([800.0]), converged([900.0])] },
   ]
@@ -64,7 +66,7 @@ test "the ranking is printed from the lowest worst-case peak up, and its first i
 }
 
 test "nothing is recommended if every profile has a failure" {
-  failed = Trial { outcomes: [converged([1.0]), :failed(:wider_than_roller)] }
+  failed = Trial { outcomes: [converged([1.0]), :failed(:wider_than_roller, rows: 32)] }
   expect verdict(study.parse(study_json), [failed, failed])
     == "No recommendation: every profile has a load case that didn't converge."
 }
