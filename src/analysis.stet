@@ -3,7 +3,7 @@
 part batches
 
 import ./bearing { Bearing }
-import ./contact { Contact, Flaw }
+import ./contact { Contact, Flaw, Pressure }
 import ./grid { Count, Grid }
 import ./guess { Guess }
 import ./influence { Influence }
@@ -27,18 +27,35 @@ const bump_stiffness = 2.0
 
 pub type Failure = unsolved(Flaw, iterations: Size) | wider_than_roller
 
-pub type Outcome = converged(Summary) | failed(Failure, rows: Count)
+// An unsettled case converged on every grid that it was refined to, and `peaks` has its peak on
+// each.
+pub type Outcome =
+  | converged(Summary)
+  | unsettled(Summary, peaks: List<Pressure>)
+  | failed(Failure, rows: Count)
+
+// The solution on the grid that the case ended on, whether or not its peak settled there.
+pub fn Outcome.summary(self) -> read Summary? {
+  match self {
+    :converged(solved) | :unsettled(solved, _) => solved
+    :failed(_, _) => none
+  }
+}
 
 // How many rows the case ended on.
 pub fn Outcome.rows(self) -> Count {
   match self {
-    :converged(solved) => solved.grid.rows
+    :converged(solved) | :unsettled(solved, _) => solved.grid.rows
     :failed(_, rows) => rows
   }
 }
 
 // One profile's outcomes, in the order of the study's load cases.
 pub data Trial { outcomes: List<Outcome> }
+
+pub fn Trial.has_an_unsettled_case(self) -> Bool {
+  @outcomes.any(outcome => outcome is :unsettled(_, _))
+}
 
 // A search that takes more steps than this is probably stuck, so the plain solver takes over.
 const most_steps = 200

@@ -42,7 +42,7 @@ fn scales_of(trials: [Trial]) -> Scales {
   var pressure = 0.0, half_width = 0.0
   for trial in trials {
     for outcome in trial.outcomes {
-      :converged(solved) = outcome else continue
+      solved = outcome.summary() else continue
       pressure = max(pressure, solved.peak)
       half_width = max(half_width, solved.grid.half_width)
     }
@@ -217,7 +217,7 @@ simd fn add_chart(edit out: List<u8>, solved: Summary, scales: Scales) {
 
 // Only Html is given the user's names, so that they're escaped.
 fn panel(x: Int, y: Int, name: Str, outcome: Outcome, scales: Scales) -> List<u8> {
-  :converged(solved) = outcome else {
+  solved = outcome.summary() else {
     return moved(x, y, """
       <text y="-6">{name}</text>
       <rect width="{panel_width}" height="{map_height + 6 + chart_height}" fill="#fbeaea"/>

@@ -1,5 +1,5 @@
 import ./analysis { Outcome }
-import ./samples { summary_with }
+import ./samples { summary_with, unsettled_with }
 
 // Makes a trial with these peaks, where none is a load case that failed.
 fn trial_of(peaks: [Int?]) -> Trial {
@@ -41,4 +41,34 @@ test "the order runs from the lowest worst case up, with ties and the ruled out 
   peaks: List<List<Int?>> = [[1, none], [9, 2], [5, 5], [none, 1], [1, 7], [5, 1]]
   expect order(peaks.map(trial_of)) == [2, 5, 4, 1, 0, 3]
   expect order([]) == []
+}
+
+// Adds a last load case, which is unsettled at this peak.
+fn Trial.and_unsettled(self, peak: Pressure) -> Trial {
+  Trial { outcomes: @outcomes + [unsettled_with([peak])] }
+}
+
+test "an unsettled case keeps a profile from being recommended, even if it isn't the worst" {
+  doubtful = trial_of([5]).and_unsettled(each(1.0, 9.0))
+  expect recommend([doubtful, trial_of([900, 900])]) == 1
+  expect recommend([trial_of([900, 900]), doubtful]) == 0
+  expect recommend([doubtful]) is none
+}
+
+test "an unsettled case may be the worst" {
+  expect worst_case(trial_of([5]).and_unsettled(9.0)) == Worst { load_case: 1, peak: 9.0 }
+}
+
+test "unsettled profiles are ranked between the settled and the ruled out" {
+  trials = [
+    trial_of([none]).and_unsettled(9.0),
+    trial_of([1]).and_unsettled(7.0),
+    trial_of([none, 1]),
+    trial_of([900, 1]),
+    trial_of([5]).and_unsettled(1.0),
+    trial_of([1]).and_unsettled(5.0),
+    trial_of([800, 1]),
+  ]
+
+  expect order(trials) == [6, 3, 4, 5, 1, 0, 2]
 }

@@ -15,7 +15,9 @@ pub fn describe_failure(failure: Failure) -> Text {
 }
 
 spec fn has_a_caveat(trial: Trial) -> Bool {
-  any outcome in trial.outcomes { outcome is :converged(solved) and solved.caveats.size > 0 }
+  any outcome in trial.outcomes {
+    outcome.summary() is some(solved) and solved.caveats.size > 0
+  }
 }
 
 fn caveats_of(trial: Trial) -> List<Caveat> {
@@ -23,7 +25,7 @@ fn caveats_of(trial: Trial) -> List<Caveat> {
 
   Caveat.all.filter(
     wanted => trial.outcomes.any(
-      outcome => outcome is :converged(solved) and solved.caveats.has(wanted)
+      outcome => outcome.summary() is some(solved) and solved.caveats.has(wanted)
     )
   )
 }
@@ -33,7 +35,7 @@ fn labels(caveats: [Caveat]) -> Text { caveats.map(each => each.label).join(", "
 fn case_row(load_case: LoadCase, outcome: Outcome) -> List<Text> {
   given: List<Text> = [load_case.name, "{load_case.load_kn}", "{load_case.misalignment_mrad}"]
   found: List<Text> = match outcome {
-    :converged(solved) => [
+    :converged(solved) | :unsettled(solved, _) => [
       solved.peak.to_fixed(0),
       solved.peak_position.to_fixed(1),
       solved.width().to_fixed(2),
@@ -123,7 +125,7 @@ pub fn text(study: Study, trials: [Trial]) -> Text {
   for i, trial in trials {
     out.add("== {study.profiles[i].name} ==\n{cases_table(study.load_cases, trial)}\n")
     if ranking.worst_case(trial) is some(worst)
-        and trial.outcomes[worst.load_case] is :converged(solved) {
+        and trial.outcomes[worst.load_case].summary() is some(solved) {
       out.add("Worst case, {study.load_cases[worst.load_case].name}:\n{solved.terminal_map}\n")
     }
   }

@@ -1,7 +1,8 @@
 // Values that several modules' tests use.
 import math
+import ./analysis { Outcome }
 import ./bearing { Bearing, Material, Raceway, RacewayShape, Roller }
-import ./contact { Contact }
+import ./contact { Contact, Pressure }
 import ./drawing
 import ./grid { Grid }
 import ./influence { Influence }
@@ -45,6 +46,11 @@ pub fn contact_with(by_rows: [F64], half_columns: Int = 1) -> Contact {
 
 pub fn summary_with(by_rows: [F64]) -> Summary {
   Summary(contact_with(by_rows), drawing.panel_width)
+}
+
+// An unsettled case with these peaks, which ended on a grid of one row.
+pub fn unsettled_with(peaks: List<Pressure>) -> Outcome {
+  :unsettled(summary_with([peaks[peaks.size - 1]]), peaks)
 }
 
 // A study whose grid is coarse enough for quick tests.
