@@ -1,6 +1,6 @@
 // Solves each profile under each load case, on a grid whose width is fitted to the contact. A case
 // goes from grid to grid, and the cases that have come to the same one are solved together.
-part batches
+part batches, refinement
 
 import ./bearing { Bearing }
 import ./contact { Contact, Flaw, Pressure }
@@ -10,10 +10,11 @@ import ./influence { Influence }
 import ./preconditioner { Preconditioner }
 import ./profile { Sampled }
 import ./search { Search }
+import ./settling
 import ./solver { Proposal }
 import ./summary { Summary }
 import ./surface { Surface }
-import ./study { LoadCase, Settings, Study }
+import ./study { LoadCase, MostRows, Profile, Settings, Study }
 
 // A quick solution with this many columns on each side finds out how wide the real grid should be.
 const scouting_half_columns = 8
@@ -357,9 +358,8 @@ spec fn Trial.is_of(self, study: Study, profile: Sampled) -> Bool {
   }
 }
 
-// Returns a trial for each profile, in the study's order. The cases are solved on all cores.
-// `map_cells` is how many cells long the sheet's maps are, or 0 if there's no sheet.
-pub fn run(study: Study, map_cells: Size = 0) -> List<Trial> {
+// Solves every case on `patches_along` rows, and refines none.
+fn solve_unrefined(study: Study, map_cells: Size) -> List<Trial> {
   // There's one outcome for each profile and load case.
   claim result.size == study.profiles.size
   claim every trial in result { trial.outcomes.size == study.load_cases.size }
@@ -382,6 +382,21 @@ pub fn run(study: Study, map_cells: Size = 0) -> List<Trial> {
 
     trials[p].outcomes = outcomes.split_off(p * study.load_cases.size)
   }
+
+  trials
+}
+
+// Returns a trial for each profile, in the study's order. The cases are solved on all cores.
+// `map_cells` is how many cells long the sheet's maps are, or 0 if there's no sheet.
+pub fn run(study: Study, map_cells: Size = 0) -> List<Trial> {
+  var trials = solve_unrefined(study, map_cells)
+  most_rows = study.solver.max_patches_along else return trials
+  trials.parallel_each((p, edit trial) => {
+    trial.outcomes.parallel_each((c, edit outcome) => {
+      case = Refinement { study, profile: study.profiles[p], load_case: study.load_cases[c] }
+      outcome = case.settle(outcome, most_rows, map_cells)
+    })
+  })
 
   trials
 }

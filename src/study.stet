@@ -23,11 +23,18 @@ pub type Columns = Int
 
 pub type Iterations = Int where 1 <= it <= 1 << 56
 
-pub data Settings is Json {
+// `parse` checks that it leaves room for two doublings of `patches_along`.
+pub type MostRows = Int
+  where 4 <= it <= 1 << 24, "must be from four times patches_along to 16777216"
+
+pub data Settings {
   patches_along: Count = 512,
   patches_across: Columns = 64,
   max_iterations: Iterations = 2000,
+  max_patches_along: MostRows? = none,
 }
+
+pub Settings is Json { null_is_none = false }
 
 pub data Study is Json {
   roller: Roller,
@@ -63,6 +70,10 @@ pub fn parse(source: [u8]) -> Study {
   check_names("load_cases", study.load_cases.map(load_case => load_case.name))
   if study.raceway.shape is :outer(ring) and ring.diameter_mm <= study.roller.diameter_mm {
     fail Invalid { message: "raceway: an outer raceway must be larger than the roller" }
+  }
+
+  if study.solver.max_patches_along is some(most) and most < 4 * study.solver.patches_along {
+    fail Invalid { message: "solver: max_patches_along must be at least four times patches_along" }
   }
 
   for profile in study.profiles {

@@ -60,3 +60,22 @@ test "a damaged study is read or refused, and never panics" (position: u16, new_
   if new_byte is some(byte) { source[at] = byte } else { source.truncate(at) }
   _ = parse(source) catch e { expect not e.message.is_empty() }
 }
+
+fn complaint_about_maximum(value: Str) -> Text {
+  complaint(`along": 32`, `along": 32, "max_patches_along": ` + value)
+}
+
+test "max_patches_along is a whole number from four times patches_along to 2^24" {
+  expect complaint_about_maximum(each("128", "129", "16777216")) == "accepted"
+  expect complaint_about_maximum(each("127", "32"))
+    == "solver: max_patches_along must be at least four times patches_along"
+  expect complaint_about_maximum(each("0", "-128", "16777217"))
+    == `"solver.max_patches_along": must be from four times patches_along to 16777216`
+  expect complaint_about_maximum(each("128.5", "1e99", `"128"`, "null", "true", "[128]"))
+    .starts_with(`"solver.max_patches_along": `)
+}
+
+test "so it's at least 2,048 for the default patches_along" {
+  expect complaint(`"patches_along": 32`, `"max_patches_along": 2048`) == "accepted"
+  expect complaint(`"patches_along": 32`, `"max_patches_along": 2047`).contains("max_patches_along")
+}
