@@ -30,34 +30,62 @@ fn caveats_of(trial: Trial) -> List<Caveat> {
   )
 }
 
-fn labels(caveats: [Caveat]) -> Text { caveats.map(each => each.label).join(", ") }
-
-fn case_row(load_case: LoadCase, outcome: Outcome) -> List<Text> {
-  given: List<Text> = [load_case.name, "{load_case.load_kn}", "{load_case.misalignment_mrad}"]
-  found: List<Text> = match outcome {
-    :converged(solved) | :unsettled(solved, _) => [
-      solved.peak.to_fixed(0),
-      solved.peak_position.to_fixed(1),
-      solved.width().to_fixed(2),
-      (1000.0 * solved.approach).to_fixed(1),
-      "{solved.touching}",
-      "{solved.clear}",
-      labels(solved.caveats),
-    ]
-    :failed(failure, _) => List<Text>.filled(6, "-") + [describe_failure(failure)]
-  }
-
-  given + found
+fn labels(caveats: [Caveat], is_unsettled: Bool = false) -> Text {
+  var words = caveats.map(each => each.label)
+  if is_unsettled { words.push("unsettled") }
+  words.join(", ")
 }
 
-fn cases_table(load_cases: [LoadCase], trial: Trial) -> Text {
+// Only a study that's refined has the column `along`.
+fn case_row(load_case: LoadCase, outcome: Outcome, is_refined: Bool) -> List<Text> {
+  given: List<Text> = [load_case.name, "{load_case.load_kn}", "{load_case.misalignment_mrad}"]
+  along: List<Text> = if is_refined { ["{outcome.rows()}"] } else { [] }
+  match outcome {
+    :converged(solved) | :unsettled(solved, _) => {
+      found: List<Text> = [
+        solved.peak.to_fixed(0),
+        solved.peak_position.to_fixed(1),
+        solved.width().to_fixed(2),
+        (1000.0 * solved.approach).to_fixed(1),
+        "{solved.touching}",
+        "{solved.clear}",
+      ]
+
+      given + found + along + [labels(solved.caveats, outcome is :unsettled(_, _))]
+    }
+    :failed(failure, _) => given + List<Text>.filled(6, "-") + along + [describe_failure(failure)]
+  }
+}
+
+fn cases_table(study: Study, trial: Trial) -> Text {
   var rows: List<List<Text>> = [
     ["load case", "load", "tilt", "peak", "at", "width", "approach", "touching", "clear"],
     ["", "kN", "mrad", "MPa", "mm", "mm", "µm", "patches", "patches"],
   ]
 
-  for i, outcome in trial.outcomes { rows.push(case_row(load_cases[i], outcome)) }
-  unicode.format_table(rows, [unicode.Align.left] + List.filled(8, unicode.Align.right))
+  if study.is_refined() {
+    rows[0].push("along")
+    rows[1].push("patches")
+  }
+
+  for i, outcome in trial.outcomes {
+    rows.push(case_row(study.load_cases[i], outcome, study.is_refined()))
+  }
+
+  numbers = List.filled(rows[0].size - 1, unicode.Align.right)
+  unicode.format_table(rows, [unicode.Align.left] + numbers)
+}
+
+// Gives each unsettled case a line, with its peak on every grid.
+fn unsettled_lines(load_cases: [LoadCase], trial: Trial) -> Text {
+  var out = ""
+  for i, outcome in trial.outcomes {
+    :unsettled(_, peaks) = outcome else continue
+    listed = peaks.map(peak => peak.to_fixed(0)).join(", ")
+    out.add("{load_cases[i].name} didn't settle: {listed} MPa.\n")
+  }
+
+  out
 }
 
 fn ranking_row(study: Study, trials: [Trial], profile: Size) -> List<Text> {
@@ -74,7 +102,7 @@ fn ranking_row(study: Study, trials: [Trial], profile: Size) -> List<Text> {
     name,
     "{worst.peak.to_fixed(0)} MPa",
     study.load_cases[worst.load_case].name,
-    labels(caveats_of(trials[profile])),
+    labels(caveats_of(trials[profile]), trials[profile].has_an_unsettled_case()),
   ]
 }
 
@@ -93,6 +121,26 @@ fn ranking_table(study: Study, trials: [Trial]) -> Text {
   unicode.format_table(ranking_rows(study, trials), [:left, :right])
 }
 
+// With none to recommend, a profile that isn't ruled out must have an unsettled case.
+fn no_recommendation(trials: [Trial]) -> Text {
+  is_any_unsettled = trials.any(trial => ranking.worst_case(trial) is not none)
+  ending = if is_any_unsettled { " or didn't settle" } else { "" }
+  "No recommendation: every profile has a load case that didn't converge{ending}."
+}
+
+// Says what each of the report's warnings means, and ends with a blank line if there are any.
+fn explanations(trials: [Trial]) -> Text {
+  var out = ""
+  caveats = Caveat.all.filter(wanted => trials.any(trial => caveats_of(trial).has(wanted)))
+  for each in caveats { out.add("{each.label}: {each.explanation}.\n") }
+  if trials.any(trial => trial.has_an_unsettled_case()) {
+    out.add("unsettled: the peak still depends on the grid, so the profile can't be recommended.\n")
+  }
+
+  if not out.is_empty() { out.add("\n") }
+  out
+}
+
 // Says which profile is recommended, in one sentence.
 pub fn verdict(study: Study, trials: [Trial]) -> Text {
   claim if ranking.recommend(trials) is some(best) {
@@ -109,8 +157,7 @@ pub fn verdict(study: Study, trials: [Trial]) -> Text {
     result.contains(", which may be too low (")
   }
 
-  best = ranking.recommend(trials)
-    else return "No recommendation: every profile has a load case that didn't converge."
+  best = ranking.recommend(trials) else return no_recommendation(trials)
   worst = ranking.worst_case(trials[best]) else panic("a recommended profile has a worst case")
   caveats = caveats_of(trials[best])
   warning: Text = if caveats.is_empty() { "" } else { ", which may be too low ({labels(caveats)})" }
@@ -123,7 +170,8 @@ pub fn text(study: Study, trials: [Trial]) -> Text {
 
   var out = ""
   for i, trial in trials {
-    out.add("== {study.profiles[i].name} ==\n{cases_table(study.load_cases, trial)}\n")
+    out.add("== {study.profiles[i].name} ==\n{cases_table(study, trial)}")
+    out.add("{unsettled_lines(study.load_cases, trial)}\n")
     if ranking.worst_case(trial) is some(worst)
         and trial.outcomes[worst.load_case].summary() is some(solved) {
       out.add("Worst case, {study.load_cases[worst.load_case].name}:\n{solved.terminal_map}\n")
@@ -131,9 +179,7 @@ pub fn text(study: Study, trials: [Trial]) -> Text {
   }
 
   out.add("== Ranking ==\n{ranking_table(study, trials)}\n")
-  caveats = Caveat.all.filter(wanted => trials.any(trial => caveats_of(trial).has(wanted)))
-  for each in caveats { out.add("{each.label}: {each.explanation}.\n") }
-  if not caveats.is_empty() { out.add("\n") }
+  out.add(explanations(trials))
   out.add("{verdict(study, trials)}\n")
   out
 }

@@ -1,7 +1,8 @@
 import ./pressure_map
 import ./profile { Shape }
-import ./samples { contact_with, study_json, summary_with }
+import ./samples { contact_with, refined_study_json, study_json, summary_with, unsettled_with }
 import ./study { Profile }
+import ./summary { Summary }
 
 fn converged(half: [F64]) -> Outcome { :converged(summary_with(half)) }
 
@@ -69,4 +70,61 @@ test "nothing is recommended if every profile has a failure" {
   failed = Trial { outcomes: [converged([1.0]), :failed(:wider_than_roller, rows: 32)] }
   expect verdict(study.parse(study_json), [failed, failed])
     == "No recommendation: every profile has a load case that didn't converge."
+}
+
+test "a refined study's report gives each case's rows, and the peaks of those that didn't settle" {
+  trials = [
+    Trial { outcomes: [unsettled_with([7.0, 8.0, 9.0]), :failed(:wider_than_roller, rows: 64)] },
+    Trial { outcomes: [unsettled_with([1.0, 2.0, 3.0]), unsettled_with([80.4, 60.6, 50.0])] },
+  ]
+
+  expect text(study.parse(refined_study_json), trials) == """
+    == straight ==
+    load case  load  tilt  peak   at  width  approach  touching    clear    along
+                 kN  mrad   MPa   mm     mm        µm   patches  patches  patches
+    rated        60     0     9  0.0   2.00       0.0         2        0        1  coarse, unsettled
+    gust         90   0.4     -    -      -         -         -        -       64  no convergence: the contact would be as wide as the roller
+    rated didn't settle: 7, 8, 9 MPa.
+
+    == log ==
+    load case  load  tilt  peak   at  width  approach  touching    clear    along
+                 kN  mrad   MPa   mm     mm        µm   patches  patches  patches
+    rated        60     0     3  0.0   2.00       0.0         2        0        1  coarse, unsettled
+    gust         90   0.4    50  0.0   2.00       0.0         2        0        1  coarse, unsettled
+    rated didn't settle: 1, 2, 3 MPa.
+    gust didn't settle: 80, 61, 50 MPa.
+
+    Worst case, gust:
+    {pressure_map.text(contact_with([50.0]), 50.0)}
+    == Ranking ==
+    profile   worst peak  load case
+    log           50 MPa  gust       coarse, unsettled
+    straight           -  -          ruled out: a load case didn't converge
+
+    coarse: the contact is under 8 patches long or wide, so use a finer grid.
+    unsettled: the peak still depends on the grid, so the profile can't be recommended.
+
+    No recommendation: every profile has a load case that didn't converge or didn't settle.
+
+    """
+}
+
+test "a ruled-out profile's unsettled case is explained, but doesn't change the last line" {
+  failed = Trial { outcomes: [unsettled_with([1.0]), :failed(:wider_than_roller, rows: 32)] }
+  expect text(study.parse(refined_study_json), [failed, failed]).ends_with("""
+    unsettled: the peak still depends on the grid, so the profile can't be recommended.
+
+    No recommendation: every profile has a load case that didn't converge.
+
+    """)
+}
+
+test "a case with no warning can be unsettled" {
+  half = [0.5, 2.5, 3.95, 4.0, 4.0, 3.95, 2.5, 0.5].flat_map(peak => List.filled(4, peak))
+  smooth = Summary(contact_with(half, half_columns: 4), 0)
+  trial = Trial { outcomes: [:converged(smooth), :unsettled(smooth, [2.0, 3.0, 4.0])] }
+  printed = text(study.parse(refined_study_json), [trial])
+  expect printed.contains("  8  unsettled\ngust didn't settle: 2, 3, 4 MPa.\n")
+  expect printed.contains(" MPa  rated      unsettled\n\nunsettled: the peak still depends")
+  expect printed.contains(" can't be recommended.\n\nNo recommendation: ")
 }

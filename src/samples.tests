@@ -75,3 +75,6 @@ pub const study_json = """
     "solver": \{"patches_along": 32, "patches_across": 8}
   }
   """
+
+pub const refined_study_json =
+  study_json.replace(`"patches_along"`, `"max_patches_along": 128, "patches_along"`)

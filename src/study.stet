@@ -48,6 +48,8 @@ pub data Invalid { message: Text }
 
 pub fn Study.bearing(self) -> Bearing { Bearing { roller: @roller, raceway: @raceway } }
 
+pub fn Study.is_refined(self) -> Bool { @solver.max_patches_along is not none }
+
 // In N.
 pub fn LoadCase.load(self) -> F64 { 1000.0 * @load_kn }
 
