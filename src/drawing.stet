@@ -215,20 +215,35 @@ simd fn add_chart(edit out: List<u8>, solved: Summary, scales: Scales) {
   out.extend("V{chart_height}z\" fill=\"#b9cbe0\" stroke=\"#28527a\"/>")
 }
 
+fn caption_of(name: Str, outcome: Outcome, is_refined: Bool) -> Text {
+  var caption = copy name
+  if outcome.summary() is some(solved) {
+    caption.add(": {solved.peak.to_fixed(0)} MPa")
+    for each in solved.caveats { caption.add(", {each.label}") }
+  }
+
+  rows = outcome.rows()
+  if is_refined {
+    caption.add(if rows == 1 { ", 1 row" } else { ", {rows} rows" })
+  }
+
+  if outcome is :unsettled(_, _) { caption.add(", unsettled") }
+  caption
+}
+
 // Only Html is given the user's names, so that they're escaped.
-fn panel(x: Int, y: Int, name: Str, outcome: Outcome, scales: Scales) -> List<u8> {
+fn panel(x: Int, y: Int, caption: Str, outcome: Outcome, scales: Scales) -> List<u8> {
   solved = outcome.summary() else {
     return moved(x, y, """
-      <text y="-6">{name}</text>
+      <text y="-6">{caption}</text>
       <rect width="{panel_width}" height="{map_height + 6 + chart_height}" fill="#fbeaea"/>
       <text x="{panel_width / 2}" y="{map_height + 6}" text-anchor="middle">no convergence</text>
       """)
       .into_bytes()
   }
 
-  caveats = solved.caveats.map(each => ", {each.label}").join("")
-  caption: Html = "<text y=\"-6\">{name}: {solved.peak.to_fixed(0)} MPa{caveats}</text>"
-  var out = "<g transform=\"translate({x} {y})\">{caption.xml()}\n".into_bytes()
+  label: Html = "<text y=\"-6\">{caption}</text>"
+  var out = "<g transform=\"translate({x} {y})\">{label.xml()}\n".into_bytes()
   add_map(edit out, solved, scales)
   out.extend("\n<g transform=\"translate(0 {map_height + 6})\">")
   add_chart(edit out, solved, scales)
@@ -294,7 +309,7 @@ pub fn svg<E>(study: Study, trials: [Trial], add: fn([u8]) fails E) {
       panel(
         margin + column * column_pitch,
         top + 44,
-        study.load_cases[column].name,
+        caption_of(study.load_cases[column].name, trial.outcomes[column], study.is_refined()),
         trial.outcomes[column],
         scales,
       )

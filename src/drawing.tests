@@ -1,4 +1,4 @@
-import ./samples { contact_with, summary_with, study_json }
+import ./samples { contact_with, refined_study_json, study_json, summary_with, unsettled_with }
 
 fn sheet_of(given: Study, trials: [Trial]) -> Text {
   var out = List<u8>()
@@ -93,4 +93,39 @@ test "a sheet of failures has no scale" {
 
   sheet = sheet_of(study.parse(study_json), [failed, failed])
   expect sheet.count(">no convergence<") == 4 and not sheet.contains("MPa")
+}
+
+test "a refined study's captions give each case's rows, and say which are unsettled" {
+  sheet = sheet_of(study.parse(refined_study_json.replace("gust", "<gust>")), [
+    Trial { outcomes: [unsettled_with([100.0]), :failed(:wider_than_roller, rows: 4096)] },
+    Trial { outcomes: [:converged(summary_with([7.0, 7.0])), unsettled_with([9.0])] },
+  ])
+  expect sheet.contains(">rated: 100 MPa, coarse, 1 row, unsettled<")
+  expect sheet.contains(">&lt;gust&gt;, 4096 rows<")
+  expect sheet.contains(">rated: 7 MPa, coarse, 2 rows<")
+  expect sheet.contains(">&lt;gust&gt;: 9 MPa, coarse, 1 row, unsettled<")
+  expect sheet.count("<path d=") == 3 and not sheet.contains("(recommended)")
+  expect sheet.contains(" didn&#39;t converge or didn&#39;t settle.<")
+}
+
+test "the heading, mark and colors pass over an unsettled profile, whose peaks stay on the charts" {
+  trials = [
+    Trial { outcomes: [unsettled_with([100.0])] },
+    Trial { outcomes: [:converged(summary_with([1000.0]))] },
+  ]
+
+  sheet = sheet_of(study.parse(refined_study_json), trials)
+  expect sheet.count("(recommended)") == 1 and sheet.contains(">log (recommended)<")
+  expect sheet.contains(">Recommended: log, with a worst-case peak of 1000 MPa")
+  expect scales_of(trials + [Trial { outcomes: [unsettled_with([9000.0])] }])
+    == Scales { pressure: 9000.0, darkest: 1250.0, half_width: 1.0 }
+}
+
+test "the same pressures are drawn in the same places, on any number of rows" {
+  coarse = [0.0, 500.0, 3000.0, 0.0, 100.0]
+  times = each(2, 64, 256)
+  fine = coarse.flat_map(pressure => List.filled(times, pressure))
+  scales = Scales { pressure: 3000.0, darkest: 3000.0, half_width: 1.0 }
+  expect panel(0, 0, "", :converged(summary_with(fine)), scales)
+    == panel(0, 0, "", :converged(summary_with(coarse)), scales)
 }
