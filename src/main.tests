@@ -1,6 +1,10 @@
 // These tests run the real main on a simulated machine.
+import json
 import server/scenarios { CommandResult, read_file, run_command, start_command }
-import ./samples { study_json }
+import ./bearing { Material, Ring }
+import ./profile { Crown, Logarithmic, Measured, Point }
+import ./samples { bearing_on, study_json }
+import ./study { LoadCase, Profile, Settings }
 
 fn with_tool(scene: fn()) {
   scenarios.run(main, autostart: false, files: [("study.json", study_json)], scene)
@@ -94,5 +98,103 @@ test "an output that can't be written is reported, and the exit code is 3" with 
   with_tool(() => {
     result = run_command("study.json --svg missing/maps.svg")
     expect result.exit_code == 3 and result.stderr.contains("missing/maps.svg")
+  })
+}
+
+fn crown(radius_mm: F64) -> Profile {
+  Profile { name: "crown {radius_mm}", shape: :crowned(Crown { radius_mm }) }
+}
+
+fn measured(name: Str, points: [(F64, F64)]) -> Profile {
+  shape = Measured { points: points.map(((at_mm, drop_um)) => Point { at_mm, drop_um }) }
+  Profile { name, shape: :measured(shape) }
+}
+
+const straight = Profile { name: "straight", shape: :straight }
+const gust = LoadCase { name: "gust", load_kn: 140.0, misalignment_mrad: 0.5 }
+
+// A study of the example's bearing.
+fn study_of(profiles: List<Profile>, load_cases: List<LoadCase>, solver: Settings) -> Study {
+  example = bearing_on(:inner(Ring { diameter_mm: 600.0 }))
+  Study { roller: example.roller, raceway: example.raceway, profiles, load_cases, solver }
+}
+
+fn expect_report(given: Study, exit_code: u8, expected: Str) {
+  with_tool(() => {
+    expect run_command("-", input: json.encode(given))
+      == CommandResult { exit_code, stdout: expected }
+  })
+}
+
+const overtaken_report: Str = embed "reports/overtaken.txt"
+const unrefined_report: Str = embed "reports/unrefined.txt"
+
+test "a crown that wins on the default grid loses once its edge peak is refined" with scenarios {
+  var given = study_of([crown(11000.0), crown(9000.0)], [gust], Settings { patches_across: 32 })
+  expect_report(given, 0, unrefined_report)
+  given.solver.max_patches_along = 4096
+  expect_report(given, 0, overtaken_report)
+}
+
+const smooth_report: Str = embed "reports/smooth.txt"
+
+test "each smooth case stops on the first grid that settles it" with scenarios {
+  log = Profile { name: "logarithmic", shape: :logarithmic(Logarithmic { design_load_kn: 200.0 }) }
+  rated = LoadCase { name: "rated", load_kn: 80.0, misalignment_mrad: 0.2 }
+  solver = Settings { patches_across: 16, max_patches_along: 4096 }
+  expect_report(study_of([crown(4500.0), log], [rated, gust], solver), 0, smooth_report)
+}
+
+const lesser_case_report: Str = embed "reports/lesser-case.txt"
+
+test "an unsettled case counts against its profile, though it isn't the worst" with scenarios {
+  load_cases = [
+    LoadCase { name: "skid", load_kn: 30.0, misalignment_mrad: -2.07 },
+    LoadCase { name: "heavy", load_kn: 140.0, misalignment_mrad: 0.1 },
+  ]
+
+  solver = Settings { patches_along: 128, patches_across: 16, max_patches_along: 1000 }
+  expect_report(
+    study_of([crown(10000.0), crown(9000.0)], load_cases, solver),
+    0,
+    lesser_case_report,
+  )
+}
+
+const none_settled_report: Str = embed "reports/none-settled.txt"
+
+test "if nothing settles, nothing is recommended and the exit code is 1" with scenarios {
+  tilted = LoadCase { ..gust, misalignment_mrad: 0.54 }
+  solver = Settings { patches_along: 128, patches_across: 16, max_patches_along: 512 }
+  expect_report(study_of([straight, crown(10000.0)], [tilted], solver), 1, none_settled_report)
+}
+
+const corners_report: Str = embed "reports/corners.txt"
+
+test "a steady spike settles on the last grid, and is recommended with its warning" with scenarios {
+  chamfered = measured("chamfered", [(-40.0, 70.0), (-34.5, 0.0), (34.5, 0.0), (40.0, 70.0)])
+  drops = [0.0, 1.4, 5.6, 12.7, 22.5, 35.2, 50.6, 68.9, 90.0]
+  faceted = measured("faceted", List.filled_by(17, i => (5.0 * F64(i - 8), drops[(i - 8).abs()])))
+  solver = Settings { patches_along: 32, patches_across: 16, max_patches_along: 128 }
+  expect_report(study_of([chamfered, faceted, crown(6000.0)], [gust], solver), 0, corners_report)
+}
+
+const crushed_report: Str = embed "reports/crushed.txt"
+
+test "a case that fails on a finer grid is reported with that grid's rows" with scenarios {
+  crush = LoadCase { name: "crush", load_kn: 85.0, misalignment_mrad: 5.0 }
+  solver = Settings { patches_along: 4, patches_across: 16, max_patches_along: 64 }
+  var given = study_of([straight], [crush], solver)
+  given.roller.material = Material { youngs_modulus_gpa: 0.05, poisson_ratio: 0.45 }
+  expect_report(given, 1, crushed_report)
+}
+
+test "a maximum with no room for two doublings is bad input" with scenarios {
+  given = study_of([crown(11000.0), crown(9000.0)], [gust], Settings { max_patches_along: 2047 })
+  with_tool(() => {
+    expect run_command("-", input: json.encode(given)) == CommandResult {
+      exit_code: 2,
+      stderr: "roller: solver: max_patches_along must be at least four times patches_along\n",
+    }
   })
 }

@@ -22,6 +22,11 @@ example="$(dirname "$0")/../examples/wind-turbine.json"
 expect_exit 0 "$PROGRAM" "$example"
 expect_text out 'Recommended: logarithmic'
 
+sed 's/"profiles"/"solver": {"max_patches_along": 8192}, &/' "$example" > refined.json
+expect_exit 0 "$PROGRAM" refined.json --svg refined.svg
+expect_text out 'Recommended: logarithmic'
+expect_text refined.svg '8192 rows, unsettled'
+
 expect_exit 2 "$PROGRAM" missing
 expect_text err 'no such file or folder'
 
