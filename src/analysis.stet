@@ -2,6 +2,7 @@
 // goes from grid to grid, and the cases that have come to the same one are solved together.
 part batches, refinement
 
+import parallel
 import ./bearing { Bearing }
 import ./contact { Contact, Flaw, Pressure }
 import ./grid { Count, Grid }
@@ -129,9 +130,13 @@ spec fn Problem.allows(self, plan: Plan) -> Bool {
     and @profile.drops.size == plan.grid.rows
 }
 
-// Any case may fail, but it only converges on a solution of its own.
+// Any case may fail, but it only converges on a solution of its own. One grid can't unsettle it.
 spec fn Problem.can_end_in(self, outcome: Outcome) -> Bool {
-  if outcome is :converged(found) { @is_solved_by(found.source) }
+  match outcome {
+    :converged(found) => @is_solved_by(found.source)
+    :unsettled(_, _) => false
+    :failed(_, rows) => rows == @settings.patches_along
+  }
 }
 
 spec fn Problem.owns(self, progress: Progress<Outcome>) -> Bool {
@@ -389,14 +394,27 @@ fn solve_unrefined(study: Study, map_cells: Size) -> List<Trial> {
 // Returns a trial for each profile, in the study's order. The cases are solved on all cores.
 // `map_cells` is how many cells long the sheet's maps are, or 0 if there's no sheet.
 pub fn run(study: Study, map_cells: Size = 0) -> List<Trial> {
-  var trials = solve_unrefined(study, map_cells)
-  most_rows = study.solver.max_patches_along else return trials
-  trials.parallel_each((p, edit trial) => {
-    trial.outcomes.parallel_each((c, edit outcome) => {
-      case = Refinement { study, profile: study.profiles[p], load_case: study.load_cases[c] }
-      outcome = case.settle(outcome, most_rows, map_cells)
-    })
-  })
+  // There's one outcome for each profile and load case.
+  claim result.size == study.profiles.size
+  claim every trial in result { trial.outcomes.size == study.load_cases.size }
 
-  trials
+  // One that converged solves the case whose place it's in, on the rows that were asked for.
+  claim if study.solver.max_patches_along is none {
+    every p, trial in result {
+      trial.is_of(
+        study,
+        study.profiles[p].shape.sampled(study.bearing(), study.solver.patches_along),
+      )
+    }
+  }
+
+  // Or else it does so on the rows that it was refined to, and has settled or is marked unsettled.
+  claim if study.solver.max_patches_along is some(most) {
+    every p, trial in result {
+      every c, outcome in trial.outcomes { refinement_of(study, p, c).can_end_in(outcome, most) }
+    }
+  }
+
+  most_rows = study.solver.max_patches_along else return solve_unrefined(study, map_cells)
+  parallel.filled_by(study.profiles.size, p => refined_trial(study, p, most_rows, map_cells))
 }

@@ -3,9 +3,54 @@ part of analysis
 
 data Refinement { study: read Study, profile: read Profile, load_case: read LoadCase }
 
+fn refinement_of(study: read Study, p: Size, c: Size) -> Refinement {
+  Refinement { study, profile: study.profiles[p], load_case: study.load_cases[c] }
+}
+
+// On its own number of rows, the summary meets all that's asked of a case that isn't refined.
+spec fn Refinement.is_solved_by(self, found: Summary) -> Bool {
+  Problem {
+    bearing: @study.bearing(),
+    profile: @profile.shape.sampled(@study.bearing(), found.grid.rows),
+    load_case: @load_case,
+    settings: Settings { ..@study.solver, patches_along: found.grid.rows },
+  }.is_solved_by(found.source)
+}
+
+// The case has a solution on half as many rows, whose peak is within 1% of this one's.
+spec fn Refinement.is_steady_at(self, found: Summary) -> Bool {
+  any coarser: Summary {
+    @is_solved_by(coarser)
+      and 2 * coarser.grid.rows == found.grid.rows
+      and (found.peak - coarser.peak).abs() <= 0.01 * found.peak
+  }
+}
+
+spec fn Refinement.can_be_on(self, rows: Int, outcome: Outcome) -> Bool {
+  outcome.rows() == rows
+    and outcome is not :unsettled(_, _)
+    and if outcome is :converged(found) { @is_solved_by(found) }
+}
+
+// A case only goes beyond its first grid within the maximum. It's only unsettled on the last grid,
+// and a spike there is the only warning that a settled one may have.
+spec fn Refinement.can_end_in(self, outcome: Outcome, most_rows: Int) -> Bool {
+  (first_rows, rows) = (@study.solver.patches_along, outcome.rows())
+  is_last_grid = 2 * rows > most_rows
+  (rows == first_rows or first_rows < rows <= most_rows) and match outcome {
+    :converged(found) => @is_solved_by(found)
+      and @is_steady_at(found)
+      and (found.caveats.size == 0 or (found.caveats == [:spike] and is_last_grid))
+    :unsettled(found, _) => @is_solved_by(found) and is_last_grid
+    :failed(_, _) => true
+  }
+}
+
 // Solves the case afresh, as a study of its own. Starting from the coarser grid's answer would give
 // other numbers than a study with this `patches_along` does.
 fn Refinement.solve_on(self, rows: Count, map_cells: Size) -> Outcome {
+  claim @can_be_on(rows, result)
+
   alone = Study {
     roller: @study.roller,
     raceway: @study.raceway,
@@ -17,16 +62,46 @@ fn Refinement.solve_on(self, rows: Count, map_cells: Size) -> Outcome {
   solve_unrefined(alone, map_cells)[0].outcomes[0]
 }
 
-// Takes the case's outcome on its first grid, and returns the one that it ends in.
-fn Refinement.settle(self, take first: Outcome, most_rows: MostRows, map_cells: Size) -> Outcome {
-  var outcome = first, peaks = List<Pressure>()
+// Takes the case from `patches_along` rows to the grid that it ends on.
+fn Refinement.settle(self, most_rows: MostRows, map_cells: Size) -> Outcome {
+  claim @can_end_in(result, most_rows)
+
+  var outcome = @solve_on(@study.solver.patches_along, map_cells), peaks = List<Pressure>()
+  spec var coarser: Summary? = none
   while outcome is :converged(solved) {
+    invariant @can_be_on(outcome.rows(), outcome)
+    invariant outcome.rows() == @study.solver.patches_along
+      or @study.solver.patches_along < outcome.rows() <= most_rows
+
+    // The latest peak is that of a solution on half as many rows.
+    invariant if peaks.size > 0 {
+      coarser is some(half)
+        and @is_solved_by(half)
+        and 2 * half.grid.rows == outcome.rows()
+        and identical(peaks[peaks.size - 1], half.peak)
+    }
+
     peaks.push(solved.peak)
     is_last_grid = 2 * solved.grid.rows > most_rows
     if settling.has_settled(peaks, solved.caveats, is_last_grid) { break }
     if is_last_grid { return :unsettled(solved, peaks) }
+    spec coarser = some(solved)
     outcome = @solve_on(2 * solved.grid.rows, map_cells)
   }
 
   outcome
+}
+
+// Each case goes at its own pace, since most stop on one of their first grids.
+fn refined_trial(study: Study, p: Size, most_rows: MostRows, map_cells: Size) -> Trial {
+  claim result.outcomes.size == study.load_cases.size
+  claim every c, outcome in result.outcomes {
+    refinement_of(study, p, c).can_end_in(outcome, most_rows)
+  }
+
+  outcomes = parallel.filled_by(study.load_cases.size, c => {
+    refinement_of(study, p, c).settle(most_rows, map_cells)
+  })
+
+  Trial { outcomes }
 }

@@ -152,6 +152,16 @@ pub fn verdict(study: Study, trials: [Trial]) -> Text {
     result.starts_with("No recommendation")
   }
 
+  // Without one, it speaks of settling just if some profile lacks nothing else.
+  claim if ranking.recommend(trials) is none {
+    result
+      == if any trial in trials { ranking.worst_case(trial) is not none } {
+        "No recommendation: every profile has a load case that didn't converge or didn't settle."
+      } else {
+        "No recommendation: every profile has a load case that didn't converge."
+      }
+  }
+
   // A warning on any of its load cases reaches the verdict.
   claim if ranking.recommend(trials) is some(best) and has_a_caveat(trials[best]) {
     result.contains(", which may be too low (")
