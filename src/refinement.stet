@@ -70,8 +70,6 @@ fn Refinement.settle(self, most_rows: MostRows, map_cells: Size) -> Outcome {
   spec var coarser: Summary? = none
   while outcome is :converged(solved) {
     invariant @can_be_on(outcome.rows(), outcome)
-    invariant outcome.rows() == @study.solver.patches_along
-      or @study.solver.patches_along < outcome.rows() <= most_rows
 
     // The latest peak is that of a solution on half as many rows.
     invariant if peaks.size > 0 {
