@@ -31,7 +31,7 @@ positions are measured along the roller from its middle.
 | `material` | `youngs_modulus_gpa` and `poisson_ratio` |
 | `profiles` | Each has a `name` and a `shape`, from the next table |
 | `load_cases` | Each has a `name`, the `load_kn` on this roller, and `misalignment_mrad` (0). A positive one loads the positive end |
-| `solver` | Optional: `patches_along` (512), `patches_across` (64, and even) and `max_iterations` (2000) |
+| `solver` | Optional: `patches_along` (512), `patches_across` (64, and even), `max_iterations` (2000) and `max_patches_along` (none), which is described below |
 
 | A profile's `type` | Its shape |
 |-|-|
@@ -39,6 +39,42 @@ positions are measured along the roller from its middle.
 | `crowned` | Arcs of `radius_mm`, tangent to a flat middle of `flat_length_mm` (0) |
 | `logarithmic` | Lundberg's profile, which spreads `design_load_kn` evenly when aligned |
 | `measured` | Straight lines through `points`, each with `at_mm` and `drop_um`, in order from end to end |
+
+## Refining the grid
+A peak can depend on the grid, and so can the recommendation. To refine each case until its peak
+settles, give `max_patches_along`, from four times `patches_along` to 16,777,216. Add this to the
+example:
+
+    "solver": { "max_patches_along": 8192 },
+
+That takes about 0.15 s. Its smooth profiles settle on 1,024 rows, and the other two never do:
+
+    profile      worst peak  load case
+    logarithmic    1944 MPa  storm gust
+    end relief     2168 MPa  storm gust
+    full crown     2189 MPa  storm gust
+    chamfered      3862 MPa  storm gust  spike, unsettled
+    straight      27900 MPa  storm gust  edge peak, unsettled
+
+Each case is solved on `patches_along` rows, then on twice as many, and so on, never beyond the
+maximum. A doubling is steady if the peak changes by at most 1% of its new value.
+- A case settles, and stops, on the first grid that has no warning and follows a steady doubling.
+- On the last grid allowed, it also settles if `spike` is its only warning and the last two doublings
+  were steady. It keeps that warning.
+- A case that doesn't converge on some grid stops there, and has failed.
+- Any other case is `unsettled`, and a line under its table gives its peak on every grid.
+
+A case's numbers and maps are those of the grid that it ended on, whose rows are in the column `along`
+and in its caption on the sheet. **A profile with an unsettled case is never recommended,** even if
+that case isn't its worst. It's ranked after those that settled, and before any that failed.
+
+Refining has limits:
+- **A burr that's narrower than the last grid's patches can still settle too low.** The full crown
+  with a burr 2 µm high and 8 µm long settles at 1,817 MPa under the rated wind, with a `spike`
+  warning, if the maximum is 4,096. On 32,768 rows it has over 20,000 MPa.
+- **A rough trace may never settle,** since each grid finds more of its roughness.
+- A case that doesn't settle goes all the way to the maximum, so raise that a little at a time. The
+  example takes 0.5 s up to 16,384 rows, 5 s up to 32,768, and 25 s and 760 MB up to 65,536.
 
 ## How it works, and how far to trust it
 Both bodies are frictionless elastic half-spaces, so there's no yielding, oil film, skew or softening
@@ -52,28 +88,37 @@ any case that they don't settle.
 end or a corner the elastic peak is infinite. On a grid of 8,192 by 256 patches, the example's
 straight roller goes from 7,200 to 27,905 MPa, while its three smooth profiles move by 1 MPa at most.
 The marks are estimates, and include a measured burr that falls between the grid's rows. **If the
-recommended profile has one, run the study again with more `patches_along`:** the ranking may change.
+recommended profile has one, refine the grid with `max_patches_along`:** the ranking may change.
 
 On four cores with AVX-512, the example's 15 cases of 32,768 patches take under 0.01 s. A sweep of
 480 cases of 65,536 patches takes about 0.15 s and 37 MB with its sheet. Fifteen cases of half a
 million patches take about 0.06 s and 80 MB, or of two million 0.5 s and 300 MB. With only AVX2 they
-take about twice as long. `bench/time.py tmp/roller tmp/bench` times a build. From about 65,000
-patches along, the quick search can stall, and a case then takes from ten seconds to minutes.
+take about twice as long. `bench/time.py tmp/roller tmp/bench` times a build.
+
+On fine grids the quick search can stall, and a case then takes from seconds to minutes. The size at
+which that begins depends on the case. A logarithmic profile for 140 kN, under the example's storm
+gust, takes 0.03 s on 8,192 rows, but 2 s on 16,384 and 6 s on 32,768.
 
 ## What's proved, checked and tested
 The proofs are about runs that end without a panic, and about the computer's own arithmetic.
 
 **Proved**
 - There's one outcome for each profile and load case. One that converged was solved with its own
-  grid's tables, on the grid size that the study asked for, and has no pressure in its outermost
-  columns. It passed the first three checks below for the profile, load and tilt that it's listed
-  under. That a failure is listed under its own case is only tested.
+  grid's tables, on the grid size that the study asked for or with more rows up to
+  `max_patches_along`, and has no pressure in its outermost columns. Settled or not, it passed the
+  first three checks below for the profile, load and tilt that it's listed under. That a failure is
+  listed under its own case is only tested.
+- A settled case has a solution on half as many rows, which passed those checks too, and whose peak
+  differs from its own by at most 1% of its own. It has no warning, or just `spike` on the last grid
+  allowed. A case is only unsettled on that last grid, and never without `max_patches_along`.
 - A converged case's peak is its highest patch pressure. Every patch is counted exactly once: as
   touching if it has pressure, and otherwise as clear.
-- A profile with a load case that failed to converge is never recommended, and if any profile has no
-  such case, one is recommended. It's the one whose highest peak is lowest, and the first if they tie.
-- The ranking has one row for each profile, from the lowest worst-case peak up, with the ruled out
-  last. It starts with the recommended one. Lining the rows up as text is only tested.
+- A profile with a load case that failed to converge or is unsettled is never recommended, and if any
+  profile has no such case, one of those is. It's the one whose highest peak is lowest, and the first
+  if they tie.
+- The ranking has one row for each profile. Those with no failed or unsettled case lead, and those
+  with an unsettled one follow, each from the lowest worst-case peak up. The ruled out are last. It
+  starts with the recommended one. Lining the rows up as text is only tested.
 - The report ends by naming that profile and its peak, or by saying that there's none. Apart from
   `--help`, an exit code of 0 or 1 means that the report was written for the study that was read, and
   0 that it recommends a profile. If any of that profile's cases has a warning, so does this last
@@ -103,6 +148,8 @@ that no result gets past the first three, and the fourth is only tested.
 - The quick search comes to the same grid and pressures as the plain solver, so a scout that stops
   early doesn't leave the grid too wide.
 - A case ends the same way in a study as it does alone.
+- A refined case stops on the first grid that settles or fails it, and a spike needs two steady
+  doublings. Its results are just those of a study with that `patches_along`.
 - Reading a study, the profiles' shapes, the bearing's stiffness and radius, and the patches' sizes
   and places. The proofs use these as they are.
 - Which peaks get a warning. On drawn profiles with crowns, corners, roughness and burrs, a peak
@@ -111,4 +158,5 @@ that no result gets past the first three, and the fourth is only tested.
 - No step of the plain solver raises the energy, so it doesn't circle.
 - `--svg` doesn't replace a file that holds the study, even if that was piped in. It's proved that
   nothing is saved until this has been checked.
-- The report's tables of cases, and where each panel goes on the sheet.
+- The report's tables of cases, its marks and lines for unsettled ones, and the sheet's captions and
+  where each panel goes.
