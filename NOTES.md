@@ -1,14 +1,21 @@
 # Notes
 
 ## Open questions about the spec
-None.
+- Should a reference case that fails or is unsettled keep its profile from being recommended? The
+  ticket for `reference` ranks and recommends profiles "on their other load cases". But SPEC.md says
+  "any of its load cases" of a failure, and so does rule 4 of both. The ticket names neither, so they
+  stand: it does, and the profile is ranked by rule 9.
+- Should a warning on a reference case be repeated in the recommendation? By rule 10 it is, though
+  the peak that "may be too low" is then another case's.
 
 ## Rules that must always hold
 1. Pressure is never negative.
 2. The pressure adds up to the applied load, within one part in a billion.
 3. Every patch is classed exactly once, as touching or clear.
-4. A profile is never recommended if any of its load cases failed to converge or is unsettled.
-5. Of the other profiles, the recommended one has the lowest worst-case peak.
+4. A profile is never recommended if any of its load cases failed to converge or is unsettled, even a
+   reference case.
+5. Of the other profiles, the recommended one has the lowest worst-case peak. That's the highest peak
+   of its load cases that aren't for reference.
 6. A load case only counts as converged if the surfaces meet wherever there's pressure, and pass
    through each other nowhere.
 7. A map never hides a peak, however few cells it has to draw it in.
@@ -18,14 +25,22 @@ None.
 9. The ranking has the profiles that could be recommended, then those with an unsettled case, each
    from the lowest worst-case peak up, and then those with a failed case. The printed name, the
    sheet's heading, mark and colors, and the exit code all follow the recommendation.
-10. A warning on any of the recommended profile's cases is repeated in the recommendation.
+10. A warning on any of the recommended profile's cases, even a reference case, is repeated in the
+    recommendation.
 11. The sheet never replaces the study.
 12. A settled case's peak differs from its peak on half as many rows by at most 1% of the settled one.
 13. A refined case passes every check that any other does. Its numbers, warnings and maps are those
     of a study whose `patches_along` is the rows that it ended on.
+14. A reference case is never a profile's worst case.
+15. Marking a case as reference changes no number in any profile's table.
 
 ## Other rules that a user would notice
 - A load case is one load with one misalignment. To cross them, list each pair.
+- `reference` can't be `null`, and at least one load case must not be for reference.
+- ` (reference)` follows a case's name in its row of a table and in its captions, even if it failed.
+  The line under a table that says it didn't settle has just its name.
+- A profile that's ruled out has no worst case or terminal map, even if only a reference case failed.
+  The marks on a profile's row of the ranking are those of all its cases.
 - Without `max_patches_along`, no case is unsettled. A sharp end or any other peak with a warning is
   ranked as it's calculated, and may be recommended with its warning.
 - `max_patches_along` can't be `null`. It needn't be one of the grids: from 128 rows, a maximum of
@@ -61,7 +76,8 @@ None.
 - `coarse` means that under 8 rows or columns touch. A warning only changes the ranking by keeping a
   case from settling.
 - A terminal map is shaded up to its own peak. The SVG's maps share one scale, whose colors end at
-  1.25 times the recommended profile's peak, or at the highest peak if that's lower.
+  1.25 times the recommended profile's highest peak, or at the sheet's highest if that's lower. Both
+  take in the reference cases.
 - Unknown fields in a study are refused. Names are one line of printable text, and no two profiles
   or two load cases share one.
 - `--svg` replaces its file or writes to a pipe. It refuses the study that's named, and any file that
