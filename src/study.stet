@@ -14,8 +14,14 @@ pub type Name = Text where is_name(it), "must be one line of printable text"
 
 pub data Profile is Json { name: Name, shape: Shape }
 
-// A positive misalignment presses harder on the end where positions are positive.
-pub data LoadCase is Json { name: Name, load_kn: Positive, misalignment_mrad: Finite = 0.0 }
+pub data LoadCase is Json {
+  name: Name,
+  load_kn: Positive,
+  // A positive one presses harder on the end where positions are positive.
+  misalignment_mrad: Finite = 0.0,
+  // A reference case is solved and shown, but is never a profile's worst case.
+  reference: Bool = false,
+}
 
 // The grid is symmetric, and its outermost column on each side has to stay clear.
 pub type Columns = Int
@@ -70,6 +76,10 @@ pub fn parse(source: [u8]) -> Study {
   study = json.decode_strict<Study>(source) catch e { fail Invalid { message: "{e}" } }
   check_names("profiles", study.profiles.map(profile => profile.name))
   check_names("load_cases", study.load_cases.map(load_case => load_case.name))
+  if study.load_cases.all(load_case => load_case.reference) {
+    fail Invalid { message: "load_cases: needs at least one that isn't for reference" }
+  }
+
   if study.raceway.shape is :outer(ring) and ring.diameter_mm <= study.roller.diameter_mm {
     fail Invalid { message: "raceway: an outer raceway must be larger than the roller" }
   }

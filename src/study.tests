@@ -79,3 +79,21 @@ test "so it's at least 2,048 for the default patches_along" {
   expect complaint(`"patches_along": 32`, `"max_patches_along": 2048`) == "accepted"
   expect complaint(`"patches_along": 32`, `"max_patches_along": 2047`).contains("max_patches_along")
 }
+
+fn with_reference(value: Str) -> Text { `"gust", "reference": ` + value }
+
+test "a load case is only for reference if it says so" {
+  is_reference = each(true, false)
+  study = parse(study_json.replace(`"gust"`, with_reference("{is_reference}")))
+  expect study.load_cases.map(load_case => load_case.reference) == [false, is_reference]
+}
+
+test "any other value of reference is refused by its name" {
+  value = each(`"yes"`, `"true"`, "1", "0", "null", "[true]", "\{}")
+  expect complaint(`"gust"`, with_reference(value)).starts_with(`"load_cases[1].reference": `)
+}
+
+test "a study needs a load case that isn't for reference" {
+  expect complaint(`"load_kn"`, `"reference": true, "load_kn"`)
+    == "load_cases: needs at least one that isn't for reference"
+}
