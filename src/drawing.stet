@@ -309,7 +309,7 @@ pub fn svg<E>(study: Study, trials: [Trial], add: fn([u8]) fails E) {
       panel(
         margin + column * column_pitch,
         top + 44,
-        caption_of(study.load_cases[column].name, trial.outcomes[column], study.is_refined()),
+        caption_of(study.load_cases[column].label(), trial.outcomes[column], study.is_refined()),
         trial.outcomes[column],
         scales,
       )

@@ -1,4 +1,6 @@
-import ./samples { contact_with, refined_study_json, study_json, summary_with, unsettled_with }
+import ./samples {
+  contact_with, refined_study_json, study_json, summary_with, unsettled_with, with_reference_case,
+}
 
 fn sheet_of(given: Study, trials: [Trial]) -> Text {
   var out = List<u8>()
@@ -128,4 +130,15 @@ test "the same pressures are drawn in the same places, on any number of rows" {
   scales = Scales { pressure: 3000.0, darkest: 3000.0, half_width: 1.0 }
   expect panel(0, 0, "", :converged(summary_with(fine)), scales)
     == panel(0, 0, "", :converged(summary_with(coarse)), scales)
+}
+
+test "a reference case is drawn in its own column, and marked in its captions" {
+  low: Outcome = :converged(summary_with([100.0]))
+  sheet = sheet_of(study.parse(with_reference_case(study_json, "rated")), [
+    Trial { outcomes: [:failed(:wider_than_roller, rows: 32), low] },
+    Trial { outcomes: [:converged(summary_with([700.0])), low] },
+  ])
+  expect sheet.contains(`translate(24 164)"><text y="-6">rated (reference)</text>`)
+  expect sheet.contains(`translate(24 396)"><text y="-6">rated (reference): 700 MPa, coarse<`)
+  expect sheet.count(">gust: 100 MPa") == 2 and sheet.count("<path d=") == 3
 }

@@ -38,7 +38,7 @@ fn labels(caveats: [Caveat], is_unsettled: Bool = false) -> Text {
 
 // Only a study that's refined has the column `along`.
 fn case_row(load_case: LoadCase, outcome: Outcome, is_refined: Bool) -> List<Text> {
-  given: List<Text> = [load_case.name, "{load_case.load_kn}", "{load_case.misalignment_mrad}"]
+  given: List<Text> = [load_case.label(), "{load_case.load_kn}", "{load_case.misalignment_mrad}"]
   along: List<Text> = if is_refined { ["{outcome.rows()}"] } else { [] }
   match outcome {
     :converged(solved) | :unsettled(solved, _) => {

@@ -1,6 +1,8 @@
 import ./pressure_map
 import ./profile { Shape }
-import ./samples { contact_with, refined_study_json, study_json, summary_with, unsettled_with }
+import ./samples {
+  contact_with, refined_study_json, study_json, summary_with, unsettled_with, with_reference_case,
+}
 import ./study { Profile }
 import ./summary { Summary }
 
@@ -127,4 +129,14 @@ test "a case with no warning can be unsettled" {
   expect printed.contains("  8  unsettled\ngust didn't settle: 2, 3, 4 MPa.\n")
   expect printed.contains(" MPa  rated      unsettled\n\nunsettled: the peak still depends")
   expect printed.contains(" can't be recommended.\n\nNo recommendation: ")
+}
+
+test "a reference case keeps its place in a table and is marked there, however it ended" {
+  given = study.parse(with_reference_case(refined_study_json, "rated"))
+  outcome =
+    each(converged([9.0]), unsettled_with([9.0]), Outcome.failed(:wider_than_roller, rows: 32))
+  rows = cases_table(given, Trial { outcomes: [outcome, converged([5.0])] }).lines()
+  expect rows.size == 4
+  expect rows[2].starts_with("rated (reference)    60     0  ")
+  expect rows[3].starts_with("gust                 90   0.4     5  ")
 }

@@ -78,3 +78,8 @@ pub const study_json = """
 
 pub const refined_study_json =
   study_json.replace(`"patches_along"`, `"max_patches_along": 128, "patches_along"`)
+
+// Makes one of a study's load cases a reference case.
+pub fn with_reference_case(source: Str, name: Str) -> Text {
+  source.replace("\"{name}\"", "\"{name}\", \"reference\": true")
+}

@@ -59,6 +59,11 @@ pub fn Study.is_refined(self) -> Bool { @solver.max_patches_along is not none }
 // In N.
 pub fn LoadCase.load(self) -> F64 { 1000.0 * @load_kn }
 
+// What the case is called in the tables and in the sheet's captions.
+pub fn LoadCase.label(self) -> Text {
+  if @reference { "{@name} (reference)" } else { @name }
+}
+
 fn check_names(field: Str, names: [Name]) {
   if names.is_empty() { fail Invalid { message: "{field}: needs at least one" } }
   var seen = Set<Text>()
