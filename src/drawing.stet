@@ -31,14 +31,24 @@ const palette: List<[Int; 3]> = [
   [16, 8, 48],
 ]
 
-// The colors end at this multiple of the recommended profile's peak. Otherwise one bad profile's
-// edge peak would leave all the good ones equally pale.
+// The colors end at this multiple of the recommended profile's highest peak. Otherwise one bad
+// profile's edge peak would leave all the good ones equally pale.
 const color_headroom = 1.25
 
 // The sheet's highest pressure, the pressure where the colors end, and its widest grid.
 data Scales { pressure: F64, darkest: F64, half_width: F64 }
 
-fn scales_of(trials: [Trial]) -> Scales {
+// Unlike the worst case, this takes in the reference cases.
+fn highest_peak(trial: Trial) -> F64 {
+  var highest = 0.0
+  for outcome in trial.outcomes {
+    if outcome.summary() is some(solved) { highest = max(highest, solved.peak) }
+  }
+
+  highest
+}
+
+fn scales_of(study: Study, trials: [Trial]) -> Scales {
   var pressure = 0.0, half_width = 0.0
   for trial in trials {
     for outcome in trial.outcomes {
@@ -49,8 +59,8 @@ fn scales_of(trials: [Trial]) -> Scales {
   }
 
   var darkest = pressure
-  if ranking.recommend(trials) is some(best) and ranking.worst_case(trials[best]) is some(worst) {
-    darkest = min(pressure, color_headroom * worst.peak)
+  if ranking.recommend(study.load_cases, trials) is some(best) {
+    darkest = min(pressure, color_headroom * highest_peak(trials[best]))
   }
 
   Scales { pressure, darkest, half_width }
@@ -281,11 +291,11 @@ fn title_of(name: Str, row: Size, best: Size?) -> Text {
 pub fn svg<E>(study: Study, trials: [Trial], add: fn([u8]) fails E) {
   // Only the recommended profile is marked as such, and under its own name.
   claim before title_of(name, row, best) {
-    name == study.profiles[row].name and best == ranking.recommend(trials)
+    name == study.profiles[row].name and best == ranking.recommend(study.load_cases, trials)
   }
 
-  scales = scales_of(trials)
-  best = ranking.recommend(trials)
+  scales = scales_of(study, trials)
+  best = ranking.recommend(study.load_cases, trials)
 
   // The heading needs the room of two columns.
   width = margin + max(study.load_cases.size, 2) * column_pitch

@@ -57,8 +57,9 @@ test "a spike narrower than a pixel is drawn on both sides, and in the chart" {
 
 test "the colors end a little above the recommended profile's peak" {
   trials = [9000.0, 1000.0].map(peak => Trial { outcomes: [:converged(summary_with([peak]))] })
-  expect scales_of(trials) == Scales { pressure: 9000.0, darkest: 1250.0, half_width: 1.0 }
-  expect scales_of(trials[..1]).darkest == 9000.0
+  expect scales_of(study.parse(study_json), trials)
+    == Scales { pressure: 9000.0, darkest: 1250.0, half_width: 1.0 }
+  expect scales_of(study.parse(study_json), trials[..1]).darkest == 9000.0
 }
 
 test "the sheet has a panel for each case, marks the recommendation and escapes names" {
@@ -119,8 +120,10 @@ test "the heading, mark and colors pass over an unsettled profile, whose peaks s
   sheet = sheet_of(study.parse(refined_study_json), trials)
   expect sheet.count("(recommended)") == 1 and sheet.contains(">log (recommended)<")
   expect sheet.contains(">Recommended: log, with a worst-case peak of 1000 MPa")
-  expect scales_of(trials + [Trial { outcomes: [unsettled_with([9000.0])] }])
-    == Scales { pressure: 9000.0, darkest: 1250.0, half_width: 1.0 }
+  expect scales_of(
+    study.parse(study_json),
+    trials + [Trial { outcomes: [unsettled_with([9000.0])] }],
+  ) == Scales { pressure: 9000.0, darkest: 1250.0, half_width: 1.0 }
 }
 
 test "the same pressures are drawn in the same places, on any number of rows" {
@@ -141,4 +144,22 @@ test "a reference case is drawn in its own column, and marked in its captions" {
   expect sheet.contains(`translate(24 164)"><text y="-6">rated (reference)</text>`)
   expect sheet.contains(`translate(24 396)"><text y="-6">rated (reference): 700 MPa, coarse<`)
   expect sheet.count(">gust: 100 MPa") == 2 and sheet.count("<path d=") == 3
+}
+
+test "the heading and mark pass over a reference case, but the scales take it in" {
+  given = study.parse(with_reference_case(study_json, "gust"))
+  (gust_peak, pressure, darkest) = each(
+    (2000.0, 4000.0, 2500.0),
+    (3600.0, 4000.0, 4000.0),
+    (9000.0, 9000.0, 9000.0),
+    (10.0, 4000.0, 1250.0),
+  )
+  trials = [[1100.0, 4000.0], [1000.0, gust_peak]].map(peaks => Trial {
+    outcomes: peaks.map(peak => Outcome.converged(summary_with([peak]))),
+  })
+
+  expect scales_of(given, trials) == Scales { pressure, darkest, half_width: 1.0 }
+  sheet = sheet_of(given, trials)
+  expect sheet.count("(recommended)") == 1 and sheet.contains(">log (recommended)<")
+  expect sheet.contains(">Recommended: log, with a worst-case peak of 1000 MPa")
 }

@@ -79,7 +79,7 @@ fn run(options: Options) -> Bool {
   }
 
   print_report(given, trials)
-  ranking.recommend(trials) is not none
+  ranking.recommend(given.load_cases, trials) is not none
 }
 
 fn report_error(exit_code: u8, message: Str) -> u8 {
@@ -116,8 +116,8 @@ fn main() -> u8 {
   // and 0 that it recommends a profile.
   claim if result <= 1 {
     after cli.read<Options> returned _ {
-      any print_report(_, trials) returned _ {
-        (result == 0) == (ranking.recommend(trials) is not none)
+      any print_report(given, trials) returned _ {
+        (result == 0) == (ranking.recommend(given.load_cases, trials) is not none)
       }
     }
   }

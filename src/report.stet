@@ -90,13 +90,13 @@ fn unsettled_lines(load_cases: [LoadCase], trial: Trial) -> Text {
 
 fn ranking_row(study: Study, trials: [Trial], profile: Size) -> List<Text> {
   claim result.size == 4 and result[0] == study.profiles[profile].name
-  claim if ranking.worst_case(trials[profile]) is some(worst) {
+  claim if ranking.worst_case(study.load_cases, trials[profile]) is some(worst) {
     result[1] == "{worst.peak.to_fixed(0)} MPa"
       and result[2] == study.load_cases[worst.load_case].name
   }
 
   name = study.profiles[profile].name
-  worst = ranking.worst_case(trials[profile])
+  worst = ranking.worst_case(study.load_cases, trials[profile])
     else return [name, "-", "-", "ruled out: a load case didn't converge"]
   [
     name,
@@ -109,12 +109,13 @@ fn ranking_row(study: Study, trials: [Trial], profile: Size) -> List<Text> {
 fn ranking_rows(study: Study, trials: [Trial]) -> List<List<Text>> {
   // Below the heading, each profile has one row, in the ranking's order.
   claim result.size == trials.size + 1
-  claim every place, profile in ranking.order(trials) {
+  claim every place, profile in ranking.order(study.load_cases, trials) {
     result[place + 1] == ranking_row(study, trials, profile)
   }
 
   heading: List<List<Text>> = [["profile", "worst peak", "load case"]]
-  heading + ranking.order(trials).map(profile => ranking_row(study, trials, profile))
+  heading
+    + ranking.order(study.load_cases, trials).map(profile => ranking_row(study, trials, profile))
 }
 
 fn ranking_table(study: Study, trials: [Trial]) -> Text {
@@ -122,8 +123,8 @@ fn ranking_table(study: Study, trials: [Trial]) -> Text {
 }
 
 // With none to recommend, a profile that isn't ruled out must have an unsettled case.
-fn no_recommendation(trials: [Trial]) -> Text {
-  is_any_unsettled = trials.any(trial => ranking.worst_case(trial) is not none)
+fn no_recommendation(study: Study, trials: [Trial]) -> Text {
+  is_any_unsettled = trials.any(trial => ranking.worst_case(study.load_cases, trial) is not none)
   ending = if is_any_unsettled { " or didn't settle" } else { "" }
   "No recommendation: every profile has a load case that didn't converge{ending}."
 }
@@ -143,8 +144,8 @@ fn explanations(trials: [Trial]) -> Text {
 
 // Says which profile is recommended, in one sentence.
 pub fn verdict(study: Study, trials: [Trial]) -> Text {
-  claim if ranking.recommend(trials) is some(best) {
-    ranking.worst_case(trials[best]) is some(worst)
+  claim if ranking.recommend(study.load_cases, trials) is some(best) {
+    ranking.worst_case(study.load_cases, trials[best]) is some(worst)
       and result.starts_with(
         "Recommended: {study.profiles[best].name}, with a worst-case peak of {worst.peak.to_fixed(0)} MPa"
       )
@@ -153,9 +154,9 @@ pub fn verdict(study: Study, trials: [Trial]) -> Text {
   }
 
   // Without one, it speaks of settling just if some profile lacks nothing else.
-  claim if ranking.recommend(trials) is none {
+  claim if ranking.recommend(study.load_cases, trials) is none {
     result
-      == if any trial in trials { ranking.worst_case(trial) is not none } {
+      == if any trial in trials { ranking.worst_case(study.load_cases, trial) is not none } {
         "No recommendation: every profile has a load case that didn't converge or didn't settle."
       } else {
         "No recommendation: every profile has a load case that didn't converge."
@@ -163,12 +164,14 @@ pub fn verdict(study: Study, trials: [Trial]) -> Text {
   }
 
   // A warning on any of its load cases reaches the verdict.
-  claim if ranking.recommend(trials) is some(best) and has_a_caveat(trials[best]) {
+  claim if ranking.recommend(study.load_cases, trials) is some(best)
+      and has_a_caveat(trials[best]) {
     result.contains(", which may be too low (")
   }
 
-  best = ranking.recommend(trials) else return no_recommendation(trials)
-  worst = ranking.worst_case(trials[best]) else panic("a recommended profile has a worst case")
+  best = ranking.recommend(study.load_cases, trials) else return no_recommendation(study, trials)
+  worst = ranking.worst_case(study.load_cases, trials[best])
+    else panic("a recommended profile has a worst case")
   caveats = caveats_of(trials[best])
   warning: Text = if caveats.is_empty() { "" } else { ", which may be too low ({labels(caveats)})" }
   "Recommended: {study.profiles[best].name}, with a worst-case peak of {worst.peak.to_fixed(0)} MPa{warning}."
@@ -182,7 +185,7 @@ pub fn text(study: Study, trials: [Trial]) -> Text {
   for i, trial in trials {
     out.add("== {study.profiles[i].name} ==\n{cases_table(study, trial)}")
     out.add("{unsettled_lines(study.load_cases, trial)}\n")
-    if ranking.worst_case(trial) is some(worst)
+    if ranking.worst_case(study.load_cases, trial) is some(worst)
         and trial.outcomes[worst.load_case].summary() is some(solved) {
       out.add("Worst case, {study.load_cases[worst.load_case].name}:\n{solved.terminal_map}\n")
     }

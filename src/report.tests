@@ -140,3 +140,37 @@ test "a reference case keeps its place in a table and is marked there, however i
   expect rows[2].starts_with("rated (reference)    60     0  ")
   expect rows[3].starts_with("gust                 90   0.4     5  ")
 }
+
+test "the map, the ranking and the last line pass over a reference case, but keep its warning" {
+  trial = Trial { outcomes: [converged([0.0, 10.0, 1200.0]), converged([900.0])] }
+  expect text(study.parse(with_reference_case(study_json, "rated")), [trial]).ends_with("""
+    Worst case, gust:
+    {pressure_map.text(contact_with([900.0]), 900.0)}
+    == Ranking ==
+    profile   worst peak  load case
+    straight     900 MPa  gust       edge peak, coarse
+
+    edge peak: pressure climbs into an end of the roller, and will be higher there on a finer grid.
+    coarse: the contact is under 8 patches long or wide, so use a finer grid.
+
+    Recommended: straight, with a worst-case peak of 900 MPa, which may be too low (edge peak, coarse).
+
+    """)
+}
+
+test "a reference case that fails or is unsettled leaves nothing to recommend, and the report says so" {
+  trials = [
+    Trial { outcomes: [converged([1.0]), :failed(:wider_than_roller, rows: 64)] },
+    Trial { outcomes: [converged([5.0]), unsettled_with([7.0, 8.0, 9.0])] },
+  ]
+
+  printed = text(study.parse(with_reference_case(refined_study_json, "gust")), trials)
+  expect printed.count("Worst case") == 1
+  expect printed.contains("\ngust didn't settle: 7, 8, 9 MPa.\n\nWorst case, rated:\n")
+  expect printed.contains("""
+    log            5 MPa  rated      coarse, unsettled
+    straight           -  -          ruled out: a load case didn't converge
+
+    """)
+  expect printed.ends_with(" has a load case that didn't converge or didn't settle.\n")
+}
