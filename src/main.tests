@@ -198,3 +198,94 @@ test "a maximum with no room for two doublings is bad input" with scenarios {
     }
   })
 }
+
+fn logarithmic(design_load_kn: F64) -> Profile {
+  Profile { name: "log {design_load_kn}", shape: :logarithmic(Logarithmic { design_load_kn }) }
+}
+
+fn for_reference(load_case: LoadCase) -> LoadCase { LoadCase { ..load_case, reference: true } }
+
+const rated_wind = LoadCase { name: "rated wind", load_kn: 80.0, misalignment_mrad: 0.2 }
+const storm_gust = LoadCase { ..gust, name: "storm gust" }
+const emergency_stop = LoadCase { name: "emergency stop", load_kn: 260.0, misalignment_mrad: 1.0 }
+
+const stop_compared_report: Str = embed "reports/stop-compared.txt"
+const stop_for_reference_report: Str = embed "reports/stop-for-reference.txt"
+
+test "an emergency stop takes over the choice, unless it's for reference" with scenarios {
+  var given = study_of(
+    [logarithmic(800.0), logarithmic(450.0)],
+    [rated_wind, storm_gust, emergency_stop],
+    Settings { patches_across: 32 },
+  )
+  expect_report(given, 0, stop_compared_report)
+  given.load_cases[2].reference = true
+  expect_report(given, 0, stop_for_reference_report)
+}
+
+const two_references_report: Str = embed "reports/two-references.txt"
+
+test "reference cases may come first and last" with scenarios {
+  profiles = [logarithmic(1000.0), Profile { ..crown(5000.0), name: "crown" }, logarithmic(600.0)]
+  load_cases = [
+    LoadCase { name: "grid loss", load_kn: 220.0, misalignment_mrad: -1.0, reference: true },
+    LoadCase { name: "idling", load_kn: 15.0, misalignment_mrad: -0.4 },
+    rated_wind,
+    for_reference(storm_gust),
+  ]
+
+  solver = Settings { patches_along: 256, patches_across: 32 }
+  expect_report(study_of(profiles, load_cases, solver), 0, two_references_report)
+}
+
+const refined_reference_report: Str = embed "reports/refined-reference.txt"
+
+test "a reference case is refined like any other" with scenarios {
+  profiles = [logarithmic(800.0), logarithmic(600.0)]
+  load_cases = [storm_gust, for_reference(emergency_stop), rated_wind]
+  solver = Settings { patches_along: 256, patches_across: 32, max_patches_along: 4096 }
+  expect_report(study_of(profiles, load_cases, solver), 0, refined_reference_report)
+}
+
+const unsettled_beside_reference_report: Str = embed "reports/unsettled-beside-reference.txt"
+
+test "a case that follows a reference case still has to settle" with scenarios {
+  profiles = [
+    Profile { ..crown(11000.0), name: "flat crown" },
+    Profile { ..crown(9000.0), name: "full crown" },
+  ]
+
+  idling = LoadCase { name: "idling", load_kn: 15.0, misalignment_mrad: -0.2, reference: true }
+  solver = Settings { patches_across: 32, max_patches_along: 4096 }
+  expect_report(
+    study_of(profiles, [idling, storm_gust], solver),
+    0,
+    unsettled_beside_reference_report,
+  )
+}
+
+test "a study of only reference cases, or another value of reference, is bad input" with scenarios {
+  load_cases = [storm_gust, emergency_stop].map(for_reference)
+  var given = study_of([logarithmic(450.0)], load_cases, Settings { patches_across: 32 })
+  with_tool(() => {
+    expect run_command("-", input: json.encode(given)) == CommandResult {
+      exit_code: 2,
+      stderr: "roller: load_cases: needs at least one that isn't for reference\n",
+    }
+
+    given.load_cases[0].reference = false
+    result = run_command("-", input: json.encode(given).replace("true", `"yes"`))
+    expect result.exit_code == 2 and result.stdout == ""
+    expect result.stderr.starts_with(`roller: "load_cases[1].reference": `)
+  })
+}
+
+test "a profile whose reference case fails isn't recommended, and the exit code is 1"
+    with scenarios {
+  crush = LoadCase { name: "crush", load_kn: 1e6, reference: true }
+  solver = Settings { patches_along: 32, patches_across: 8 }
+  with_tool(() => {
+    result = run_command("-", input: json.encode(study_of([crown(9000.0)], [gust, crush], solver)))
+    expect result.exit_code == 1 and not result.stdout.contains("Recommended")
+  })
+}

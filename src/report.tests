@@ -1,5 +1,5 @@
 import ./pressure_map
-import ./profile { Shape }
+import ./profile { Crown, Shape }
 import ./samples {
   contact_with, refined_study_json, study_json, summary_with, unsettled_with, with_reference_case,
 }
@@ -173,4 +173,35 @@ test "a reference case that fails or is unsettled leaves nothing to recommend, a
 
     """)
   expect printed.ends_with(" has a load case that didn't converge or didn't settle.\n")
+}
+
+// A table's words, without the marks and the padding that they add.
+fn unmarked(table: Str) -> Text { table.replace("(reference)", "").words().list().join(" ") }
+
+test "marking cases changes no table's numbers, and gives the worst case of a study without them" (
+  drawn: [(u8, i8, Bool); 3],
+  kept: u8,
+  is_refined: Bool,
+) {
+  var marked = study.parse(if is_refined { refined_study_json } else { study_json })
+  marked.profiles[0].shape = :crowned(Crown { radius_mm: 6000.0 })
+  marked.load_cases = List.filled_by(3, c => LoadCase {
+    name: "case {c}",
+    load_kn: 1.0 + F64(drawn[c].0),
+    misalignment_mrad: F64(drawn[c].1) / 100.0,
+    reference: drawn[c].2 and c != Int(kept) % 3,
+  })
+
+  plain = Study {
+    ..marked,
+    load_cases: marked.load_cases.map(case => LoadCase { ..case, reference: false }),
+  }
+
+  without = Study { ..marked, load_cases: marked.load_cases.filter(case => not case.reference) }
+  (trials, plain_trials, trials_without) =
+    (analysis.run(marked), analysis.run(plain), analysis.run(without))
+  for p, trial in trials {
+    expect unmarked(cases_table(marked, trial)) == unmarked(cases_table(plain, plain_trials[p]))
+    expect ranking_row(marked, trials, p)[..3] == ranking_row(without, trials_without, p)[..3]
+  }
 }
