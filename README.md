@@ -30,7 +30,7 @@ positions are measured along the roller from its middle.
 | `raceway` | A `material`, and a `shape` whose `type` is `flat`, or `inner` or `outer` with a `diameter_mm` |
 | `material` | `youngs_modulus_gpa` and `poisson_ratio` |
 | `profiles` | Each has a `name` and a `shape`, from the next table |
-| `load_cases` | Each has a `name`, the `load_kn` on this roller, and `misalignment_mrad` (0). A positive one loads the positive end |
+| `load_cases` | Each has a `name`, the `load_kn` on this roller, `misalignment_mrad` (0) and `reference` (`false`), which is described below. A positive misalignment loads the positive end |
 | `solver` | Optional: `patches_along` (512), `patches_across` (64, and even), `max_iterations` (2000) and `max_patches_along` (none), which is described below |
 
 | A profile's `type` | Its shape |
@@ -39,6 +39,21 @@ positions are measured along the roller from its middle.
 | `crowned` | Arcs of `radius_mm`, tangent to a flat middle of `flat_length_mm` (0) |
 | `logarithmic` | Lundberg's profile, which spreads `design_load_kn` evenly when aligned |
 | `measured` | Straight lines through `points`, each with `at_mm` and `drop_um`, in order from end to end |
+
+## A load case for reference only
+To see a rare event without choosing the profile for it, mark its load case. Add this to the
+example's `load_cases`:
+
+    { "name": "emergency stop", "load_kn": 260, "misalignment_mrad": 1, "reference": true }
+
+It's solved, refined and drawn like any other, and is called `emergency stop (reference)` in the
+tables and on the sheet. The logarithmic profile has 3,053 MPa under it, but is still recommended for
+its 1,944 MPa in the storm gust. A profile's worst case is the highest of those that aren't for
+reference, so a study needs at least one of those. The sheet's scales take in every case.
+
+**A reference case still has to converge and settle,** or its profile can't be recommended. Its
+warnings are still shown in the ranking and the last line, so a mark there may not be the worst
+case's. The profile's table says whose it is.
 
 ## Refining the grid
 A peak can depend on the grid, and so can the recommendation. To refine each case until its peak
@@ -113,9 +128,11 @@ The proofs are about runs that end without a panic, and about the computer's own
   allowed. A case is only unsettled on that last grid, and never without `max_patches_along`.
 - A converged case's peak is its highest patch pressure. Every patch is counted exactly once: as
   touching if it has pressure, and otherwise as clear.
-- A profile with a load case that failed to converge or is unsettled is never recommended, and if any
-  profile has no such case, one of those is. It's the one whose highest peak is lowest, and the first
-  if they tie.
+- A reference case is never a profile's worst case, which has the highest peak of its other cases. A
+  study is only accepted if it has such a case.
+- A profile with a load case that failed to converge or is unsettled, even a reference case, is never
+  recommended, and if any profile has no such case, one of those is. It's the one whose worst-case
+  peak is lowest, and the first if they tie.
 - The ranking has one row for each profile. Those with no failed or unsettled case lead, and those
   with an unsettled one follow, each from the lowest worst-case peak up. The ruled out are last. It
   starts with the recommended one. Lining the rows up as text is only tested.
@@ -148,6 +165,7 @@ that no result gets past the first three, and the fourth is only tested.
 - The quick search comes to the same grid and pressures as the plain solver, so a scout that stops
   early doesn't leave the grid too wide.
 - A case ends the same way in a study as it does alone.
+- Marking a case as reference changes no number in any profile's table.
 - A refined case stops on the first grid that settles or fails it, and a spike needs two steady
   doublings. Its results are just those of a study with that `patches_along`.
 - Reading a study, the profiles' shapes, the bearing's stiffness and radius, and the patches' sizes
@@ -158,5 +176,5 @@ that no result gets past the first three, and the fourth is only tested.
 - No step of the plain solver raises the energy, so it doesn't circle.
 - `--svg` doesn't replace a file that holds the study, even if that was piped in. It's proved that
   nothing is saved until this has been checked.
-- The report's tables of cases, its marks and lines for unsettled ones, and the sheet's captions and
-  where each panel goes.
+- The report's tables of cases, its marks and lines for unsettled ones, and which case its terminal
+  maps show. The sheet's captions and where each panel goes, and the mark ` (reference)` in both.
