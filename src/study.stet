@@ -79,7 +79,9 @@ fn check_names(field: Str, names: [Name]) {
 // Reads a study from JSON, or fails with Invalid.
 pub fn parse(source: [u8]) -> Study {
   // There's always a load case to rank the profiles on.
-  claim if succeeds { any load_case in result.load_cases { not load_case.reference } }
+  claim if succeeds {
+    any load_case in result.load_cases { not load_case.reference }
+  }
 
   study = json.decode_strict<Study>(source) catch e { fail Invalid { message: "{e}" } }
   check_names("profiles", study.profiles.map(profile => profile.name))
