@@ -98,10 +98,6 @@ inline fn stretches_of(levels: [i32; panel_width]) -> List<Stretch> {
 
   var stretches = List<Stretch>(), start = 0
   for x in 1..panel_width + 1 {
-    invariant 0 <= start <= x
-      and (start < x or x > panel_width)
-      and (x <= panel_width or start == panel_width)
-
     // The cells before `start` have their stretches, and those from there on are all alike.
     invariant every i in 0..start { has_cell(stretches, i, Int(levels[i])) }
     invariant every i in start..min(x, panel_width) { levels[i] == levels[start] }
