@@ -115,44 +115,45 @@ which that begins depends on the case. A logarithmic profile for 140 kN, under t
 gust, takes 0.03 s on 8,192 rows, but 2 s on 16,384 and 6 s on 32,768.
 
 ## What's proved, checked and tested
-The proofs are about runs that end without a panic, and about the computer's own arithmetic.
+The proofs are about runs that end without a panic, and about the computer's own arithmetic. They're
+also about the pressures on a grid. **Nothing proves that a peak is close to the real roller's, even
+if it has settled and has no warning.** A scratch or a small burr between the grid's rows can go
+unseen, as [REVIEWS.md](REVIEWS.md) shows.
 
 **Proved**
-- There's one outcome for each profile and load case. One that converged was solved with its own
-  grid's tables, on the grid size that the study asked for or with more rows up to
-  `max_patches_along`, and has no pressure in its outermost columns. Settled or not, it passed the
-  first three checks below for the profile, load and tilt that it's listed under. That a failure is
-  listed under its own case is only tested.
-- A settled case has a solution on half as many rows, which passed those checks too, and whose peak
-  differs from its own by at most 1% of its own. It has no warning, or just `spike` on the last grid
-  allowed. A case is only unsettled on that last grid, and never without `max_patches_along`.
-- A converged case's peak is its highest patch pressure. Every patch is counted exactly once: as
-  touching if it has pressure, and otherwise as clear.
-- A reference case is never a profile's worst case, which has the highest peak of its other cases. A
-  study is only accepted if it has such a case.
-- A profile with a load case that failed to converge or is unsettled, even a reference case, is never
-  recommended, and if any profile has no such case, one of those is. It's the one whose worst-case
-  peak is lowest, and the first if they tie.
-- The ranking has one row for each profile. Those with no failed or unsettled case lead, and those
-  with an unsettled one follow, each from the lowest worst-case peak up. The ruled out are last. It
-  starts with the recommended one. Lining the rows up as text is only tested.
-- The report ends by naming that profile and its peak, or by saying that there's none. Apart from
-  `--help`, an exit code of 0 or 1 means that the report was written for the study that was read, and
-  0 that it recommends a profile. If any of that profile's cases has a warning, so does this last
-  line. The sheet is drawn from the same results.
-- Every patch is under some cell of a map. A terminal map's cell is at least as dark as every patch
-  that it overlaps. A cell on the sheet is painted for at least the pressure of each, once that's
-  rounded to single precision. More pressure is never in a lower band, and the top of a scale is in
-  the highest. These proofs stop at the lines of shades and the runs of pixels. The choice of scale,
-  the colors, the charts and the text around them are only tested.
+- Each profile has one result for each load case.
+- A case that converged, settled or not, passed the first three checks below, for the profile, load
+  and tilt that it's listed under. Its grid is the size that the study asked for, or has more rows up
+  to `max_patches_along`. Its outermost columns have no pressure, so the grid doesn't cut it off.
+- Its peak is its highest patch pressure. Every patch is counted exactly once: as touching if it has
+  pressure, and otherwise as clear.
+- A settled peak is within 1% of the peak on half as many rows, in a solution that passed the same
+  checks. It has no warning, or just `spike` on the last grid allowed.
+- A case is only unsettled on that last grid, and never without `max_patches_along`.
+- A profile's worst case has the highest peak of its cases that aren't for reference, and is never a
+  reference case. A study with nothing but reference cases is refused.
+- A profile is never recommended if any of its cases failed to converge or is unsettled, even a
+  reference case. Of the other profiles, the one with the lowest worst-case peak is recommended, or
+  the first if they tie.
+- The ranking has one row for each profile, and starts with any recommended one. Those that could be
+  recommended lead, and those with an unsettled case follow, each from the lowest worst-case peak up.
+  Those with a failed case are last.
+- The report's last line names the recommended profile and its worst-case peak, or says that there's
+  none. If any of that profile's cases has a warning, the line says that the peak may be too low.
+- Apart from `--help`, an exit code of 0 or 1 means that the whole report was written for the study
+  that was read, and 0 that it recommends a profile. The sheet is drawn from the same results.
+- A map's cells don't hide a peak. Every patch is under some cell, and each cell is shaded for at least
+  the pressure of every patch under it (on the sheet, to about seven digits). More pressure never gets
+  a lower shade, and the top of the scale gets the highest. The choice of that scale, the colors and
+  writing the maps out are only tested.
 
 **Checked on every case as it runs.** A case that fails one of these hasn't converged. It's proved
-that no result gets past the first three, and the fourth is only tested.
+that no result can skip the first three, and the fourth is only tested.
 - No pressure is negative.
 - The pressure adds up to the case's load, within one part in a billion.
 - The surfaces meet wherever there's pressure and overlap at no patch, within a millionth of the
-  largest deflection, and that margin isn't lost in rounding. The proof takes the deflections as the
-  transforms give them.
+  largest deflection, and that margin isn't lost in rounding. The proof trusts the deflections that
+  the transforms give.
 - Those deflections agree with a direct sum over every patch, which uses no transform, at two places:
   the center line's peak and the corner that's farthest from it. Both start from the same values of
   Love's solution.
@@ -162,19 +163,21 @@ that no result gets past the first three, and the fourth is only tested.
   and from a few loaded patches to all the rest on full-sized ones.
 - The solvers converge, and agree with Hertz for a ball, an ellipse and a line, and with Lundberg. A
   program in which every case failed would meet all the proofs.
-- The quick search comes to the same grid and pressures as the plain solver, so a scout that stops
-  early doesn't leave the grid too wide.
-- A case ends the same way in a study as it does alone.
+- The quick search comes to the same grid and pressures as the plain solver, so the grid isn't left
+  too wide for the contact.
+- A case ends the same way in a study as it does alone, and a failure is listed under its own case.
 - Marking a case as reference changes no number in any profile's table.
 - A refined case stops on the first grid that settles or fails it, and a spike needs two steady
   doublings. Its results are just those of a study with that `patches_along`.
 - Reading a study, the profiles' shapes, the bearing's stiffness and radius, and the patches' sizes
   and places. The proofs use these as they are.
-- Which peaks get a warning. On drawn profiles with crowns, corners, roughness and burrs, a peak
-  with none on the default grid rises by at most 5% on 16 times as many rows. `slow/refine.sh` tries
-  5,000 cases.
+- Which peaks get a warning. `slow/refine.sh` tries 5,000 cases with crowns, corners, roughness and
+  burrs. Among those, a peak with no warning on the default grid rises by at most 5% on 16 times as
+  many rows. That doesn't hold for every profile.
 - No step of the plain solver raises the energy, so it doesn't circle.
 - `--svg` doesn't replace a file that holds the study, even if that was piped in. It's proved that
   nothing is saved until this has been checked.
-- The report's tables of cases, its marks and lines for unsettled ones, and which case its terminal
-  maps show. The sheet's captions and where each panel goes, and the mark ` (reference)` in both.
+- The rest of the report: the tables of cases, the marks there and in the ranking, which warnings the
+  last line names, the lines for unsettled cases, which case a terminal map shows, and how the columns
+  line up.
+- The rest of the sheet: its charts and captions, and where each panel goes.
