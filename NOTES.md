@@ -1,12 +1,7 @@
 # Notes
 
 ## Open questions about the spec
-- Should a reference case that fails or is unsettled keep its profile from being recommended? The
-  ticket for `reference` ranks and recommends profiles "on their other load cases". But SPEC.md says
-  "any of its load cases" of a failure, and so does rule 4 of both. The ticket names neither, so they
-  stand: it does, and the profile is ranked by rule 9.
-- Should a warning on a reference case be repeated in the recommendation? By rule 10 it is, though
-  the peak that "may be too low" is then another case's.
+None.
 
 ## Rules that must always hold
 1. Pressure is never negative.
