@@ -289,3 +289,35 @@ test "a profile whose reference case fails isn't recommended, and the exit code 
     expect result.exit_code == 1 and not result.stdout.contains("Recommended")
   })
 }
+
+fn relief(name: Str, radius_mm: F64, flat_length_mm: F64) -> Profile {
+  Profile { name, shape: :crowned(Crown { radius_mm, flat_length_mm }) }
+}
+
+const short_relief_report: Str = embed "reports/short-relief.txt"
+
+test "a crown that presses on its end doesn't settle before its edge peak shows" with scenarios {
+  profiles = [
+    relief("short relief", 760.0, 70.0),
+    Profile { ..logarithmic(450.0), name: "logarithmic" },
+  ]
+  load_case = LoadCase { ..rated_wind, misalignment_mrad: 0.01 }
+  solver = Settings { patches_along: 64, patches_across: 32, max_patches_along: 8192 }
+  expect_report(study_of(profiles, [load_case], solver), 0, short_relief_report)
+}
+
+const tight_relief_report: Str = embed "reports/tight-relief.txt"
+
+test "a crown whose pressure is still falling at its end has an edge peak" with scenarios {
+  light_wind = LoadCase { name: "light wind", load_kn: 20.0, misalignment_mrad: 0.2 }
+  given = study_of([relief("tight relief", 26.9, 79.1)], [light_wind], Settings {})
+  expect_report(given, 0, tight_relief_report)
+}
+
+const cleared_end_report: Str = embed "reports/cleared-end.txt"
+
+test "a finer grid clears the edge peak of a contact that stops short of the end" with scenarios {
+  solver = Settings { patches_along: 32, patches_across: 32, max_patches_along: 1024 }
+  given = study_of([Profile { ..crown(9000.0), name: "full crown" }], [storm_gust], solver)
+  expect_report(given, 0, cleared_end_report)
+}
