@@ -415,6 +415,18 @@ pub fn run(study: Study, map_cells: Size = 0) -> List<Trial> {
     }
   }
 
+  // Either way, one with pressure on an end row has an edge peak, unless its profile is
+  // logarithmic.
+  claim every p, trial in result {
+    every outcome in trial.outcomes {
+      if outcome.summary() is some(found)
+          and found.source.presses_on_an_end()
+          and study.profiles[p].shape is not :logarithmic(_) {
+        found.caveats.has(:edge_peak)
+      }
+    }
+  }
+
   most_rows = study.solver.max_patches_along else return solve_unrefined(study, map_cells)
   parallel.filled_by(study.profiles.size, p => refined_trial(study, p, most_rows, map_cells))
 }
