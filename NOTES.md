@@ -28,6 +28,7 @@ None.
     of a study whose `patches_along` is the rows that it ended on.
 14. A reference case is never a profile's worst case.
 15. Marking a case as reference changes no number in any profile's table.
+16. A case with pressure on an end row has `edge peak`, unless its profile is logarithmic.
 
 ## Other rules that a user would notice
 - A load case is one load with one misalignment. To cross them, list each pair.
@@ -63,8 +64,8 @@ None.
 - A grid may have 1 to 2^24 patches along and 4 to 2^24 across, and is otherwise limited by memory.
 - `approach` is measured at the roller's middle, from where a plain, aligned cylinder would just
   touch. It can be negative for a tilted roller under a light load.
-- `edge peak` means that an end row's pressure is above the next row's, or that its fall slows over
-  the last three rows.
+- Any profile has `edge peak` if an end row's pressure is above the next row's, or its fall slows over
+  the last three rows. A `measured` trace never counts as logarithmic, whatever its shape.
 - `spike` means that the peak is over 1% above the mean of the rows beside it, or that any row is
   over 1% above both of its neighbors, or that a measured high spot between rows is estimated to
   carry 1% more than the peak. That estimate errs toward warning, so a smooth trace may be marked.

@@ -105,6 +105,9 @@ straight roller goes from 7,200 to 27,905 MPa, while its three smooth profiles m
 The marks are estimates, and include a measured burr that falls between the grid's rows. **If the
 recommended profile has one, refine the grid with `max_patches_along`:** the ranking may change.
 
+Unless its profile is `logarithmic`, a case has `edge peak` whenever an end row has any pressure. A
+finer grid clears that mark if the contact stops just short of the end.
+
 On four cores with AVX-512, the example's 15 cases of 32,768 patches take under 0.01 s. A sweep of
 480 cases of 65,536 patches takes about 0.15 s and 37 MB with its sheet. Fifteen cases of half a
 million patches take about 0.06 s and 80 MB, or of two million 0.5 s and 300 MB. With only AVX2 they
@@ -127,6 +130,7 @@ unseen, as [REVIEWS.md](REVIEWS.md) shows.
   to `max_patches_along`. Its outermost columns have no pressure, so the grid doesn't cut it off.
 - Its peak is its highest patch pressure. Every patch is counted exactly once: as touching if it has
   pressure, and otherwise as clear.
+- If it has pressure on an end row, it has `edge peak`, unless its profile is logarithmic.
 - A settled peak is within 1% of the peak on half as many rows, in a solution that passed the same
   checks. It has no warning, or just `spike` on the last grid allowed.
 - A case is only unsettled on that last grid, and never without `max_patches_along`.

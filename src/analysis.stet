@@ -4,6 +4,7 @@ part batches, refinement
 
 import parallel
 import ./bearing { Bearing }
+import ./caveat { Clues }
 import ./contact { Contact, Flaw, Pressure }
 import ./grid { Count, Grid }
 import ./guess { Guess }
@@ -50,6 +51,10 @@ pub fn Outcome.rows(self) -> Count {
     :converged(solved) | :unsettled(solved, _) => solved.grid.rows
     :failed(_, rows) => rows
   }
+}
+
+spec fn Outcome.marks_its_ends(self, profile: Profile) -> Bool {
+  if @summary() is some(found) { found.marks_its_ends(profile.shape is :logarithmic(_)) }
 }
 
 // One profile's outcomes, in the order of the study's load cases.
@@ -133,7 +138,8 @@ spec fn Problem.allows(self, plan: Plan) -> Bool {
 // Any case may fail, but it only converges on a solution of its own. One grid can't unsettle it.
 spec fn Problem.can_end_in(self, outcome: Outcome) -> Bool {
   match outcome {
-    :converged(found) => @is_solved_by(found.source)
+    :converged(found) =>
+      @is_solved_by(found.source) and found.marks_its_ends(@profile.is_logarithmic)
     :unsettled(_, _) => false
     :failed(_, rows) => rows == @settings.patches_along
   }
@@ -316,6 +322,10 @@ simd fn Problem.bump_pressures(self, solved: Contact) -> List<F64> {
   })
 }
 
+fn Problem.clues(self, solved: Contact) -> Clues {
+  Clues { is_logarithmic: @profile.is_logarithmic, bump_pressures: @bump_pressures(solved) }
+}
+
 fn Problem.advance(self, tables: Tables, plan: Plan, map_cells: Size) -> Progress<Outcome> {
   proved require tables.are_for(plan.grid, @bearing) and @allows(plan)
 
@@ -327,7 +337,7 @@ fn Problem.advance(self, tables: Tables, plan: Plan, map_cells: Size) -> Progres
 
   match take progress {
     :next(next) => :next(next)
-    :solved(solved) => :solved(:converged(Summary(solved, map_cells, @bump_pressures(solved))))
+    :solved(solved) => :solved(:converged(Summary(solved, map_cells, @clues(solved))))
   }
 }
 
@@ -374,6 +384,10 @@ fn solve_unrefined(study: Study, map_cells: Size) -> List<Trial> {
     trial.is_of(study, study.profiles[p].shape.sampled(study.bearing(), study.solver.patches_along))
   }
 
+  claim every p, trial in result {
+    every outcome in trial.outcomes { outcome.marks_its_ends(study.profiles[p]) }
+  }
+
   bearing = study.bearing()
   profiles =
     study.profiles.map(profile => profile.shape.sampled(bearing, study.solver.patches_along))
@@ -415,16 +429,10 @@ pub fn run(study: Study, map_cells: Size = 0) -> List<Trial> {
     }
   }
 
-  // Either way, one with pressure on an end row has an edge peak, unless its profile is
+  // Either way, pressure on an end row is marked as an edge peak, unless the profile is
   // logarithmic.
   claim every p, trial in result {
-    every outcome in trial.outcomes {
-      if outcome.summary() is some(found)
-          and found.source.presses_on_an_end()
-          and study.profiles[p].shape is not :logarithmic(_) {
-        found.caveats.has(:edge_peak)
-      }
-    }
+    every outcome in trial.outcomes { outcome.marks_its_ends(study.profiles[p]) }
   }
 
   most_rows = study.solver.max_patches_along else return solve_unrefined(study, map_cells)

@@ -12,6 +12,10 @@ pub table Caveat | label: Str  | explanation: Str {
   coarse         | "coarse"    | "the contact is under 8 patches long or wide, so use a finer grid"
 }
 
+// What a profile says about a contact that its pressures can't. `bump_pressures` is what its bumps
+// between rows would add to each row, if it has any.
+pub data Clues { is_logarithmic: Bool = false, bump_pressures: List<F64> = [] }
+
 // Takes the peaks of an end row and the next two. Pressure that ends smoothly falls ever faster. If
 // its fall slows instead, it climbs again within the last patch.
 fn turns_upward(end: F64, next: F64, third: F64) -> Bool {
@@ -23,6 +27,12 @@ fn climbs_into_an_end(row_peaks: [F64]) -> Bool {
   if last < 2 { return row_peaks.first() != row_peaks.last() }
   turns_upward(row_peaks[0], row_peaks[1], row_peaks[2])
     or turns_upward(row_peaks[last], row_peaks[last - 1], row_peaks[last - 2])
+}
+
+// A sharp end has an infinite peak under any pressure at all, however smoothly the rows lead up to
+// it. Only a logarithmic profile falls away steeply enough to have none.
+fn overloads_an_end(row_peaks: [F64], is_logarithmic: Bool) -> Bool {
+  not is_logarithmic and (row_peaks[0] > 0.0 or row_peaks[row_peaks.size - 1] > 0.0)
 }
 
 fn peaks_in_a_spike(row_peaks: [F64]) -> Bool {
@@ -49,15 +59,21 @@ fn misses_a_spike(row_peaks: [F64], bump_pressures: [F64]) -> Bool {
   false
 }
 
-// Takes the highest pressure in each row, what the bumps between rows would add to it, and how many
-// columns the contact reaches out.
-pub fn all_for(row_peaks: [F64], bump_pressures: [F64], reach: Size) -> List<Caveat> {
+// Takes the highest pressure in each row, and how many columns the contact reaches out.
+pub fn all_for(row_peaks: [F64], reach: Size, clues: Clues) -> List<Caveat> {
+  require row_peaks.size > 0
+
+  claim if not clues.is_logarithmic
+      and (row_peaks[0] > 0.0 or row_peaks[row_peaks.size - 1] > 0.0) {
+    result.has(:edge_peak)
+  }
+
   touching_rows = row_peaks.count(peak => peak > 0.0)
   Caveat.all.filter(caveat => match caveat {
-    :edge_peak => climbs_into_an_end(row_peaks)
+    :edge_peak => climbs_into_an_end(row_peaks) or overloads_an_end(row_peaks, clues.is_logarithmic)
     :spike => peaks_in_a_spike(row_peaks)
       or has_a_lower_spike(row_peaks)
-      or misses_a_spike(row_peaks, bump_pressures)
+      or misses_a_spike(row_peaks, clues.bump_pressures)
     :coarse => min(touching_rows, 2 * reach) < enough_patches
   })
 }

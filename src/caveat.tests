@@ -1,4 +1,7 @@
-fn caveats(rows: [F64], reach: Int = 4) -> List<Caveat> { all_for(rows, [], reach) }
+// The profile is logarithmic, so that a little pressure on an end row isn't marked by itself.
+fn caveats(rows: [F64], reach: Int = 4, bump_pressures: [F64] = []) -> List<Caveat> {
+  all_for(rows, reach, Clues { is_logarithmic: true, bump_pressures })
+}
 
 test "a smooth contact on enough patches has no caveat" {
   expect caveats([0.5, 2.5, 3.95, 4.0, 4.0, 3.95, 2.5, 0.5]) == []
@@ -12,6 +15,12 @@ test "an edge peak counts at either end, even if the middle is higher" {
 test "so does pressure whose fall slows at either end" {
   rows = [0.5, 2.5, 3.95, 4.0, 4.0, 3.95, 3.0, 2.5]
   expect caveats(each(rows[..], rows.reversed())) == [:edge_peak]
+}
+
+test "so does any pressure on an end row of any other profile" {
+  (end, expected): (F64, List<Caveat>) = each((1e-9, [:edge_peak]), (0.0, []))
+  rows = [0.0, 0.5, 2.5, 3.95, 4.0, 4.0, 3.95, 3.5, 2.5, end]
+  expect all_for(each(rows[..], rows.reversed()), 4, Clues {}) == expected
 }
 
 test "a short or narrow contact is coarse" {
@@ -35,7 +44,7 @@ test "so is a bump that would raise any row past the peak" {
   at = each(0..8)
   var added = [0.0; 8]
   added[at] = 4.05 - rows[at]
-  expect all_for(rows, added, 4) == [:spike]
+  expect caveats(rows, bump_pressures: added) == [:spike]
   added[at] = 4.03 - rows[at]
-  expect all_for(rows, added, 4) == []
+  expect caveats(rows, bump_pressures: added) == []
 }

@@ -103,10 +103,10 @@ test "a refined study's captions give each case's rows, and say which are unsett
     Trial { outcomes: [unsettled_with([100.0]), :failed(:wider_than_roller, rows: 4096)] },
     Trial { outcomes: [:converged(summary_with([7.0, 7.0])), unsettled_with([9.0])] },
   ])
-  expect sheet.contains(">rated: 100 MPa, coarse, 1 row, unsettled<")
+  expect sheet.contains(">rated: 100 MPa, edge peak, coarse, 1 row, unsettled<")
   expect sheet.contains(">&lt;gust&gt;, 4096 rows<")
-  expect sheet.contains(">rated: 7 MPa, coarse, 2 rows<")
-  expect sheet.contains(">&lt;gust&gt;: 9 MPa, coarse, 1 row, unsettled<")
+  expect sheet.contains(">rated: 7 MPa, edge peak, coarse, 2 rows<")
+  expect sheet.contains(">&lt;gust&gt;: 9 MPa, edge peak, coarse, 1 row, unsettled<")
   expect sheet.count("<path d=") == 3 and not sheet.contains("(recommended)")
   expect sheet.contains(" didn&#39;t converge or didn&#39;t settle.<")
 }
@@ -142,7 +142,9 @@ test "a reference case is drawn in its own column, and marked in its captions" {
     Trial { outcomes: [:converged(summary_with([700.0])), low] },
   ])
   expect sheet.contains(`translate(24 164)"><text y="-6">rated (reference)</text>`)
-  expect sheet.contains(`translate(24 396)"><text y="-6">rated (reference): 700 MPa, coarse<`)
+  expect sheet.contains(
+    `translate(24 396)"><text y="-6">rated (reference): 700 MPa, edge peak, coarse<`
+  )
   expect sheet.count(">gust: 100 MPa") == 2 and sheet.count("<path d=") == 3
 }
 

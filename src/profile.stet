@@ -89,7 +89,7 @@ pub fn Shape.drop(self, bearing: Bearing, along: F64) -> F64 {
 // A profile as a grid's rows see it, in mm. `drops` are at the rows' centers. `bumps` are what that
 // misses: on either side of each row, the most that the surface rises above a straight line from
 // one center to the next.
-pub data Sampled { drops: List<F64>, bumps: List<F64> }
+pub data Sampled { drops: List<F64>, bumps: List<F64>, is_logarithmic: Bool }
 
 // The first and last lines run on to the roller's ends, but never above the end row.
 fn Measured.bumps(self, grid: Grid, drops: [F64]) -> List<F64> {
@@ -113,6 +113,7 @@ fn Measured.bumps(self, grid: Grid, drops: [F64]) -> List<F64> {
 // The shape has to have no misfit. Only a measured one has bumps, since the others are smooth.
 pub fn Shape.sampled(self, bearing: Bearing, rows: Count) -> Sampled {
   claim result.drops.size == rows
+  claim result.is_logarithmic == (self is :logarithmic(_))
 
   grid = Grid { rows, half_columns: 1, length: bearing.roller.length_mm, half_width: 1.0 }
   drops = List.filled_by(rows, row => @drop(bearing, grid.along(row)))
@@ -122,5 +123,5 @@ pub fn Shape.sampled(self, bearing: Bearing, rows: Count) -> Sampled {
     List.filled(rows, 0.0)
   }
 
-  Sampled { drops, bumps }
+  Sampled { drops, bumps, is_logarithmic: self is :logarithmic(_) }
 }

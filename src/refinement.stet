@@ -13,7 +13,7 @@ spec fn Refinement.is_solved_by(self, found: Summary) -> Bool {
     bearing: @study.bearing(),
     profile: @profile.shape.sampled(@study.bearing(), found.grid.rows),
     load_case: @load_case,
-    settings: Settings { ..@study.solver, patches_along: found.grid.rows },
+    settings: Settings { ..@study.solver, patches_along: found.grid.rows, max_patches_along: none },
   }.is_solved_by(found.source)
 }
 
@@ -50,6 +50,7 @@ spec fn Refinement.can_end_in(self, outcome: Outcome, most_rows: Int) -> Bool {
 // other numbers than a study with this `patches_along` does.
 fn Refinement.solve_on(self, rows: Count, map_cells: Size) -> Outcome {
   claim @can_be_on(rows, result)
+  claim result.marks_its_ends(@profile)
 
   alone = Study {
     roller: @study.roller,
@@ -65,11 +66,13 @@ fn Refinement.solve_on(self, rows: Count, map_cells: Size) -> Outcome {
 // Takes the case from `patches_along` rows to the grid that it ends on.
 fn Refinement.settle(self, most_rows: MostRows, map_cells: Size) -> Outcome {
   claim @can_end_in(result, most_rows)
+  claim result.marks_its_ends(@profile)
 
   var outcome = @solve_on(@study.solver.patches_along, map_cells), peaks = List<Pressure>()
   spec var coarser: Summary? = none
   while outcome is :converged(solved) {
     invariant @can_be_on(outcome.rows(), outcome)
+    invariant outcome.marks_its_ends(@profile)
 
     // The latest peak is that of a solution on half as many rows.
     invariant if peaks.size > 0 {
@@ -96,6 +99,8 @@ fn refined_trial(study: Study, p: Size, most_rows: MostRows, map_cells: Size) ->
   claim every c, outcome in result.outcomes {
     refinement_of(study, p, c).can_end_in(outcome, most_rows)
   }
+
+  claim every outcome in result.outcomes { outcome.marks_its_ends(study.profiles[p]) }
 
   outcomes = parallel.filled_by(study.load_cases.size, c => {
     refinement_of(study, p, c).settle(most_rows, map_cells)

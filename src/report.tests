@@ -20,7 +20,7 @@ test "the report lists each case, and ranks a failed profile last" {
     == straight ==
     load case  load  tilt  peak   at  width  approach  touching    clear
                  kN  mrad   MPa   mm     mm        µm   patches  patches
-    rated        60     0     2  0.0   2.00       0.0         6        0  spike, coarse
+    rated        60     0     2  0.0   2.00       0.0         6        0  edge peak, spike, coarse
     gust         90   0.4     -    -      -         -         -        -  no convergence after 7 iterations: the surfaces still overlap, or part under pressure
 
     == log ==
@@ -59,9 +59,9 @@ test "the ranking is printed from the lowest worst-case peak up, and its first i
   expect printed.contains("""
     == Ranking ==
     profile   worst peak  load case
-    best         900 MPa  gust       coarse
-    middling    1000 MPa  rated      coarse
-    worst       1000 MPa  gust       coarse
+    best         900 MPa  gust       edge peak, coarse
+    middling    1000 MPa  rated      edge peak, coarse
+    worst       1000 MPa  gust       edge peak, coarse
     failed             -  -          ruled out: a load case didn't converge
 
     """)
@@ -84,15 +84,15 @@ test "a refined study's report gives each case's rows, and the peaks of those th
     == straight ==
     load case  load  tilt  peak   at  width  approach  touching    clear    along
                  kN  mrad   MPa   mm     mm        µm   patches  patches  patches
-    rated        60     0     9  0.0   2.00       0.0         2        0        1  coarse, unsettled
+    rated        60     0     9  0.0   2.00       0.0         2        0        1  edge peak, coarse, unsettled
     gust         90   0.4     -    -      -         -         -        -       64  no convergence: the contact would be as wide as the roller
     rated didn't settle: 7, 8, 9 MPa.
 
     == log ==
     load case  load  tilt  peak   at  width  approach  touching    clear    along
                  kN  mrad   MPa   mm     mm        µm   patches  patches  patches
-    rated        60     0     3  0.0   2.00       0.0         2        0        1  coarse, unsettled
-    gust         90   0.4    50  0.0   2.00       0.0         2        0        1  coarse, unsettled
+    rated        60     0     3  0.0   2.00       0.0         2        0        1  edge peak, coarse, unsettled
+    gust         90   0.4    50  0.0   2.00       0.0         2        0        1  edge peak, coarse, unsettled
     rated didn't settle: 1, 2, 3 MPa.
     gust didn't settle: 80, 61, 50 MPa.
 
@@ -100,9 +100,10 @@ test "a refined study's report gives each case's rows, and the peaks of those th
     {pressure_map.text(contact_with([50.0]), 50.0)}
     == Ranking ==
     profile   worst peak  load case
-    log           50 MPa  gust       coarse, unsettled
+    log           50 MPa  gust       edge peak, coarse, unsettled
     straight           -  -          ruled out: a load case didn't converge
 
+    edge peak: pressure climbs into an end of the roller, and will be higher there on a finer grid.
     coarse: the contact is under 8 patches long or wide, so use a finer grid.
     unsettled: the peak still depends on the grid, so the profile can't be recommended.
 
@@ -122,11 +123,11 @@ test "a ruled-out profile's unsettled case is explained, but doesn't change the 
 }
 
 test "a case with no warning can be unsettled" {
-  half = [0.5, 2.5, 3.95, 4.0, 4.0, 3.95, 2.5, 0.5].flat_map(peak => List.filled(4, peak))
+  half = [0.0, 0.5, 2.5, 3.95, 4.0, 4.0, 3.95, 2.5, 0.5, 0.0].flat_map(peak => List.filled(4, peak))
   smooth = Summary(contact_with(half, half_columns: 4), 0)
   trial = Trial { outcomes: [:converged(smooth), :unsettled(smooth, [2.0, 3.0, 4.0])] }
   printed = text(study.parse(refined_study_json), [trial])
-  expect printed.contains("  8  unsettled\ngust didn't settle: 2, 3, 4 MPa.\n")
+  expect printed.contains("  10  unsettled\ngust didn't settle: 2, 3, 4 MPa.\n")
   expect printed.contains(" MPa  rated      unsettled\n\nunsettled: the peak still depends")
   expect printed.contains(" can't be recommended.\n\nNo recommendation: ")
 }
@@ -168,7 +169,7 @@ test "a reference case that fails or is unsettled leaves nothing to recommend, a
   expect printed.count("Worst case") == 1
   expect printed.contains("\ngust didn't settle: 7, 8, 9 MPa.\n\nWorst case, rated:\n")
   expect printed.contains("""
-    log            5 MPa  rated      coarse, unsettled
+    log            5 MPa  rated      edge peak, coarse, unsettled
     straight           -  -          ruled out: a load case didn't converge
 
     """)

@@ -1,6 +1,6 @@
 // What's kept of a contact for the ranking, the report and the sheet. A study has too many cases to
 // keep every patch's pressure.
-import ./caveat { Caveat }
+import ./caveat { Caveat, Clues }
 import ./contact { Contact, Pressure }
 import ./grid { Grid }
 import ./pressure_map { Strips }
@@ -33,10 +33,15 @@ pub type Summary {
   claim @clear == 2 * @source.pressures.count(pressure => pressure == 0.0)
   claim @touching + @clear == @grid.rows * 2 * @grid.half_columns
 
+// Pressure on an end row is marked, unless the profile is logarithmic.
+pub spec fn Summary.marks_its_ends(self, is_logarithmic: Bool) -> Bool {
+  if @source.presses_on_an_end() and not is_logarithmic { @caveats.has(:edge_peak) }
+}
+
 // `map_cells` is how many cells long the sheet's maps are, or 0 if there's no sheet.
-// `bump_pressures` is what the profile's bumps between rows would add to each row, if it has any.
-pub fn Summary.new(solved: Contact, map_cells: Size, bump_pressures: [F64] = []) -> Summary {
+pub fn Summary.new(solved: Contact, map_cells: Size, clues: Clues = Clues {}) -> Summary {
   claim identical(result.source, solved)
+  claim result.marks_its_ends(clues.is_logarithmic)
 
   grid = solved.grid
   row_peaks = solved.row_peaks(0, grid.half_columns)
@@ -52,7 +57,7 @@ pub fn Summary.new(solved: Contact, map_cells: Size, bump_pressures: [F64] = [])
     reach,
     touching,
     clear: grid.patch_count() - touching,
-    caveats: caveat.all_for(row_peaks, bump_pressures, reach),
+    caveats: caveat.all_for(row_peaks, reach, clues),
     terminal_map: pressure_map.text(solved, peak),
     strips: Strips(solved, peak, map_cells),
     source: proof_only(solved),
