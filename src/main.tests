@@ -321,3 +321,34 @@ test "a finer grid clears the edge peak of a contact that stops short of the end
   given = study_of([Profile { ..crown(9000.0), name: "full crown" }], [storm_gust], solver)
   expect_report(given, 0, cleared_end_report)
 }
+
+// A trace of a crown with a point every 0.5 mm, to four decimals. `detail` replaces a stretch of
+// it.
+fn traced(name: Str, radius_mm: F64, detail: [(F64, F64)] = []) -> Profile {
+  regular = List
+    .filled_by(161, i => F64(i - 80) / 2.0)
+    .filter(at => not detail.any(((other, _)) => other == at))
+    .map(at => (at, (5e6 * at * at / radius_mm).round() / 1e4))
+  measured(name, (regular + detail).sorted_by(((at, _)) => at))
+}
+
+const scratched_report: Str = embed "reports/scratched.txt"
+
+test "a scratch between the rows keeps its roller from settling too low" with scenarios {
+  drops = [1.0, 0.8538, 0.5005, 0.1472, 0.001]
+  scratch = List.filled_by(9, i => (F64(875 * (i - 4)) / 1e5, drops[(i - 4).abs()]))
+  profiles = [traced("scratched", 9000.0, scratch), Profile { ..crown(8000.0), name: "sound" }]
+  load_case = LoadCase { ..rated_wind, misalignment_mrad: 0.1 }
+  solver = Settings { patches_across: 32, max_patches_along: 8192 }
+  expect_report(study_of(profiles, [load_case], solver), 0, scratched_report)
+}
+
+const burred_report: Str = embed "reports/burred.txt"
+
+test "a small burr far from the peak is a spike, and a clean trace has none" with scenarios {
+  drops = [34.6809, 34.6473, 34.5516, 34.4558, 34.4222, 34.4767, 34.5932, 34.7098, 34.7643]
+  burr = List.filled_by(9, i => (F64(2_500_000 + 375 * (i - 4)) / 1e5, drops[i]))
+  profiles = [traced("burred", 9000.0, burr), traced("clean", 8000.0)]
+  load_case = LoadCase { ..rated_wind, misalignment_mrad: 0.1 }
+  expect_report(study_of(profiles, [load_case], Settings { patches_across: 32 }), 0, burred_report)
+}
