@@ -453,3 +453,60 @@ test "any measured profile is refined as it would be by hand" (
   given.solver.patches_across = 12
   _ = run_as_if_by_hand(given, [2, 4, 8, 16].map(times => times * along), 16 * along)
 }
+
+type Percent = Int where 0 <= it <= 100
+type Rows = Int where 16 <= it <= 1024
+
+// A smooth dip of `depth_um` in a crown's trace, or a burr if that's negative.
+fn damaged_crown(center: F64, length: F64, depth_um: F64) -> Shape {
+  sound = crown_points(_ => 0.0)
+  base = through(sound)
+  damage = List.filled_by(9, i => {
+    share = F64(i - 4) / 8.0
+    at = center + share * length
+    (at, 1000.0 * base.drop(bearing_on(:flat), at) + depth_um * (pi * share).cos().powi(2))
+  })
+
+  rest = sound.filter(((at, _)) => (at - center).abs() > 0.51 * length)
+  through((rest + damage).sorted_by(((at, _)) => at))
+}
+
+test "a scratch or a burr anywhere in the contact is a spike, on any rows" (
+  is_burr: Bool,
+  size: u8,
+  length: u8,
+  place: Percent,
+  between_rows: Percent,
+  load: u8,
+  tilt: i8,
+  along: Rows,
+) {
+  var case =
+    problem(through(crown_points(_ => 0.0)), 10.0 + F64(load) / 2.0, F64(tilt) / 200.0, along)
+  sound = case.solve()
+  peaks = sound.all_row_peaks()
+  first = peaks.find_where(peak => peak > 0.0) else panic("some row touches")
+  last = peaks.find_last_where(peak => peak > 0.0) else panic("some row touches")
+  center = sound.grid.along(first + (last - first - 1) * place / 100)
+    + F64(between_rows) / 100.0 * sound.grid.patch_length()
+
+  // It's from 0.1 to 2.6 µm deep or high, and from 10 to 520 µm long.
+  size_um = 0.1 + F64(size) / 100.0
+  case.shape =
+    damaged_crown(center, 0.01 + F64(length) / 500.0, if is_burr { -size_um } else { size_um })
+  expect case.caveats().has(:spike)
+}
+
+test "a clean trace of a crown has no caveat, however close its points are" (
+  radius: u8,
+  load: u8,
+  closeness: Percent,
+) {
+  // The points are from 0.2 mm to 2 µm apart, and their drops are rounded to a nanometer.
+  gaps = 40_000 / (100 - min(closeness, 99))
+  crown: Shape = :crowned(Crown { radius_mm: 1000.0 + 30.0 * F64(radius) })
+  points = List
+    .filled_by(gaps + 1, i => 80.0 * F64(i) / F64(gaps) - 40.0)
+    .map(at => (at, (1e6 * crown.drop(bearing_on(:flat), at)).round() / 1000.0))
+  expect problem(through(points), 20.0 + F64(load) / 4.0, along: 512).caveats() == []
+}
