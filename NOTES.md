@@ -29,6 +29,8 @@ None.
 14. A reference case is never a profile's worst case.
 15. Marking a case as reference changes no number in any profile's table.
 16. A case with pressure on an end row has `edge peak`, unless its profile is logarithmic.
+17. A scratch or burr that makes a trace hollow inside the contact gets `spike`, on any grid. A clean
+    trace of a crown is never hollow.
 
 ## Other rules that a user would notice
 - A load case is one load with one misalignment. To cross them, list each pair.
@@ -69,6 +71,9 @@ None.
 - `spike` means that the peak is over 1% above the mean of the rows beside it, or that any row is
   over 1% above both of its neighbors, or that a measured high spot between rows is estimated to
   carry 1% more than the peak. That estimate errs toward warning, so a smooth trace may be marked.
+- README.md's rule for a hollow gives `spike` too. The contact runs from its first touching row to its
+  last, with any clear rows between, and a hollow counts if its line comes within a patch of those
+  rows' centers. Near an end of the roller, the line stops at that end.
 - `coarse` means that under 8 rows or columns touch. A warning only changes the ranking by keeping a
   case from settling.
 - A terminal map is shaded up to its own peak. The SVG's maps share one scale, whose colors end at

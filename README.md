@@ -108,6 +108,17 @@ recommended profile has one, refine the grid with `max_patches_along`:** the ran
 Unless its profile is `logarithmic`, a case has `edge peak` whenever an end row has any pressure. A
 finer grid clears that mark if the contact stops just short of the end.
 
+A `measured` profile has `spike` if its trace is hollow anywhere in the contact: **over 0.02 µm below
+the straight line between the places 0.1 mm to either side.** A scratch is hollow, and so are the feet
+of a burr, while a clean crown or chamfer never is. The rule reads the trace's own points, so it finds
+the same damage on every grid, and refining never clears it. It errs toward warning, and also marks
+roughness or noise of that size. It can still miss:
+- a scratch under 0.02 µm deep or a burr under 0.04 µm high, though a very short one can add hundreds
+  of MPa
+- a long, gentle one, such as a burr 0.1 µm high and 0.5 mm long, which the grid has to find
+- a somewhat larger one on a corner or a very tight crown, whose bulge hides it
+- a ripple that repeats exactly every 0.1 mm, and anything between the trace's points
+
 On four cores with AVX-512, the example's 15 cases of 32,768 patches take under 0.01 s. A sweep of
 480 cases of 65,536 patches takes about 0.15 s and 37 MB with its sheet. Fifteen cases of half a
 million patches take about 0.06 s and 80 MB, or of two million 0.5 s and 300 MB. With only AVX2 they
@@ -120,8 +131,7 @@ gust, takes 0.03 s on 8,192 rows, but 2 s on 16,384 and 6 s on 32,768.
 ## What's proved, checked and tested
 The proofs are about runs that end without a panic, and about the computer's own arithmetic. They're
 also about the pressures on a grid. **Nothing proves that a peak is close to the real roller's, even
-if it has settled and has no warning.** A scratch or a small burr between the grid's rows can go
-unseen, as [REVIEWS.md](REVIEWS.md) shows.
+if it has settled and has no warning.**
 
 **Proved**
 - Each profile has one result for each load case.
@@ -175,7 +185,9 @@ that no result can skip the first three, and the fourth is only tested.
   doublings. Its results are just those of a study with that `patches_along`.
 - Reading a study, the profiles' shapes, the bearing's stiffness and radius, and the patches' sizes
   and places. The proofs use these as they are.
-- Which peaks get a warning. `slow/refine.sh` tries 5,000 cases with crowns, corners, roughness and
+- A scratch or burr in the contact gets `spike` wherever it falls among the rows, and a clean trace of
+  a crown has no warning.
+- Which other peaks get a warning. `slow/refine.sh` tries 5,000 cases with crowns, corners, roughness and
   burrs. Among those, a peak with no warning on the default grid rises by at most 5% on 16 times as
   many rows. That doesn't hold for every profile.
 - No step of the plain solver raises the energy, so it doesn't circle.

@@ -323,7 +323,11 @@ simd fn Problem.bump_pressures(self, solved: Contact) -> List<F64> {
 }
 
 fn Problem.clues(self, solved: Contact) -> Clues {
-  Clues { is_logarithmic: @profile.is_logarithmic, bump_pressures: @bump_pressures(solved) }
+  Clues {
+    is_logarithmic: @profile.is_logarithmic,
+    bump_pressures: @bump_pressures(solved),
+    hollows: @profile.hollows,
+  }
 }
 
 fn Problem.advance(self, tables: Tables, plan: Plan, map_cells: Size) -> Progress<Outcome> {

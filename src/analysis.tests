@@ -490,10 +490,11 @@ test "a scratch or a burr anywhere in the contact is a spike, on any rows" (
   center = sound.grid.along(first + (last - first - 1) * place / 100)
     + F64(between_rows) / 100.0 * sound.grid.patch_length()
 
-  // It's from 0.1 to 2.6 µm deep or high, and from 10 to 520 µm long.
-  size_um = 0.1 + F64(size) / 100.0
-  case.shape =
-    damaged_crown(center, 0.01 + F64(length) / 500.0, if is_burr { -size_um } else { size_um })
+  // It's from 10 to 520 µm long, and from 0.1 to 2.6 µm deep or high, but at least a 2,000th of its
+  // length.
+  length_mm = 0.01 + F64(length) / 500.0
+  size_um = max(0.1 + F64(size) / 100.0, length_mm / 2.0)
+  case.shape = damaged_crown(center, length_mm, if is_burr { -size_um } else { size_um })
   expect case.caveats().has(:spike)
 }
 

@@ -1,4 +1,5 @@
 // Reasons that a converged peak may still be too low, because it depends on the grid.
+import ./profile { Hollow }
 
 // With fewer patches than this along or across a contact, its peak is a rough average.
 const enough_patches = 8
@@ -14,7 +15,11 @@ pub table Caveat | label: Str  | explanation: Str {
 
 // What a profile says about a contact that its pressures can't. `bump_pressures` is what its bumps
 // between rows would add to each row, if it has any.
-pub data Clues { is_logarithmic: Bool = false, bump_pressures: List<F64> = [] }
+pub data Clues {
+  is_logarithmic: Bool = false,
+  bump_pressures: List<F64> = [],
+  hollows: [Hollow] = [],
+}
 
 // Takes the peaks of an end row and the next two. Pressure that ends smoothly falls ever faster. If
 // its fall slows instead, it climbs again within the last patch.
@@ -59,6 +64,13 @@ fn misses_a_spike(row_peaks: [F64], bump_pressures: [F64]) -> Bool {
   false
 }
 
+// The rows inside a scratch may be clear, so this takes in all that's between the contact's ends.
+fn spans_a_hollow(row_peaks: [F64], hollows: [Hollow]) -> Bool {
+  first = row_peaks.find_where(peak => peak > 0.0) else return false
+  last = row_peaks.find_last_where(peak => peak > 0.0) else return false
+  hollows.any(hollow => hollow.first_row <= last and first <= hollow.last_row)
+}
+
 // Takes the highest pressure in each row, and how many columns the contact reaches out.
 pub fn all_for(row_peaks: [F64], reach: Size, clues: Clues) -> List<Caveat> {
   require row_peaks.size > 0
@@ -74,6 +86,7 @@ pub fn all_for(row_peaks: [F64], reach: Size, clues: Clues) -> List<Caveat> {
     :spike => peaks_in_a_spike(row_peaks)
       or has_a_lower_spike(row_peaks)
       or misses_a_spike(row_peaks, clues.bump_pressures)
+      or spans_a_hollow(row_peaks, clues.hollows)
     :coarse => min(touching_rows, 2 * reach) < enough_patches
   })
 }

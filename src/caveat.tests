@@ -48,3 +48,10 @@ test "so is a bump that would raise any row past the peak" {
   added[at] = 4.03 - rows[at]
   expect caveats(rows, bump_pressures: added) == []
 }
+
+test "so is a hollow that comes within the contact's ends" {
+  rows = [0.0, 0.0, 0.5, 2.5, 3.95, 4.0, 4.0, 3.95, 2.5, 0.5, 0.0, 0.0]
+  first_row = each(0..11)
+  found = all_for(rows, 4, Clues { hollows: [Hollow { first_row, last_row: first_row + 1 }] })
+  expect found.has(:spike) == (1 <= first_row <= 9)
+}

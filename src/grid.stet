@@ -24,6 +24,9 @@ pub fn Grid.patch_area(self) -> F64 { @patch_length() * @patch_width() }
 // Returns how far a row's center is from the middle of the roller.
 pub fn Grid.along(self, row: Int) -> F64 { (F64(row) - F64(@rows - 1) / 2.0) * @patch_length() }
 
+// The inverse of `along`, with a fraction for a place between two rows' centers.
+pub fn Grid.place(self, along: F64) -> F64 { (along - @along(0)) / @patch_length() }
+
 // Returns how far a column's center is from the center line. It counts the whole grid's columns.
 pub fn Grid.across(self, column: Int) -> F64 {
   (F64(column - @half_columns) + 0.5) * @patch_width()

@@ -86,10 +86,19 @@ pub fn Shape.drop(self, bearing: Bearing, along: F64) -> F64 {
   }
 }
 
+// A crown, a chamfer or any other sound shape bulges everywhere, but a scratch is hollow, and so
+// are the feet of a burr. A trace is hollow where it's over `hollow_depth` below the straight line
+// between the places `hollow_reach` to either side. Both are in mm.
+const hollow_reach = 0.1
+const hollow_depth = 0.02e-3
+
+// The nearest rows whose centers enclose a hollow, as far as the grid has any.
+pub data Hollow { first_row: Size, last_row: Size }
+
 // A profile as a grid's rows see it, in mm. `drops` are at the rows' centers. `bumps` are what that
 // misses: on either side of each row, the most that the surface rises above a straight line from
 // one center to the next.
-pub data Sampled { drops: List<F64>, bumps: List<F64>, is_logarithmic: Bool }
+pub data Sampled { drops: List<F64>, bumps: List<F64>, hollows: List<Hollow>, is_logarithmic: Bool }
 
 // The first and last lines run on to the roller's ends, but never above the end row.
 fn Measured.bumps(self, grid: Grid, drops: [F64]) -> List<F64> {
@@ -97,7 +106,7 @@ fn Measured.bumps(self, grid: Grid, drops: [F64]) -> List<F64> {
   if drops.size < 2 { return bumps }
   for point in @points {
     along = point.at_mm.clamp(-grid.length / 2.0, grid.length / 2.0)
-    place = (along - grid.along(0)) / grid.patch_length()
+    place = grid.place(along)
     row = place.floor().to_int_clamped(0, drops.size - 2)
     (share, slope) = (place - F64(row), drops[row + 1] - drops[row])
     line = drops[row] + max(share * slope, share.clamp(0.0, 1.0) * slope)
@@ -110,18 +119,42 @@ fn Measured.bumps(self, grid: Grid, drops: [F64]) -> List<F64> {
   bumps
 }
 
-// The shape has to have no misfit. Only a measured one has bumps, since the others are smooth.
+// A hollow is deepest where its middle or one of its sides is at a point, so only those places are
+// tried. Only the part of the trace that's on the roller counts.
+fn Measured.hollows(self, grid: Grid) -> List<Hollow> {
+  end = grid.length / 2.0
+  var hollows = List<Hollow>()
+  for point in @points {
+    for middle in [point.at_mm - hollow_reach, point.at_mm, point.at_mm + hollow_reach] {
+      if middle.abs() >= end { continue }
+      (from, to) = (max(middle - hollow_reach, -end), min(middle + hollow_reach, end))
+      share = (middle - from) / (to - from)
+      line = (1.0 - share) * @drop(from) + share * @drop(to)
+      if @drop(middle) - line > hollow_depth {
+        hollows.push(Hollow {
+          first_row: grid.place(from).floor().to_int_clamped(0, grid.rows - 1),
+          last_row: grid.place(to).ceil().to_int_clamped(0, grid.rows - 1),
+        })
+      }
+    }
+  }
+
+  hollows
+}
+
+// The shape has to have no misfit. Only a measured one has bumps or hollows, since the others are
+// smooth.
 pub fn Shape.sampled(self, bearing: Bearing, rows: Count) -> Sampled {
   claim result.drops.size == rows
   claim result.is_logarithmic == (self is :logarithmic(_))
 
   grid = Grid { rows, half_columns: 1, length: bearing.roller.length_mm, half_width: 1.0 }
   drops = List.filled_by(rows, row => @drop(bearing, grid.along(row)))
-  bumps = if self is :measured(measured) {
-    measured.bumps(grid, drops)
+  (bumps, hollows) = if self is :measured(measured) {
+    (measured.bumps(grid, drops), measured.hollows(grid))
   } else {
-    List.filled(rows, 0.0)
+    (List.filled(rows, 0.0), List<Hollow>())
   }
 
-  Sampled { drops, bumps, is_logarithmic: self is :logarithmic(_) }
+  Sampled { drops, bumps, hollows, is_logarithmic: self is :logarithmic(_) }
 }
