@@ -352,3 +352,19 @@ test "a small burr far from the peak is a spike, and a clean trace has none" wit
   load_case = LoadCase { ..rated_wind, misalignment_mrad: 0.1 }
   expect_report(study_of(profiles, [load_case], Settings { patches_across: 32 }), 0, burred_report)
 }
+
+const design_load_report: Str = embed "reports/design-load.txt"
+
+test "a logarithmic profile has an edge peak at its design load, but not well under it"
+    with scenarios {
+  load_cases = [
+    LoadCase { name: "part load", load_kn: 25.0, misalignment_mrad: 0.01 },
+    LoadCase { name: "design load", load_kn: 35.0, misalignment_mrad: 0.001 },
+  ]
+
+  var given =
+    study_of([Profile { ..logarithmic(35.0), name: "logarithmic" }], load_cases, Settings {})
+  (given.roller.diameter_mm, given.roller.length_mm) = (20.0, 120.0)
+  given.raceway.shape = :inner(Ring { diameter_mm: 120.0 })
+  expect_report(given, 0, design_load_report)
+}
