@@ -433,8 +433,8 @@ pub fn run(study: Study, map_cells: Size = 0) -> List<Trial> {
     }
   }
 
-  // Either way, pressure on an end row is marked as an edge peak, unless the profile is
-  // logarithmic.
+  // Either way, any pressure on an end row is marked as an edge peak, or for a logarithmic profile
+  // any that's over 90% of the peak.
   claim every p, trial in result {
     every outcome in trial.outcomes { outcome.marks_its_ends(study.profiles[p]) }
   }

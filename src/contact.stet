@@ -199,9 +199,11 @@ pub spec fn Contact.has_clear_sides(self) -> Bool {
   every i in (@grid.half_columns - 1) * @grid.rows..@pressures.size { @pressures[i] == 0.0 }
 }
 
-// Some patch in the first or the last row has pressure.
-pub spec fn Contact.presses_on_an_end(self) -> Bool {
-  any column in 0..@grid.half_columns { @at(column, 0) > 0.0 or @at(column, @grid.rows - 1) > 0.0 }
+// Some patch in the first or the last row has more than this pressure.
+pub spec fn Contact.has_an_end_over(self, limit: F64) -> Bool {
+  any column in 0..@grid.half_columns {
+    @at(column, 0) > limit or @at(column, @grid.rows - 1) > limit
+  }
 }
 
 // Returns how many columns the contact reaches out from the center line, where it's widest.

@@ -33,9 +33,10 @@ pub type Summary {
   claim @clear == 2 * @source.pressures.count(pressure => pressure == 0.0)
   claim @touching + @clear == @grid.rows * 2 * @grid.half_columns
 
-// Pressure on an end row is marked, unless the profile is logarithmic.
+// Any pressure on an end row is marked, or for a logarithmic profile any over 90% of the peak.
 pub spec fn Summary.marks_its_ends(self, is_logarithmic: Bool) -> Bool {
-  if @source.presses_on_an_end() and not is_logarithmic { @caveats.has(:edge_peak) }
+  limit = if is_logarithmic { 0.9 * @peak } else { 0.0 }
+  if @source.has_an_end_over(limit) { @caveats.has(:edge_peak) }
 }
 
 // `map_cells` is how many cells long the sheet's maps are, or 0 if there's no sheet.

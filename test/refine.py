@@ -54,22 +54,38 @@ KINDS = {
     "burr": lambda: burred(rng.uniform(-38, 38), rng.uniform(0.5, 5)),
     "end-burr": lambda: burred(rng.choice([-40, 40]), rng.uniform(20, 150)),
 }
-profiles = [
-    {"name": f"{kind} {i}", "shape": draw()} for kind, draw in KINDS.items() for i in range(EACH_KIND)
-]
 
 
-# Returns each case's peak and warnings, profile by profile.
-def solve(rows):
-    study = {
+def study_of(profiles, load_cases):
+    return {
         **EXAMPLE,
         "profiles": profiles,
         "load_cases": [
             {"name": f"case{i}", "load_kn": kn, "misalignment_mrad": mrad}
-            for i, (kn, mrad) in enumerate(LOAD_CASES)
+            for i, (kn, mrad) in enumerate(load_cases)
         ],
-        "solver": {"patches_along": rows, "patches_across": 32},
     }
+
+
+# A logarithmic profile near its design load, on a roller whose contact is long and narrow.
+def near_design_load():
+    diameter = rng.uniform(10, 40)
+    length = diameter * rng.uniform(4, 7)
+    kn = diameter * length * rng.uniform(0.002, 0.015)
+    profile = {"name": "near-design", "shape": {"type": "logarithmic", "design_load_kn": kn}}
+    study = study_of([profile], [(kn, 0), (rng.uniform(0.7, 1) * kn, rng.uniform(-0.02, 0.02))])
+    return {**study, "roller": {**EXAMPLE["roller"], "diameter_mm": diameter, "length_mm": length}}
+
+
+profiles = [
+    {"name": f"{kind} {i}", "shape": draw()} for kind, draw in KINDS.items() for i in range(EACH_KIND)
+]
+studies = [study_of(profiles, LOAD_CASES)] + [near_design_load() for _ in range(EACH_KIND)]
+
+
+# Returns each case's peak and warnings, profile by profile.
+def solve(study, rows):
+    study = {**study, "solver": {"patches_along": rows, "patches_across": 32}}
     report = subprocess.run(
         [os.environ["PROGRAM"], "-"],
         input=json.dumps(study), stdout=subprocess.PIPE, encoding="utf-8", check=True,
@@ -78,9 +94,10 @@ def solve(rows):
     return [(float(words[3]), words[9:]) for words in lines]
 
 
-cases = [(profile["name"], load_case) for profile in profiles for load_case in LOAD_CASES]
+cases = [(profile["name"], case) for each in studies for profile in each["profiles"] for case in each["load_cases"]]
+default, fine = ([found for each in studies for found in solve(each, rows)] for rows in (512, 8192))
 faults = []
-for (name, load_case), (peak, warnings), (fine_peak, _) in zip(cases, solve(512), solve(8192), strict=True):
+for (name, load_case), (peak, warnings), (fine_peak, _) in zip(cases, default, fine, strict=True):
     if not warnings and fine_peak > 1.05 * peak:
         faults.append(f"{name} under {load_case} has no warning, but goes from {peak} to {fine_peak}")
     if warnings and name.split()[0] in SMOOTH:
