@@ -28,7 +28,8 @@ None.
     of a study whose `patches_along` is the rows that it ended on.
 14. A reference case is never a profile's worst case.
 15. Marking a case as reference changes no number in any profile's table.
-16. A case with pressure on an end row has `edge peak`, unless its profile is logarithmic.
+16. A case with pressure on an end row has `edge peak`, unless its profile is logarithmic. Then it
+    has one if an end row's highest pressure is over 90% of the case's peak.
 17. A scratch or burr that makes a trace hollow inside the contact gets `spike`, on any grid. A clean
     trace of a crown is never hollow.
 

@@ -106,7 +106,8 @@ The marks are estimates, and include a measured burr that falls between the grid
 recommended profile has one, refine the grid with `max_patches_along`:** the ranking may change.
 
 Unless its profile is `logarithmic`, a case has `edge peak` whenever an end row has any pressure. A
-finer grid clears that mark if the contact stops just short of the end.
+finer grid clears that mark if the contact stops just short of the end. A logarithmic profile's case
+has it when an end row's highest pressure is over 90% of the case's peak, as near its design load.
 
 A `measured` profile has `spike` if its trace is hollow anywhere in the contact: **over 0.02 µm below
 the straight line between the places 0.1 mm to either side.** A scratch is hollow, and so are the feet
@@ -140,7 +141,8 @@ if it has settled and has no warning.**
   to `max_patches_along`. Its outermost columns have no pressure, so the grid doesn't cut it off.
 - Its peak is its highest patch pressure. Every patch is counted exactly once: as touching if it has
   pressure, and otherwise as clear.
-- If it has pressure on an end row, it has `edge peak`, unless its profile is logarithmic.
+- If it has pressure on an end row, it has `edge peak`, unless its profile is logarithmic. Then it
+  has one if that pressure is over 90% of its peak.
 - A settled peak is within 1% of the peak on half as many rows, in a solution that passed the same
   checks. It has no warning, or just `spike` on the last grid allowed.
 - A case is only unsettled on that last grid, and never without `max_patches_along`.
@@ -187,9 +189,9 @@ that no result can skip the first three, and the fourth is only tested.
   and places. The proofs use these as they are.
 - A scratch or burr in the contact gets `spike` wherever it falls among the rows, and a clean trace of
   a crown has no warning.
-- Which other peaks get a warning. `slow/refine.sh` tries 5,000 cases with crowns, corners, roughness and
-  burrs. Among those, a peak with no warning on the default grid rises by at most 5% on 16 times as
-  many rows. That doesn't hold for every profile.
+- Which other peaks get a warning. `slow/refine.sh` tries 5,200 cases with crowns, corners, roughness,
+  burrs, and logarithmic profiles near their design loads. Among those, a peak with no warning on the
+  default grid rises by at most 5% on 16 times as many rows. That doesn't hold for every profile.
 - No step of the plain solver raises the energy, so it doesn't circle.
 - `--svg` doesn't replace a file that holds the study, even if that was piped in. It's proved that
   nothing is saved until this has been checked.

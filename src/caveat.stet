@@ -7,6 +7,9 @@ const enough_patches = 8
 // A smooth peak on enough patches is closer than this to the mean of the rows beside it.
 const spike_ratio = 1.01
 
+// A logarithmic profile's end row may carry this share of the peak without a warning.
+const logarithmic_end_share = 0.9
+
 pub table Caveat | label: Str  | explanation: Str {
   edge_peak      | "edge peak" | "pressure climbs into an end of the roller, and will be higher there on a finer grid"
   spike          | "spike"     | "a peak is too narrow for the grid, as at a corner or a burr in the profile"
@@ -35,9 +38,11 @@ fn climbs_into_an_end(row_peaks: [F64]) -> Bool {
 }
 
 // A sharp end has an infinite peak under any pressure at all, however smoothly the rows lead up to
-// it. Only a logarithmic profile falls away steeply enough to have none.
-fn overloads_an_end(row_peaks: [F64], is_logarithmic: Bool) -> Bool {
-  not is_logarithmic and (row_peaks[0] > 0.0 or row_peaks[row_peaks.size - 1] > 0.0)
+// it. A logarithmic profile has no sharp end, but near its design load it peaks within the last
+// patch.
+fn overloads_an_end(row_peaks: [F64], peak: F64, is_logarithmic: Bool) -> Bool {
+  limit = if is_logarithmic { logarithmic_end_share * peak } else { 0.0 }
+  row_peaks[0] > limit or row_peaks[row_peaks.size - 1] > limit
 }
 
 fn peaks_in_a_spike(row_peaks: [F64]) -> Bool {
@@ -55,8 +60,7 @@ fn has_a_lower_spike(row_peaks: [F64]) -> Bool {
   false
 }
 
-fn misses_a_spike(row_peaks: [F64], bump_pressures: [F64]) -> Bool {
-  peak = row_peaks.max() else return false
+fn misses_a_spike(row_peaks: [F64], peak: F64, bump_pressures: [F64]) -> Bool {
   for row, added in bump_pressures {
     if row_peaks[row] + added > spike_ratio * peak { return true }
   }
@@ -71,21 +75,17 @@ fn spans_a_hollow(row_peaks: [F64], hollows: [Hollow]) -> Bool {
   hollows.any(hollow => hollow.first_row <= last and first <= hollow.last_row)
 }
 
-// Takes the highest pressure in each row, and how many columns the contact reaches out.
-pub fn all_for(row_peaks: [F64], reach: Size, clues: Clues) -> List<Caveat> {
+// Takes the highest pressure in each row and in all, and how many columns the contact reaches out.
+pub fn all_for(row_peaks: [F64], peak: F64, reach: Size, clues: Clues) -> List<Caveat> {
   require row_peaks.size > 0
 
-  claim if not clues.is_logarithmic
-      and (row_peaks[0] > 0.0 or row_peaks[row_peaks.size - 1] > 0.0) {
-    result.has(:edge_peak)
-  }
-
-  touching_rows = row_peaks.count(peak => peak > 0.0)
+  touching_rows = row_peaks.count(pressure => pressure > 0.0)
   Caveat.all.filter(caveat => match caveat {
-    :edge_peak => climbs_into_an_end(row_peaks) or overloads_an_end(row_peaks, clues.is_logarithmic)
+    :edge_peak =>
+      climbs_into_an_end(row_peaks) or overloads_an_end(row_peaks, peak, clues.is_logarithmic)
     :spike => peaks_in_a_spike(row_peaks)
       or has_a_lower_spike(row_peaks)
-      or misses_a_spike(row_peaks, clues.bump_pressures)
+      or misses_a_spike(row_peaks, peak, clues.bump_pressures)
       or spans_a_hollow(row_peaks, clues.hollows)
     :coarse => min(touching_rows, 2 * reach) < enough_patches
   })

@@ -1,6 +1,9 @@
 // The profile is logarithmic, so that a little pressure on an end row isn't marked by itself.
 fn caveats(rows: [F64], reach: Int = 4, bump_pressures: [F64] = []) -> List<Caveat> {
-  all_for(rows, reach, Clues { is_logarithmic: true, bump_pressures })
+  all_for(rows, rows.max() else panic("there are rows"), reach, Clues {
+    is_logarithmic: true,
+    bump_pressures,
+  })
 }
 
 test "a smooth contact on enough patches has no caveat" {
@@ -20,13 +23,19 @@ test "so does pressure whose fall slows at either end" {
 test "so does any pressure on an end row of any other profile" {
   (end, expected): (F64, List<Caveat>) = each((1e-9, [:edge_peak]), (0.0, []))
   rows = [0.0, 0.5, 2.5, 3.95, 4.0, 4.0, 3.95, 3.5, 2.5, end]
-  expect all_for(each(rows[..], rows.reversed()), 4, Clues {}) == expected
+  expect all_for(each(rows[..], rows.reversed()), 4.0, 4, Clues {}) == expected
+}
+
+test "and over 90% of the peak on an end row of a logarithmic one" {
+  (end, expected): (F64, List<Caveat>) = each((3.61, [:edge_peak]), (3.6, []))
+  rows = [0.5, 2.5, 3.95, 4.0, 4.0, 3.98, 3.9, end]
+  expect caveats(each(rows[..], rows.reversed())) == expected
 }
 
 test "a short or narrow contact is coarse" {
   expect caveats([0.0, 2.0, 3.95, 4.0, 4.0, 3.95, 2.5, 0.5]) == [:coarse]
   expect caveats([0.5, 2.5, 3.95, 4.0, 4.0, 3.95, 2.5, 0.5], reach: 3) == [:coarse]
-  expect caveats([5.0]) == [:coarse]
+  expect caveats([5.0]) == [:edge_peak, :coarse]
 }
 
 test "a peak that stands above the rows beside it is a spike" {
@@ -52,6 +61,6 @@ test "so is a bump that would raise any row past the peak" {
 test "so is a hollow that comes within the contact's ends" {
   rows = [0.0, 0.0, 0.5, 2.5, 3.95, 4.0, 4.0, 3.95, 2.5, 0.5, 0.0, 0.0]
   first_row = each(0..11)
-  found = all_for(rows, 4, Clues { hollows: [Hollow { first_row, last_row: first_row + 1 }] })
+  found = all_for(rows, 4.0, 4, Clues { hollows: [Hollow { first_row, last_row: first_row + 1 }] })
   expect found.has(:spike) == (1 <= first_row <= 9)
 }

@@ -58,7 +58,7 @@ pub fn Summary.new(solved: Contact, map_cells: Size, clues: Clues = Clues {}) ->
     reach,
     touching,
     clear: grid.patch_count() - touching,
-    caveats: caveat.all_for(row_peaks, reach, clues),
+    caveats: caveat.all_for(row_peaks, peak, reach, clues),
     terminal_map: pressure_map.text(solved, peak),
     strips: Strips(solved, peak, map_cells),
     source: proof_only(solved),
