@@ -368,3 +368,24 @@ test "a logarithmic profile has an edge peak at its design load, but not well un
   given.raceway.shape = :inner(Ring { diameter_mm: 120.0 })
   expect_report(given, 0, design_load_report)
 }
+
+const long_names_report: Str = embed "reports/long-names.txt"
+
+// test/sheet.py measures this study's sheet.
+test "long names are printed in full" with scenarios {
+  profiles = [
+    Profile { ..crown(9000.0), name: "Supplier B full crown, R 9000 mm (rev. C)" },
+    measured("chamfered", [(-40.0, 80.0), (-34.0, 0.0), (34.0, 0.0), (40.0, 80.0)]),
+  ]
+
+  stop = LoadCase {
+    ..emergency_stop,
+    name: "emergency stop after a grid loss, with the brake applied",
+  }
+
+  expect_report(
+    study_of(profiles, [for_reference(stop), storm_gust], Settings {}),
+    0,
+    long_names_report,
+  )
+}
