@@ -6,6 +6,7 @@ import itertools
 import json
 import os
 import pathlib
+import random
 import shutil
 import struct
 import subprocess
@@ -96,6 +97,50 @@ def check(study):
         assert sum(text.startswith(case["name"]) for text in texts) >= len(study["profiles"]), case
     return texts
 
+
+rng = random.Random(1)
+ASCII = [chr(code) for code in range(32, 127)]
+OTHERS = [letter for letter in WIDTHS[None] if letter in WIDTHS["bold"] and letter.isprintable()]
+WIDEST = [max(OTHERS, key=widths.get) for widths in WIDTHS.values()]
+
+
+# A quick study. Some of its cases fail, and some don't settle.
+def study_named(profiles, load_cases):
+    return {
+        **EXAMPLE,
+        "profiles": [{**rng.choice(EXAMPLE["profiles"]), "name": name} for name in profiles],
+        "load_cases": [
+            {"name": name, "load_kn": rng.choice([15, 80, 260, 260, 1e6]), "reference": i > 0 and rng.random() < 0.3}
+            for i, name in enumerate(load_cases)
+        ],
+        "solver": {"patches_along": 4, "patches_across": 4, **rng.choice([{}, {"max_patches_along": 16}])},
+    }
+
+
+def drawn_names():
+    return [
+        f"{i}" + "".join(rng.choices(rng.choice([ASCII, OTHERS]), k=rng.choice([0, 10, 40, 200, 2000])))
+        for i in range(rng.randint(1, 4))
+    ]
+
+
+for _ in range(60):
+    check(study_named(drawn_names(), drawn_names()))
+
+# A name of one letter has no narrower ones to make up for it.
+for letter in ASCII + WIDEST:
+    check(study_named([f"a{letter * 2000}"], ["a"]))
+    check(study_named(["a"], [f"a{letter * 2000}", "b"]))
+
+# The legend has no names, but its numbers can be long.
+for scale in [1e3, 1e6, 1e9, 1e30]:
+    material = {"youngs_modulus_gpa": 210 * scale, "poisson_ratio": 0.3}
+    texts = check({
+        **study_named(["a"], []),
+        **{body: {**EXAMPLE[body], "material": material} for body in ["roller", "raceway"]},
+        "load_cases": [{"name": "a", "load_kn": 80 * scale}],
+    })
+    assert texts[1].startswith("Maps are"), texts
 
 stop = {"name": "emergency stop", "load_kn": 260, "misalignment_mrad": 1, "reference": True}
 _, crown, _, _, chamfered = EXAMPLE["profiles"]
