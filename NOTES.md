@@ -32,6 +32,8 @@ None.
     has one if an end row's highest pressure is over 90% of the case's peak.
 17. A scratch or burr that makes a trace hollow inside the contact gets `spike`, on any grid. A clean
     trace of a crown is never hollow.
+18. Every warning on the sheet can be read in full. In DejaVu Sans, no heading, legend, title or
+    caption is shortened, leaves the sheet, or lies over other text or a panel.
 
 ## Other rules that a user would notice
 - A load case is one load with one misalignment. To cross them, list each pair.

@@ -20,6 +20,12 @@ That prints a table and a map for each profile, and then the ranking:
 input. The exit code is 0 if a profile is recommended, 1 if none can be, 2 for bad input, and 3 if
 output couldn't be written. A reader that closes its pipe early gives 141, as with any command.
 
+The sheet's heading, legend, titles and captions are each written in full on one line, and the sheet
+and its columns widen to fit, so a very long name makes a very wide sheet. A caption's letter is
+allowed 5, 8 or 12 pixels if it's ASCII and otherwise 24, and a heading's half as much again. That's
+enough for every letter in DejaVu Sans. A viewer that uses a wider font, or takes a wider letter from
+another, may still run text together, and so may a tall stack of accents.
+
 ## A study
 Start from [the example](examples/wind-turbine.json). Each field's name ends in its unit, and
 positions are measured along the roller from its middle.
@@ -198,4 +204,6 @@ that no result can skip the first three, and the fourth is only tested.
 - The rest of the report: the tables of cases, the marks there and in the ranking, which warnings the
   last line names, the lines for unsettled cases, which case a terminal map shows, and how the columns
   line up.
+- No text on the sheet is shortened, leaves it, or lies over other text or a panel. `test/sheet.py`
+  measures that in DejaVu Sans, and is skipped where that font isn't installed.
 - The rest of the sheet: its charts and captions, and where each panel goes.

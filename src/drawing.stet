@@ -3,6 +3,7 @@
 import markup
 import parallel
 import ./analysis { Outcome, Trial }
+import ./lettering
 import ./outline { Pixels, Run }
 import ./pressure_map { Strips, band }
 import ./ranking
@@ -18,6 +19,9 @@ const map_height = 72
 const chart_height = 72
 const column_pitch = panel_width + 32
 const row_pitch = 232
+
+// The least that's left clear between a text and the next, or the sheet's edge.
+const text_gap = 16
 
 const bands = 32
 
@@ -257,20 +261,27 @@ fn panel(x: Int, y: Int, caption: Str, outcome: Outcome, scales: Scales) -> List
   out
 }
 
-fn legend(length: F64, scales: Scales) -> Html {
-  step = panel_width / bands
+// Returns the legend and its width. Its bar is as long as a panel, unless its numbers need more.
+fn legend(length: F64, scales: Scales) -> (Html, Int) {
+  note: Text = "Maps are {length} mm by {(2.0 * scales.half_width).to_fixed(2)} mm. Charts show the peak along the roller, from 0 to {scales.pressure.to_fixed(0)} MPa."
+  middle = (scales.darkest / 2.0).to_fixed(0)
+  top: Text = "{scales.darkest.to_fixed(0)} MPa or more"
+  needed = lettering.width(middle) + 2 * (text_gap + lettering.width(top))
+  step = max(panel_width, needed).ceil_div(bands)
+  bar_width = step * bands
   var swatches = List<Html>()
   for i in 0..bands {
     swatches.push("<rect x=\"{i * step}\" width=\"{step}\" height=\"12\" fill=\"{color(i + 1)}\"/>")
   }
 
-  """
-    <text y="-10">Maps are {length} mm by {(2.0 * scales.half_width).to_fixed(2)} mm. Charts show the peak along the roller, from 0 to {scales.pressure.to_fixed(0)} MPa.</text>
+  content: Html = """
+    <text y="-10">{note}</text>
     <g shape-rendering="crispEdges">{swatches}</g>
     <text y="26">0</text>
-    <text x="{panel_width / 2}" y="26" text-anchor="middle">{(scales.darkest / 2.0).to_fixed(0)}</text>
-    <text x="{panel_width}" y="26" text-anchor="end">{scales.darkest.to_fixed(0)} MPa or more</text>
+    <text x="{bar_width / 2}" y="26" text-anchor="middle">{middle}</text>
+    <text x="{bar_width}" y="26" text-anchor="end">{top}</text>
     """
+  (content, max(lettering.width(note), bar_width))
 }
 
 fn moved(x: Int, y: Int, content: Html) -> Text {
@@ -283,6 +294,19 @@ fn title_of(name: Str, row: Size, best: Size?) -> Text {
   if best == row { "{name} (recommended)" } else { name }
 }
 
+// Takes each row's captions. Returns where each column starts, and then where the last one ends. A
+// column is widened until all of its captions fit.
+fn column_edges(captions: [List<Text>], columns: Size) -> List<Int> {
+  var edges: List<Int> = [margin]
+  for column in 0..columns {
+    var pitch = column_pitch
+    for row in captions { pitch = max(pitch, lettering.width(row[column]) + text_gap) }
+    edges.push(edges[column] + pitch)
+  }
+
+  edges
+}
+
 // Passes the sheet to `add` a piece at a time. Each profile's panels are drawn on all cores.
 pub fn svg<E>(study: Study, trials: [Trial], add: fn([u8]) fails E) {
   // Only the recommended profile is marked as such, and under its own name.
@@ -292,33 +316,34 @@ pub fn svg<E>(study: Study, trials: [Trial], add: fn([u8]) fails E) {
 
   scales = scales_of(study, trials)
   best = ranking.recommend(study.load_cases, trials)
+  verdict = report.verdict(study, trials)
+  (key, key_width) = legend(study.roller.length_mm, scales)
+  titles = List.filled_by(trials.size, row => title_of(study.profiles[row].name, row, best))
+  captions = trials.map(trial => List.filled_by(trial.outcomes.size, column => {
+    caption_of(study.load_cases[column].label(), trial.outcomes[column], study.is_refined())
+  }))
 
-  // The heading needs the room of two columns.
-  width = margin + max(study.load_cases.size, 2) * column_pitch
+  // The sheet is at least two columns wide, and grows until every text fits on one line.
+  edges = column_edges(captions, study.load_cases.size)
+  var longest = max(lettering.heading_width(verdict), key_width)
+  for title in titles { longest = max(longest, lettering.heading_width(title)) }
+  width = max(edges[study.load_cases.size], margin + max(2 * column_pitch, longest + text_gap))
   height = header_height + trials.size * row_pitch
-  heading: Html = "<text x=\"{margin}\" y=\"32\" font-size=\"15\" font-weight=\"bold\">{report.verdict(study, trials)}</text>"
+  heading: Html =
+    "<text x=\"{margin}\" y=\"32\" font-size=\"15\" font-weight=\"bold\">{verdict}</text>"
   add("""
     <svg xmlns="http://www.w3.org/2000/svg" width="{width}" height="{height}" viewBox="0 0 {width} {height}" font-family="sans-serif" font-size="12">
     <rect width="{width}" height="{height}" fill="#ffffff"/>
     {heading.xml()}
 
     """)
-  if scales.pressure > 0.0 {
-    add(moved(margin, 70, legend(study.roller.length_mm, scales)))
-  }
+  if scales.pressure > 0.0 { add(moved(margin, 70, key)) }
 
   for row, trial in trials {
     top = header_height + row * row_pitch
-    title = title_of(study.profiles[row].name, row, best)
-    add(moved(margin, top + 16, "<text font-size=\"15\" font-weight=\"bold\">{title}</text>"))
+    add(moved(margin, top + 16, "<text font-size=\"15\" font-weight=\"bold\">{titles[row]}</text>"))
     panels = parallel.filled_by(trial.outcomes.size, column => {
-      panel(
-        margin + column * column_pitch,
-        top + 44,
-        caption_of(study.load_cases[column].label(), trial.outcomes[column], study.is_refined()),
-        trial.outcomes[column],
-        scales,
-      )
+      panel(edges[column], top + 44, captions[row][column], trial.outcomes[column], scales)
     })
 
     for each in panels { add(each) }

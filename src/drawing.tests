@@ -83,7 +83,10 @@ test "the sheet has a panel for each case, marks the recommendation and escapes 
 
 test "the sheet marks the recommended profile, wherever it's listed" {
   (first, second, name) = each((100.0, 700.0, "straight"), (700.0, 100.0, "log"))
-  trials = [first, second].map(peak => Trial { outcomes: [:converged(summary_with([peak]))] })
+  trials = [first, second].map(peak => Trial {
+    outcomes: List.filled(2, Outcome.converged(summary_with([peak]))),
+  })
+
   sheet = sheet_of(study.parse(study_json), trials)
   expect sheet.count("(recommended)") == 1 and sheet.contains(">{name} (recommended)<")
   expect sheet.contains(">Recommended: {name}, with a worst-case peak of 100 MPa")
@@ -113,8 +116,8 @@ test "a refined study's captions give each case's rows, and say which are unsett
 
 test "the heading, mark and colors pass over an unsettled profile, whose peaks stay on the charts" {
   trials = [
-    Trial { outcomes: [unsettled_with([100.0])] },
-    Trial { outcomes: [:converged(summary_with([1000.0]))] },
+    Trial { outcomes: List.filled(2, unsettled_with([100.0])) },
+    Trial { outcomes: List.filled(2, Outcome.converged(summary_with([1000.0]))) },
   ]
 
   sheet = sheet_of(study.parse(refined_study_json), trials)
@@ -164,4 +167,9 @@ test "the heading and mark pass over a reference case, but the scales take it in
   sheet = sheet_of(given, trials)
   expect sheet.count("(recommended)") == 1 and sheet.contains(">log (recommended)<")
   expect sheet.contains(">Recommended: log, with a worst-case peak of 1000 MPa")
+}
+
+test "only a column whose caption needs more room is widened, in every row" {
+  captions: List<List<Text>> = [["a".repeat(50), "", ""], ["", "a".repeat(51), ""]]
+  expect column_edges(captions, 3) == [24, 440, 864, 1280]
 }
