@@ -34,6 +34,10 @@ cp "$example" study.json
 expect_exit 2 "$PROGRAM" - --svg study.json < study.json
 cmp study.json "$example"
 
+expect_exit 2 "$PROGRAM" "$example" --svg out
+expect_text err 'is where the report is going'
+[ ! -s out ]
+
 expect_exit 0 "$PROGRAM" --help
 expect_text out usage
 
