@@ -22,7 +22,7 @@ None.
    sheet's heading, mark and colors, and the exit code all follow the recommendation.
 10. A warning on any of the recommended profile's cases, even a reference case, is repeated in the
     recommendation.
-11. The sheet never replaces the study.
+11. The sheet never replaces the study, or the file that the report is going to.
 12. A settled case's peak differs from its peak on half as many rows by at most 1% of the settled one.
 13. A refined case passes every check that any other does. Its numbers, warnings and maps are those
     of a study whose `patches_along` is the rows that it ended on.
@@ -86,3 +86,5 @@ None.
   or two load cases share one.
 - `--svg` replaces its file or writes to a pipe. It refuses the study that's named, and any file that
   holds the same bytes as the study, since one from standard input has no name.
+- `--svg` also refuses a hard link to the report's file. A symbolic link to it gets the sheet and then
+  the report, as `/dev/stdout` does. A file at the far end of a pipe, as with `| tee out`, can't be seen.

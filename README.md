@@ -18,7 +18,9 @@ That prints a table and a map for each profile, and then the ranking:
 
 `--svg` is optional, and draws every case on one sheet. A study named `-` is read from standard
 input. The exit code is 0 if a profile is recommended, 1 if none can be, 2 for bad input, and 3 if
-output couldn't be written. A reader that closes its pipe early gives 141, as with any command.
+output couldn't be written. A reader that closes its pipe early gives 141, as with any command. It's bad
+input, and nothing is written, if `--svg` would replace the study or the file that the report is going
+to, as in `--svg out > out`. `--svg /dev/stdout` prints the sheet and then the report.
 
 The sheet's heading, legend, titles and captions are each written in full on one line, and the sheet
 and its columns widen to fit, so a very long name makes a very wide sheet. A caption's letter is
@@ -199,8 +201,8 @@ that no result can skip the first three, and the fourth is only tested.
   burrs, and logarithmic profiles near their design loads. Among those, a peak with no warning on the
   default grid rises by at most 5% on 16 times as many rows. That doesn't hold for every profile.
 - No step of the plain solver raises the energy, so it doesn't circle.
-- `--svg` doesn't replace a file that holds the study, even if that was piped in. It's proved that
-  nothing is saved until this has been checked.
+- `--svg` doesn't replace a file that holds the study, even if that was piped in, or the file that
+  standard output is redirected to. It's proved that nothing is saved until both have been checked.
 - The rest of the report: the tables of cases, the marks there and in the ranking, which warnings the
   last line names, the lines for unsettled cases, which case a terminal map shows, and how the columns
   line up.

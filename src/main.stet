@@ -34,7 +34,15 @@ fn is_the_study(output: Path, input: cli.FileOrDash, source: [u8]) -> Bool {
     and io.read(output) == source
 }
 
-// Fails if the sheet would replace the study.
+// A link to standard output's file doesn't count, and nor does /dev/stdout, which is one. The sheet
+// is printed through those, ahead of the report, and replaces nothing.
+fn is_the_report(output: Path) -> Bool {
+  io.stat_no_follow(output) is some(found)
+    and found.kind is :file
+    and io.is_same_file(output, "/dev/stdout")
+}
+
+// Fails if the sheet would replace the study or the report.
 fn read_study(options: Options) -> Study {
   source = io.reader_or_stdin(options.study.path()).read_all() catch e {
     fail Failure.bad_input("{e}")
@@ -42,12 +50,18 @@ fn read_study(options: Options) -> Study {
 
   given = study.parse(source) catch e { fail Failure.bad_input(e.message) }
   if options.svg is some(file) {
-    is_study = is_the_study(file.path(), options.study, source) catch e {
-      fail Failure.bad_input("{e}")
-    }
+    {
+      if is_the_study(file.path(), options.study, source) {
+        fail Failure.bad_input("{file.text()} is the study, so it can't be an output")
+      }
 
-    if is_study {
-      fail Failure.bad_input("{file.text()} is the study, so it can't be an output")
+      if is_the_report(file.path()) {
+        fail Failure.bad_input(
+          "{file.text()} is where the report is going, so it can't be the sheet"
+        )
+      }
+    } catch io.Error(e) {
+      fail Failure.bad_input("{e}")
     }
   }
 
@@ -94,8 +108,9 @@ fn main() -> u8 {
 
   claim analysis.run.calls.size <= 1
 
-  // A file is only written once it's known not to be the study.
+  // A file is only written once it's known to be neither the study nor the report.
   claim before io.save_or_print(_, _) { last is_the_study returned false }
+  claim before io.save_or_print(_, _) { last is_the_report returned false }
 
   // The report is printed once, from that study's results.
   claim print_report.calls.size <= 1
