@@ -87,4 +87,4 @@ None.
 - `--svg` replaces its file or writes to a pipe. It refuses the study that's named, and any file that
   holds the same bytes as the study, since one from standard input has no name.
 - `--svg` also refuses a hard link to the report's file. A symbolic link to it gets the sheet and then
-  the report, as `/dev/stdout` does. A file at the far end of a pipe, as with `| tee out`, can't be seen.
+  the report, as `/dev/stdout` does. A file beyond a pipe, as with `| tee out`, can't be checked.

@@ -95,7 +95,8 @@ Refining has limits:
 - **A burr that's narrower than the last grid's patches can still settle too low.** The full crown
   with a burr 2 µm high and 8 µm long settles at 1,817 MPa under the rated wind, with a `spike`
   warning, if the maximum is 4,096. On 32,768 rows it has over 20,000 MPa.
-- **A rough trace may never settle,** since each grid finds more of its roughness.
+- **A rough trace may never settle,** since each grid finds more of its roughness. A scratched or
+  burred one keeps its `spike`, so it can only settle on the last grid.
 - A case that doesn't settle goes all the way to the maximum, so raise that a little at a time. The
   example takes 0.5 s up to 16,384 rows, 5 s up to 32,768, and 25 s and 760 MB up to 65,536.
 
@@ -121,7 +122,7 @@ A `measured` profile has `spike` if its trace is hollow anywhere in the contact:
 the straight line between the places 0.1 mm to either side.** A scratch is hollow, and so are the feet
 of a burr, while a clean crown or chamfer never is. The rule reads the trace's own points, so it finds
 the same damage on every grid, and refining never clears it. It errs toward warning, and also marks
-roughness or noise of that size. It can still miss:
+roughness, noise or rounding of that size. It can still miss:
 - a scratch under 0.02 µm deep or a burr under 0.04 µm high, though a very short one can add hundreds
   of MPa
 - a long, gentle one, such as a burr 0.1 µm high and 0.5 mm long, which the grid has to find
@@ -202,7 +203,8 @@ that no result can skip the first three, and the fourth is only tested.
   default grid rises by at most 5% on 16 times as many rows. That doesn't hold for every profile.
 - No step of the plain solver raises the energy, so it doesn't circle.
 - `--svg` doesn't replace a file that holds the study, even if that was piped in, or the file that
-  standard output is redirected to. It's proved that nothing is saved until both have been checked.
+  standard output is redirected to (but not one beyond a pipe). It's proved that nothing is saved
+  until both have been checked.
 - The rest of the report: the tables of cases, the marks there and in the ranking, which warnings the
   last line names, the lines for unsettled cases, which case a terminal map shows, and how the columns
   line up.

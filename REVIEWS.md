@@ -1,4 +1,6 @@
 # Reviews
+Bugs 1 to 5 below have since been fixed, and the owner has settled that a reference case may take
+over the choice. Bug 6 and the other two known gaps still stand.
 
 ## 2027-01-09, at 2e3060e
 
