@@ -126,7 +126,7 @@ roughness, noise or rounding of that size. It can still miss:
 - a scratch under 0.02 µm deep or a burr under 0.04 µm high, though a very short one can add hundreds
   of MPa
 - a long, gentle one, such as a burr 0.1 µm high and 0.5 mm long, which the grid has to find
-- a somewhat larger one on a corner or a very tight crown, whose bulge hides it
+- one on a corner or a very tight crown, if that bulges by more than the damage is hollow
 - a ripple that repeats exactly every 0.1 mm, and anything between the trace's points
 
 On four cores with AVX-512, the example's 15 cases of 32,768 patches take under 0.01 s. A sweep of
@@ -196,8 +196,9 @@ that no result can skip the first three, and the fourth is only tested.
   doublings. Its results are just those of a study with that `patches_along`.
 - Reading a study, the profiles' shapes, the bearing's stiffness and radius, and the patches' sizes
   and places. The proofs use these as they are.
-- A scratch or burr in the contact gets `spike` wherever it falls among the rows, and a clean trace of
-  a crown has no warning.
+- A scratch or burr on a crown gets `spike` wherever it falls in the contact and among the rows, if
+  it's 10 µm to 0.5 mm long, and at least 0.1 µm and a 2,000th of that in size. A clean trace of a
+  crown has no warning.
 - Which other peaks get a warning. `slow/refine.sh` tries 5,200 cases with crowns, corners, roughness,
   burrs, and logarithmic profiles near their design loads. Among those, a peak with no warning on the
   default grid rises by at most 5% on 16 times as many rows. That doesn't hold for every profile.
