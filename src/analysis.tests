@@ -2,7 +2,7 @@ import math { pi }
 import ./caveat { Caveat }
 import ./plain
 import ./profile { Crown, Logarithmic, Measured, Point, Shape }
-import ./samples { bearing_on, steel_on_steel_mpa, study_json }
+import ./samples { bearing_on, steel_on_steel_mpa, study_json, through }
 
 data Case { bearing: Bearing, shape: Shape, load_case: LoadCase, settings: Settings }
 
@@ -332,10 +332,6 @@ test "a measured profile on an absurdly short roller is refused or fails" {
   var short = problem(shape, 80.0, along: 9)
   short.bearing.roller.length_mm = length
   expect shape.misfit(length) is not none or short.outcome() is :failed(_, _)
-}
-
-fn through(points: [(F64, F64)]) -> Shape {
-  :measured(Measured { points: points.map(((at_mm, drop_um)) => Point { at_mm, drop_um }) })
 }
 
 // A crown of 9 m radius, measured at each millimeter. `extra` adds to each point's drop.

@@ -1,10 +1,6 @@
-import ./samples { bearing_on }
+import ./samples { bearing_on, through }
 
 fn drop_um(shape: Shape, along: F64) -> F64 { 1000.0 * shape.drop(bearing_on(:flat), along) }
-
-fn through(points: [(F64, F64)]) -> Shape {
-  :measured(Measured { points: points.map(((at_mm, drop)) => Point { at_mm, drop_um: drop }) })
-}
 
 test "a crown is a circle that starts where the flat part ends" {
   shape: Shape = :crowned(Crown { radius_mm: 50.0, flat_length_mm: 10.0 })

@@ -1,12 +1,16 @@
 // Values that several modules' tests use.
 import math
 import ./analysis { Outcome }
-import ./bearing { Bearing, Material, Raceway, RacewayShape, Roller }
+import ./bearing { Bearing, Material, Raceway, RacewayShape, Ring, Roller }
 import ./contact { Contact, Pressure }
 import ./drawing
 import ./grid { Grid }
 import ./influence { Influence }
+import ./profile { Crown, Logarithmic, Measured, Point, Shape }
+import ./study { LoadCase, Profile, Settings, Study }
 import ./summary { Summary }
+
+// --- Bearings and profiles
 
 pub const steel = Material { youngs_modulus_gpa: 210.0, poisson_ratio: 0.3 }
 pub const steel_on_steel_mpa = 210_000.0 / (2.0 * 0.91)
@@ -18,6 +22,74 @@ pub fn bearing_on(shape: RacewayShape) -> Bearing {
     raceway: Raceway { shape, material: steel },
   }
 }
+
+// A measured shape through these points, each a position in mm and a drop in µm.
+pub fn through(points: [(F64, F64)]) -> Shape {
+  :measured(Measured { points: points.map(((at_mm, drop_um)) => Point { at_mm, drop_um }) })
+}
+
+pub fn crown(radius_mm: F64) -> Profile {
+  Profile { name: "crown {radius_mm}", shape: :crowned(Crown { radius_mm }) }
+}
+
+pub fn logarithmic(design_load_kn: F64) -> Profile {
+  Profile { name: "log {design_load_kn}", shape: :logarithmic(Logarithmic { design_load_kn }) }
+}
+
+// --- Load cases
+
+pub const rated_wind = LoadCase { name: "rated wind", load_kn: 80.0, misalignment_mrad: 0.2 }
+pub const gust = LoadCase { name: "gust", load_kn: 140.0, misalignment_mrad: 0.5 }
+pub const storm_gust = LoadCase { ..gust, name: "storm gust" }
+
+pub const emergency_stop = LoadCase {
+  name: "emergency stop",
+  load_kn: 260.0,
+  misalignment_mrad: 1.0,
+}
+
+pub fn for_reference(load_case: LoadCase) -> LoadCase { LoadCase { ..load_case, reference: true } }
+
+// --- Studies
+
+// A study of the example's bearing.
+pub fn study_of(profiles: List<Profile>, load_cases: List<LoadCase>, solver: Settings) -> Study {
+  example = bearing_on(:inner(Ring { diameter_mm: 600.0 }))
+  Study { roller: example.roller, raceway: example.raceway, profiles, load_cases, solver }
+}
+
+// A study whose grid is coarse enough for quick tests.
+pub const study_json = """
+  \{
+    "roller": \{
+      "diameter_mm": 50, "length_mm": 80,
+      "material": \{"youngs_modulus_gpa": 210, "poisson_ratio": 0.3}
+    },
+    "raceway": \{
+      "shape": \{"type": "inner", "diameter_mm": 600},
+      "material": \{"youngs_modulus_gpa": 205, "poisson_ratio": 0.29}
+    },
+    "profiles": [
+      \{"name": "straight", "shape": \{"type": "straight"}},
+      \{"name": "log", "shape": \{"type": "logarithmic", "design_load_kn": 150}}
+    ],
+    "load_cases": [
+      \{"name": "rated", "load_kn": 60},
+      \{"name": "gust", "load_kn": 90, "misalignment_mrad": 0.4}
+    ],
+    "solver": \{"patches_along": 32, "patches_across": 8}
+  }
+  """
+
+pub const refined_study_json =
+  study_json.replace(`"patches_along"`, `"max_patches_along": 128, "patches_along"`)
+
+// Makes one of a study's load cases a reference case.
+pub fn with_reference_case(source: Str, name: Str) -> Text {
+  source.replace("\"{name}\"", "\"{name}\", \"reference\": true")
+}
+
+// --- Results
 
 // Checks pressures against any separations. Both are half grids.
 pub fn check_on(influence: Influence, separations: [F64], load: F64, half: [F64]) -> Contact {
@@ -51,35 +123,4 @@ pub fn summary_with(by_rows: [F64]) -> Summary {
 // An unsettled case with these peaks, which ended on a grid of one row.
 pub fn unsettled_with(peaks: List<Pressure>) -> Outcome {
   :unsettled(summary_with([peaks[peaks.size - 1]]), peaks)
-}
-
-// A study whose grid is coarse enough for quick tests.
-pub const study_json = """
-  \{
-    "roller": \{
-      "diameter_mm": 50, "length_mm": 80,
-      "material": \{"youngs_modulus_gpa": 210, "poisson_ratio": 0.3}
-    },
-    "raceway": \{
-      "shape": \{"type": "inner", "diameter_mm": 600},
-      "material": \{"youngs_modulus_gpa": 205, "poisson_ratio": 0.29}
-    },
-    "profiles": [
-      \{"name": "straight", "shape": \{"type": "straight"}},
-      \{"name": "log", "shape": \{"type": "logarithmic", "design_load_kn": 150}}
-    ],
-    "load_cases": [
-      \{"name": "rated", "load_kn": 60},
-      \{"name": "gust", "load_kn": 90, "misalignment_mrad": 0.4}
-    ],
-    "solver": \{"patches_along": 32, "patches_across": 8}
-  }
-  """
-
-pub const refined_study_json =
-  study_json.replace(`"patches_along"`, `"max_patches_along": 128, "patches_along"`)
-
-// Makes one of a study's load cases a reference case.
-pub fn with_reference_case(source: Str, name: Str) -> Text {
-  source.replace("\"{name}\"", "\"{name}\", \"reference\": true")
 }
