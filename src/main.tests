@@ -3,9 +3,15 @@
 import json
 import server/scenarios { CommandResult, read_file, run_command, start_command }
 import ./samples {
-  crown, emergency_stop, for_reference, gust, logarithmic, storm_gust, study_json, study_of,
+  crown, emergency_stop, for_reference, gust, logarithmic, rated_wind, storm_gust, study_json,
+  study_of,
 }
 import ./study { LoadCase, Settings }
+
+const crown_json = json.encode(study_of([crown(9000.0)], [rated_wind], Settings {
+  patches_along: 32,
+  patches_across: 16,
+}))
 
 pub fn with_tool(scene: fn()) {
   scenarios.run(main, autostart: false, files: [("study.json", study_json)], scene)
@@ -85,6 +91,14 @@ test "bad input is explained, and the exit code is 2" with scenarios {
   })
 }
 
+test "a misspelled field is named, and no report is printed" with scenarios {
+  with_tool(() => {
+    scenarios.write_file("study.json", crown_json.replace("misalignment_mrad", "misalignment"))
+    result = run_command("study.json")
+    expect result.exit_code == 2 and result.stdout == "" and result.stderr.contains("misalignment")
+  })
+}
+
 test "a maximum with no room for two doublings is bad input" with scenarios {
   given = study_of([crown(11000.0), crown(9000.0)], [gust], Settings { max_patches_along: 2047 })
   with_tool(() => {
@@ -129,6 +143,18 @@ test "an output never replaces the study, however either is given" with scenario
   })
 }
 
+test "a sheet that would replace the study is explained, and no report is printed" with scenarios {
+  with_tool(() => {
+    scenarios.write_file("study.json", crown_json)
+    expect run_command("study.json --svg study.json") == CommandResult {
+      exit_code: 2,
+      stderr: "roller: study.json is the study, so it can't be an output\n",
+    }
+
+    expect read_file("study.json") == crown_json
+  })
+}
+
 test "an output replaces any other file, even one of the study's size" with scenarios {
   with_tool(() => {
     scenarios.write_file("maps.svg", each("", "old", "x".repeat(study_json.size)))
@@ -141,5 +167,14 @@ test "an output that can't be written is reported, and the exit code is 3" with 
   with_tool(() => {
     result = run_command("study.json --svg missing/maps.svg")
     expect result.exit_code == 3 and result.stderr.contains("missing/maps.svg")
+  })
+}
+
+test "a sheet in a missing folder leaves no file, and no report is printed" with scenarios {
+  with_tool(() => {
+    scenarios.write_file("study.json", crown_json)
+    result = run_command("study.json --svg missing/sheet.svg")
+    expect result.exit_code == 3 and result.stdout == "" and result.stderr.contains("missing")
+    expect read_file("missing/sheet.svg") is none and read_file("sheet.svg") is none
   })
 }

@@ -41,6 +41,38 @@ fn traced(name: Str, radius_mm: F64, detail: [(F64, F64)] = []) -> Profile {
 
 // --- Plain studies
 
+test "a ceramic roller in an outer raceway is solved at tilts to either side" with scenarios {
+  profiles = [
+    relief("end relief", 1500.0, 30.0),
+    Profile { ..logarithmic(250.0), name: "logarithmic" },
+  ]
+
+  load_cases = [
+    LoadCase { name: "rated wind", load_kn: 50.0, misalignment_mrad: 0.3 },
+    LoadCase { name: "gust", load_kn: 90.0, misalignment_mrad: -0.4 },
+  ]
+
+  var given = study_of(profiles, load_cases, Settings { patches_along: 32, patches_across: 16 })
+  (given.roller.diameter_mm, given.roller.length_mm) = (40.0, 60.0)
+  given.roller.material = Material { youngs_modulus_gpa: 310.0, poisson_ratio: 0.26 }
+  given.raceway.shape = :outer(Ring { diameter_mm: 700.0 })
+  expect_report(given, 0, "ceramic")
+}
+
+test "a tilted roller under a light load has a negative approach" with scenarios {
+  profiles = [straight, Profile { ..crown(6000.0), name: "crown" }]
+  parked = LoadCase { name: "parked", load_kn: 1.0, misalignment_mrad: 2.1 }
+  var given = study_of(profiles, [parked], Settings { patches_along: 24, patches_across: 12 })
+  given.raceway.shape = :flat
+  expect_report(given, 0, "parked")
+}
+
+test "a case that's allowed one iteration fails, and the report says why" with scenarios {
+  solver = Settings { patches_along: 32, patches_across: 16, max_iterations: 1 }
+  given = study_of([Profile { ..crown(9000.0), name: "crown" }], [rated_wind], solver)
+  expect_report(given, 1, "one-iteration")
+}
+
 // test/sheet.py measures this study's sheet.
 test "long names are printed in full" with scenarios {
   profiles = [
@@ -84,6 +116,15 @@ test "a small burr far from the peak is a spike, and a clean trace has none" wit
   profiles = [traced("burred", 9000.0, burr), traced("clean", 8000.0)]
   load_case = LoadCase { ..rated_wind, misalignment_mrad: 0.1 }
   expect_report(study_of(profiles, [load_case], Settings { patches_across: 32 }), 0, "burred")
+}
+
+test "a trace of a few facets is a spike, and is still recommended" with scenarios {
+  drops = [0.0, 3.56, 14.22, 32.0, 56.89, 88.89]
+  faceted = measured("faceted", List.filled_by(11, i => (8.0 * F64(i - 5), drops[(i - 5).abs()])))
+  profiles = [faceted, Profile { ..crown(7000.0), name: "crown" }]
+  load_case = LoadCase { ..rated_wind, misalignment_mrad: 0.1 }
+  solver = Settings { patches_along: 20, patches_across: 12 }
+  expect_report(study_of(profiles, [load_case], solver), 0, "faceted")
 }
 
 // --- Refining
@@ -201,4 +242,15 @@ test "a case that follows a reference case still has to settle" with scenarios {
   idling = LoadCase { name: "idling", load_kn: 15.0, misalignment_mrad: -0.2, reference: true }
   solver = Settings { patches_across: 32, max_patches_along: 4096 }
   expect_report(study_of(profiles, [idling, storm_gust], solver), 0, "unsettled-beside-reference")
+}
+
+test "a reference case that doesn't settle hands the choice to another profile" with scenarios {
+  profiles = [
+    Profile { ..crown(9000.0), name: "full crown" },
+    Profile { ..crown(3000.0), name: "deep crown" },
+  ]
+
+  load_cases = [rated_wind, for_reference(emergency_stop)]
+  solver = Settings { patches_along: 128, patches_across: 16, max_patches_along: 1024 }
+  expect_report(study_of(profiles, load_cases, solver), 0, "unsettled-reference")
 }
