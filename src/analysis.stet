@@ -9,6 +9,7 @@ import ./contact { Contact, Flaw, Pressure }
 import ./grid { Count, Grid }
 import ./guess { Guess }
 import ./influence { Influence }
+import ./outcome { Failure, Outcome, Trial }
 import ./preconditioner { Preconditioner }
 import ./profile { Sampled }
 import ./search { Search }
@@ -27,42 +28,6 @@ const widening = 1.5
 // Flattening a bump takes about this many times the modulus, times its height over the length of a
 // patch. It's an estimate, which test/refine.py tries against finer grids.
 const bump_stiffness = 2.0
-
-pub type Failure = unsolved(Flaw, iterations: Size) | wider_than_roller
-
-// An unsettled case converged on every grid that it was refined to, and `peaks` has its peak on
-// each.
-pub type Outcome =
-  | converged(Summary)
-  | unsettled(Summary, peaks: List<Pressure>)
-  | failed(Failure, rows: Count)
-
-// The solution on the grid that the case ended on, whether or not its peak settled there.
-pub fn Outcome.summary(self) -> read Summary? {
-  match self {
-    :converged(solved) | :unsettled(solved, _) => solved
-    :failed(_, _) => none
-  }
-}
-
-// How many rows the case ended on.
-pub fn Outcome.rows(self) -> Count {
-  match self {
-    :converged(solved) | :unsettled(solved, _) => solved.grid.rows
-    :failed(_, rows) => rows
-  }
-}
-
-spec fn Outcome.marks_its_ends(self, profile: Profile) -> Bool {
-  if @summary() is some(found) { found.marks_its_ends(profile.shape is :logarithmic(_)) }
-}
-
-// One profile's outcomes, in the order of the study's load cases.
-pub data Trial { outcomes: List<Outcome> }
-
-pub fn Trial.has_an_unsettled_case(self) -> Bool {
-  @outcomes.any(outcome => outcome is :unsettled(_, _))
-}
 
 // A search that takes more steps than this is probably stuck, so the plain solver takes over.
 const most_steps = 200
@@ -138,7 +103,7 @@ spec fn Problem.allows(self, plan: Plan) -> Bool {
 // Any case may fail, but it only converges on a solution of its own. One grid can't unsettle it.
 spec fn Problem.can_end_in(self, outcome: Outcome) -> Bool {
   match outcome {
-    :converged(found) =>
+    :accepted(found) =>
       @is_solved_by(found.source) and found.marks_its_ends(@profile.is_logarithmic)
     :unsettled(_, _) => false
     :failed(_, rows) => rows == @settings.patches_along
@@ -341,7 +306,7 @@ fn Problem.advance(self, tables: Tables, plan: Plan, map_cells: Size) -> Progres
 
   match take progress {
     :next(next) => :next(next)
-    :solved(solved) => :solved(:converged(Summary(solved, map_cells, @clues(solved))))
+    :solved(solved) => :solved(:accepted(Summary(solved, map_cells, @clues(solved))))
   }
 }
 
@@ -371,8 +336,8 @@ fn study_case(study: Study, profile: read Sampled, load_case: read LoadCase) -> 
 }
 
 // The trial is that of this profile, under each of the study's load cases in turn.
-spec fn Trial.is_of(self, study: Study, profile: Sampled) -> Bool {
-  @outcomes.size == study.load_cases.size and every c, outcome in @outcomes {
+spec fn is_trial_of(trial: Trial, study: Study, profile: Sampled) -> Bool {
+  trial.outcomes.size == study.load_cases.size and every c, outcome in trial.outcomes {
     study_case(study, profile, study.load_cases[c]).can_end_in(outcome)
   }
 }
@@ -385,7 +350,11 @@ fn solve_unrefined(study: Study, map_cells: Size) -> List<Trial> {
 
   // One that converged solves the case whose place it's in.
   claim every p, trial in result {
-    trial.is_of(study, study.profiles[p].shape.sampled(study.bearing(), study.solver.patches_along))
+    is_trial_of(
+      trial,
+      study,
+      study.profiles[p].shape.sampled(study.bearing(), study.solver.patches_along),
+    )
   }
 
   claim every p, trial in result {
@@ -401,7 +370,7 @@ fn solve_unrefined(study: Study, map_cells: Size) -> List<Trial> {
   for p in reverse 0..profiles.size {
     invariant outcomes.size == p * study.load_cases.size
     invariant every number, outcome in outcomes { problems[number].can_end_in(outcome) }
-    invariant every done in p..profiles.size { trials[done].is_of(study, profiles[done]) }
+    invariant every done in p..profiles.size { is_trial_of(trials[done], study, profiles[done]) }
 
     trials[p].outcomes = outcomes.split_off(p * study.load_cases.size)
   }
@@ -419,7 +388,8 @@ pub fn run(study: Study, map_cells: Size = 0) -> List<Trial> {
   // One that converged solves the case whose place it's in, on the rows that were asked for.
   claim if study.solver.max_patches_along is none {
     every p, trial in result {
-      trial.is_of(
+      is_trial_of(
+        trial,
         study,
         study.profiles[p].shape.sampled(study.bearing(), study.solver.patches_along),
       )

@@ -149,7 +149,7 @@ fn Summary.sheet_lines(self) -> List<List<F64>> {
 fn Outcome.is_same_as(self, other: Outcome) -> Bool {
   match (self, other) {
     (:failed(a, a_rows), :failed(b, b_rows)) => a == b and a_rows == b_rows
-    (:converged(a), :converged(b)) => (a.grid, a.load, a.approach, a.peak)
+    (:accepted(a), :accepted(b)) => (a.grid, a.load, a.approach, a.peak)
         == (b.grid, b.load, b.approach, b.peak)
       and (a.peak_position, a.reach) == (b.peak_position, b.reach)
       and (a.touching, a.clear) == (b.touching, b.clear)
@@ -157,7 +157,7 @@ fn Outcome.is_same_as(self, other: Outcome) -> Bool {
       and a.terminal_map == b.terminal_map
       and a.sheet_lines() == b.sheet_lines()
     (:unsettled(a, a_peaks), :unsettled(b, b_peaks)) =>
-      a_peaks == b_peaks and Outcome.converged(a).is_same_as(:converged(b))
+      a_peaks == b_peaks and Outcome.accepted(a).is_same_as(:accepted(b))
     else => false
   }
 }
@@ -180,7 +180,7 @@ fn run_as_if_alone(given: Study) -> List<Trial> {
 test "every profile is tried under every load case, in order" {
   for trial in run_as_if_alone(study.parse(study_json)) {
     for c, outcome in trial.outcomes {
-      expect outcome is :converged(solved) and solved.load == [60_000.0, 90_000.0][c]
+      expect outcome is :accepted(solved) and solved.load == [60_000.0, 90_000.0][c]
     }
   }
 }
@@ -198,13 +198,13 @@ fn study_under(loads: [(F64, F64)]) -> Study {
 test "cases whose grids are equal, or nearly so, all converge as they would alone" {
   nearly = 60.0 + each(1e-12, 1e-5, 0.5)
   for trial in run_as_if_alone(study_under([(60.0, 0.0), (nearly, 0.0), (60.0, 0.01)])) {
-    expect trial.outcomes.all(outcome => outcome is :converged(_))
+    expect trial.outcomes.all(outcome => outcome is :accepted(_))
   }
 }
 
 test "cases that fail, or need more grids than the rest, keep their places" {
   for trial in run_as_if_alone(study_under([(5.0, 3.0), (1e6, 0.0), (60.0, 0.0)])) {
-    expect trial.outcomes is [:converged(_), :failed(:wider_than_roller, 32), :converged(_)]
+    expect trial.outcomes is [:accepted(_), :failed(:wider_than_roller, 32), :accepted(_)]
   }
 }
 
@@ -250,7 +250,7 @@ test "absurd numbers end in an outcome, and never a panic or a hang" (
 ) {
   settings = Settings { patches_along: 3, patches_across: 4, max_iterations: 30 }
   outcome = Case { bearing, shape: :straight, load_case, settings }.outcome()
-  if outcome is :converged(solved) { expect solved.peak.is_finite() and solved.peak > 0.0 }
+  if outcome is :accepted(solved) { expect solved.peak.is_finite() and solved.peak > 0.0 }
 }
 
 // Fits the grid as `run` does, but with nothing except the plain solver, run to the end each time.
@@ -340,7 +340,7 @@ fn crown_points(extra: fn(F64) -> F64) -> List<(F64, F64)> {
 }
 
 fn Case.caveats(self) -> List<Caveat> {
-  :converged(solved) = @outcome() else panic("the case converges")
+  :accepted(solved) = @outcome() else panic("the case converges")
   solved.caveats
 }
 
@@ -391,7 +391,7 @@ fn refined_by_hand(by_grid: [List<Trial>], p: Size, c: Size) -> Outcome {
   var peaks = List<Pressure>(), steady_doublings = 0
   for i, trials in by_grid {
     outcome = trials[p].outcomes[c]
-    :converged(solved) = outcome else return outcome
+    :accepted(solved) = outcome else return outcome
     is_steady = peaks.last() is some(before) and before.is_near(solved.peak, solved.peak / 100.0)
     steady_doublings = if is_steady { steady_doublings + 1 } else { 0 }
     peaks.push(solved.peak)
@@ -424,7 +424,7 @@ test "each case is refined until it settles, fails or has no finer grid within t
   given.profiles[1].shape = :crowned(Crown { radius_mm: 6000.0 })
   trials = run_as_if_by_hand(given, [12, 24, 48, 96, 192], each(192, 383))
   expect trials[0].outcomes is [:unsettled(_, [_, _, _, _, _]), :failed(_, 12), :unsettled(_, _)]
-  expect trials[1].outcomes is [:converged(_), :failed(_, 12), :converged(_)]
+  expect trials[1].outcomes is [:accepted(_), :failed(_, 12), :accepted(_)]
   expect trials[1].outcomes.map(outcome => outcome.rows()) == [48, 12, 24]
 }
 

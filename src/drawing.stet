@@ -2,7 +2,7 @@
 // case. Every panel has the same scales, so that any two can be compared by eye.
 import markup
 import parallel
-import ./analysis { Outcome, Trial }
+import ./outcome { Outcome, Trial }
 import ./lettering
 import ./outline { Pixels, Run }
 import ./pressure_map { Strips, band }

@@ -56,7 +56,7 @@ test "a spike narrower than a pixel is drawn on both sides, and in the chart" {
 }
 
 test "the colors end a little above the recommended profile's peak" {
-  trials = [9000.0, 1000.0].map(peak => Trial { outcomes: [:converged(summary_with([peak]))] })
+  trials = [9000.0, 1000.0].map(peak => Trial { outcomes: [:accepted(summary_with([peak]))] })
   expect scales_of(study.parse(study_json), trials)
     == Scales { pressure: 9000.0, darkest: 1250.0, half_width: 1.0 }
   expect scales_of(study.parse(study_json), trials[..1]).darkest == 9000.0
@@ -64,8 +64,8 @@ test "the colors end a little above the recommended profile's peak" {
 
 test "the sheet has a panel for each case, marks the recommendation and escapes names" {
   given = study.parse(study_json.replace(`"log"`, `"<a> & b"`))
-  low: Outcome = :converged(summary_with([100.0]))
-  high: Outcome = :converged(summary_with([700.0]))
+  low: Outcome = :accepted(summary_with([100.0]))
+  high: Outcome = :accepted(summary_with([700.0]))
   sheet = sheet_of(given, [
     Trial { outcomes: [low, :failed(:wider_than_roller, rows: 32)] },
     Trial { outcomes: [low, high] },
@@ -84,7 +84,7 @@ test "the sheet has a panel for each case, marks the recommendation and escapes 
 test "the sheet marks the recommended profile, wherever it's listed" {
   (first, second, name) = each((100.0, 700.0, "straight"), (700.0, 100.0, "log"))
   trials = [first, second].map(peak => Trial {
-    outcomes: List.filled(2, Outcome.converged(summary_with([peak]))),
+    outcomes: List.filled(2, Outcome.accepted(summary_with([peak]))),
   })
 
   sheet = sheet_of(study.parse(study_json), trials)
@@ -104,7 +104,7 @@ test "a sheet of failures has no scale" {
 test "a refined study's captions give each case's rows, and say which are unsettled" {
   sheet = sheet_of(study.parse(refined_study_json.replace("gust", "<gust>")), [
     Trial { outcomes: [unsettled_with([100.0]), :failed(:wider_than_roller, rows: 4096)] },
-    Trial { outcomes: [:converged(summary_with([7.0, 7.0])), unsettled_with([9.0])] },
+    Trial { outcomes: [:accepted(summary_with([7.0, 7.0])), unsettled_with([9.0])] },
   ])
   expect sheet.contains(">rated: 100 MPa, edge peak, coarse, 1 row, unsettled<")
   expect sheet.contains(">&lt;gust&gt;, 4096 rows<")
@@ -117,7 +117,7 @@ test "a refined study's captions give each case's rows, and say which are unsett
 test "the heading, mark and colors pass over an unsettled profile, whose peaks stay on the charts" {
   trials = [
     Trial { outcomes: List.filled(2, unsettled_with([100.0])) },
-    Trial { outcomes: List.filled(2, Outcome.converged(summary_with([1000.0]))) },
+    Trial { outcomes: List.filled(2, Outcome.accepted(summary_with([1000.0]))) },
   ]
 
   sheet = sheet_of(study.parse(refined_study_json), trials)
@@ -134,15 +134,15 @@ test "the same pressures are drawn in the same places, on any number of rows" {
   times = each(2, 64, 256)
   fine = coarse.flat_map(pressure => List.filled(times, pressure))
   scales = Scales { pressure: 3000.0, darkest: 3000.0, half_width: 1.0 }
-  expect panel(0, 0, "", :converged(summary_with(fine)), scales)
-    == panel(0, 0, "", :converged(summary_with(coarse)), scales)
+  expect panel(0, 0, "", :accepted(summary_with(fine)), scales)
+    == panel(0, 0, "", :accepted(summary_with(coarse)), scales)
 }
 
 test "a reference case is drawn in its own column, and marked in its captions" {
-  low: Outcome = :converged(summary_with([100.0]))
+  low: Outcome = :accepted(summary_with([100.0]))
   sheet = sheet_of(study.parse(with_reference_case(study_json, "rated")), [
     Trial { outcomes: [:failed(:wider_than_roller, rows: 32), low] },
-    Trial { outcomes: [:converged(summary_with([700.0])), low] },
+    Trial { outcomes: [:accepted(summary_with([700.0])), low] },
   ])
   expect sheet.contains(`translate(24 164)"><text y="-6">rated (reference)</text>`)
   expect sheet.contains(
@@ -160,7 +160,7 @@ test "the heading and mark pass over a reference case, but the scales take it in
     (10.0, 4000.0, 1250.0),
   )
   trials = [[1100.0, 4000.0], [1000.0, gust_peak]].map(peaks => Trial {
-    outcomes: peaks.map(peak => Outcome.converged(summary_with([peak]))),
+    outcomes: peaks.map(peak => Outcome.accepted(summary_with([peak]))),
   })
 
   expect scales_of(given, trials) == Scales { pressure, darkest, half_width: 1.0 }

@@ -3,7 +3,8 @@ import cli
 import cores
 import io
 import system
-import ./analysis { Trial }
+import ./analysis
+import ./outcome { Trial }
 import ./drawing
 import ./ranking
 import ./report

@@ -1,6 +1,6 @@
 // Chooses the profile to recommend. A reference case's peak has no say in that, but like any other
 // case, it has to converge and settle.
-import ./analysis { Trial }
+import ./outcome { Trial }
 import ./contact { Pressure }
 import ./study { LoadCase }
 
@@ -27,7 +27,7 @@ spec fn has_converged(load_cases: [LoadCase], trial: Trial) -> Bool {
 // No load case failed or is unsettled, whether or not it's for reference.
 spec fn is_eligible(load_cases: [LoadCase], trial: Trial) -> Bool {
   has_a_compared_case(load_cases, trial)
-    and every outcome in trial.outcomes { outcome is :converged(_) }
+    and every outcome in trial.outcomes { outcome is :accepted(_) }
 }
 
 // Only a reference case may have a higher peak than `limit`.

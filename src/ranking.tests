@@ -1,4 +1,4 @@
-import ./analysis { Outcome }
+import ./outcome { Outcome }
 import ./samples { summary_with, unsettled_with }
 
 // Makes load cases, where true is a reference case.
@@ -13,7 +13,7 @@ fn trial_of(peaks: [Int?]) -> Trial {
   Trial {
     outcomes: peaks.map(peak => {
       if peak is some(mpa) {
-        Outcome.converged(summary_with([F64(mpa)]))
+        Outcome.accepted(summary_with([F64(mpa)]))
       } else {
         Outcome.failed(:wider_than_roller, rows: 32)
       }

@@ -29,7 +29,7 @@ spec fn Refinement.is_steady_at(self, found: Summary) -> Bool {
 spec fn Refinement.can_be_on(self, rows: Int, outcome: Outcome) -> Bool {
   outcome.rows() == rows
     and outcome is not :unsettled(_, _)
-    and if outcome is :converged(found) { @is_solved_by(found) }
+    and if outcome is :accepted(found) { @is_solved_by(found) }
 }
 
 // A case only goes beyond its first grid within the maximum. It's only unsettled on the last grid,
@@ -38,7 +38,7 @@ spec fn Refinement.can_end_in(self, outcome: Outcome, most_rows: Int) -> Bool {
   (first_rows, rows) = (@study.solver.patches_along, outcome.rows())
   is_last_grid = 2 * rows > most_rows
   (rows == first_rows or first_rows < rows <= most_rows) and match outcome {
-    :converged(found) => @is_solved_by(found)
+    :accepted(found) => @is_solved_by(found)
       and @is_steady_at(found)
       and (found.caveats.size == 0 or (found.caveats == [:spike] and is_last_grid))
     :unsettled(found, _) => @is_solved_by(found) and is_last_grid
@@ -70,7 +70,7 @@ fn Refinement.settle(self, most_rows: MostRows, map_cells: Size) -> Outcome {
 
   var outcome = @solve_on(@study.solver.patches_along, map_cells), peaks = List<Pressure>()
   spec var coarser: Summary? = none
-  while outcome is :converged(solved) {
+  while outcome is :accepted(solved) {
     invariant @can_be_on(outcome.rows(), outcome)
     invariant outcome.marks_its_ends(@profile)
 

@@ -1,7 +1,7 @@
 // The report that's printed: a table and a map for each profile, then the ranking and the
 // recommendation.
 import unicode
-import ./analysis { Failure, Outcome, Trial }
+import ./outcome { Failure, Outcome, Trial }
 import ./caveat { Caveat }
 import ./ranking
 import ./study { LoadCase, Study }
@@ -41,7 +41,7 @@ fn case_row(load_case: LoadCase, outcome: Outcome, is_refined: Bool) -> List<Tex
   given: List<Text> = [load_case.label(), "{load_case.load_kn}", "{load_case.misalignment_mrad}"]
   along: List<Text> = if is_refined { ["{outcome.rows()}"] } else { [] }
   match outcome {
-    :converged(solved) | :unsettled(solved, _) => {
+    :accepted(solved) | :unsettled(solved, _) => {
       found: List<Text> = [
         solved.peak.to_fixed(0),
         solved.peak_position.to_fixed(1),

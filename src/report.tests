@@ -5,15 +5,16 @@ import ./samples {
 }
 import ./study { Profile }
 import ./summary { Summary }
+import ./analysis
 
-fn converged(half: [F64]) -> Outcome { :converged(summary_with(half)) }
+fn accepted(half: [F64]) -> Outcome { :accepted(summary_with(half)) }
 
 test "the report lists each case, and ranks a failed profile last" {
   trials = [
     Trial {
-      outcomes: [converged([1.0, 2.0, 1.0]), :failed(:unsolved(:gaps, iterations: 7), rows: 32)],
+      outcomes: [accepted([1.0, 2.0, 1.0]), :failed(:unsolved(:gaps, iterations: 7), rows: 32)],
     },
-    Trial { outcomes: [converged([0.0, 900.0, 0.0]), converged([0.0, 10.0, 1200.4])] },
+    Trial { outcomes: [accepted([0.0, 900.0, 0.0]), accepted([0.0, 10.0, 1200.4])] },
   ]
 
   expect text(study.parse(study_json), trials) == """
@@ -49,10 +50,10 @@ test "the ranking is printed from the lowest worst-case peak up, and its first i
   profiles =
     ["middling", "failed", "worst", "best"].map(name => Profile { name, shape: Shape.straight })
   trials = [
-    Trial { outcomes: [converged([1000.0]), converged([20.0])] },
-    Trial { outcomes: [:failed(:wider_than_roller, rows: 32), converged([1.0])] },
-    Trial { outcomes: [converged([10.0]), converged([1000.4])] },
-    Trial { outcomes: [converged([800.0]), converged([900.0])] },
+    Trial { outcomes: [accepted([1000.0]), accepted([20.0])] },
+    Trial { outcomes: [:failed(:wider_than_roller, rows: 32), accepted([1.0])] },
+    Trial { outcomes: [accepted([10.0]), accepted([1000.4])] },
+    Trial { outcomes: [accepted([800.0]), accepted([900.0])] },
   ]
 
   printed = text(Study { ..study.parse(study_json), profiles }, trials)
@@ -69,7 +70,7 @@ test "the ranking is printed from the lowest worst-case peak up, and its first i
 }
 
 test "nothing is recommended if every profile has a failure" {
-  failed = Trial { outcomes: [converged([1.0]), :failed(:wider_than_roller, rows: 32)] }
+  failed = Trial { outcomes: [accepted([1.0]), :failed(:wider_than_roller, rows: 32)] }
   expect verdict(study.parse(study_json), [failed, failed])
     == "No recommendation: every profile has a load case that didn't converge."
 }
@@ -125,7 +126,7 @@ test "a ruled-out profile's unsettled case is explained, but doesn't change the 
 test "a case with no warning can be unsettled" {
   half = [0.0, 0.5, 2.5, 3.95, 4.0, 4.0, 3.95, 2.5, 0.5, 0.0].flat_map(peak => List.filled(4, peak))
   smooth = Summary(contact_with(half, half_columns: 4), 0)
-  trial = Trial { outcomes: [:converged(smooth), :unsettled(smooth, [2.0, 3.0, 4.0])] }
+  trial = Trial { outcomes: [:accepted(smooth), :unsettled(smooth, [2.0, 3.0, 4.0])] }
   printed = text(study.parse(refined_study_json), [trial])
   expect printed.contains("  10  unsettled\ngust didn't settle: 2, 3, 4 MPa.\n")
   expect printed.contains(" MPa  rated      unsettled\n\nunsettled: the peak still depends")
@@ -135,15 +136,15 @@ test "a case with no warning can be unsettled" {
 test "a reference case keeps its place in a table and is marked there, however it ended" {
   given = study.parse(with_reference_case(refined_study_json, "rated"))
   outcome =
-    each(converged([9.0]), unsettled_with([9.0]), Outcome.failed(:wider_than_roller, rows: 32))
-  rows = cases_table(given, Trial { outcomes: [outcome, converged([5.0])] }).lines()
+    each(accepted([9.0]), unsettled_with([9.0]), Outcome.failed(:wider_than_roller, rows: 32))
+  rows = cases_table(given, Trial { outcomes: [outcome, accepted([5.0])] }).lines()
   expect rows.size == 4
   expect rows[2].starts_with("rated (reference)    60     0  ")
   expect rows[3].starts_with("gust                 90   0.4     5  ")
 }
 
 test "the map, the ranking and the last line pass over a reference case, but keep its warning" {
-  trial = Trial { outcomes: [converged([0.0, 10.0, 1200.0]), converged([900.0])] }
+  trial = Trial { outcomes: [accepted([0.0, 10.0, 1200.0]), accepted([900.0])] }
   expect text(study.parse(with_reference_case(study_json, "rated")), [trial]).ends_with("""
     Worst case, gust:
     {pressure_map.text(contact_with([900.0]), 900.0)}
@@ -161,8 +162,8 @@ test "the map, the ranking and the last line pass over a reference case, but kee
 
 test "a reference case that fails or is unsettled leaves nothing to recommend, and the report says so" {
   trials = [
-    Trial { outcomes: [converged([1.0]), :failed(:wider_than_roller, rows: 64)] },
-    Trial { outcomes: [converged([5.0]), unsettled_with([7.0, 8.0, 9.0])] },
+    Trial { outcomes: [accepted([1.0]), :failed(:wider_than_roller, rows: 64)] },
+    Trial { outcomes: [accepted([5.0]), unsettled_with([7.0, 8.0, 9.0])] },
   ]
 
   printed = text(study.parse(with_reference_case(refined_study_json, "gust")), trials)

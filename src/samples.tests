@@ -1,6 +1,6 @@
 // Values that several modules' tests use.
 import math
-import ./analysis { Outcome }
+import ./outcome { Outcome }
 import ./bearing { Bearing, Material, Raceway, RacewayShape, Ring, Roller }
 import ./contact { Contact, Pressure }
 import ./drawing
