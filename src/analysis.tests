@@ -1,65 +1,9 @@
 import math { pi }
+import ./bearing
 import ./caveat { Caveat }
-import ./plain
+import ./problem { Case, case_of, is_within, lowered, row_peaks_of }
 import ./profile { Crown, Logarithmic, Measured, Point, Shape }
 import ./samples { bearing_on, steel_on_steel_mpa, study_json, through }
-
-data Case { bearing: Bearing, shape: Shape, load_case: LoadCase, settings: Settings }
-
-// The roller is 50 mm across and 80 mm long, on a flat raceway.
-fn problem(shape: Shape, load_kn: F64, tilt: F64 = 0.0, along: Int = 32, across: Int = 16) -> Case {
-  Case {
-    bearing: bearing_on(:flat),
-    shape,
-    load_case: LoadCase { name: "case", load_kn, misalignment_mrad: tilt },
-    settings: Settings { patches_along: along, patches_across: across },
-  }
-}
-
-// Takes one case from grid to grid as `run` does, but keeps all of its pressures. With a
-// `final_half_width`, it skips the scout and starts from a final grid of that width.
-fn Case.solve(self, final_half_width: F64? = none) -> Contact {
-  sampled = @shape.sampled(@bearing, @settings.patches_along)
-  alone = Problem {
-    bearing: @bearing,
-    profile: sampled,
-    load_case: @load_case,
-    settings: @settings,
-  }
-
-  var plan = if final_half_width is some(half_width) {
-    Plan {
-      grid: alone.grid(@settings.patches_across / 2, half_width),
-      is_scout: false,
-      start: none,
-    }
-  } else {
-    alone.first_plan()
-  }
-
-  loop {
-    match alone.attempt(Tables(plan.grid, @bearing), plan) {
-      :next(next) => plan = next
-      :solved(solved) => return solved
-    }
-  }
-}
-
-fn Case.outcome(self) -> Outcome {
-  run(Study {
-    roller: @bearing.roller,
-    raceway: @bearing.raceway,
-    profiles: [Profile { name: "profile", shape: @shape }],
-    load_cases: [@load_case],
-    solver: @settings,
-  })[0].outcomes[0]
-}
-
-fn Contact.all_row_peaks(self) -> List<F64> { @row_peaks(0, @grid.half_columns) }
-
-fn is_within(value: F64, percent: F64, expected: F64) -> Bool {
-  value.is_near(expected, expected * percent / 100.0)
-}
 
 // Hertz's peak for the sample roller, if it were part of an endless cylinder.
 fn line_peak(load_kn: F64) -> F64 {
@@ -67,7 +11,7 @@ fn line_peak(load_kn: F64) -> F64 {
 }
 
 test "a ball matches Hertz's peak, approach and area" {
-  var ball = problem(:crowned(Crown { radius_mm: 25.0 }), 5.0, along: 32, across: 32)
+  var ball = case_of(:crowned(Crown { radius_mm: 25.0 }), 5.0, along: 32, across: 32)
   ball.bearing.roller.length_mm = 2.5
   radius = (3.0 * 5000.0 * 25.0 / (4.0 * steel_on_steel_mpa)).cbrt()
   solved = ball.solve()
@@ -77,15 +21,15 @@ test "a ball matches Hertz's peak, approach and area" {
 }
 
 test "Lundberg's profile spreads its design load at Hertz's line pressure" {
-  solved = problem(:logarithmic(Logarithmic { design_load_kn: 80.0 }), 80.0).solve()
-  for peak in solved.all_row_peaks()[1..31] { expect is_within(peak, 1.0, line_peak(80.0)) }
+  solved = case_of(:logarithmic(Logarithmic { design_load_kn: 80.0 }), 80.0).solve()
+  for peak in row_peaks_of(solved)[1..31] { expect is_within(peak, 1.0, line_peak(80.0)) }
 }
 
 test "a straight roller peaks at both ends, and higher on a finer grid" {
-  solved = problem(:straight, 80.0).solve()
-  peaks = solved.all_row_peaks()
+  solved = case_of(:straight, 80.0).solve()
+  peaks = row_peaks_of(solved)
   expect peaks[0] > 1.1 * peaks[16] and is_within(peaks[31], 0.001, peaks[0])
-  expect problem(:straight, 80.0, along: 64).solve().peak() > 1.05 * peaks[0]
+  expect case_of(:straight, 80.0, along: 64).solve().peak() > 1.05 * peaks[0]
 
   // The ends take load off the middle, which is a line contact under what's left.
   newtons_per_mm = 2.0 * math.sum(List.filled_by(8, column => solved.column(column)[16]))
@@ -94,49 +38,21 @@ test "a straight roller peaks at both ends, and higher on a finer grid" {
 }
 
 test "misalignment moves the load to one end, and the opposite one mirrors it" {
-  peaks = problem(:straight, 20.0, tilt: 1.0).solve().all_row_peaks()
+  peaks = row_peaks_of(case_of(:straight, 20.0, tilt: 1.0).solve())
   expect peaks[0] == 0.0 and peaks[31] == peaks.max()
-  mirrored = problem(:straight, 20.0, tilt: -1.0).solve().all_row_peaks().reversed()
+  mirrored = row_peaks_of(case_of(:straight, 20.0, tilt: -1.0).solve()).reversed()
   for row, peak in peaks { expect mirrored[row].is_near(peak, 0.01) }
 }
 
 test "a misalignment is the same as a taper of that slope" {
   points: List<Point> = [Point { at_mm: -40.0, drop_um: 40.0 }, Point { at_mm: 40.0, drop_um: 0.0 }]
-  tapered = problem(:measured(Measured { points }), 50.0).solve()
-  expect tapered.peak().is_near(problem(:straight, 50.0, tilt: 0.5).solve().peak(), 0.01)
-}
-
-test "a final grid that cuts the contact off is widened until it doesn't" {
-  case = problem(:crowned(Crown { radius_mm: 9000.0 }), 80.0, across: 32)
-  fitted = case.solve()
-  widened = case.solve(final_half_width: each(0.1, 0.5, 0.8) * fitted.grid.half_width)
-  expect widened.grid.half_columns == 16 and 8 < widened.reach() < 16
-  expect is_within(widened.peak(), 0.2, fitted.peak())
-}
-
-// A straight roller, measured from another zero.
-fn lowered(drop_um: F64) -> Shape {
-  :measured(Measured { points: [-40.0, 40.0].map(at_mm => Point { at_mm, drop_um }) })
+  tapered = case_of(:measured(Measured { points }), 50.0).solve()
+  expect tapered.peak().is_near(case_of(:straight, 50.0, tilt: 0.5).solve().peak(), 0.01)
 }
 
 test "moving a profile's zero leaves its peak as it was" {
-  solved = problem(lowered(each(-1e4, 1e10)), 80.0).solve()
-  expect solved.peak().is_near(problem(:straight, 80.0).solve().peak(), 0.01)
-}
-
-// This once converged, with a fifth of the true peak.
-test "a case fails if its deflections are lost in rounding" {
-  expect problem(lowered(1e18), 80.0).outcome() is :failed(:unsolved(:too_slight, _), 32)
-}
-
-test "a load that would flatten the roller fails" {
-  expect problem(:straight, 1e6, along: 4).outcome() is :failed(:wider_than_roller, 4)
-}
-
-test "a case that runs out of iterations fails" {
-  var hurried = problem(:straight, 80.0)
-  hurried.settings.max_iterations = 3
-  expect hurried.outcome() is :failed(:unsolved(:gaps, 3), 32)
+  solved = case_of(lowered(each(-1e4, 1e10)), 80.0).solve()
+  expect solved.peak().is_near(case_of(:straight, 80.0).solve().peak(), 0.01)
 }
 
 fn Summary.sheet_lines(self) -> List<List<F64>> {
@@ -209,130 +125,6 @@ test "cases that fail, or need more grids than the rest, keep their places" {
 }
 
 type Along = Int where 1 <= it <= 12
-type HalfAcross = Int where 2 <= it <= 5
-
-test "any realistic case converges, and fills its grid without reaching the sides" (
-  drops: [u8; 5],
-  load: u8,
-  tilt: i8,
-  along: Along,
-  half_across: HalfAcross,
-) {
-  points = List.filled_by(5, i => Point { at_mm: 20.0 * F64(i - 2), drop_um: F64(drops[i]) / 4.0 })
-  load_kn = 0.1 + F64(load)
-  solved = problem(
-    :measured(Measured { points }),
-    load_kn,
-    F64(tilt) / 50.0,
-    along,
-    2 * half_across,
-  ).solve()
-  expect half_across / 2 <= solved.reach() < half_across
-  expect (2.0 * math.exact_sum(solved.pressures) * solved.grid.patch_area()).is_near(
-    1000.0 * load_kn,
-    1e-6,
-  )
-
-  // The surfaces' gaps, from the whole grid's pressures, one pair of patches at a time.
-  grid = solved.grid
-  pressures = plain.whole_grid(grid, solved.pressures)
-  for patch, deflection in plain.deflections(grid, steel_on_steel_mpa, pressures) {
-    (x, y) = (grid.across(patch % grid.columns()), grid.along(patch / grid.columns()))
-    drop = Shape.measured(Measured { points }).drop(bearing_on(:flat), y)
-    gap = x * x / 50.0 + drop - F64(tilt) / 50_000.0 * y + deflection - solved.approach
-    expect gap > -1e-7 and (contact.class_of(pressures[patch]) is :clear or gap < 1e-7)
-  }
-}
-
-test "absurd numbers end in an outcome, and never a panic or a hang" (
-  bearing: Bearing,
-  load_case: LoadCase,
-) {
-  settings = Settings { patches_along: 3, patches_across: 4, max_iterations: 30 }
-  outcome = Case { bearing, shape: :straight, load_case, settings }.outcome()
-  if outcome is :accepted(solved) { expect solved.peak.is_finite() and solved.peak > 0.0 }
-}
-
-// Fits the grid as `run` does, but with nothing except the plain solver, run to the end each time.
-fn Case.solve_plainly(self) -> Contact {
-  half_columns = @settings.patches_across / 2
-  scout = @fit_plainly(8, 1.5 * @bearing.even_half_width(@load_case.load()))
-  edge = (F64(scout.reach()) + 0.5) * scout.grid.patch_width()
-  @fit_plainly(half_columns, edge * F64(half_columns) / F64(half_columns - 1))
-}
-
-fn Case.fit_plainly(self, half_columns: Count, half_width: F64) -> Contact {
-  grid = Grid { rows: @settings.patches_along, half_columns, length: 80.0, half_width }
-  separations = List.filled_by(grid.half_size(), i => {
-    (x, y) = (grid.across(half_columns + i / grid.rows), grid.along(i % grid.rows))
-    @shape.drop(@bearing, y) - @load_case.misalignment_mrad / 1000.0 * y + x * x / 50.0
-  })
-
-  (influence, load) = (Influence(grid, @bearing.modulus()), @load_case.load())
-  proposal = solver.solve(influence, separations, load / 2.0 / grid.patch_area(), 2000)
-  solved = samples.check_on(influence, separations, load, proposal.pressures)
-  if solved.reach() < half_columns { solved } else { @fit_plainly(half_columns, 1.5 * half_width) }
-}
-
-fn expect_plain_answer(case: Case) {
-  (quick, expected) = (case.solve(), case.solve_plainly())
-  expect quick.grid == expected.grid
-  expect quick.approach.is_near(expected.approach, 1e-7)
-  for i, pressure in quick.pressures {
-    expect pressure.is_near(expected.pressures[i], 1e-5 * expected.peak())
-  }
-}
-
-test "each kind of profile gets the plain solver's grid and pressures" {
-  chamfer = [(-40.0, 80.0), (-34.0, 0.0), (34.0, 0.0), (40.0, 80.0)]
-  shape: Shape = each(
-    :straight,
-    :crowned(Crown { radius_mm: 1500.0, flat_length_mm: 50.0 }),
-    :logarithmic(Logarithmic { design_load_kn: 150.0 }),
-    :measured(Measured { points: chamfer.map(((at_mm, drop_um)) => Point { at_mm, drop_um }) }),
-  )
-
-  (load_kn, tilt) = each((15.0, -0.5), (260.0, 1.0))
-  expect_plain_answer(problem(shape, load_kn, tilt, along: 100, across: 24))
-}
-
-type LongAlong = Int where 1 <= it <= 40
-
-test "so does any measured profile" (
-  drops: [u8; 9],
-  load: u8,
-  tilt: i8,
-  along: LongAlong,
-  half_across: HalfAcross,
-) {
-  points = List.filled_by(9, i => Point { at_mm: 10.0 * F64(i - 4), drop_um: F64(drops[i]) / 8.0 })
-  expect_plain_answer(
-    problem(
-      :measured(Measured { points }),
-      0.1 + F64(load),
-      F64(tilt) / 50.0,
-      along,
-      2 * half_across,
-    )
-  )
-}
-
-test "a grid with no preconditioner is left to the plain solver" {
-  case = problem(:straight, 80.0, along: 1, across: 260)
-  expect Tables(case.solve().grid, case.bearing).steering is none
-}
-
-// Half of the shortest length rounds to 0, and at five times that, rows round past the ends.
-test "a measured profile on an absurdly short roller is refused or fails" {
-  least = F64.from_bits(1)
-  (length, positions): (F64, List<F64>) =
-    each((least, [0.0]), (5.0 * least, [-2.0 * least, 2.0 * least]))
-  shape: Shape =
-    :measured(Measured { points: positions.map(at_mm => Point { at_mm, drop_um: 0.0 }) })
-  var short = problem(shape, 80.0, along: 9)
-  short.bearing.roller.length_mm = length
-  expect shape.misfit(length) is not none or short.outcome() is :failed(_, _)
-}
 
 // A crown of 9 m radius, measured at each millimeter. `extra` adds to each point's drop.
 fn crown_points(extra: fn(F64) -> F64) -> List<(F64, F64)> {
@@ -346,17 +138,17 @@ fn Case.caveats(self) -> List<Caveat> {
 
 test "a smooth profile has no caveat, even if it's measured" {
   shape = each(Shape.crowned(Crown { radius_mm: 9000.0 }), through(crown_points(_ => 0.0)))
-  expect problem(shape, 80.0, along: 128).caveats() == []
+  expect case_of(shape, 80.0, along: 128).caveats() == []
 }
 
 test "pressure that levels off into an end of the roller is an edge peak" {
   relieved: Shape = :crowned(Crown { radius_mm: 1825.0, flat_length_mm: 59.0 })
-  expect problem(relieved, 47.0, tilt: each(1.1, -1.1), along: 64).caveats() == [:edge_peak]
+  expect case_of(relieved, 47.0, tilt: each(1.1, -1.1), along: 64).caveats() == [:edge_peak]
 }
 
 test "a corner is a spike, even if the middle is higher on this grid" {
   cornered = through(crown_points(at => 20.0 * max(at.abs() - 25.0, 0.0)))
-  expect problem(cornered, 80.0, along: 256).caveats() == [:spike]
+  expect case_of(cornered, 80.0, along: 256).caveats() == [:spike]
 }
 
 test "a burr between two rows is a spike" {
@@ -364,22 +156,14 @@ test "a burr between two rows is a spike" {
   points.insert(41, (0.05, 0.0))
   points.insert(40, (-0.05, 0.0))
   burred = through(points)
-  expect problem(burred, 80.0, along: 128).caveats() == [:spike]
+  expect case_of(burred, 80.0, along: 128).caveats() == [:spike]
 }
 
 test "a burr at an end is a spike only if it's high enough to touch" {
   (height_um, expected): (F64, List<Caveat>) = each((60.0, [:spike]), (10.0, []))
   var points = crown_points(at => if at == 40.0 { -height_um } else { 0.0 })
   points.insert(80, (39.9, 39.9 * 39.9 / 18.0))
-  expect problem(through(points), 80.0, along: 128).caveats() == expected
-}
-
-// A study like this one is slow if the plain solver may halve a step without limit.
-test "a case whose steps are all rounding fails promptly" {
-  var long =
-    problem(:logarithmic(Logarithmic { design_load_kn: 0.15 }), 2.8e-237, along: 3, across: 12)
-  long.bearing.roller.length_mm = 3.29e34
-  expect long.outcome() is :failed(_, _)
+  expect case_of(through(points), 80.0, along: 128).caveats() == expected
 }
 
 fn Study.with_rows(self, patches_along: Count, max_patches_along: MostRows? = none) -> Study {
@@ -478,9 +262,9 @@ test "a scratch or a burr anywhere in the contact is a spike, on any rows" (
   along: Rows,
 ) {
   var case =
-    problem(through(crown_points(_ => 0.0)), 10.0 + F64(load) / 2.0, F64(tilt) / 200.0, along)
+    case_of(through(crown_points(_ => 0.0)), 10.0 + F64(load) / 2.0, F64(tilt) / 200.0, along)
   sound = case.solve()
-  peaks = sound.all_row_peaks()
+  peaks = row_peaks_of(sound)
   first = peaks.find_where(peak => peak > 0.0) else panic("some row touches")
   last = peaks.find_last_where(peak => peak > 0.0) else panic("some row touches")
   center = sound.grid.along(first + (last - first - 1) * place / 100)
@@ -505,5 +289,5 @@ test "a clean trace of a crown has no caveat, however close its points are" (
   points = List
     .filled_by(gaps + 1, i => 80.0 * F64(i) / F64(gaps) - 40.0)
     .map(at => (at, (1e6 * crown.drop(bearing_on(:flat), at)).round() / 1000.0))
-  expect problem(through(points), 20.0 + F64(load) / 4.0, along: 512).caveats() == []
+  expect case_of(through(points), 20.0 + F64(load) / 4.0, along: 512).caveats() == []
 }

@@ -1,5 +1,8 @@
 // Solves many cases at once. Those that have come to the same grid share its tables.
-part of analysis
+import ./bearing { Bearing }
+import ./grid { Count, Grid }
+import ./outcome { Outcome }
+import ./problem { Plan, Problem, Progress, Tables }
 
 // Cases are numbered profile by profile.
 data Job { number: Size, progress: Progress<Outcome> }
@@ -75,7 +78,7 @@ fn next_batches(edit cases: [Progress<Outcome>], problems: [Problem]) -> List<Ba
 }
 
 // Takes every case from grid to grid until it ends.
-fn solve_all(problems: [Problem], bearing: Bearing, map_cells: Size) -> List<Outcome> {
+pub fn solve_all(problems: [Problem], bearing: Bearing, map_cells: Size) -> List<Outcome> {
   proved require every problem in problems { identical(problem.bearing, bearing) }
   proved require every problem in problems {
     problem.profile.drops.size == problem.settings.patches_along
