@@ -1,16 +1,11 @@
 // Runs a whole study: each profile under each load case, refined if the study asks for that.
-part refinement
-
 import parallel
 import ./batches
-import ./contact { Pressure }
-import ./grid { Count }
-import ./outcome { Outcome, Trial }
+import ./outcome { Trial }
 import ./problem { Problem }
 import ./profile { Sampled }
-import ./settling
-import ./study { LoadCase, MostRows, Profile, Settings, Study }
-import ./summary { Summary }
+import ./refinement { refinement_of }
+import ./study { LoadCase, MostRows, Study }
 
 // Returns the study's cases, profile by profile.
 fn problems_of(study: read Study, profiles: [Sampled]) -> List<Problem> {
@@ -78,6 +73,22 @@ fn solve_unrefined(study: Study, map_cells: Size) -> List<Trial> {
   }
 
   trials
+}
+
+// Each case goes at its own pace, since most stop on one of their first grids.
+fn refined_trial(study: Study, p: Size, most_rows: MostRows, map_cells: Size) -> Trial {
+  claim result.outcomes.size == study.load_cases.size
+  claim every c, outcome in result.outcomes {
+    refinement_of(study, p, c).can_end_in(outcome, most_rows)
+  }
+
+  claim every outcome in result.outcomes { outcome.marks_its_ends(study.profiles[p]) }
+
+  outcomes = parallel.filled_by(study.load_cases.size, c => {
+    refinement_of(study, p, c).settle(most_rows, map_cells)
+  })
+
+  Trial { outcomes }
 }
 
 // Returns a trial for each profile, in the study's order. The cases are solved on all cores.

@@ -1,9 +1,10 @@
 import math { pi }
-import ./bearing
 import ./caveat { Caveat }
 import ./problem { Case, case_of, is_within, lowered, row_peaks_of }
 import ./profile { Crown, Logarithmic, Measured, Point, Shape }
-import ./samples { bearing_on, steel_on_steel_mpa, study_json, through }
+import ./samples {
+  are_same_outcome, bearing_on, steel_on_steel_mpa, study_json, study_under, through,
+}
 
 // Hertz's peak for the sample roller, if it were part of an endless cylinder.
 fn line_peak(load_kn: F64) -> F64 {
@@ -55,29 +56,6 @@ test "moving a profile's zero leaves its peak as it was" {
   expect solved.peak().is_near(case_of(:straight, 80.0).solve().peak(), 0.01)
 }
 
-fn Summary.sheet_lines(self) -> List<List<F64>> {
-  var lines = List.filled(@grid.columns(), List.filled(@strips.cells, 0.0))
-  for i, edit line in lines { @strips.fill_line(i, @grid.columns(), edit line) }
-  lines
-}
-
-// A summary has a field that only proofs can read, and so has no `==`. This compares all the rest.
-fn Outcome.is_same_as(self, other: Outcome) -> Bool {
-  match (self, other) {
-    (:failed(a, a_rows), :failed(b, b_rows)) => a == b and a_rows == b_rows
-    (:accepted(a), :accepted(b)) => (a.grid, a.load, a.approach, a.peak)
-        == (b.grid, b.load, b.approach, b.peak)
-      and (a.peak_position, a.reach) == (b.peak_position, b.reach)
-      and (a.touching, a.clear) == (b.touching, b.clear)
-      and a.caveats == b.caveats
-      and a.terminal_map == b.terminal_map
-      and a.sheet_lines() == b.sheet_lines()
-    (:unsettled(a, a_peaks), :unsettled(b, b_peaks)) =>
-      a_peaks == b_peaks and Outcome.accepted(a).is_same_as(:accepted(b))
-    else => false
-  }
-}
-
 // Runs a study, and expects each case to end just as it would if it were the only one.
 fn run_as_if_alone(given: Study) -> List<Trial> {
   trials = run(given, map_cells: 16)
@@ -86,7 +64,7 @@ fn run_as_if_alone(given: Study) -> List<Trial> {
     expect trial.outcomes.size == given.load_cases.size
     for c, outcome in trial.outcomes {
       alone = Study { ..given, profiles: [given.profiles[p]], load_cases: [given.load_cases[c]] }
-      expect outcome.is_same_as(run(alone, map_cells: 16)[0].outcomes[0])
+      expect are_same_outcome(outcome, run(alone, map_cells: 16)[0].outcomes[0])
     }
   }
 
@@ -101,16 +79,6 @@ test "every profile is tried under every load case, in order" {
   }
 }
 
-fn study_under(loads: [(F64, F64)]) -> Study {
-  load_cases = loads.map(((load_kn, tilt)) => LoadCase {
-    name: "{load_kn} kN",
-    load_kn,
-    misalignment_mrad: tilt,
-  })
-
-  Study { ..study.parse(study_json), load_cases }
-}
-
 test "cases whose grids are equal, or nearly so, all converge as they would alone" {
   nearly = 60.0 + each(1e-12, 1e-5, 0.5)
   for trial in run_as_if_alone(study_under([(60.0, 0.0), (nearly, 0.0), (60.0, 0.01)])) {
@@ -123,8 +91,6 @@ test "cases that fail, or need more grids than the rest, keep their places" {
     expect trial.outcomes is [:accepted(_), :failed(:wider_than_roller, 32), :accepted(_)]
   }
 }
-
-type Along = Int where 1 <= it <= 12
 
 // A crown of 9 m radius, measured at each millimeter. `extra` adds to each point's drop.
 fn crown_points(extra: fn(F64) -> F64) -> List<(F64, F64)> {
@@ -164,74 +130,6 @@ test "a burr at an end is a spike only if it's high enough to touch" {
   var points = crown_points(at => if at == 40.0 { -height_um } else { 0.0 })
   points.insert(80, (39.9, 39.9 * 39.9 / 18.0))
   expect case_of(through(points), 80.0, along: 128).caveats() == expected
-}
-
-fn Study.with_rows(self, patches_along: Count, max_patches_along: MostRows? = none) -> Study {
-  Study { ..self, solver: Settings { ..@solver, patches_along, max_patches_along } }
-}
-
-// Refines as an engineer would by hand, from the whole study's trials on every grid that's allowed.
-fn refined_by_hand(by_grid: [List<Trial>], p: Size, c: Size) -> Outcome {
-  var peaks = List<Pressure>(), steady_doublings = 0
-  for i, trials in by_grid {
-    outcome = trials[p].outcomes[c]
-    :accepted(solved) = outcome else return outcome
-    is_steady = peaks.last() is some(before) and before.is_near(solved.peak, solved.peak / 100.0)
-    steady_doublings = if is_steady { steady_doublings + 1 } else { 0 }
-    peaks.push(solved.peak)
-    if solved.caveats == [] and steady_doublings >= 1 { return outcome }
-    if i == by_grid.size - 1 {
-      if solved.caveats == [:spike] and steady_doublings >= 2 { return outcome }
-      return :unsettled(solved, peaks)
-    }
-  }
-
-  panic("there's a last grid")
-}
-
-// Refines a study through these grids, and expects each case to end as it would by hand.
-fn run_as_if_by_hand(given: Study, grids: [Count], most_rows: MostRows) -> List<Trial> {
-  by_grid = grids.map(rows => run(given.with_rows(rows), map_cells: 16))
-  trials = run(given.with_rows(grids[0], most_rows), map_cells: 16)
-  for p in 0..given.profiles.size {
-    for c in 0..given.load_cases.size {
-      expect trials[p].outcomes[c].is_same_as(refined_by_hand(by_grid, p, c))
-    }
-  }
-
-  trials
-}
-
-test "each case is refined until it settles, fails or has no finer grid within the maximum" {
-  var given = study_under([(60.0, 0.0), (1e6, 0.0), (90.0, 0.1)])
-  given.solver.patches_across = 16
-  given.profiles[1].shape = :crowned(Crown { radius_mm: 6000.0 })
-  trials = run_as_if_by_hand(given, [12, 24, 48, 96, 192], each(192, 383))
-  expect trials[0].outcomes is [:unsettled(_, [_, _, _, _, _]), :failed(_, 12), :unsettled(_, _)]
-  expect trials[1].outcomes is [:accepted(_), :failed(_, 12), :accepted(_)]
-  expect trials[1].outcomes.map(outcome => outcome.rows()) == [48, 12, 24]
-}
-
-test "a case that only fails on a finer grid has failed there" {
-  var given = study_under([(85.0, 5.0)])
-  given.roller.material = bearing.Material { youngs_modulus_gpa: 0.05, poisson_ratio: 0.45 }
-  given.solver.patches_across = 16
-  expect run_as_if_by_hand(given, [4, 8, 16, 32, 64], 64)[0].outcomes
-    is [:failed(:wider_than_roller, 16)]
-}
-
-test "any measured profile is refined as it would be by hand" (
-  roughness: [u8; 9],
-  load: u8,
-  tilt: i8,
-  along: Along,
-) {
-  var given = study_under([(0.1 + F64(load), F64(tilt) / 200.0)])
-  points =
-    List.filled_by(9, i => (10.0 * F64(i - 4), F64(8 * (i - 4).pow(2)) + F64(roughness[i]) / 64.0))
-  given.profiles = [Profile { name: "measured", shape: through(points) }]
-  given.solver.patches_across = 12
-  _ = run_as_if_by_hand(given, [2, 4, 8, 16].map(times => times * along), 16 * along)
 }
 
 type Percent = Int where 0 <= it <= 100

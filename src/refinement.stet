@@ -1,9 +1,16 @@
 // Doubles a case's rows until its peak settles.
-part of analysis
+import ./batches
+import ./contact { Pressure }
+import ./grid { Count }
+import ./outcome { Outcome }
+import ./problem { Problem }
+import ./settling
+import ./study { LoadCase, MostRows, Profile, Settings, Study }
+import ./summary { Summary }
 
-data Refinement { study: read Study, profile: read Profile, load_case: read LoadCase }
+pub data Refinement { study: read Study, profile: read Profile, load_case: read LoadCase }
 
-fn refinement_of(study: read Study, p: Size, c: Size) -> Refinement {
+pub fn refinement_of(study: read Study, p: Size, c: Size) -> Refinement {
   Refinement { study, profile: study.profiles[p], load_case: study.load_cases[c] }
 }
 
@@ -34,7 +41,7 @@ spec fn Refinement.can_be_on(self, rows: Int, outcome: Outcome) -> Bool {
 
 // A case only goes beyond its first grid within the maximum. It's only unsettled on the last grid,
 // and a spike there is the only warning that a settled one may have.
-spec fn Refinement.can_end_in(self, outcome: Outcome, most_rows: Int) -> Bool {
+pub spec fn Refinement.can_end_in(self, outcome: Outcome, most_rows: Int) -> Bool {
   (first_rows, rows) = (@study.solver.patches_along, outcome.rows())
   is_last_grid = 2 * rows > most_rows
   (rows == first_rows or first_rows < rows <= most_rows) and match outcome {
@@ -46,25 +53,26 @@ spec fn Refinement.can_end_in(self, outcome: Outcome, most_rows: Int) -> Bool {
   }
 }
 
-// Solves the case afresh, as a study of its own. Starting from the coarser grid's answer would give
-// other numbers than a study with this `patches_along` does.
+// Solves the case afresh. Starting from the coarser grid's answer would give other numbers than a
+// study with this `patches_along` does.
 fn Refinement.solve_on(self, rows: Count, map_cells: Size) -> Outcome {
   claim @can_be_on(rows, result)
   claim result.marks_its_ends(@profile)
 
-  alone = Study {
-    roller: @study.roller,
-    raceway: @study.raceway,
-    profiles: [@profile],
-    load_cases: [@load_case],
-    solver: Settings { ..@study.solver, patches_along: rows, max_patches_along: none },
+  bearing = @study.bearing()
+  sampled = @profile.shape.sampled(bearing, rows)
+  alone = Problem {
+    bearing,
+    profile: sampled,
+    load_case: @load_case,
+    settings: Settings { ..@study.solver, patches_along: rows, max_patches_along: none },
   }
 
-  solve_unrefined(alone, map_cells)[0].outcomes[0]
+  batches.solve_all([alone], bearing, map_cells)[0]
 }
 
 // Takes the case from `patches_along` rows to the grid that it ends on.
-fn Refinement.settle(self, most_rows: MostRows, map_cells: Size) -> Outcome {
+pub fn Refinement.settle(self, most_rows: MostRows, map_cells: Size) -> Outcome {
   claim @can_end_in(result, most_rows)
   claim result.marks_its_ends(@profile)
 
@@ -91,20 +99,4 @@ fn Refinement.settle(self, most_rows: MostRows, map_cells: Size) -> Outcome {
   }
 
   outcome
-}
-
-// Each case goes at its own pace, since most stop on one of their first grids.
-fn refined_trial(study: Study, p: Size, most_rows: MostRows, map_cells: Size) -> Trial {
-  claim result.outcomes.size == study.load_cases.size
-  claim every c, outcome in result.outcomes {
-    refinement_of(study, p, c).can_end_in(outcome, most_rows)
-  }
-
-  claim every outcome in result.outcomes { outcome.marks_its_ends(study.profiles[p]) }
-
-  outcomes = parallel.filled_by(study.load_cases.size, c => {
-    refinement_of(study, p, c).settle(most_rows, map_cells)
-  })
-
-  Trial { outcomes }
 }

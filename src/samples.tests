@@ -89,6 +89,17 @@ pub fn with_reference_case(source: Str, name: Str) -> Text {
   source.replace("\"{name}\"", "\"{name}\", \"reference\": true")
 }
 
+// The same study under other load cases, each a load in kN and a tilt in mrad.
+pub fn study_under(loads: [(F64, F64)]) -> Study {
+  load_cases = loads.map(((load_kn, tilt)) => LoadCase {
+    name: "{load_kn} kN",
+    load_kn,
+    misalignment_mrad: tilt,
+  })
+
+  Study { ..study.parse(study_json), load_cases }
+}
+
 // --- Results
 
 // Checks pressures against any separations. Both are half grids.
@@ -123,4 +134,27 @@ pub fn summary_with(by_rows: [F64]) -> Summary {
 // An unsettled case with these peaks, which ended on a grid of one row.
 pub fn unsettled_with(peaks: List<Pressure>) -> Outcome {
   :unsettled(summary_with([peaks[peaks.size - 1]]), peaks)
+}
+
+fn Summary.sheet_lines(self) -> List<List<F64>> {
+  var lines = List.filled(@grid.columns(), List.filled(@strips.cells, 0.0))
+  for i, edit line in lines { @strips.fill_line(i, @grid.columns(), edit line) }
+  lines
+}
+
+// A summary has a field that only proofs can read, and so has no `==`. This compares all the rest.
+pub fn are_same_outcome(one: Outcome, other: Outcome) -> Bool {
+  match (one, other) {
+    (:failed(a, a_rows), :failed(b, b_rows)) => a == b and a_rows == b_rows
+    (:accepted(a), :accepted(b)) => (a.grid, a.load, a.approach, a.peak)
+        == (b.grid, b.load, b.approach, b.peak)
+      and (a.peak_position, a.reach) == (b.peak_position, b.reach)
+      and (a.touching, a.clear) == (b.touching, b.clear)
+      and a.caveats == b.caveats
+      and a.terminal_map == b.terminal_map
+      and a.sheet_lines() == b.sheet_lines()
+    (:unsettled(a, a_peaks), :unsettled(b, b_peaks)) =>
+      a_peaks == b_peaks and are_same_outcome(:accepted(a), :accepted(b))
+    else => false
+  }
 }
