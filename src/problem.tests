@@ -1,7 +1,7 @@
 import math
 import ./analysis
 import ./plain
-import ./profile { Crown, Logarithmic, Measured, Point, Shape }
+import ./profile { Crown, Logarithmic, Shape }
 import ./samples { bearing_on, steel_on_steel_mpa, through }
 import ./study { Profile, Study }
 
@@ -73,9 +73,7 @@ pub fn is_within(value: F64, percent: F64, expected: F64) -> Bool {
 }
 
 // A straight roller, measured from another zero.
-pub fn lowered(drop_um: F64) -> Shape {
-  :measured(Measured { points: [-40.0, 40.0].map(at_mm => Point { at_mm, drop_um }) })
-}
+fn lowered(drop_um: F64) -> Shape { through([(-40.0, drop_um), (40.0, drop_um)]) }
 
 // --- Fitting the grid
 
@@ -94,15 +92,9 @@ test "any realistic case converges, and fills its grid without reaching the side
   along: Along,
   half_across: HalfAcross,
 ) {
-  points = List.filled_by(5, i => Point { at_mm: 20.0 * F64(i - 2), drop_um: F64(drops[i]) / 4.0 })
+  shape = through(List.filled_by(5, i => (20.0 * F64(i - 2), F64(drops[i]) / 4.0)))
   load_kn = 0.1 + F64(load)
-  solved = case_of(
-    :measured(Measured { points }),
-    load_kn,
-    F64(tilt) / 50.0,
-    along,
-    2 * half_across,
-  ).solve()
+  solved = case_of(shape, load_kn, F64(tilt) / 50.0, along, 2 * half_across).solve()
   expect half_across / 2 <= solved.reach() < half_across
   expect (2.0 * math.exact_sum(solved.pressures) * solved.grid.patch_area()).is_near(
     1000.0 * load_kn,
@@ -114,13 +106,18 @@ test "any realistic case converges, and fills its grid without reaching the side
   pressures = plain.whole_grid(grid, solved.pressures)
   for patch, deflection in plain.deflections(grid, steel_on_steel_mpa, pressures) {
     (x, y) = (grid.across(patch % grid.columns()), grid.along(patch / grid.columns()))
-    drop = Shape.measured(Measured { points }).drop(bearing_on(:flat), y)
+    drop = shape.drop(bearing_on(:flat), y)
     gap = x * x / 50.0 + drop - F64(tilt) / 50_000.0 * y + deflection - solved.approach
     expect gap > -1e-7 and (contact.class_of(pressures[patch]) is :clear or gap < 1e-7)
   }
 }
 
-// --- Failures
+// --- Rounding and failures
+
+test "moving a profile's zero leaves its peak as it was" {
+  solved = case_of(lowered(each(-1e4, 1e10)), 80.0).solve()
+  expect solved.peak().is_near(case_of(:straight, 80.0).solve().peak(), 0.01)
+}
 
 // This once converged, with a fifth of the true peak.
 test "a case fails if its deflections are lost in rounding" {
@@ -150,8 +147,7 @@ test "a measured profile on an absurdly short roller is refused or fails" {
   least = F64.from_bits(1)
   (length, positions): (F64, List<F64>) =
     each((least, [0.0]), (5.0 * least, [-2.0 * least, 2.0 * least]))
-  shape: Shape =
-    :measured(Measured { points: positions.map(at_mm => Point { at_mm, drop_um: 0.0 }) })
+  shape = through(positions.map(at_mm => (at_mm, 0.0)))
   var short = case_of(shape, 80.0, along: 9)
   short.bearing.roller.length_mm = length
   expect shape.misfit(length) is not none or short.outcome() is :failed(_, _)
@@ -204,7 +200,7 @@ test "each kind of profile gets the plain solver's grid and pressures" {
     :straight,
     :crowned(Crown { radius_mm: 1500.0, flat_length_mm: 50.0 }),
     :logarithmic(Logarithmic { design_load_kn: 150.0 }),
-    :measured(Measured { points: chamfer.map(((at_mm, drop_um)) => Point { at_mm, drop_um }) }),
+    through(chamfer),
   )
 
   (load_kn, tilt) = each((15.0, -0.5), (260.0, 1.0))
@@ -218,16 +214,8 @@ test "any measured profile gets the plain solver's grid and pressures" (
   along: LongAlong,
   half_across: HalfAcross,
 ) {
-  points = List.filled_by(9, i => Point { at_mm: 10.0 * F64(i - 4), drop_um: F64(drops[i]) / 8.0 })
-  expect_plain_answer(
-    case_of(
-      :measured(Measured { points }),
-      0.1 + F64(load),
-      F64(tilt) / 50.0,
-      along,
-      2 * half_across,
-    )
-  )
+  shape = through(List.filled_by(9, i => (10.0 * F64(i - 4), F64(drops[i]) / 8.0)))
+  expect_plain_answer(case_of(shape, 0.1 + F64(load), F64(tilt) / 50.0, along, 2 * half_across))
 }
 
 test "a grid with no preconditioner is left to the plain solver" {
