@@ -15,18 +15,18 @@ test "an edge peak counts at either end, even if the middle is higher" {
   expect caveats([0.5, 2.5, 3.95, 4.0, 4.0, 3.95, 2.0, 3.0]) == [:edge_peak]
 }
 
-test "so does pressure whose fall slows at either end" {
+test "pressure whose fall slows at either end is an edge peak" {
   rows = [0.5, 2.5, 3.95, 4.0, 4.0, 3.95, 3.0, 2.5]
   expect caveats(each(rows[..], rows.reversed())) == [:edge_peak]
 }
 
-test "so does any pressure on an end row of any other profile" {
+test "any pressure on an end row is an edge peak, unless the profile is logarithmic" {
   (end, expected): (F64, List<Caveat>) = each((1e-9, [:edge_peak]), (0.0, []))
   rows = [0.0, 0.5, 2.5, 3.95, 4.0, 4.0, 3.95, 3.5, 2.5, end]
   expect all_for(each(rows[..], rows.reversed()), 4.0, 4, Clues {}) == expected
 }
 
-test "and over 90% of the peak on an end row of a logarithmic one" {
+test "over 90% of the peak on an end row of a logarithmic profile is an edge peak" {
   (end, expected): (F64, List<Caveat>) = each((3.61, [:edge_peak]), (3.6, []))
   rows = [0.5, 2.5, 3.95, 4.0, 4.0, 3.98, 3.9, end]
   expect caveats(each(rows[..], rows.reversed())) == expected
@@ -43,12 +43,12 @@ test "a peak that stands above the rows beside it is a spike" {
   expect caveats([0.5, 2.5, 4.0, 4.03, 4.0, 4.0, 2.5, 0.5]) == []
 }
 
-test "so is a lower row that stands above both" {
+test "a row below the peak that stands above both its neighbors is a spike" {
   expect caveats([0.5, 2.5, 3.05, 3.0, 3.95, 4.0, 4.0, 3.95, 2.5, 0.5]) == [:spike]
   expect caveats([0.5, 2.5, 3.02, 3.0, 3.95, 4.0, 4.0, 3.95, 2.5, 0.5]) == []
 }
 
-test "so is a bump that would raise any row past the peak" {
+test "a bump that would raise any row past the peak is a spike" {
   rows = [0.5, 2.5, 3.95, 4.0, 4.0, 3.95, 2.5, 0.5]
   at = each(0..8)
   var added = [0.0; 8]
@@ -58,7 +58,7 @@ test "so is a bump that would raise any row past the peak" {
   expect caveats(rows, bump_pressures: added) == []
 }
 
-test "so is a hollow that comes within the contact's ends" {
+test "a hollow that comes within the contact's ends is a spike" {
   rows = [0.0, 0.0, 0.5, 2.5, 3.95, 4.0, 4.0, 3.95, 2.5, 0.5, 0.0, 0.0]
   first_row = each(0..11)
   found = all_for(rows, 4.0, 4, Clues { hollows: [Hollow { first_row, last_row: first_row + 1 }] })

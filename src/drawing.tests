@@ -38,10 +38,10 @@ test "a map is shaded on the sheet's scale, leaves clear patches bare, and is ne
 
 test "a spike narrower than a pixel is drawn on both sides, and in the chart" {
   // There are two rows to a pixel and two columns to a line. The spike is in the last of each.
-  var half = List.filled(768 * 4, 0.0)
-  (half[767 * 4 + 3], half[767 * 4 + 2], half[766 * 4 + 3], half[767 * 4]) =
+  var by_rows = List.filled(768 * 4, 0.0)
+  (by_rows[767 * 4 + 3], by_rows[767 * 4 + 2], by_rows[766 * 4 + 3], by_rows[767 * 4]) =
     (3200.0, 50.0, 50.0, 150.0)
-  solved = Summary(contact_with(half, half_columns: 4), panel_width)
+  solved = Summary(contact_with(by_rows, half_columns: 4), panel_width)
   var out = List<u8>()
   add_map(edit out, solved, Scales { pressure: 3200.0, darkest: 3200.0, half_width: 72.0 })
   expect out.utf8_lossy().ends_with(

@@ -25,7 +25,7 @@ fn expect_plain_deflections(rows: Int, half_columns: Int, seed: u64) {
   }
 }
 
-test "it matches the sum over every pair of patches" (
+test "the transforms match the sum over every pair of patches" (
   rows: Rows,
   half_columns: HalfColumns,
   seed: u64,
@@ -33,13 +33,13 @@ test "it matches the sum over every pair of patches" (
   expect_plain_deflections(rows, half_columns, seed)
 }
 
-test "it matches that sum on long grids and on wide ones" {
+test "the transforms match the sum over every pair on long grids and on wide ones" {
   (rows, half_columns) = each((128, 2), (129, 1), (4, 32), (3, 33))
   expect_plain_deflections(rows, half_columns, 1)
 }
 
 // The pairs would take hours here, so only the two corners and two random patches have pressure.
-test "it matches that sum at every patch of a full-sized grid" {
+test "the transforms match a plain sum at every patch of a full-sized grid" {
   (rows, half_columns) = each((512, 32), (1100, 9), (4096, 2), (8193, 1), (33, 64), (5, 500))
   grid = Grid { rows, half_columns, length: 80.0, half_width: 0.6 }
   size = grid.half_size()
@@ -63,7 +63,11 @@ test "it matches that sum at every patch of a full-sized grid" {
 type LongRows = Int where 1 <= it <= 40
 type FewColumns = Int where 1 <= it <= 3
 
-test "the direct sum matches it too" (rows: LongRows, half_columns: FewColumns, seed: u64) {
+test "the direct sum matches the sum over every pair of patches" (
+  rows: LongRows,
+  half_columns: FewColumns,
+  seed: u64,
+) {
   grid = Grid { rows, half_columns, length: 20.0, half_width: 0.4 }
   influence = Influence(grid, 115_000.0)
   var rng = random.new(seed), pressures = List<F64>()

@@ -20,7 +20,7 @@ fn product(factor: Factor, grid: Grid, reach: Size, half: [F64]) -> List<F64> {
   result
 }
 
-test "it nearly undoes the influence, on a contact of any even width" {
+test "the preconditioner nearly undoes the influence, on a contact of any even width" {
   grid = Grid { rows: 200, half_columns: 12, length: 20.0, half_width: each(0.3, 1.5) }
   (reach, wave) = (each(3, 12), each(0.0, 0.3, 1.5, 3.0))
   influence = Influence(grid, 115_000.0)

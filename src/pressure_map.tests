@@ -12,12 +12,12 @@ test "a spike on one patch shows at full height, in just the cells that overlap 
   cells_across: Few,
   position: u8,
 ) {
-  var half = List.filled(rows * half_columns, 1.0)
-  spike = Int(position) % half.size
-  half[spike] = 500.0
+  var by_rows = List.filled(rows * half_columns, 1.0)
+  spike = Int(position) % by_rows.size
+  by_rows[spike] = 500.0
   (row, outward) = (spike / half_columns, spike % half_columns)
   columns = [half_columns + outward, half_columns - 1 - outward]
-  solved = contact_with(half, half_columns)
+  solved = contact_with(by_rows, half_columns)
   strips = Strips(solved, 500.0, cells_along)
   var lines = List.filled(cells_across, List.filled(cells_along, -1.0))
   for across, edit line in lines { strips.fill_line(across, cells_across, edit line) }

@@ -62,7 +62,7 @@ test "a scratch is hollow from 0.02 µm deep, and a burr from twice as high" {
   expect not is_hollow_with(3.0, each(0.019, -0.039))
 }
 
-test "either counts right up to an end of the roller, and not beyond it" {
+test "a scratch or a burr is hollow right up to an end of the roller, and not beyond it" {
   (side, tip_um) = (each(-1.0, 1.0), each(-0.3, 0.3))
   expect is_hollow_with(side * 39.98, tip_um) and not is_hollow_with(side * 40.02, tip_um)
 }

@@ -34,7 +34,7 @@ test "one failed load case rules a profile out, however low its other peaks are"
   expect recommend(ordinary, [ruled_out]) is none
 }
 
-test "a tie goes to the first" {
+test "a tie goes to the first profile or load case" {
   expect recommend(ordinary, [trial_of([9]), trial_of([5]), trial_of([5])]) == 1
   expect worst_case(ordinary, trial_of([1, 5, 5]))?.load_case == 1
 }

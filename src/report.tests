@@ -7,7 +7,7 @@ import ./study { Profile }
 import ./summary { Summary }
 import ./analysis
 
-fn accepted(half: [F64]) -> Outcome { :accepted(summary_with(half)) }
+fn accepted(by_rows: [F64]) -> Outcome { :accepted(summary_with(by_rows)) }
 
 test "the report lists each case, and ranks a failed profile last" {
   trials = [
@@ -124,8 +124,9 @@ test "a ruled-out profile's unsettled case is explained, but doesn't change the 
 }
 
 test "a case with no warning can be unsettled" {
-  half = [0.0, 0.5, 2.5, 3.95, 4.0, 4.0, 3.95, 2.5, 0.5, 0.0].flat_map(peak => List.filled(4, peak))
-  smooth = Summary(contact_with(half, half_columns: 4), 0)
+  by_rows =
+    [0.0, 0.5, 2.5, 3.95, 4.0, 4.0, 3.95, 2.5, 0.5, 0.0].flat_map(peak => List.filled(4, peak))
+  smooth = Summary(contact_with(by_rows, half_columns: 4), 0)
   trial = Trial { outcomes: [:accepted(smooth), :unsettled(smooth, [2.0, 3.0, 4.0])] }
   printed = text(study.parse(refined_study_json), [trial])
   expect printed.contains("  10  unsettled\ngust didn't settle: 2, 3, 4 MPa.\n")

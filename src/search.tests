@@ -40,7 +40,7 @@ fn expect_plain_pressures(rows: Rows, half_columns: HalfColumns, crown: u8, tilt
   }
 }
 
-test "it finds the plain solver's pressures in a few steps" (
+test "the search finds the plain solver's pressures in a few steps" (
   rows: Rows,
   half_columns: HalfColumns,
   crown: u8,
@@ -50,4 +50,4 @@ test "it finds the plain solver's pressures in a few steps" (
   expect_plain_pressures(rows, half_columns, crown, tilt, seed)
 }
 
-test "momentum doesn't stall it" { expect_plain_pressures(25, 7, 56, 78, 15) }
+test "momentum doesn't stall the search" { expect_plain_pressures(25, 7, 56, 78, 15) }

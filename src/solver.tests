@@ -71,7 +71,7 @@ test "a light load rests on the one highest patch" {
   expect pressures[0] == 0.0 and pressures[1].is_near(5.0, 1e-12) and pressures[2] == 0.0
 }
 
-test "the search stops at its limit" {
+test "the plain solver stops at its limit" {
   grid = Grid { rows: 16, half_columns: 4, length: 10.0, half_width: 0.5 }
   influence = Influence(grid, modulus)
   expect solve(influence, List.filled(64, 0.0), 1000.0, 2).iterations == 2

@@ -75,7 +75,7 @@ test "max_patches_along is a whole number from four times patches_along to 2^24"
     .starts_with(`"solver.max_patches_along": `)
 }
 
-test "so it's at least 2,048 for the default patches_along" {
+test "max_patches_along is at least 2,048 for the default patches_along" {
   expect complaint(`"patches_along": 32`, `"max_patches_along": 2048`) == "accepted"
   expect complaint(`"patches_along": 32`, `"max_patches_along": 2047`).contains("max_patches_along")
 }

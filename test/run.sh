@@ -18,6 +18,13 @@ expect_text() {
   grep -qF -- "$2" "$1" || { echo "expected '$2' in $1, but got: $(cat "$1")"; exit 1; }
 }
 
+# Runs a command with its standard output in the file that's named first.
+reporting_to() {
+  report=$1
+  shift
+  "$@" > "$report"
+}
+
 example="$(dirname "$0")/../examples/wind-turbine.json"
 expect_exit 0 "$PROGRAM" "$example"
 expect_text out 'Recommended: logarithmic'
@@ -34,9 +41,9 @@ cp "$example" study.json
 expect_exit 2 "$PROGRAM" - --svg study.json < study.json
 cmp study.json "$example"
 
-expect_exit 2 "$PROGRAM" "$example" --svg out
+expect_exit 2 reporting_to both.txt "$PROGRAM" "$example" --svg both.txt
 expect_text err 'is where the report is going'
-[ ! -s out ]
+[ ! -s both.txt ]
 
 expect_exit 0 "$PROGRAM" --help
 expect_text out usage
