@@ -7,7 +7,20 @@
 // The upper bound only keeps the product of two counts within a size.
 pub type Count = Int where 1 <= it <= 1 << 24
 
+// Where a grid's rows lie along the roller, whatever its width.
+pub data Spacing { rows: Count, length: F64 }
+
+pub fn Spacing.patch_length(self) -> F64 { @length / F64(@rows) }
+
+// Returns how far a row's center is from the middle of the roller.
+pub fn Spacing.along(self, row: Int) -> F64 { (F64(row) - F64(@rows - 1) / 2.0) * @patch_length() }
+
+// The inverse of `along`, with a fraction for a place between two rows' centers.
+pub fn Spacing.place(self, along: F64) -> F64 { (along - @along(0)) / @patch_length() }
+
 pub data Grid { rows: Count, half_columns: Count, length: F64, half_width: F64 }
+
+pub fn Grid.spacing(self) -> Spacing { Spacing { rows: @rows, length: @length } }
 
 pub fn Grid.columns(self) -> Size { 2 * @half_columns }
 
@@ -15,17 +28,13 @@ pub fn Grid.patch_count(self) -> Size { @rows * @columns() }
 
 pub fn Grid.half_size(self) -> Size { @rows * @half_columns }
 
-pub fn Grid.patch_length(self) -> F64 { @length / F64(@rows) }
+pub fn Grid.patch_length(self) -> F64 { @spacing().patch_length() }
 
 pub fn Grid.patch_width(self) -> F64 { @half_width / F64(@half_columns) }
 
 pub fn Grid.patch_area(self) -> F64 { @patch_length() * @patch_width() }
 
-// Returns how far a row's center is from the middle of the roller.
-pub fn Grid.along(self, row: Int) -> F64 { (F64(row) - F64(@rows - 1) / 2.0) * @patch_length() }
-
-// The inverse of `along`, with a fraction for a place between two rows' centers.
-pub fn Grid.place(self, along: F64) -> F64 { (along - @along(0)) / @patch_length() }
+pub fn Grid.along(self, row: Int) -> F64 { @spacing().along(row) }
 
 // Returns how far a column's center is from the center line. It counts the whole grid's columns.
 pub fn Grid.across(self, column: Int) -> F64 {

@@ -2,7 +2,7 @@
 import json { Json }
 import math { pi }
 import ./bearing { Bearing, Finite, Positive }
-import ./grid { Count, Grid }
+import ./grid { Count, Spacing }
 
 pub type Shape = straight | crowned(Crown) | logarithmic(Logarithmic) | measured(Measured)
 pub Shape is Json { tag = :member("type") }
@@ -101,12 +101,12 @@ pub data Hollow { first_row: Size, last_row: Size }
 pub data Sampled { drops: List<F64>, bumps: List<F64>, hollows: List<Hollow>, is_logarithmic: Bool }
 
 // The first and last lines run on to the roller's ends, but never above the end row.
-fn Measured.bumps(self, grid: Grid, drops: [F64]) -> List<F64> {
+fn Measured.bumps(self, spacing: Spacing, drops: [F64]) -> List<F64> {
   var bumps = List.filled(drops.size, 0.0)
   if drops.size < 2 { return bumps }
   for point in @points {
-    along = point.at_mm.clamp(-grid.length / 2.0, grid.length / 2.0)
-    place = grid.place(along)
+    along = point.at_mm.clamp(-spacing.length / 2.0, spacing.length / 2.0)
+    place = spacing.place(along)
     row = place.floor().to_int_clamped(0, drops.size - 2)
     (share, slope) = (place - F64(row), drops[row + 1] - drops[row])
     line = drops[row] + max(share * slope, share.clamp(0.0, 1.0) * slope)
@@ -121,8 +121,8 @@ fn Measured.bumps(self, grid: Grid, drops: [F64]) -> List<F64> {
 
 // A hollow is deepest where its middle or one of its sides is at a point, so only those places are
 // tried. Only the part of the trace that's on the roller counts.
-fn Measured.hollows(self, grid: Grid) -> List<Hollow> {
-  end = grid.length / 2.0
+fn Measured.hollows(self, spacing: Spacing) -> List<Hollow> {
+  end = spacing.length / 2.0
   var hollows = List<Hollow>()
   for point in @points {
     for middle in [point.at_mm - hollow_reach, point.at_mm, point.at_mm + hollow_reach] {
@@ -132,8 +132,8 @@ fn Measured.hollows(self, grid: Grid) -> List<Hollow> {
       line = (1.0 - share) * @drop(from) + share * @drop(to)
       if @drop(middle) - line > hollow_depth {
         hollows.push(Hollow {
-          first_row: grid.place(from).floor().to_int_clamped(0, grid.rows - 1),
-          last_row: grid.place(to).ceil().to_int_clamped(0, grid.rows - 1),
+          first_row: spacing.place(from).floor().to_int_clamped(0, spacing.rows - 1),
+          last_row: spacing.place(to).ceil().to_int_clamped(0, spacing.rows - 1),
         })
       }
     }
@@ -148,10 +148,10 @@ pub fn Shape.sampled(self, bearing: Bearing, rows: Count) -> Sampled {
   claim result.drops.size == rows
   claim result.is_logarithmic == (self is :logarithmic(_))
 
-  grid = Grid { rows, half_columns: 1, length: bearing.roller.length_mm, half_width: 1.0 }
-  drops = List.filled_by(rows, row => @drop(bearing, grid.along(row)))
+  spacing = Spacing { rows, length: bearing.roller.length_mm }
+  drops = List.filled_by(rows, row => @drop(bearing, spacing.along(row)))
   (bumps, hollows) = if self is :measured(measured) {
-    (measured.bumps(grid, drops), measured.hollows(grid))
+    (measured.bumps(spacing, drops), measured.hollows(spacing))
   } else {
     (List.filled(rows, 0.0), List<Hollow>())
   }
