@@ -3,8 +3,8 @@ import parallel
 import ./batches
 import ./outcome { Trial }
 import ./problem { Problem }
-import ./profile { Sampled }
 import ./refinement { refinement_of }
+import ./sampled { Sampled }
 import ./study { LoadCase, MostRows, Study }
 
 // Returns the study's cases, profile by profile.
@@ -50,7 +50,7 @@ fn solve_unrefined(study: Study, map_cells: Size) -> List<Trial> {
     is_trial_of(
       trial,
       study,
-      study.profiles[p].shape.sampled(study.bearing(), study.solver.patches_along),
+      Sampled(study.profiles[p].shape, study.bearing(), study.solver.patches_along),
     )
   }
 
@@ -60,7 +60,7 @@ fn solve_unrefined(study: Study, map_cells: Size) -> List<Trial> {
 
   bearing = study.bearing()
   profiles =
-    study.profiles.map(profile => profile.shape.sampled(bearing, study.solver.patches_along))
+    study.profiles.map(profile => Sampled(profile.shape, bearing, study.solver.patches_along))
   problems = problems_of(study, profiles)
   var outcomes = batches.solve_all(problems, bearing, map_cells)
   var trials = List.filled(profiles.size, Trial { outcomes: [] })
@@ -104,7 +104,7 @@ pub fn run(study: Study, map_cells: Size = 0) -> List<Trial> {
       is_trial_of(
         trial,
         study,
-        study.profiles[p].shape.sampled(study.bearing(), study.solver.patches_along),
+        Sampled(study.profiles[p].shape, study.bearing(), study.solver.patches_along),
       )
     }
   }

@@ -1,5 +1,5 @@
 // Reasons that a converged peak may still be too low, because it depends on the grid.
-import ./profile { Hollow }
+import ./damage { Damage, Squeeze }
 
 // With fewer patches than this along or across a contact, its peak is a rough average.
 const enough_patches = 8
@@ -16,13 +16,8 @@ pub table Caveat | label: Str  | explanation: Str {
   coarse         | "coarse"    | "the contact is under 8 patches long or wide, so use a finer grid"
 }
 
-// What a profile says about a contact that its pressures can't. `bump_pressures` is what its bumps
-// between rows would add to each row, if it has any.
-pub data Clues {
-  is_logarithmic: Bool = false,
-  bump_pressures: List<F64> = [],
-  hollows: [Hollow] = [],
-}
+// What a profile says about a contact that its pressures can't.
+pub data Clues { is_logarithmic: Bool, damage: read Damage, squeeze: Squeeze }
 
 // Takes the peaks of an end row and the next two. Pressure that ends smoothly falls ever faster. If
 // its fall slows instead, it climbs again within the last patch.
@@ -60,21 +55,6 @@ fn has_a_lower_spike(row_peaks: [F64]) -> Bool {
   false
 }
 
-fn misses_a_spike(row_peaks: [F64], peak: F64, bump_pressures: [F64]) -> Bool {
-  for row, added in bump_pressures {
-    if row_peaks[row] + added > spike_ratio * peak { return true }
-  }
-
-  false
-}
-
-// The rows inside a scratch may be clear, so this takes in all that's between the contact's ends.
-fn spans_a_hollow(row_peaks: [F64], hollows: [Hollow]) -> Bool {
-  first = row_peaks.find_where(peak => peak > 0.0) else return false
-  last = row_peaks.find_last_where(peak => peak > 0.0) else return false
-  hollows.any(hollow => hollow.first_row <= last and first <= hollow.last_row)
-}
-
 // Takes the highest pressure in each row and in all, and how many columns the contact reaches out.
 pub fn all_for(row_peaks: [F64], peak: F64, reach: Size, clues: Clues) -> List<Caveat> {
   require row_peaks.size > 0
@@ -85,8 +65,8 @@ pub fn all_for(row_peaks: [F64], peak: F64, reach: Size, clues: Clues) -> List<C
       climbs_into_an_end(row_peaks) or overloads_an_end(row_peaks, peak, clues.is_logarithmic)
     :spike => peaks_in_a_spike(row_peaks)
       or has_a_lower_spike(row_peaks)
-      or misses_a_spike(row_peaks, peak, clues.bump_pressures)
-      or spans_a_hollow(row_peaks, clues.hollows)
+      or clues.damage.has_a_bump_over(spike_ratio * peak, row_peaks, clues.squeeze)
+      or clues.damage.has_a_hollow_in_contact(row_peaks)
     :coarse => min(touching_rows, 2 * reach) < enough_patches
   })
 }

@@ -1,9 +1,22 @@
-// The profile is logarithmic, so that a little pressure on an end row isn't marked by itself.
-fn caveats(rows: [F64], reach: Int = 4, bump_pressures: [F64] = []) -> List<Caveat> {
-  all_for(rows, rows.max() else panic("there are rows"), reach, Clues {
-    is_logarithmic: true,
-    bump_pressures,
-  })
+import ./damage { Hollow, undamaged }
+
+// By default the profile is logarithmic, so that a little pressure on an end row isn't marked by
+// itself. Every row touches, and a bump adds its height to its row's pressure.
+fn caveats(
+  rows: [F64],
+  reach: Int = 4,
+  is_logarithmic: Bool = true,
+  damage: Damage = undamaged,
+) -> List<Caveat> {
+  squeeze = Squeeze {
+    separations: List.filled(rows.size, 0.0),
+    approach: 0.0,
+    modulus: 1.0,
+    patch_length: 2.0,
+  }
+
+  peak = rows.max() else panic("there are rows")
+  all_for(rows, peak, reach, Clues { is_logarithmic, damage, squeeze })
 }
 
 test "a smooth contact on enough patches has no caveat" {
@@ -23,7 +36,7 @@ test "pressure whose fall slows at either end is an edge peak" {
 test "any pressure on an end row is an edge peak, unless the profile is logarithmic" {
   (end, expected): (F64, List<Caveat>) = each((1e-9, [:edge_peak]), (0.0, []))
   rows = [0.0, 0.5, 2.5, 3.95, 4.0, 4.0, 3.95, 3.5, 2.5, end]
-  expect all_for(each(rows[..], rows.reversed()), 4.0, 4, Clues {}) == expected
+  expect caveats(each(rows[..], rows.reversed()), is_logarithmic: false) == expected
 }
 
 test "over 90% of the peak on an end row of a logarithmic profile is an edge peak" {
@@ -51,16 +64,17 @@ test "a row below the peak that stands above both its neighbors is a spike" {
 test "a bump that would raise any row past the peak is a spike" {
   rows = [0.5, 2.5, 3.95, 4.0, 4.0, 3.95, 2.5, 0.5]
   at = each(0..8)
-  var added = [0.0; 8]
-  added[at] = 4.05 - rows[at]
-  expect caveats(rows, bump_pressures: added) == [:spike]
-  added[at] = 4.03 - rows[at]
-  expect caveats(rows, bump_pressures: added) == []
+  var damage = Damage { bumps: List.filled(8, 0.0), hollows: [] }
+  damage.bumps[at] = 4.05 - rows[at]
+  expect caveats(rows, damage: damage) == [:spike]
+  damage.bumps[at] = 4.03 - rows[at]
+  expect caveats(rows, damage: damage) == []
 }
 
 test "a hollow that comes within the contact's ends is a spike" {
   rows = [0.0, 0.0, 0.5, 2.5, 3.95, 4.0, 4.0, 3.95, 2.5, 0.5, 0.0, 0.0]
   first_row = each(0..11)
-  found = all_for(rows, 4.0, 4, Clues { hollows: [Hollow { first_row, last_row: first_row + 1 }] })
+  damage = Damage { bumps: [], hollows: [Hollow { first_row, last_row: first_row + 1 }] }
+  found = caveats(rows, is_logarithmic: false, damage: damage)
   expect found.has(:spike) == (1 <= first_row <= 9)
 }

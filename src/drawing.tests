@@ -1,5 +1,5 @@
 import ./samples {
-  contact_with, refined_study_json, study_json, summary_with, unsettled_with, with_reference_case,
+  refined_study_json, study_json, summary_with, unsettled_with, with_reference_case,
 }
 
 fn sheet_of(given: Study, trials: [Trial]) -> Text {
@@ -41,7 +41,7 @@ test "a spike narrower than a pixel is drawn on both sides, and in the chart" {
   var by_rows = List.filled(768 * 4, 0.0)
   (by_rows[767 * 4 + 3], by_rows[767 * 4 + 2], by_rows[766 * 4 + 3], by_rows[767 * 4]) =
     (3200.0, 50.0, 50.0, 150.0)
-  solved = Summary(contact_with(by_rows, half_columns: 4), panel_width)
+  solved = summary_with(by_rows, half_columns: 4)
   var out = List<u8>()
   add_map(edit out, solved, Scales { pressure: 3200.0, darkest: 3200.0, half_width: 72.0 })
   expect out.utf8_lossy().ends_with(

@@ -3,12 +3,13 @@
 import ./bearing { Bearing }
 import ./caveat { Clues }
 import ./contact { Contact }
+import ./damage { Squeeze }
 import ./grid { Count, Grid }
 import ./guess { Guess }
 import ./influence { Influence }
 import ./outcome { Failure, Outcome }
 import ./preconditioner { Preconditioner }
-import ./profile { Sampled }
+import ./sampled { Sampled }
 import ./search { Search }
 import ./solver { Proposal }
 import ./study { LoadCase, Settings }
@@ -20,10 +21,6 @@ const scouting_half_columns = 8
 
 // What a grid's width is multiplied by when the contact doesn't fit in it.
 const widening = 1.5
-
-// Flattening a bump takes about this many times the modulus, times its height over the length of a
-// patch. It's an estimate, which test/refine.py tries against finer grids.
-const bump_stiffness = 2.0
 
 // A search that takes more steps than this is probably stuck, so the plain solver takes over.
 const most_steps = 200
@@ -272,23 +269,15 @@ fn Problem.attempt(self, tables: Tables, plan: Plan) -> Progress<Contact> {
   @progress_from(plan, solved, none)
 }
 
-// Estimates the pressure in MPa that each row's bump would add, if the grid could see it. A bump
-// first has to cross the row's gap, which is at least its separation less the approach.
-simd fn Problem.bump_pressures(self, solved: Contact) -> List<F64> {
-  stiffness = bump_stiffness * @bearing.modulus() / solved.grid.patch_length()
-  separations = @surface(solved.grid).center_line
-  List.filled_by(separations.size, row => {
-    gap = max(separations[row] - solved.approach, 0.0)
-    stiffness * max(@profile.bumps[row] - gap, 0.0)
-  })
-}
-
 fn Problem.clues(self, solved: Contact) -> Clues {
-  Clues {
-    is_logarithmic: @profile.is_logarithmic,
-    bump_pressures: @bump_pressures(solved),
-    hollows: @profile.hollows,
+  squeeze = Squeeze {
+    separations: @surface(solved.grid).center_line,
+    approach: solved.approach,
+    modulus: @bearing.modulus(),
+    patch_length: solved.grid.patch_length(),
   }
+
+  Clues { is_logarithmic: @profile.is_logarithmic, damage: @profile.damage, squeeze }
 }
 
 pub fn Problem.advance(self, tables: Tables, plan: Plan, map_cells: Size) -> Progress<Outcome> {

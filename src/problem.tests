@@ -30,7 +30,7 @@ pub fn case_of(
 // Takes one case from grid to grid as `run` does, but keeps all of its pressures. With a
 // `final_half_width`, it skips the scout and starts from a final grid of that width.
 pub fn Case.solve(self, final_half_width: F64? = none) -> Contact {
-  sampled = @shape.sampled(@bearing, @settings.patches_along)
+  sampled = Sampled(@shape, @bearing, @settings.patches_along)
   alone = Problem {
     bearing: @bearing,
     profile: sampled,

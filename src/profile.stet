@@ -2,7 +2,6 @@
 import json { Json }
 import math { pi }
 import ./bearing { Bearing, Finite, Positive }
-import ./grid { Count, Spacing }
 
 pub type Shape = straight | crowned(Crown) | logarithmic(Logarithmic) | measured(Measured)
 pub Shape is Json { tag = :member("type") }
@@ -64,7 +63,7 @@ fn Logarithmic.drop(self, bearing: Bearing, along: F64) -> F64 {
   -1000.0 * @design_load_kn / (pi * bearing.modulus() * length) * (-share * share).log1p()
 }
 
-fn Measured.drop(self, along: F64) -> F64 {
+pub fn Measured.drop(self, along: F64) -> F64 {
   require @points.size >= 2
 
   claim never panics
@@ -84,77 +83,4 @@ pub fn Shape.drop(self, bearing: Bearing, along: F64) -> F64 {
     :logarithmic(logarithmic) => logarithmic.drop(bearing, along)
     :measured(measured) => measured.drop(along)
   }
-}
-
-// A crown, a chamfer or any other sound shape bulges everywhere, but a scratch is hollow, and so
-// are the feet of a burr. A trace is hollow where it's over `hollow_depth` below the straight line
-// between the places `hollow_reach` to either side. Both are in mm.
-const hollow_reach = 0.1
-const hollow_depth = 0.02e-3
-
-// The nearest rows whose centers enclose a hollow, as far as the grid has any.
-pub data Hollow { first_row: Size, last_row: Size }
-
-// A profile as a grid's rows see it, in mm. `drops` are at the rows' centers. `bumps` are what that
-// misses: on either side of each row, the most that the surface rises above a straight line from
-// one center to the next.
-pub data Sampled { drops: List<F64>, bumps: List<F64>, hollows: List<Hollow>, is_logarithmic: Bool }
-
-// The first and last lines run on to the roller's ends, but never above the end row.
-fn Measured.bumps(self, spacing: Spacing, drops: [F64]) -> List<F64> {
-  var bumps = List.filled(drops.size, 0.0)
-  if drops.size < 2 { return bumps }
-  for point in @points {
-    along = point.at_mm.clamp(-spacing.length / 2.0, spacing.length / 2.0)
-    place = spacing.place(along)
-    row = place.floor().to_int_clamped(0, drops.size - 2)
-    (share, slope) = (place - F64(row), drops[row + 1] - drops[row])
-    line = drops[row] + max(share * slope, share.clamp(0.0, 1.0) * slope)
-    height = line - @drop(along)
-    for edit bump in bumps[row..row + 2] {
-      if height > bump { bump = height }
-    }
-  }
-
-  bumps
-}
-
-// A hollow is deepest where its middle or one of its sides is at a point, so only those places are
-// tried. Only the part of the trace that's on the roller counts.
-fn Measured.hollows(self, spacing: Spacing) -> List<Hollow> {
-  end = spacing.length / 2.0
-  var hollows = List<Hollow>()
-  for point in @points {
-    for middle in [point.at_mm - hollow_reach, point.at_mm, point.at_mm + hollow_reach] {
-      if middle.abs() >= end { continue }
-      (from, to) = (max(middle - hollow_reach, -end), min(middle + hollow_reach, end))
-      share = (middle - from) / (to - from)
-      line = (1.0 - share) * @drop(from) + share * @drop(to)
-      if @drop(middle) - line > hollow_depth {
-        hollows.push(Hollow {
-          first_row: spacing.place(from).floor().to_int_clamped(0, spacing.rows - 1),
-          last_row: spacing.place(to).ceil().to_int_clamped(0, spacing.rows - 1),
-        })
-      }
-    }
-  }
-
-  hollows
-}
-
-// The shape has to have no misfit. Only a measured one has bumps or hollows, since the others are
-// smooth.
-pub fn Shape.sampled(self, bearing: Bearing, rows: Count) -> Sampled {
-  claim result.drops.size == rows
-  claim result.is_logarithmic == (self is :logarithmic(_))
-
-  spacing = Spacing { rows, length: bearing.roller.length_mm }
-  drops = List.filled_by(rows, row => @drop(bearing, spacing.along(row)))
-  (bumps, hollows) = if self is :measured(measured) {
-    (measured.bumps(spacing, drops), measured.hollows(spacing))
-  } else {
-    (List.filled(rows, 0.0), List<Hollow>())
-  }
-
-  Sampled { drops, bumps, hollows, is_logarithmic: self is :logarithmic(_) }
 }

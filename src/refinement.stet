@@ -4,6 +4,7 @@ import ./contact { Pressure }
 import ./grid { Count }
 import ./outcome { Outcome }
 import ./problem { Problem }
+import ./sampled { Sampled }
 import ./settling
 import ./study { LoadCase, MostRows, Profile, Settings, Study }
 import ./summary { Summary }
@@ -18,7 +19,7 @@ pub fn refinement_of(study: read Study, p: Size, c: Size) -> Refinement {
 spec fn Refinement.is_solved_by(self, found: Summary) -> Bool {
   Problem {
     bearing: @study.bearing(),
-    profile: @profile.shape.sampled(@study.bearing(), found.grid.rows),
+    profile: Sampled(@profile.shape, @study.bearing(), found.grid.rows),
     load_case: @load_case,
     settings: Settings { ..@study.solver, patches_along: found.grid.rows, max_patches_along: none },
   }.is_solved_by(found.source)
@@ -60,7 +61,7 @@ fn Refinement.solve_on(self, rows: Count, map_cells: Size) -> Outcome {
   claim result.marks_its_ends(@profile)
 
   bearing = @study.bearing()
-  sampled = @profile.shape.sampled(bearing, rows)
+  sampled = Sampled(@profile.shape, bearing, rows)
   alone = Problem {
     bearing,
     profile: sampled,

@@ -4,7 +4,6 @@ import ./samples {
   contact_with, refined_study_json, study_json, summary_with, unsettled_with, with_reference_case,
 }
 import ./study { Profile }
-import ./summary { Summary }
 import ./analysis
 
 fn accepted(by_rows: [F64]) -> Outcome { :accepted(summary_with(by_rows)) }
@@ -126,7 +125,7 @@ test "a ruled-out profile's unsettled case is explained, but doesn't change the 
 test "a case with no warning can be unsettled" {
   by_rows =
     [0.0, 0.5, 2.5, 3.95, 4.0, 4.0, 3.95, 2.5, 0.5, 0.0].flat_map(peak => List.filled(4, peak))
-  smooth = Summary(contact_with(by_rows, half_columns: 4), 0)
+  smooth = summary_with(by_rows, half_columns: 4)
   trial = Trial { outcomes: [:accepted(smooth), :unsettled(smooth, [2.0, 3.0, 4.0])] }
   printed = text(study.parse(refined_study_json), [trial])
   expect printed.contains("  10  unsettled\ngust didn't settle: 2, 3, 4 MPa.\n")

@@ -2,7 +2,9 @@
 import math
 import ./outcome { Outcome }
 import ./bearing { Bearing, Material, Raceway, RacewayShape, Ring, Roller }
+import ./caveat { Clues }
 import ./contact { Contact, Pressure }
+import ./damage { Squeeze, undamaged }
 import ./drawing
 import ./grid { Grid }
 import ./influence { Influence }
@@ -127,8 +129,17 @@ pub fn contact_with(by_rows: [F64], half_columns: Int = 1) -> Contact {
   }
 }
 
-pub fn summary_with(by_rows: [F64]) -> Summary {
-  Summary(contact_with(by_rows), drawing.panel_width)
+// The summary of that contact, if its profile is undamaged and isn't logarithmic.
+pub fn summary_with(by_rows: [F64], half_columns: Int = 1) -> Summary {
+  solved = contact_with(by_rows, half_columns)
+  squeeze = Squeeze {
+    separations: List.filled(solved.grid.rows, 0.0),
+    approach: solved.approach,
+    modulus: steel_on_steel_mpa,
+    patch_length: solved.grid.patch_length(),
+  }
+
+  Summary(solved, drawing.panel_width, Clues { is_logarithmic: false, damage: undamaged, squeeze })
 }
 
 // An unsettled case with these peaks, which ended on a grid of one row.

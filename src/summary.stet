@@ -40,7 +40,7 @@ pub spec fn Summary.marks_its_ends(self, is_logarithmic: Bool) -> Bool {
 }
 
 // `map_cells` is how many cells long the sheet's maps are, or 0 if there's no sheet.
-pub fn Summary.new(solved: Contact, map_cells: Size, clues: Clues = Clues {}) -> Summary {
+pub fn Summary.new(solved: Contact, map_cells: Size, clues: Clues) -> Summary {
   claim identical(result.source, solved)
   claim result.marks_its_ends(clues.is_logarithmic)
 
