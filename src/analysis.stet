@@ -54,10 +54,6 @@ fn solve_unrefined(study: Study, map_cells: Size) -> List<Trial> {
     )
   }
 
-  claim every p, trial in result {
-    every outcome in trial.outcomes { outcome.marks_its_ends(study.profiles[p]) }
-  }
-
   bearing = study.bearing()
   profiles =
     study.profiles.map(profile => Sampled(profile.shape, bearing, study.solver.patches_along))
@@ -82,8 +78,6 @@ fn refined_trial(study: Study, p: Size, most_rows: MostRows, map_cells: Size) ->
     refinement_of(study, p, c).can_end_in(outcome, most_rows)
   }
 
-  claim every outcome in result.outcomes { outcome.marks_its_ends(study.profiles[p]) }
-
   outcomes = parallel.filled_by(study.load_cases.size, c => {
     refinement_of(study, p, c).settle(most_rows, map_cells)
   })
@@ -98,7 +92,8 @@ pub fn run(study: Study, map_cells: Size = 0) -> List<Trial> {
   claim result.size == study.profiles.size
   claim every trial in result { trial.outcomes.size == study.load_cases.size }
 
-  // One that converged solves the case whose place it's in, on the rows that were asked for.
+  // One that converged solves the case whose place it's in, on the rows that were asked for, and
+  // has any edge peak marked.
   claim if study.solver.max_patches_along is none {
     every p, trial in result {
       is_trial_of(
@@ -114,12 +109,6 @@ pub fn run(study: Study, map_cells: Size = 0) -> List<Trial> {
     every p, trial in result {
       every c, outcome in trial.outcomes { refinement_of(study, p, c).can_end_in(outcome, most) }
     }
-  }
-
-  // Either way, any pressure on an end row is marked as an edge peak, or for a logarithmic profile
-  // any that's over 90% of the peak.
-  claim every p, trial in result {
-    every outcome in trial.outcomes { outcome.marks_its_ends(study.profiles[p]) }
   }
 
   most_rows = study.solver.max_patches_along else return solve_unrefined(study, map_cells)

@@ -1,5 +1,6 @@
 // Reasons that a converged peak may still be too low, because it depends on the grid.
 import ./damage { Damage, Squeeze }
+import ./profile { Shape }
 
 // With fewer patches than this along or across a contact, its peak is a rough average.
 const enough_patches = 8
@@ -16,13 +17,17 @@ pub table Caveat | label: Str  | explanation: Str {
   coarse         | "coarse"    | "the contact is under 8 patches long or wide, so use a finer grid"
 }
 
-// What a profile says about a contact that its pressures can't.
-pub data Clues { is_logarithmic: Bool, damage: read Damage, squeeze: Squeeze }
+// What the warnings need to know of a case, besides its pressures.
+pub data Clues { shape: read Shape, damage: read Damage, squeeze: Squeeze }
 
 // Takes the peaks of an end row and the next two. Pressure that ends smoothly falls ever faster. If
 // its fall slows instead, it climbs again within the last patch.
 fn turns_upward(end: F64, next: F64, third: F64) -> Bool {
   end > next or (end > 0.0 and next - end < third - next)
+}
+
+fn has_an_end_over(row_peaks: [F64], limit: F64) -> Bool {
+  row_peaks[0] > limit or row_peaks[row_peaks.size - 1] > limit
 }
 
 fn climbs_into_an_end(row_peaks: [F64]) -> Bool {
@@ -33,11 +38,14 @@ fn climbs_into_an_end(row_peaks: [F64]) -> Bool {
 }
 
 // A sharp end has an infinite peak under any pressure at all, however smoothly the rows lead up to
-// it. A logarithmic profile has no sharp end, but near its design load it peaks within the last
-// patch.
-fn overloads_an_end(row_peaks: [F64], peak: F64, is_logarithmic: Bool) -> Bool {
-  limit = if is_logarithmic { logarithmic_end_share * peak } else { 0.0 }
-  row_peaks[0] > limit or row_peaks[row_peaks.size - 1] > limit
+// it. Only a logarithmic profile has no sharp end, so only there does it matter how they do. Near
+// its design load it peaks within the last patch.
+fn has_an_edge_peak(row_peaks: [F64], peak: F64, shape: Shape) -> Bool {
+  if shape is :logarithmic(_) {
+    has_an_end_over(row_peaks, logarithmic_end_share * peak) or climbs_into_an_end(row_peaks)
+  } else {
+    has_an_end_over(row_peaks, 0.0)
+  }
 }
 
 fn peaks_in_a_spike(row_peaks: [F64]) -> Bool {
@@ -61,8 +69,7 @@ pub fn all_for(row_peaks: [F64], peak: F64, reach: Size, clues: Clues) -> List<C
 
   touching_rows = row_peaks.count(pressure => pressure > 0.0)
   Caveat.all.filter(caveat => match caveat {
-    :edge_peak =>
-      climbs_into_an_end(row_peaks) or overloads_an_end(row_peaks, peak, clues.is_logarithmic)
+    :edge_peak => has_an_edge_peak(row_peaks, peak, clues.shape)
     :spike => peaks_in_a_spike(row_peaks)
       or has_a_lower_spike(row_peaks)
       or clues.damage.has_a_bump_over(spike_ratio * peak, row_peaks, clues.squeeze)

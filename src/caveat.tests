@@ -1,11 +1,14 @@
 import ./damage { Hollow, undamaged }
+import ./profile { Logarithmic }
+
+const logarithmic: Shape = :logarithmic(Logarithmic { design_load_kn: 100.0 })
 
 // By default the profile is logarithmic, so that a little pressure on an end row isn't marked by
 // itself. Every row touches, and a bump adds its height to its row's pressure.
 fn caveats(
   rows: [F64],
   reach: Int = 4,
-  is_logarithmic: Bool = true,
+  shape: Shape = logarithmic,
   damage: Damage = undamaged,
 ) -> List<Caveat> {
   squeeze = Squeeze {
@@ -16,7 +19,7 @@ fn caveats(
   }
 
   peak = rows.max() else panic("there are rows")
-  all_for(rows, peak, reach, Clues { is_logarithmic, damage, squeeze })
+  all_for(rows, peak, reach, Clues { shape, damage, squeeze })
 }
 
 test "a smooth contact on enough patches has no caveat" {
@@ -36,7 +39,7 @@ test "pressure whose fall slows at either end is an edge peak" {
 test "any pressure on an end row is an edge peak, unless the profile is logarithmic" {
   (end, expected): (F64, List<Caveat>) = each((1e-9, [:edge_peak]), (0.0, []))
   rows = [0.0, 0.5, 2.5, 3.95, 4.0, 4.0, 3.95, 3.5, 2.5, end]
-  expect caveats(each(rows[..], rows.reversed()), is_logarithmic: false) == expected
+  expect caveats(each(rows[..], rows.reversed()), shape: :straight) == expected
 }
 
 test "over 90% of the peak on an end row of a logarithmic profile is an edge peak" {
@@ -75,6 +78,6 @@ test "a hollow that comes within the contact's ends is a spike" {
   rows = [0.0, 0.0, 0.5, 2.5, 3.95, 4.0, 4.0, 3.95, 2.5, 0.5, 0.0, 0.0]
   first_row = each(0..11)
   damage = Damage { bumps: [], hollows: [Hollow { first_row, last_row: first_row + 1 }] }
-  found = caveats(rows, is_logarithmic: false, damage: damage)
+  found = caveats(rows, shape: :straight, damage: damage)
   expect found.has(:spike) == (1 <= first_row <= 9)
 }

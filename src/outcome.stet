@@ -1,7 +1,6 @@
 // How a study's cases ended. This is what the ranking, the report and the sheet read.
 import ./contact { Flaw, Pressure }
 import ./grid { Count }
-import ./study { Profile }
 import ./summary { Summary }
 
 pub type Failure = unsolved(Flaw, iterations: Size) | wider_than_roller
@@ -27,10 +26,6 @@ pub fn Outcome.rows(self) -> Count {
     :accepted(solved) | :unsettled(solved, _) => solved.grid.rows
     :failed(_, rows) => rows
   }
-}
-
-pub spec fn Outcome.marks_its_ends(self, profile: Profile) -> Bool {
-  if @summary() is some(found) { found.marks_its_ends(profile.shape is :logarithmic(_)) }
 }
 
 // One profile's outcomes, in the order of the study's load cases.

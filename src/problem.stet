@@ -53,7 +53,7 @@ pub data Problem {
 
 // The contact is on a grid of the size that was asked for, whose sides don't cut it off. It carries
 // this load, and it fits this profile at this tilt.
-pub spec fn Problem.is_solved_by(self, found: Contact) -> Bool {
+spec fn Problem.is_solved_by(self, found: Contact) -> Bool {
   grid = found.grid
   grid.rows == @settings.patches_along
     and 2 * grid.half_columns == @settings.patches_across
@@ -93,11 +93,15 @@ spec fn Problem.allows(self, plan: Plan) -> Bool {
     and @profile.drops.size == plan.grid.rows
 }
 
+// All that's asked of a case that converged: its contact solves it, and any edge peak is marked.
+pub spec fn Problem.is_answered_by(self, found: Summary) -> Bool {
+  @is_solved_by(found.source) and found.marks_its_ends(@profile.shape)
+}
+
 // Any case may fail, but it only converges on a solution of its own. One grid can't unsettle it.
 pub spec fn Problem.can_end_in(self, outcome: Outcome) -> Bool {
   match outcome {
-    :accepted(found) =>
-      @is_solved_by(found.source) and found.marks_its_ends(@profile.is_logarithmic)
+    :accepted(found) => @is_answered_by(found)
     :unsettled(_, _) => false
     :failed(_, rows) => rows == @settings.patches_along
   }
@@ -277,7 +281,7 @@ fn Problem.clues(self, solved: Contact) -> Clues {
     patch_length: solved.grid.patch_length(),
   }
 
-  Clues { is_logarithmic: @profile.is_logarithmic, damage: @profile.damage, squeeze }
+  Clues { shape: @profile.shape, damage: @profile.damage, squeeze }
 }
 
 pub fn Problem.advance(self, tables: Tables, plan: Plan, map_cells: Size) -> Progress<Outcome> {

@@ -16,19 +16,19 @@ pub fn refinement_of(study: read Study, p: Size, c: Size) -> Refinement {
 }
 
 // On its own number of rows, the summary meets all that's asked of a case that isn't refined.
-spec fn Refinement.is_solved_by(self, found: Summary) -> Bool {
+spec fn Refinement.is_answered_by(self, found: Summary) -> Bool {
   Problem {
     bearing: @study.bearing(),
     profile: Sampled(@profile.shape, @study.bearing(), found.grid.rows),
     load_case: @load_case,
     settings: Settings { ..@study.solver, patches_along: found.grid.rows, max_patches_along: none },
-  }.is_solved_by(found.source)
+  }.is_answered_by(found)
 }
 
 // The case has a solution on half as many rows, whose peak is within 1% of this one's.
 spec fn Refinement.is_steady_at(self, found: Summary) -> Bool {
   any coarser: Summary {
-    @is_solved_by(coarser)
+    @is_answered_by(coarser)
       and 2 * coarser.grid.rows == found.grid.rows
       and (found.peak - coarser.peak).abs() <= 0.01 * found.peak
   }
@@ -37,7 +37,7 @@ spec fn Refinement.is_steady_at(self, found: Summary) -> Bool {
 spec fn Refinement.can_be_on(self, rows: Int, outcome: Outcome) -> Bool {
   outcome.rows() == rows
     and outcome is not :unsettled(_, _)
-    and if outcome is :accepted(found) { @is_solved_by(found) }
+    and if outcome is :accepted(found) { @is_answered_by(found) }
 }
 
 // A case only goes beyond its first grid within the maximum. It's only unsettled on the last grid,
@@ -46,10 +46,10 @@ pub spec fn Refinement.can_end_in(self, outcome: Outcome, most_rows: Int) -> Boo
   (first_rows, rows) = (@study.solver.patches_along, outcome.rows())
   is_last_grid = 2 * rows > most_rows
   (rows == first_rows or first_rows < rows <= most_rows) and match outcome {
-    :accepted(found) => @is_solved_by(found)
+    :accepted(found) => @is_answered_by(found)
       and @is_steady_at(found)
       and (found.caveats.size == 0 or (found.caveats == [:spike] and is_last_grid))
-    :unsettled(found, _) => @is_solved_by(found) and is_last_grid
+    :unsettled(found, _) => @is_answered_by(found) and is_last_grid
     :failed(_, _) => true
   }
 }
@@ -58,7 +58,6 @@ pub spec fn Refinement.can_end_in(self, outcome: Outcome, most_rows: Int) -> Boo
 // study with this `patches_along` does.
 fn Refinement.solve_on(self, rows: Count, map_cells: Size) -> Outcome {
   claim @can_be_on(rows, result)
-  claim result.marks_its_ends(@profile)
 
   bearing = @study.bearing()
   sampled = Sampled(@profile.shape, bearing, rows)
@@ -75,18 +74,16 @@ fn Refinement.solve_on(self, rows: Count, map_cells: Size) -> Outcome {
 // Takes the case from `patches_along` rows to the grid that it ends on.
 pub fn Refinement.settle(self, most_rows: MostRows, map_cells: Size) -> Outcome {
   claim @can_end_in(result, most_rows)
-  claim result.marks_its_ends(@profile)
 
   var outcome = @solve_on(@study.solver.patches_along, map_cells), peaks = List<Pressure>()
   spec var coarser: Summary? = none
   while outcome is :accepted(solved) {
     invariant @can_be_on(outcome.rows(), outcome)
-    invariant outcome.marks_its_ends(@profile)
 
     // The latest peak is that of a solution on half as many rows.
     invariant if peaks.size > 0 {
       coarser is some(half)
-        and @is_solved_by(half)
+        and @is_answered_by(half)
         and 2 * half.grid.rows == outcome.rows()
         and identical(peaks[peaks.size - 1], half.peak)
     }

@@ -5,14 +5,14 @@ import ./grid { Count, Spacing }
 import ./profile { Shape }
 
 // `drops` are at the rows' centers, in mm, and `damage` is what they miss.
-pub data Sampled { drops: List<F64>, damage: Damage, is_logarithmic: Bool }
+pub data Sampled { shape: read Shape, drops: List<F64>, damage: Damage }
 
 // The shape has to have no misfit.
-pub fn Sampled.new(shape: Shape, bearing: Bearing, rows: Count) -> Sampled {
+pub fn Sampled.new(shape: read Shape, bearing: Bearing, rows: Count) -> Sampled {
   claim result.drops.size == rows
-  claim result.is_logarithmic == (shape is :logarithmic(_))
+  claim identical(result.shape, shape)
 
   spacing = Spacing { rows, length: bearing.roller.length_mm }
   drops = List.filled_by(rows, row => shape.drop(bearing, spacing.along(row)))
-  Sampled { damage: Damage(shape, spacing, drops), drops, is_logarithmic: shape is :logarithmic(_) }
+  Sampled { shape, damage: Damage(shape, spacing, drops), drops }
 }

@@ -129,7 +129,7 @@ pub fn contact_with(by_rows: [F64], half_columns: Int = 1) -> Contact {
   }
 }
 
-// The summary of that contact, if its profile is undamaged and isn't logarithmic.
+// The summary of that contact, if its profile is straight.
 pub fn summary_with(by_rows: [F64], half_columns: Int = 1) -> Summary {
   solved = contact_with(by_rows, half_columns)
   squeeze = Squeeze {
@@ -139,7 +139,7 @@ pub fn summary_with(by_rows: [F64], half_columns: Int = 1) -> Summary {
     patch_length: solved.grid.patch_length(),
   }
 
-  Summary(solved, drawing.panel_width, Clues { is_logarithmic: false, damage: undamaged, squeeze })
+  Summary(solved, drawing.panel_width, Clues { shape: :straight, damage: undamaged, squeeze })
 }
 
 // An unsettled case with these peaks, which ended on a grid of one row.

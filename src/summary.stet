@@ -4,6 +4,7 @@ import ./caveat { Caveat, Clues }
 import ./contact { Contact, Pressure }
 import ./grid { Grid }
 import ./pressure_map { Strips }
+import ./profile { Shape }
 
 // `load` is in N, and the lengths are in mm.
 pub type Summary {
@@ -34,15 +35,15 @@ pub type Summary {
   claim @touching + @clear == @grid.rows * 2 * @grid.half_columns
 
 // Any pressure on an end row is marked, or for a logarithmic profile any over 90% of the peak.
-pub spec fn Summary.marks_its_ends(self, is_logarithmic: Bool) -> Bool {
-  limit = if is_logarithmic { 0.9 * @peak } else { 0.0 }
+pub spec fn Summary.marks_its_ends(self, shape: Shape) -> Bool {
+  limit = if shape is :logarithmic(_) { 0.9 * @peak } else { 0.0 }
   if @source.has_an_end_over(limit) { @caveats.has(:edge_peak) }
 }
 
 // `map_cells` is how many cells long the sheet's maps are, or 0 if there's no sheet.
 pub fn Summary.new(solved: Contact, map_cells: Size, clues: Clues) -> Summary {
   claim identical(result.source, solved)
-  claim result.marks_its_ends(clues.is_logarithmic)
+  claim result.marks_its_ends(clues.shape)
 
   grid = solved.grid
   row_peaks = solved.row_peaks(0, grid.half_columns)
