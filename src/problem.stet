@@ -25,6 +25,12 @@ const widening = 1.5
 // A search that takes more steps than this is probably stuck, so the plain solver takes over.
 const most_steps = 200
 
+// The error, as a share of the approach, from which a search works its gaps out in double
+// precision. That costs more than a step. A scout puts it off, since its reach is often certain by
+// then. A final grid can't converge without it and starts near its answer, so it doesn't wait.
+const scout_precise_from = 1e-3
+const final_precise_from = 1.0
+
 // What a search needs for one grid. Cases with the same load often come to the same grid.
 pub data Tables { influence: Influence, steering: Preconditioner? }
 
@@ -175,18 +181,9 @@ type Found = reach(Size, Guess) | pressures(List<F64>, Guess) | nothing
 fn Problem.search(self, tables: Tables, plan: Plan, surface: Surface, total: F64) -> Found {
   some(steering) = tables.steering else return :nothing
   even_half_width = @even_half_width()
-  var search = if plan.start is some(start) {
-    Search(tables.influence, steering, surface, total, start)
-  } else {
-    Search(
-      tables.influence,
-      steering,
-      surface,
-      total,
-      guess.from_surface(surface, plan.grid.length, even_half_width),
-    )
-  }
-
+  start = plan.start else guess.from_surface(surface, plan.grid.length, even_half_width)
+  var search = Search(tables.influence, steering, surface, total, start)
+  precise_from = if plan.is_scout { scout_precise_from } else { final_precise_from }
   for _ in 0..min(@settings.max_iterations, most_steps) {
     if search.has_broken_down() { break }
     if plan.is_scout and search.is_reach_certain() {
@@ -194,11 +191,11 @@ fn Problem.search(self, tables: Tables, plan: Plan, surface: Surface, total: F64
     }
 
     if search.has_converged() {
-      start = search.guess(even_half_width)
-      return :pressures(search.into_pressures(), start)
+      next_start = search.guess(even_half_width)
+      return :pressures(search.into_pressures(), next_start)
     }
 
-    search.step(if plan.is_scout { 1e-3 } else { 1.0 })
+    search.step(precise_from)
   }
 
   :nothing
