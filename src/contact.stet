@@ -2,6 +2,7 @@
 // it.
 import math
 import ./fit { Fit }
+import ./flaw { Flaw }
 import ./grid { Grid }
 import ./influence { Deflections, Influence }
 
@@ -45,14 +46,6 @@ pub spec fn Contact.fits(self, modulus: F64, separation: fn(Size, Size) -> F64) 
     and Fit { approach: @approach, largest_deflection: @largest_deflection }.holds(
       @deflections, separation,
     )
-}
-
-pub table Flaw | message: Str {
-  bad_pressure | "a pressure is negative or not a number"
-  unbalanced   | "the pressure doesn't add up to the load"
-  gaps         | "the surfaces still overlap, or part under pressure"
-  too_slight   | "the deflections are lost in rounding, beside the profile's drop and tilt"
-  inconsistent | "two ways of working out a deflection disagree"
 }
 
 simd fn has_no_negative(pressures: [F64]) -> Bool {
@@ -105,10 +98,7 @@ pub fn check(
   if not has_no_negative(pressures) { fail Flaw.bad_pressure }
   if not carries(pressures, grid.patch_area(), load) { fail Flaw.unbalanced }
   deflections = influence.deflections(pressures)
-  found = fit.judge(pressures, deflections, separation) catch misfit {
-    fail if misfit is :gaps { Flaw.gaps } else { Flaw.too_slight }
-  }
-
+  found = fit.judge(pressures, deflections, separation)
   tolerance = fit.gap_tolerance * found.largest_deflection
   if not agrees_with_direct_sum(influence, pressures, deflections, tolerance) {
     fail Flaw.inconsistent

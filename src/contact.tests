@@ -77,5 +77,5 @@ test "a flaw at any one patch of a longer grid is found" {
 test "surfaces so far apart that any pressures would seem to fit are refused" {
   influence = Influence(three_rows, 100_000.0)
   far = List.filled(6, each(1e18, -1e18))
-  expect check_on(influence, far, 12.0, List.filled(6, 1.0)) fails Flaw.too_slight
+  expect check_on(influence, far, 12.0, List.filled(6, 1.0)) fails Flaw.lost_in_rounding
 }

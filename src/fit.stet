@@ -1,5 +1,6 @@
 // Judges whether two deformed surfaces fit together. A patch's height is its separation plus its
 // deflection, so the heights are level wherever the surfaces meet, and higher where they're apart.
+import ./flaw { Flaw }
 import ./influence { Deflections }
 import ./lanes { Doubles, repeated }
 
@@ -9,8 +10,6 @@ pub const gap_tolerance = 1e-6
 // How many times the largest deflection the approach may be. Rounding a height then costs about a
 // tenth of `gap_tolerance`. Far past that, all heights round alike and any pressures seem to fit.
 const farthest_approach = 1e9
-
-pub type Misfit = gaps | lost_in_rounding
 
 // In mm. `approach` is how far the two bodies have moved together.
 pub data Fit { approach: F64, largest_deflection: F64 }
@@ -139,7 +138,7 @@ simd fn extremes_of(pressures: [F64], separations: [F64], deflections: [F64]) ->
   }
 }
 
-// Fails with a Misfit unless the surfaces meet wherever there's pressure, and overlap nowhere.
+// Fails with a Flaw unless the surfaces meet wherever there's pressure, and overlap nowhere.
 // `separation` says how far apart the undeformed surfaces are, at a column and a row.
 pub simd fn judge(
   pressures: [F64],
@@ -166,7 +165,7 @@ pub simd fn judge(
 
     for row in 0..rows { separations[row] = separation(column, row) }
     deflections.fill_column(column, edit deflected)
-    found = extremes_of(pressures.chunk(column, rows), separations, deflected) else fail Misfit.gaps
+    found = extremes_of(pressures.chunk(column, rows), separations, deflected) else fail Flaw.gaps
     if found.lowest < seen.lowest { seen.lowest = found.lowest }
     if found.highest_touching > seen.highest_touching {
       seen.highest_touching = found.highest_touching
@@ -176,9 +175,9 @@ pub simd fn judge(
   }
 
   approach = seen.lowest
-  if not (seen.highest_touching <= approach + gap_tolerance * seen.deflection) { fail Misfit.gaps }
+  if not (seen.highest_touching <= approach + gap_tolerance * seen.deflection) { fail Flaw.gaps }
   if not (seen.deflection > 0.0 and approach.abs() <= farthest_approach * seen.deflection) {
-    fail Misfit.lost_in_rounding
+    fail Flaw.lost_in_rounding
   }
 
   Fit { approach, largest_deflection: seen.deflection }

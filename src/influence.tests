@@ -1,6 +1,6 @@
 import math
 import random
-import ./contact { Flaw }
+import ./flaw { Flaw }
 import ./plain
 import ./samples { check_on }
 import ./solver

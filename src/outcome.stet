@@ -1,5 +1,6 @@
 // How a study's cases ended. This is what the ranking, the report and the sheet read.
-import ./contact { Flaw, Pressure }
+import ./contact { Pressure }
+import ./flaw { Flaw }
 import ./grid { Count }
 import ./summary { Summary }
 

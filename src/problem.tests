@@ -121,7 +121,7 @@ test "moving a profile's zero leaves its peak as it was" {
 
 // This once converged, with a fifth of the true peak.
 test "a case fails if its deflections are lost in rounding" {
-  expect case_of(lowered(1e18), 80.0).outcome() is :failed(:unsolved(:too_slight, _), 32)
+  expect case_of(lowered(1e18), 80.0).outcome() is :failed(:unsolved(:lost_in_rounding, _), 32)
 }
 
 test "a load that would flatten the roller fails" {
