@@ -24,7 +24,7 @@ Options is cli.Cli { study as "STUDY" }
 const large_grid = 1 << 18
 
 // Each case holds the message for the user.
-type Failure = bad_input(Text) | write_failed(Text)
+type CommandError = bad_input(Text) | write_failed(Text)
 
 // A study that's piped in has no name, so its file can only be known by what it holds.
 fn is_the_study(output: Path, input: cli.FileOrDash, source: [u8]) -> Bool {
@@ -43,53 +43,55 @@ fn is_the_report(output: Path) -> Bool {
     and io.is_same_file(output, "/dev/stdout")
 }
 
+// Returns the study, and the bytes that it was read from.
+fn read_study(input: cli.FileOrDash) -> (Study, List<u8>) {
+  source = io.reader_or_stdin(input.path()).read_all() catch e {
+    fail CommandError.bad_input("{e}")
+  }
+
+  given = study.parse(source) catch e { fail CommandError.bad_input(e.message) }
+  (given, source)
+}
+
 // Fails if the sheet would replace the study or the report.
-fn read_study(options: Options) -> Study {
-  source = io.reader_or_stdin(options.study.path()).read_all() catch e {
-    fail Failure.bad_input("{e}")
-  }
-
-  given = study.parse(source) catch e { fail Failure.bad_input(e.message) }
-  if options.svg is some(file) {
-    {
-      if is_the_study(file.path(), options.study, source) {
-        fail Failure.bad_input("{file.text()} is the study, so it can't be an output")
-      }
-
-      if is_the_report(file.path()) {
-        fail Failure.bad_input(
-          "{file.text()} is where the report is going, so it can't be the sheet"
-        )
-      }
-    } catch io.Error(e) {
-      fail Failure.bad_input("{e}")
+fn check_sheet_file(file: cli.File, input: cli.FileOrDash, source: [u8]) {
+  {
+    if is_the_study(file.path(), input, source) {
+      fail CommandError.bad_input("{file.text()} is the study, so it can't be an output")
     }
-  }
 
-  given
+    if is_the_report(file.path()) {
+      fail CommandError.bad_input(
+        "{file.text()} is where the report is going, so it can't be the sheet"
+      )
+    }
+  } catch io.Error(e) {
+    fail CommandError.bad_input("{e}")
+  }
 }
 
 fn print_report(given: Study, trials: [Trial]) {
   claim if succeeds { io.printed() == report.text(given, trials).bytes }
 
   io.with_stdout(add => add(report.text(given, trials))) catch e {
-    fail Failure.write_failed("the report is incomplete: {e}")
+    fail CommandError.write_failed("the report is incomplete: {e}")
   }
 }
 
 // Returns whether a profile could be recommended.
 fn run(options: Options) -> Bool {
-  given = read_study(options)
+  (given, source) = read_study(options.study)
+  if options.svg is some(file) { check_sheet_file(file, options.study, source) }
   if given.solver.patches_along * given.solver.patches_across >= large_grid {
     cores.use_huge_pages()
   }
 
   trials = analysis.run(given, if options.svg is none { 0 } else { drawing.panel_width })
 
-  // The files come first, since a closed pipe ends the program.
+  // The sheet comes before the report, since printing to a closed pipe ends the program.
   if options.svg is some(file) {
     io.save_or_print(file.path(), add => drawing.svg(given, trials, add)) catch e {
-      fail Failure.write_failed("{e}")
+      fail CommandError.write_failed("{e}")
     }
   }
 
@@ -139,8 +141,8 @@ fn main() -> u8 {
   }
 
   options = cli.read<Options>("roller") catch e { return cli.report(e) }
-  has_recommendation = run(options) catch failure {
-    return match failure {
+  has_recommendation = run(options) catch e {
+    return match e {
       :bad_input(message) => report_error(2, message)
       :write_failed(message) => report_error(3, message)
     }
