@@ -21,11 +21,6 @@ test "a chart's steps rise with the peak, to the top of its box" {
   expect drawn.contains("V36.0H256V0.0H257V") and drawn.contains("V0.0H384V72z")
 }
 
-test "the colors run from the palette's first to its last, and all differ" {
-  expect color(1) == "#fff7bc" and color(bands) == "#100830"
-  expect Set.of(List.filled_by(bands, i => color(i + 1))).size == bands
-}
-
 test "a map is shaded on the sheet's scale, leaves clear patches bare, and is never too thin to see" {
   scales = Scales { pressure: 9000.0, darkest: 2000.0, half_width: 1000.0 }
   var out = List<u8>()

@@ -4,6 +4,7 @@ import cores
 import io
 import system
 import ./analysis
+import ./layout
 import ./outcome { Trial }
 import ./drawing
 import ./ranking
@@ -86,7 +87,7 @@ fn run(options: Options) -> Bool {
     cores.use_huge_pages()
   }
 
-  trials = analysis.run(given, if options.svg is none { 0 } else { drawing.panel_width })
+  trials = analysis.run(given, if options.svg is none { 0 } else { layout.panel_width })
 
   // The sheet comes before the report, since printing to a closed pipe ends the program.
   if options.svg is some(file) {

@@ -1,8 +1,9 @@
 // Writes the outlines of SVG paths. A large sheet has millions of numbers in them, all small, so
 // their text comes from tables.
+import ./layout { chart_height, map_height, panel_width }
 
-// No coordinate is larger than this, in pixels.
-const largest = 384
+// A path stays within its map or its chart, so no coordinate is larger than this, in pixels.
+const largest = max(panel_width, max(map_height, chart_height))
 
 pub type Pixels = Int where 0 <= it <= largest
 

@@ -5,9 +5,9 @@ import ./bearing { Bearing, Material, Raceway, RacewayShape, Ring, Roller }
 import ./caveat { Clues }
 import ./contact { Contact, Pressure }
 import ./damage { Squeeze, undamaged }
-import ./drawing
 import ./grid { Grid }
 import ./influence { Influence }
+import ./layout
 import ./profile { Crown, Logarithmic, Measured, Point, Shape }
 import ./study { LoadCase, Profile, Settings, Study }
 import ./summary { Summary }
@@ -139,7 +139,7 @@ pub fn summary_with(by_rows: [F64], half_columns: Int = 1) -> Summary {
     patch_length: solved.grid.patch_length(),
   }
 
-  Summary(solved, drawing.panel_width, Clues { shape: :straight, damage: undamaged, squeeze })
+  Summary(solved, layout.panel_width, Clues { shape: :straight, damage: undamaged, squeeze })
 }
 
 // An unsettled case with these peaks, which ended on a grid of one row.
