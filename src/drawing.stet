@@ -3,24 +3,17 @@
 import markup
 import parallel
 import ./outcome { Outcome, Trial }
-import ./layout { chart_height, map_height, panel_width }
-import ./lettering
+import ./layout {
+  Layout, Legend, Wording, caption_y, chart_height, chart_y, map_height, margin, panel_width,
+}
+import ./lettering { heading_size, text_size }
 import ./outline
 import ./painting
-import ./palette { bands, color, colors }
+import ./palette { bands, colors }
 import ./ranking
 import ./report
 import ./study { Study }
 import ./summary { Summary }
-
-// In pixels.
-const margin = 24
-const header_height = 120
-const column_pitch = panel_width + 32
-const row_pitch = 232
-
-// The least that's left clear between a text and the next, or the sheet's edge.
-const text_gap = 16
 
 // The colors end at this multiple of the recommended profile's highest peak. Otherwise one bad
 // profile's edge peak would leave all the good ones equally pale.
@@ -110,43 +103,46 @@ fn caption_of(name: Str, outcome: Outcome, is_refined: Bool) -> Text {
 fn panel(x: Int, y: Int, caption: Str, outcome: Outcome, scales: Scales) -> List<u8> {
   solved = outcome.summary() else {
     return moved(x, y, """
-      <text y="-6">{caption}</text>
-      <rect width="{panel_width}" height="{map_height + 6 + chart_height}" fill="#fbeaea"/>
-      <text x="{panel_width / 2}" y="{map_height + 6}" text-anchor="middle">no convergence</text>
+      <text y="{caption_y}">{caption}</text>
+      <rect width="{panel_width}" height="{chart_y + chart_height}" fill="#fbeaea"/>
+      <text x="{panel_width / 2}" y="{chart_y}" text-anchor="middle">no convergence</text>
       """)
       .into_bytes()
   }
 
-  label: Html = "<text y=\"-6\">{caption}</text>"
+  label: Html = "<text y=\"{caption_y}\">{caption}</text>"
   var out = "<g transform=\"translate({x} {y})\">{label.xml()}\n".into_bytes()
   add_map(edit out, solved, scales)
-  out.extend("\n<g transform=\"translate(0 {map_height + 6})\">")
+  out.extend("\n<g transform=\"translate(0 {chart_y})\">")
   add_chart(edit out, solved, scales)
   out.extend("</g></g>\n")
   out
 }
 
-// Returns the legend and its width. Its bar is as long as a panel, unless its numbers need more.
-fn legend(length: F64, scales: Scales) -> (Html, Int) {
-  note: Text = "Maps are {length} mm by {(2.0 * scales.half_width).to_fixed(2)} mm. Charts show the peak along the roller, from 0 to {scales.pressure.to_fixed(0)} MPa."
-  middle = (scales.darkest / 2.0).to_fixed(0)
-  top: Text = "{scales.darkest.to_fixed(0)} MPa or more"
-  needed = lettering.width(middle) + 2 * (text_gap + lettering.width(top))
-  step = max(panel_width, needed).ceil_div(bands)
-  bar_width = step * bands
+fn legend_of(length: F64, scales: Scales) -> Legend {
+  Legend {
+    note: "Maps are {length} mm by {(2.0 * scales.half_width).to_fixed(2)} mm. Charts show the peak along the roller, from 0 to {scales.pressure.to_fixed(0)} MPa.",
+    middle: (scales.darkest / 2.0).to_fixed(0),
+    top: "{scales.darkest.to_fixed(0)} MPa or more",
+  }
+}
+
+fn drawn_legend(legend: Legend, swatch_width: Int) -> Html {
+  bar_width = swatch_width * bands
   var swatches = List<Html>()
-  for i in 0..bands {
-    swatches.push("<rect x=\"{i * step}\" width=\"{step}\" height=\"12\" fill=\"{color(i + 1)}\"/>")
+  for i, color in colors {
+    swatches.push(
+      "<rect x=\"{i * swatch_width}\" width=\"{swatch_width}\" height=\"{layout.bar_height}\" fill=\"{color}\"/>"
+    )
   }
 
-  content: Html = """
-    <text y="-10">{note}</text>
+  """
+    <text y="{layout.note_y}">{legend.note}</text>
     <g shape-rendering="crispEdges">{swatches}</g>
-    <text y="26">0</text>
-    <text x="{bar_width / 2}" y="26" text-anchor="middle">{middle}</text>
-    <text x="{bar_width}" y="26" text-anchor="end">{top}</text>
+    <text y="{layout.numbers_y}">0</text>
+    <text x="{bar_width / 2}" y="{layout.numbers_y}" text-anchor="middle">{legend.middle}</text>
+    <text x="{bar_width}" y="{layout.numbers_y}" text-anchor="end">{legend.top}</text>
     """
-  (content, max(lettering.width(note), bar_width))
 }
 
 fn moved(x: Int, y: Int, content: Html) -> Text {
@@ -159,17 +155,16 @@ fn title_of(name: Str, row: Size, best: Size?) -> Text {
   if best == row { "{name} (recommended)" } else { name }
 }
 
-// Takes each row's captions. Returns where each column starts, and then where the last one ends. A
-// column is widened until all of its captions fit.
-fn column_edges(captions: [List<Text>], columns: Size) -> List<Int> {
-  var edges: List<Int> = [margin]
-  for column in 0..columns {
-    var pitch = column_pitch
-    for row in captions { pitch = max(pitch, lettering.width(row[column]) + text_gap) }
-    edges.push(edges[column] + pitch)
+fn wording_of(study: Study, trials: [Trial], scales: Scales) -> Wording {
+  best = ranking.recommend(study.load_cases, trials)
+  Wording {
+    heading: report.verdict(study, trials),
+    legend: legend_of(study.roller.length_mm, scales),
+    titles: List.filled_by(trials.size, row => title_of(study.profiles[row].name, row, best)),
+    captions: trials.map(trial => List.filled_by(trial.outcomes.size, column => {
+      caption_of(study.load_cases[column].label(), trial.outcomes[column], study.is_refined())
+    })),
   }
-
-  edges
 }
 
 // Passes the sheet to `add` a piece at a time. Each profile's panels are drawn on all cores.
@@ -180,35 +175,26 @@ pub fn svg<E>(study: Study, trials: [Trial], add: fn([u8]) fails E) {
   }
 
   scales = scales_of(study, trials)
-  best = ranking.recommend(study.load_cases, trials)
-  verdict = report.verdict(study, trials)
-  (key, key_width) = legend(study.roller.length_mm, scales)
-  titles = List.filled_by(trials.size, row => title_of(study.profiles[row].name, row, best))
-  captions = trials.map(trial => List.filled_by(trial.outcomes.size, column => {
-    caption_of(study.load_cases[column].label(), trial.outcomes[column], study.is_refined())
-  }))
-
-  // The sheet is at least two columns wide, and grows until every text fits on one line.
-  edges = column_edges(captions, study.load_cases.size)
-  var longest = max(lettering.heading_width(verdict), key_width)
-  for title in titles { longest = max(longest, lettering.heading_width(title)) }
-  width = max(edges[study.load_cases.size], margin + max(2 * column_pitch, longest + text_gap))
-  height = header_height + trials.size * row_pitch
-  heading: Html =
-    "<text x=\"{margin}\" y=\"32\" font-size=\"15\" font-weight=\"bold\">{verdict}</text>"
+  wording = wording_of(study, trials, scales)
+  Layout { width, height, columns, swatch_width } = Layout(wording, study.load_cases.size)
+  heading: Html = "<text x=\"{margin}\" y=\"{layout.heading_y}\" font-size=\"{heading_size}\" font-weight=\"bold\">{wording.heading}</text>"
   add("""
-    <svg xmlns="http://www.w3.org/2000/svg" width="{width}" height="{height}" viewBox="0 0 {width} {height}" font-family="sans-serif" font-size="12">
+    <svg xmlns="http://www.w3.org/2000/svg" width="{width}" height="{height}" viewBox="0 0 {width} {height}" font-family="sans-serif" font-size="{text_size}">
     <rect width="{width}" height="{height}" fill="#ffffff"/>
     {heading.xml()}
 
     """)
-  if scales.pressure > 0.0 { add(moved(margin, 70, key)) }
+  if scales.pressure > 0.0 {
+    add(moved(margin, layout.legend_y, drawn_legend(wording.legend, swatch_width)))
+  }
 
   for row, trial in trials {
-    top = header_height + row * row_pitch
-    add(moved(margin, top + 16, "<text font-size=\"15\" font-weight=\"bold\">{titles[row]}</text>"))
+    title: Html =
+      "<text font-size=\"{heading_size}\" font-weight=\"bold\">{wording.titles[row]}</text>"
+    add(moved(margin, layout.title_y_in(row), title))
+    y = layout.panels_y_in(row)
     panels = parallel.filled_by(trial.outcomes.size, column => {
-      panel(edges[column], top + 44, captions[row][column], trial.outcomes[column], scales)
+      panel(columns[column], y, wording.captions[row][column], trial.outcomes[column], scales)
     })
 
     for each in panels { add(each) }

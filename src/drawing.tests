@@ -1,3 +1,4 @@
+import ./palette { color }
 import ./samples {
   refined_study_json, study_json, summary_with, unsettled_with, with_reference_case,
 }
@@ -162,9 +163,4 @@ test "the heading and mark pass over a reference case, but the scales take it in
   sheet = sheet_of(given, trials)
   expect sheet.count("(recommended)") == 1 and sheet.contains(">log (recommended)<")
   expect sheet.contains(">Recommended: log, with a worst-case peak of 1000 MPa")
-}
-
-test "only a column whose caption needs more room is widened, in every row" {
-  captions: List<List<Text>> = [["a".repeat(50), "", ""], ["", "a".repeat(51), ""]]
-  expect column_edges(captions, 3) == [24, 440, 864, 1280]
 }
