@@ -99,23 +99,34 @@ fn caption_of(name: Str, outcome: Outcome, is_refined: Bool) -> Text {
   caption
 }
 
+// Starts a group, in which places are measured from this one.
+fn group_at(x: Int, y: Int) -> Text { "<g transform=\"translate({x} {y})\">" }
+
+fn moved(x: Int, y: Int, content: Html) -> Text { "{group_at(x, y)}{content.xml()}</g>\n" }
+
+// Fills the place of a map and its chart.
+fn add_failure(edit out: List<u8>) {
+  notice: Html = """
+    <rect width="{panel_width}" height="{chart_y + chart_height}" fill="#fbeaea"/>
+    <text x="{panel_width / 2}" y="{chart_y}" text-anchor="middle">no convergence</text>
+    """
+  out.extend(notice.xml())
+}
+
 // Only Html is given the user's names, so that they're escaped.
 fn panel(x: Int, y: Int, caption: Str, outcome: Outcome, scales: Scales) -> List<u8> {
-  solved = outcome.summary() else {
-    return moved(x, y, """
-      <text y="{caption_y}">{caption}</text>
-      <rect width="{panel_width}" height="{chart_y + chart_height}" fill="#fbeaea"/>
-      <text x="{panel_width / 2}" y="{chart_y}" text-anchor="middle">no convergence</text>
-      """)
-      .into_bytes()
+  label: Html = "<text y=\"{caption_y}\">{caption}</text>"
+  var out = "{group_at(x, y)}{label.xml()}\n".into_bytes()
+  if outcome.summary() is some(solved) {
+    add_map(edit out, solved, scales)
+    out.extend("\n{group_at(0, chart_y)}")
+    add_chart(edit out, solved, scales)
+    out.extend("</g>")
+  } else {
+    add_failure(edit out)
   }
 
-  label: Html = "<text y=\"{caption_y}\">{caption}</text>"
-  var out = "<g transform=\"translate({x} {y})\">{label.xml()}\n".into_bytes()
-  add_map(edit out, solved, scales)
-  out.extend("\n<g transform=\"translate(0 {chart_y})\">")
-  add_chart(edit out, solved, scales)
-  out.extend("</g></g>\n")
+  out.extend("</g>\n")
   out
 }
 
@@ -143,10 +154,6 @@ fn drawn_legend(legend: Legend, swatch_width: Int) -> Html {
     <text x="{bar_width / 2}" y="{layout.numbers_y}" text-anchor="middle">{legend.middle}</text>
     <text x="{bar_width}" y="{layout.numbers_y}" text-anchor="end">{legend.top}</text>
     """
-}
-
-fn moved(x: Int, y: Int, content: Html) -> Text {
-  "<g transform=\"translate({x} {y})\">{content.xml()}</g>\n"
 }
 
 fn title_of(name: Str, row: Size, best: Size?) -> Text {
