@@ -7,6 +7,7 @@ import ./layout {
   Layout, Legend, Wording, caption_y, chart_height, chart_y, map_height, margin, panel_width,
 }
 import ./lettering { heading_size, text_size }
+import ./marks
 import ./outline
 import ./painting
 import ./palette { bands, colors }
@@ -85,17 +86,12 @@ simd fn add_chart(edit out: List<u8>, solved: Summary, scales: Scales) {
 
 fn caption_of(name: Str, outcome: Outcome, is_refined: Bool) -> Text {
   var caption = copy name
-  if outcome.summary() is some(solved) {
-    caption.add(": {solved.peak.to_fixed(0)} MPa")
-    for each in solved.caveats { caption.add(", {each.label}") }
+  if outcome.summary() is some(solved) { caption.add(": {solved.peak.to_fixed(0)} MPa") }
+  rows: Text = if outcome.rows() == 1 { "1 row" } else { "{outcome.rows()} rows" }
+  for label in marks.of_case(outcome).labels(if is_refined { rows } else { none }) {
+    caption.add(", {label}")
   }
 
-  rows = outcome.rows()
-  if is_refined {
-    caption.add(if rows == 1 { ", 1 row" } else { ", {rows} rows" })
-  }
-
-  if outcome is :unsettled(_, _) { caption.add(", unsettled") }
   caption
 }
 

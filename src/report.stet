@@ -2,7 +2,7 @@
 // recommendation.
 import unicode
 import ./outcome { Failure, Outcome, Trial }
-import ./caveat { Caveat }
+import ./marks { has_a_caveat }
 import ./ranking
 import ./study { LoadCase, Study }
 
@@ -12,28 +12,6 @@ pub fn describe_failure(failure: Failure) -> Text {
       "no convergence after {iterations.with_noun("iteration", "iterations")}: {flaw.message}"
     :wider_than_roller => "no convergence: the contact would be as wide as the roller"
   }
-}
-
-spec fn has_a_caveat(trial: Trial) -> Bool {
-  any outcome in trial.outcomes {
-    outcome.summary() is some(solved) and solved.caveats.size > 0
-  }
-}
-
-fn caveats_of(trial: Trial) -> List<Caveat> {
-  claim (result.size > 0) == has_a_caveat(trial)
-
-  Caveat.all.filter(
-    wanted => trial.outcomes.any(
-      outcome => outcome.summary() is some(solved) and solved.caveats.has(wanted)
-    )
-  )
-}
-
-fn labels(caveats: [Caveat], is_unsettled: Bool = false) -> Text {
-  var words = caveats.map(each => each.label)
-  if is_unsettled { words.push("unsettled") }
-  words.join(", ")
 }
 
 // Only a study that's refined has the column `along`.
@@ -51,7 +29,7 @@ fn case_row(load_case: LoadCase, outcome: Outcome, is_refined: Bool) -> List<Tex
         "{solved.clear}",
       ]
 
-      given + found + along + [labels(solved.caveats, outcome is :unsettled(_, _))]
+      given + found + along + [marks.of_case(outcome).listed()]
     }
     :failed(failure, _) => given + List<Text>.filled(6, "-") + along + [describe_failure(failure)]
   }
@@ -102,7 +80,7 @@ fn ranking_row(study: Study, trials: [Trial], profile: Size) -> List<Text> {
     name,
     "{worst.peak.to_fixed(0)} MPa",
     study.load_cases[worst.load_case].name,
-    labels(caveats_of(trials[profile]), trials[profile].has_an_unsettled_case()),
+    marks.of_profile(trials[profile]).listed(),
   ]
 }
 
@@ -127,19 +105,6 @@ fn no_recommendation(study: Study, trials: [Trial]) -> Text {
   is_any_unsettled = trials.any(trial => ranking.worst_case(study.load_cases, trial) is not none)
   ending = if is_any_unsettled { " or didn't settle" } else { "" }
   "No recommendation: every profile has a load case that didn't converge{ending}."
-}
-
-// Says what each of the report's warnings means, and ends with a blank line if there are any.
-fn explanations(trials: [Trial]) -> Text {
-  var out = ""
-  caveats = Caveat.all.filter(wanted => trials.any(trial => caveats_of(trial).has(wanted)))
-  for each in caveats { out.add("{each.label}: {each.explanation}.\n") }
-  if trials.any(trial => trial.has_an_unsettled_case()) {
-    out.add("unsettled: the peak still depends on the grid, so the profile can't be recommended.\n")
-  }
-
-  if not out.is_empty() { out.add("\n") }
-  out
 }
 
 // Says which profile is recommended, in one sentence.
@@ -172,8 +137,13 @@ pub fn verdict(study: Study, trials: [Trial]) -> Text {
   best = ranking.recommend(study.load_cases, trials) else return no_recommendation(study, trials)
   worst = ranking.worst_case(study.load_cases, trials[best])
     else panic("a recommended profile has a worst case")
-  caveats = caveats_of(trials[best])
-  warning: Text = if caveats.is_empty() { "" } else { ", which may be too low ({labels(caveats)})" }
+  found = marks.of_profile(trials[best])
+  warning: Text = if found.caveats.is_empty() {
+    ""
+  } else {
+    ", which may be too low ({found.listed()})"
+  }
+
   "Recommended: {study.profiles[best].name}, with a worst-case peak of {worst.peak.to_fixed(0)} MPa{warning}."
 }
 
@@ -192,7 +162,8 @@ pub fn text(study: Study, trials: [Trial]) -> Text {
   }
 
   out.add("== Ranking ==\n{ranking_table(study, trials)}\n")
-  out.add(explanations(trials))
+  explanations = marks.of_study(trials).explanations()
+  if not explanations.is_empty() { out.add("{explanations}\n") }
   out.add("{verdict(study, trials)}\n")
   out
 }
