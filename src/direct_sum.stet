@@ -1,7 +1,7 @@
 // Works out one patch's deflection by adding up every patch's influence on it. That's far too slow
 // for a whole grid, but it uses no transform, so it can check one.
 import ./grid { Grid }
-import ./lanes { lanes_by, repeated }
+import ./lanes { double_lanes, doubles_by, doubles_of }
 
 // The deflection at each offset across and along, as a share of a patch's own. Single precision is
 // enough, since the terms of a sum are all positive.
@@ -38,19 +38,19 @@ pub simd fn DirectSum.at(self, pressures: [F64], column: Size, row: Size) -> F64
 inline fn column_sum(pressures: [F64], direct: [F32], mirrored: [F32], row: Size) -> F64 {
   require direct.size == pressures.size, mirrored.size == pressures.size, row < pressures.size
 
-  var sums = repeated<F64, 8>(0.0), first = row, end = row
-  while end + 8 <= pressures.size {
-    shares = lanes_by<F64, 8>(k => F64(direct[end - row + k] + mirrored[end - row + k]))
-    sums += shares.times(lanes_by<F64, 8>(k => pressures[end + k]))
-    end += 8
+  var sums = doubles_of(0.0), first = row, end = row
+  while end + double_lanes <= pressures.size {
+    shares = doubles_by(k => F64(direct[end - row + k] + mirrored[end - row + k]))
+    sums += shares.times(doubles_by(k => pressures[end + k]))
+    end += double_lanes
   }
 
-  while first >= 8 {
+  while first >= double_lanes {
     nearest = row - first + 1
-    first -= 8
-    shares = lanes_by<F64, 8>(k => F64(direct[nearest + k] + mirrored[nearest + k]))
-    loads = lanes_by<F64, 8>(k => pressures[first + k])
-    sums += shares.times(lanes_by<F64, 8>(k => loads.at[7 - k]))
+    first -= double_lanes
+    shares = doubles_by(k => F64(direct[nearest + k] + mirrored[nearest + k]))
+    loads = doubles_by(k => pressures[first + k])
+    sums += shares.times(doubles_by(k => loads.at[double_lanes - 1 - k]))
   }
 
   var total = sums.sum()

@@ -2,7 +2,7 @@
 // deflection, so the heights are level wherever the surfaces meet, and higher where they're apart.
 import ./flaw { Flaw }
 import ./influence { Deflections }
-import ./lanes { Doubles, repeated }
+import ./lanes { Doubles, double_lanes, doubles_of }
 
 // How much the surfaces may part under pressure, as a share of the largest deflection.
 pub const gap_tolerance = 1e-6
@@ -53,7 +53,7 @@ data LaneExtremes {
 }
 
 spec fn LaneExtremes.cover(self, k: Int, pressure: F64, height: F64) -> Bool {
-  require 0 <= k < 8
+  require 0 <= k < double_lanes
 
   if @strays.at[k] == 0.0 {
     @lowest.at[k] <= height < F64.infinity()
@@ -64,13 +64,13 @@ spec fn LaneExtremes.cover(self, k: Int, pressure: F64, height: F64) -> Bool {
 }
 
 spec fn LaneExtremes.are_numbers(self) -> Bool {
-  every k in 0..8 {
+  every k in 0..double_lanes {
     @lowest.at[k] <= F64.infinity() and @highest_touching.at[k] <= F64.infinity()
   }
 }
 
 spec fn LaneExtremes.come_from(self, deflections: [F64]) -> Bool {
-  every k in 0..8 {
+  every k in 0..double_lanes {
     @deflection.at[k] == 0.0 or deflections.has(@deflection.at[k])
   }
 }
@@ -96,38 +96,38 @@ simd fn extremes_of(pressures: [F64], separations: [F64], deflections: [F64]) ->
 
   claim if result is some(found) { found.deflection == 0.0 or deflections.has(found.deflection) }
 
-  (zero, infinity) = (repeated<F64, 8>(0.0), repeated<F64, 8>(F64.infinity()))
+  (zero, infinity) = (doubles_of(0.0), doubles_of(F64.infinity()))
   var seen = LaneExtremes {
     lowest: infinity,
-    highest_touching: repeated<F64, 8>(-F64.infinity()),
+    highest_touching: doubles_of(-F64.infinity()),
     deflection: zero,
     strays: zero,
   }
 
   var row: Size = 0
-  while row + 8 <= pressures.size {
-    invariant row % 8 == 0 and seen.are_numbers() and seen.come_from(deflections)
+  while row + double_lanes <= pressures.size {
+    invariant row % double_lanes == 0 and seen.are_numbers() and seen.come_from(deflections)
 
     // Each patch so far is within the extremes of its own lane.
     invariant every i in 0..row {
-      seen.cover(i % 8, pressures[i], separations[i] + deflections[i])
+      seen.cover(i % double_lanes, pressures[i], separations[i] + deflections[i])
     }
 
-    for k in 0..8 {
+    for k in 0..double_lanes {
       seen.add(k, pressures[row + k], separations[row + k], deflections[row + k])
     }
 
-    row += 8
+    row += double_lanes
   }
 
   var all = copy seen
   for last in row..pressures.size {
     invariant all.are_numbers() and all.come_from(deflections)
     invariant every i in 0..last {
-      all.cover(i % 8, pressures[i], separations[i] + deflections[i])
+      all.cover(i % double_lanes, pressures[i], separations[i] + deflections[i])
     }
 
-    all.add(last % 8, pressures[last], separations[last], deflections[last])
+    all.add(last % double_lanes, pressures[last], separations[last], deflections[last])
   }
 
   if not all.strays.at.all(stray => stray == 0.0) { return none }

@@ -13,6 +13,15 @@ pub data Complex<T: Float + Ordered, n> { re: Lanes<T, n>, im: Lanes<T, n> }
 // Two neighboring vectors of a column.
 pub type Pair<T: Float + Ordered, n> = (Complex<T, n>, Complex<T, n>)
 
+// How many vectors a Pair takes up in a column.
+pub const pair_size = 4
+
+// How many vectors a column needs, to hold this many complex ones.
+pub inline fn column_size(complex_vectors: Size) -> Size { 2 * complex_vectors }
+
+// Returns where a column keeps the real part of its complex vector `i`.
+pub inline fn real_at(i: Int) -> Int { 2 * i }
+
 pub inline fn get<T: Float + Ordered, n>(column: [Lanes<T, n>], i: Int) -> Complex<T, n> {
   Complex { re: column[2 * i], im: column[2 * i + 1] }
 }

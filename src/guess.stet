@@ -2,7 +2,7 @@
 // its own.
 import math
 import ./grid { Grid }
-import ./lanes { Singles, lanes_by, repeated, where_above }
+import ./lanes { Singles, single_lanes, singles_by, singles_of, where_above }
 import ./surface { Surface }
 
 // A row's load is a multiple of the mean, and its half-width a multiple of `even_half_width`, which
@@ -44,9 +44,9 @@ pub simd fn from_surface(surface: Surface, length: F64, even_half_width: F64) ->
     (approach, share) = (found.0, found.1 / F64(separations.size))
   }
 
-  var loads = List.filled(separations.size.ceil_div(16), repeated<F32, 16>(0.0))
+  var loads = List.filled(separations.size.ceil_div(single_lanes), singles_of(0.0))
   for row, separation in separations {
-    loads[row / 16].at[row % 16] = if separation < approach {
+    loads[row / single_lanes].at[row % single_lanes] = if separation < approach {
       F32((approach - separation) / mean)
     } else {
       0.0
@@ -64,16 +64,16 @@ pub simd fn from_rows(
   grid: Grid,
   even_half_width: F64,
 ) -> Guess {
-  var total = repeated<F32, 16>(0.0), loads = sums
+  var total = singles_of(0.0), loads = sums
   for sum in loads { total += sum }
   scale = F32(F64(grid.rows) / total.sum())
   column = F32(grid.patch_width() / even_half_width)
   side = F32(grid.half_columns)
   var half_widths = List.filled(loads.size, total)
   for i, edit load in loads {
-    load = where_above(load, repeated<F32, 16>(0.0), load * scale, repeated<F32, 16>(0.0))
+    load = where_above(load, singles_of(0.0), load * scale, singles_of(0.0))
     (hertz, width) = (load.sqrt(), widths[i])
-    half_widths[i] = lanes_by<F32, 16>(k => {
+    half_widths[i] = singles_by(k => {
       (least, most) = ((width.at[k] - 0.5) * column, (width.at[k] + 0.5) * column)
       if hertz.at[k] < least {
         least
@@ -91,17 +91,17 @@ pub simd fn from_rows(
 // Fills in a half grid's pressures, which are of the order of 1, and each row's touching columns.
 pub simd fn Guess.spread(self, grid: Grid, edit pressures: [Singles], edit widths: [Singles]) {
   vectors = @loads.size
-  zero = repeated<F32, 16>(0.0)
+  zero = singles_of(0.0)
   var scales = List.filled(vectors, zero)
   widths.fill(zero)
   for column in 0..grid.half_columns {
     across = F32(grid.across(grid.half_columns + column) / @even_half_width)
 
     // A row with any load rests on its first column at least.
-    least = repeated<F32, 16>(if column == 0 { 1e-12 } else { 0.0 })
+    least = singles_of(if column == 0 { 1e-12 } else { 0.0 })
     edit part = pressures.chunk(column, vectors)
     for i in 0..vectors {
-      square = @half_widths[i].mul_add(@half_widths[i], repeated<F32, 16>(-across * across))
+      square = @half_widths[i].mul_add(@half_widths[i], singles_of(-across * across))
       part[i] = where_above(@loads[i], zero, where_above(square, least, square, least).sqrt(), zero)
       scales[i] += part[i]
       widths[i] = where_above(part[i], zero, widths[i] + 1.0, widths[i])
@@ -110,7 +110,7 @@ pub simd fn Guess.spread(self, grid: Grid, edit pressures: [Singles], edit width
 
   for i, edit scale in scales {
     load = @loads[i] * F32(grid.half_columns)
-    scale = where_above(scale, zero, lanes_by<F32, 16>(k => load.at[k] / scale.at[k]), zero)
+    scale = where_above(scale, zero, singles_by(k => load.at[k] / scale.at[k]), zero)
   }
 
   for column in 0..grid.half_columns {

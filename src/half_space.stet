@@ -2,7 +2,7 @@
 // loaded rectangle on an elastic half-space.
 import math { pi }
 import ./grid { Count, Grid }
-import ./lanes { lanes_by }
+import ./lanes { double_lanes, doubles_by, doubles_of }
 
 // Returns the integral of 1 / distance from the origin, over the rectangle from there to (x, y).
 // It changes sign with x and with y, so that any rectangle's is a sum over its four corners.
@@ -74,13 +74,13 @@ inline fn mixed_derivative(u: F64) -> F64 {
 pub simd fn Coefficients.fill(self, column: Size, edit deflections: [F64]) {
   x = F64(column) * @width
   (width, length) = (@width, @length)
-  var rows = lanes_by<F64, 8>(k => F64(k)), at: Size = 0
-  while at + 8 <= deflections.size {
-    for k in 0..8 {
+  var rows = doubles_by(k => F64(k)), at: Size = 0
+  while at + double_lanes <= deflections.size {
+    for k in 0..double_lanes {
       deflections[at + k] = far_integral(x, rows.at[k] * length, width, length)
     }
 
-    (rows, at) = (rows + 8.0, at + 8)
+    (rows, at) = (rows + doubles_of(F64(double_lanes)), at + double_lanes)
   }
 
   for row in at..deflections.size {

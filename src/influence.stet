@@ -6,10 +6,14 @@
 import math { pi }
 import ./cosine { Mixer }
 import ./direct_sum { DirectSum }
-import ./fourier { Complex, Transform, get, join_pair, put, split_pair }
+import ./fourier {
+  Complex, Transform, column_size, get, join_pair, pair_size, put, real_at, split_pair,
+}
 import ./grid { Grid }
 import ./half_space { Coefficients }
-import ./lanes { Doubles, Lanes, Singles, lanes_by, narrowed, repeated }
+import ./lanes {
+  Doubles, Lanes, Singles, double_lanes, doubles_by, doubles_of, narrowed, repeated, single_lanes,
+}
 
 // The influence on one grid, at one precision.
 pub type Kernel<T: Float + Ordered, n> {
@@ -22,7 +26,7 @@ pub type Kernel<T: Float + Ordered, n> {
 
 // How many vectors apart the columns have to be in scratch space. The odd one keeps a row's vectors
 // from competing for one place in the cache.
-pub fn Kernel.pitch(self) -> Size { 2 * @transform.vectors + 1 }
+pub fn Kernel.pitch(self) -> Size { column_size(@transform.vectors) + 1 }
 
 pub fn Kernel.new_scratch(self) -> List<Lanes<T, n>> {
   List.filled(@half_columns * @pitch(), repeated<T, n>(T(0)))
@@ -40,13 +44,13 @@ pub inline fn Kernel.convolve(
   unload: fn(Size, [Lanes<T, n>]),
 ) {
   for i in 0..loaded {
-    edit column = scratch[i * pitch..][..2 * @transform.vectors]
+    edit column = scratch[i * pitch..][..column_size(@transform.vectors)]
     load(i, edit column)
   }
 
   @mix_columns(edit scratch, pitch, loaded)
   for i in 0..@half_columns {
-    edit column = scratch[i * pitch..][..2 * @transform.vectors]
+    edit column = scratch[i * pitch..][..column_size(@transform.vectors)]
     @transform.join_column(edit column)
     unload(i, column)
   }
@@ -57,15 +61,17 @@ pub inline fn Kernel.convolve(
 simd fn Kernel.mix_columns(self, edit scratch: [Lanes<T, n>], pitch: Size, loaded: Size) {
   zero = repeated<T, n>(T(0))
   m = @mixer.columns
-  var runs = List.filled(4 * m, zero), waves = List.filled(2 * m, zero)
+
+  // Each of a pair's four vectors has a run, in which there's one from each column.
+  var runs = List.filled(pair_size * m, zero), waves = List.filled(2 * m, zero)
   for pair in 0..@transform.vectors / 2 {
     roots = @transform.pair_roots(pair)
     for i in 0..loaded {
-      values = scratch[i * pitch + 4 * pair..][..4]
+      values = scratch[i * pitch + pair_size * pair..][..pair_size]
       (low, high) = split_pair(roots, (get(values, 0), get(values, 1)))
 
       // The processor can't follow this many columns ahead by itself.
-      for k in 4..8 { scratch.prefetch(i * pitch + 4 * pair + k) }
+      for k in 0..pair_size { scratch.prefetch(i * pitch + pair_size * (pair + 1) + k) }
       (runs[i], runs[m + i], runs[2 * m + i], runs[3 * m + i]) = (low.re, low.im, high.re, high.im)
     }
 
@@ -84,7 +90,7 @@ simd fn Kernel.mix_columns(self, edit scratch: [Lanes<T, n>], pitch: Size, loade
 
       // The next pair's gains are seldom still in the cache.
       for k in 0..4 { @gains.prefetch(4 * (m * (pair + 1) + i) + k) }
-      edit values = scratch[i * pitch + 4 * pair..][..4]
+      edit values = scratch[i * pitch + pair_size * pair..][..pair_size]
       put(edit values, 0, low)
       put(edit values, 1, high)
     }
@@ -106,10 +112,10 @@ simd fn Kernel.set_gains(edit self, offset: Size, split: [Lanes<T, n>], own: T, 
 
 // A pair of single vectors holds the frequencies of two pairs of double ones.
 simd fn in_single_precision(
-  precise: Kernel<F64, 8>,
-  take transform: Transform<F32, 16>,
+  precise: Kernel<F64, double_lanes>,
+  take transform: Transform<F32, single_lanes>,
   scale: F64,
-) -> Kernel<F32, 16> {
+) -> Kernel<F32, single_lanes> {
   offsets = 2 * precise.mixer.columns
   var gains = List<Singles>()
   gains.reserve(transform.vectors * offsets)
@@ -128,34 +134,37 @@ simd fn in_single_precision(
 }
 
 // Splits a column that has these values, and then zeros.
-simd fn load(transform: Transform<F64, 8>, values: [F64], edit column: [Doubles]) {
-  whole = values.size / 8
-  var last = repeated<F64, 8>(0.0)
-  for k, value in values[8 * whole..] { last.at[k] = value }
+simd fn load(transform: Transform<F64, double_lanes>, values: [F64], edit column: [Doubles]) {
+  whole = values.size / double_lanes
+  var last = doubles_of(0.0)
+  for k, value in values[double_lanes * whole..] { last.at[k] = value }
   transform.split_column(edit column, i => {
     if i < whole {
-      lanes_by<F64, 8>(k => values[8 * i + k])
+      doubles_by(k => values[double_lanes * i + k])
     } else if i == whole {
       last
     } else {
-      repeated<F64, 8>(0.0)
+      doubles_of(0.0)
     }
   })
 }
 
 simd fn unload(column: [Doubles], edit values: [F64]) {
   claim every row in 0..values.size {
-    2 * (row / 8) < column.size and identical(values[row], column[2 * (row / 8)].at[row % 8])
+    2 * (row / double_lanes) < column.size
+      and identical(values[row], column[2 * (row / double_lanes)].at[row % double_lanes])
   }
 
-  whole = values.size / 8
+  whole = values.size / double_lanes
   for i in 0..whole {
-    real = column[2 * i]
-    edit part = values[8 * i..][..8]
-    for k in 0..8 { part[k] = real.at[k] }
+    real = column[real_at(i)]
+    edit part = values[double_lanes * i..][..double_lanes]
+    for k in 0..double_lanes { part[k] = real.at[k] }
   }
 
-  for row in 8 * whole..values.size { values[row] = column[2 * whole].at[row - 8 * whole] }
+  for row in double_lanes * whole..values.size {
+    values[row] = column[real_at(whole)].at[row - double_lanes * whole]
+  }
 }
 
 pub type Influence {
@@ -169,9 +178,9 @@ pub type Influence {
   // About two for each octave, from the shortest wave to one that's longer than the roller.
   pub readonly spectra: List<Spectrum>,
   // This takes MPa and gives mm.
-  pub readonly precise: Kernel<F64, 8>,
+  pub readonly precise: Kernel<F64, double_lanes>,
   // This gives multiples of `compliance`.
-  pub readonly quick: Kernel<F32, 16>,
+  pub readonly quick: Kernel<F32, single_lanes>,
   direct_sum: DirectSum,
 }
 
@@ -179,14 +188,15 @@ pub type Influence {
 pub fn Influence.new(grid: Grid, modulus: F64) -> Influence {
   claim identical(result.grid, grid) and identical(result.modulus, modulus)
 
-  frequencies = max(1 << Int(u64(grid.rows - 1).bit_width()), 32)
+  // A transform needs a power of two, and at least a pair of vectors at either precision.
+  frequencies = max(1 << Int(u64(grid.rows - 1).bit_width()), 2 * single_lanes)
   roots = fourier.splitting_roots(frequencies)
-  transform = fourier.transform_for<F64, 8>(roots)
+  transform = fourier.transform_for<F64, double_lanes>(roots)
   mixer = cosine.mixer_for<F64>(grid.half_columns)
   waves = 2 * mixer.columns
-  gains = List.filled(transform.vectors * waves, repeated<F64, 8>(0.0))
+  gains = List.filled(transform.vectors * waves, doubles_of(0.0))
   var precise = Kernel { transform, mixer, half_columns: grid.half_columns, gains }
-  var column = List.filled(precise.pitch(), repeated<F64, 8>(0.0))
+  var column = List.filled(precise.pitch(), doubles_of(0.0))
   coefficients = Coefficients(grid, frequencies, modulus)
   var deflections = List.filled(frequencies, 0.0)
   var own_row = List<F64>(), next_row = List<F64>(), direct_sum = DirectSum(grid)
@@ -219,7 +229,7 @@ pub fn Influence.new(grid: Grid, modulus: F64) -> Influence {
     spectra,
     quick: in_single_precision(
       precise,
-      fourier.transform_for<F32, 16>(roots),
+      fourier.transform_for<F32, single_lanes>(roots),
       1.0 / (own * coefficients.unit),
     ),
     precise,
@@ -240,8 +250,8 @@ pub data Spectrum { angle: F64, by_offset: List<F64> }
 
 // Returns the spectrum at the transform's nearest frequency to an angle from 0 to pi, from gains
 // that are still for each offset.
-fn spectrum_near(kernel: Kernel<F64, 8>, angle: F64, compliance: F64) -> Spectrum {
-  frequencies = 8 * kernel.transform.vectors
+fn spectrum_near(kernel: Kernel<F64, double_lanes>, angle: F64, compliance: F64) -> Spectrum {
+  frequencies = double_lanes * kernel.transform.vectors
   step = (angle / pi * F64(frequencies)).floor().to_int_clamped(0, frequencies - 1)
   (vector, lane) = kernel.transform.place_of(step)
   gains = kernel.gains.chunk(vector, 2 * kernel.mixer.columns)[..2 * kernel.half_columns]
@@ -261,16 +271,17 @@ pub type Deflections {
   pitch: Size,
 }
 
+// Real and imaginary vectors take turns in a part, and a deflection is in a real one.
 pub spec fn Deflections.at(self, column: Int, row: Int) -> F64 {
-  if @parts.get(column * @pitch + 2 * (row / 8)) is some(real) and row >= 0 {
-    real.at[row % 8]
+  if @parts.get(column * @pitch + 2 * (row / double_lanes)) is some(real) and row >= 0 {
+    real.at[row % double_lanes]
   } else {
     F64.nan()
   }
 }
 
 pub fn Deflections.get(self, column: Size, row: Size) -> F64 {
-  @parts[column * @pitch + 2 * (row / 8)].at[row % 8]
+  @parts[column * @pitch + real_at(row / double_lanes)].at[row % double_lanes]
 }
 
 pub spec fn Deflections.has(self, deflection: F64) -> Bool {

@@ -90,7 +90,7 @@ test "an answer that only fits because the transform is faulty is refused" {
   sound = solver.solve(influence, separations, total, 500).pressures
   expect check_on(influence, separations, 10_000.0, sound) succeeds
 
-  influence.precise.gains[each(0..influence.precise.gains.size)] *= repeated<F64, 8>(1.5)
+  influence.precise.gains[each(0..influence.precise.gains.size)] *= doubles_of(1.5)
   faulty = solver.solve(influence, separations, total, 500).pressures
   expect check_on(influence, separations, 10_000.0, faulty) fails Flaw.inconsistent
 }

@@ -3,8 +3,12 @@
 pub data Lanes<T: Float + Ordered, n> { at: [T; n] }
 pub Lanes is vector
 
-pub type Singles = Lanes<F32, 16>
-pub type Doubles = Lanes<F64, 8>
+// A vector is 64 bytes.
+pub const single_lanes = 16
+pub const double_lanes = 8
+
+pub type Singles = Lanes<F32, single_lanes>
+pub type Doubles = Lanes<F64, double_lanes>
 
 pub inline fn lanes_by<T: Float + Ordered, n>(lane: fn(Int) -> T) -> Lanes<T, n> {
   var at = [T(0); n]
@@ -13,6 +17,14 @@ pub inline fn lanes_by<T: Float + Ordered, n>(lane: fn(Int) -> T) -> Lanes<T, n>
 }
 
 pub inline fn repeated<T: Float + Ordered, n>(value: T) -> Lanes<T, n> { Lanes { at: [value; n] } }
+
+pub inline fn singles_by(lane: fn(Int) -> F32) -> Singles { lanes_by<F32, single_lanes>(lane) }
+
+pub inline fn doubles_by(lane: fn(Int) -> F64) -> Doubles { lanes_by<F64, double_lanes>(lane) }
+
+pub inline fn singles_of(value: F32) -> Singles { repeated<F32, single_lanes>(value) }
+
+pub inline fn doubles_of(value: F64) -> Doubles { repeated<F64, double_lanes>(value) }
 
 pub inline fn Lanes.times(self, other: Lanes<T, n>) -> Lanes<T, n> {
   lanes_by<T, n>(k => @at[k] * other.at[k])
@@ -26,7 +38,7 @@ pub inline fn Lanes.sqrt(self) -> Lanes<T, n> { lanes_by<T, n>(k => @at[k].sqrt(
 
 // Returns `then` in the lanes where `a` is above `b`, and `otherwise` in the rest.
 pub inline fn where_above(a: Singles, b: Singles, then: Singles, otherwise: Singles) -> Singles {
-  lanes_by<F32, 16>(k => if a.at[k] > b.at[k] { then.at[k] } else { otherwise.at[k] })
+  singles_by(k => if a.at[k] > b.at[k] { then.at[k] } else { otherwise.at[k] })
 }
 
 // Adds up the lanes, by folding the vector in half until one is left.
@@ -40,12 +52,20 @@ pub inline fn Lanes.sum(self) -> F64 {
 // How many times a vector can be halved.
 pub inline fn lane_levels<n>() -> Int { Int(u64(n).trailing_zeros()) }
 
+// Returns the positions of the two vectors of doubles that have the same rows as vector `i` of
+// singles.
+pub inline fn halves_of(i: Int) -> (Int, Int) { (2 * i, 2 * i + 1) }
+
 pub inline fn widened(values: Singles) -> (Doubles, Doubles) {
-  (lanes_by<F64, 8>(k => F64(values.at[k])), lanes_by<F64, 8>(k => F64(values.at[8 + k])))
+  (doubles_by(k => F64(values.at[k])), doubles_by(k => F64(values.at[double_lanes + k])))
 }
 
 pub inline fn narrowed(first: Doubles, second: Doubles) -> Singles {
-  lanes_by<F32, 16>(k => if k < 8 { F32(first.at[k]) } else { F32(second.at[k - 8]) })
+  singles_by(k => if k < double_lanes {
+    F32(first.at[k])
+  } else {
+    F32(second.at[k - double_lanes])
+  })
 }
 
 // Returns a0, b0, a1, b1 and so on, as two vectors.

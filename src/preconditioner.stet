@@ -13,7 +13,7 @@
 import math
 import ./grid { Grid }
 import ./influence { Influence }
-import ./lanes { Singles, repeated }
+import ./lanes { Singles, singles_of }
 import ./pyramid { Level, Tap, group }
 import ./triangle { Triangle, inverse_factor }
 
@@ -195,12 +195,12 @@ inline fn weigh_group<size>(
   from: Size,
   to: Size,
 ) {
-  var sums = [repeated<F32, 16>(0.0); block * size], at = from
+  var sums = [singles_of(0.0); block * size], at = from
   for each in weights {
     values = pyramids[at..][..size]
     for i in 0..block {
       for v in 0..size {
-        sums[i * size + v] = values[v].mul_add(repeated<F32, 16>(each[i]), sums[i * size + v])
+        sums[i * size + v] = values[v].mul_add(singles_of(each[i]), sums[i * size + v])
       }
     }
 

@@ -1,19 +1,24 @@
+import ./lanes { single_lanes }
+
 // Applies a factor to the first `reach` columns of a half grid, and leaves the others clear.
 fn product(factor: Factor, grid: Grid, reach: Size, half: [F64]) -> List<F64> {
   pitch = factor.levels[factor.levels.size - 1].end()
-  var pyramids = List.filled(reach.round_up(block) * pitch, repeated<F32, 16>(0.0))
+  var pyramids = List.filled(reach.round_up(block) * pitch, singles_of(0.0))
   for column in 0..reach {
     edit levels = pyramids.chunk(column, pitch)
-    for row, value in half.chunk(column, grid.rows) { levels[row / 16].at[row % 16] = F32(value) }
+    for row, value in half.chunk(column, grid.rows) {
+      levels[row / single_lanes].at[row % single_lanes] = F32(value)
+    }
+
     pyramid.halve(factor.levels[0], factor.levels[1], edit levels)
   }
 
   factor.start(edit pyramids, pitch, reach)
-  var out = List.filled(pitch, repeated<F32, 16>(0.0)), result = List.filled(half.size, 0.0)
+  var out = List.filled(pitch, singles_of(0.0)), result = List.filled(half.size, 0.0)
   for column in 0..reach {
     factor.finish(column, edit pyramids, pitch, reach, edit out)
     for row in 0..grid.rows {
-      result[column * grid.rows + row] = F64(out[row / 16].at[row % 16])
+      result[column * grid.rows + row] = F64(out[row / single_lanes].at[row % single_lanes])
     }
   }
 

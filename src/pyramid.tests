@@ -5,7 +5,7 @@ type Rows = Int where 1 <= it <= 150
 // Every lane is filled, so that one which isn't a row would show if it were read.
 fn random_column(levels: [Level], seed: u64) -> List<Singles> {
   var rng = random.new(seed)
-  var column = List.filled(levels[levels.size - 1].end(), repeated<F32, 16>(0.0))
+  var column = List.filled(levels[levels.size - 1].end(), singles_of(0.0))
   for edit values in column {
     for k in 0..16 { values.at[k] = F32(rng.float()) }
   }
@@ -52,7 +52,7 @@ test "refining adds straight lines through the coarser rows" (rows: Rows, seed: 
 test "a tap adds a share of each row, and of a weighted mean of three" (rows: Rows, seed: u64) {
   levels = levels_for(rows)
   level = levels[0]
-  var sums = List.filled(level.vectors, repeated<F32, 16>(1.0))
+  var sums = List.filled(level.vectors, singles_of(1.0))
   var columns = [seed, seed ^ 1, seed ^ 2].map(each => random_column(levels, each))
   for edit column in columns { halve(level, levels[1], edit column) }
   taps = [

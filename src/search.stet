@@ -5,9 +5,13 @@
 // It works in single precision, with pressures of the order of 1, and gaps in multiples of the
 // deflection that such a pressure causes on its own patch. Once the gaps are small they're worked
 // out afresh in double precision, and from there single precision is enough for their changes.
+import ./fourier { column_size, real_at }
 import ./guess { Guess }
 import ./influence { Influence }
-import ./lanes { Doubles, Singles, lanes_by, narrowed, repeated, where_above, widened }
+import ./lanes {
+  Doubles, Singles, double_lanes, doubles_of, halves_of, narrowed, single_lanes, singles_by,
+  singles_of, where_above, widened,
+}
 import ./preconditioner { Preconditioner }
 import ./pyramid
 import ./solver { target_error }
@@ -23,12 +27,12 @@ const restart_every = 4
 // The separation in the lanes past the last row, in mm, so that they never touch.
 const far_apart = 1e12
 
-inline fn zeros() -> Singles { repeated<F32, 16>(0.0) }
+inline fn zeros() -> Singles { singles_of(0.0) }
 
 // Returns `inside` for the rows that are wide enough to include the column, and `outside` for the
 // rest.
 inline fn by_width(widths: Singles, column: Size, inside: Singles, outside: Singles) -> Singles {
-  where_above(widths, repeated<F32, 16>(F32(column)), inside, outside)
+  where_above(widths, singles_of(F32(column)), inside, outside)
 }
 
 // Each half grid has `vectors` for each column.
@@ -73,11 +77,11 @@ pub fn Search.new(
   start: Guess,
 ) -> Search {
   grid = influence.grid
-  vectors = grid.rows.ceil_div(16)
+  vectors = grid.rows.ceil_div(single_lanes)
   closest = surface.closest()
-  var center_line = List.filled(2 * vectors, repeated<F64, 8>(far_apart))
+  var center_line = List.filled(2 * vectors, doubles_of(far_apart))
   for row, separation in surface.center_line {
-    center_line[row / 8].at[row % 8] = separation - closest
+    center_line[row / double_lanes].at[row % double_lanes] = separation - closest
   }
 
   pitch = max(influence.quick.pitch(), steering.pyramid_size() | 1)
@@ -133,12 +137,12 @@ pub simd fn Search.is_reach_certain(self) -> Bool {
   rounding = if @is_precise {
     0.0
   } else {
-    1e-6 * @approach.abs() / @gap_unit() * F64(16 * @gaps.size).sqrt()
+    1e-6 * @approach.abs() / @gap_unit() * F64(single_lanes * @gaps.size).sqrt()
   }
 
   error = @error + rounding
   least = @influence.least_response()
-  var pressure = zeros(), gap = repeated<F32, 16>(F32.infinity())
+  var pressure = zeros(), gap = singles_of(F32.infinity())
   for each in @pressures.chunk(@reach - 1, @vectors) {
     pressure = where_above(each, pressure, each, pressure)
   }
@@ -155,7 +159,7 @@ simd fn Search.update_reach(edit self) {
 }
 
 simd fn Search.update_sum(edit self) {
-  var first = repeated<F64, 8>(0.0), second = first
+  var first = doubles_of(0.0), second = first
   for pressures in @pressures[..@reach * @vectors] {
     halves = widened(pressures)
     (first, second) = (first + halves.0, second + halves.1)
@@ -177,7 +181,8 @@ simd fn Search.find_rough_gaps(edit self) {
   @update_sum()
   per_mm = 1.0 / @gap_unit()
   for i, edit line in @carried {
-    line = narrowed(@center_line[2 * i] * per_mm, @center_line[2 * i + 1] * per_mm)
+    (low, high) = halves_of(i)
+    line = narrowed(@center_line[low] * per_mm, @center_line[high] * per_mm)
   }
 
   @influence.quick.convolve(
@@ -186,9 +191,9 @@ simd fn Search.find_rough_gaps(edit self) {
     @reach,
     (column, edit part) => split_into(@influence, @pressures.chunk(column, @vectors), edit part),
     (column, deflections) => {
-      rise = repeated<F32, 16>(F32(@surface.rise(@influence.grid, column) * per_mm))
+      rise = singles_of(F32(@surface.rise(@influence.grid, column) * per_mm))
       for i, edit gaps in @gaps.chunk(column, @vectors) {
-        gaps = @carried[i] + rise + deflections[2 * i]
+        gaps = @carried[i] + rise + deflections[real_at(i)]
       }
     },
   )
@@ -199,26 +204,28 @@ simd fn Search.find_rough_gaps(edit self) {
 // The same in double precision, which is only rounded once the approach has been taken off.
 simd fn Search.find_precise_gaps(edit self) {
   @update_sum()
-  (unit, per_mm) = (repeated<F64, 8>(@pressure_unit()), 1.0 / @gap_unit())
+  (unit, per_mm) = (doubles_of(@pressure_unit()), 1.0 / @gap_unit())
   var scratch = @influence.precise.new_scratch()
-  var doubles = List.filled(@influence.precise.transform.vectors, repeated<F64, 8>(0.0))
+  var doubles = List.filled(@influence.precise.transform.vectors, doubles_of(0.0))
   @influence.precise.convolve(
     edit scratch,
     @influence.precise.pitch(),
     @reach,
     (column, edit part) => {
       for i, pressures in @pressures.chunk(column, @vectors) {
-        (doubles[2 * i], doubles[2 * i + 1]) = widened(pressures)
+        (low, high) = halves_of(i)
+        (doubles[low], doubles[high]) = widened(pressures)
       }
 
       @influence.precise.transform.split_column(edit part, i => doubles[i])
     },
     (column, deflections) => {
-      rise = repeated<F64, 8>(@surface.rise(@influence.grid, column) - @approach)
+      rise = doubles_of(@surface.rise(@influence.grid, column) - @approach)
       for i, edit gaps in @gaps.chunk(column, @vectors) {
+        (low, high) = halves_of(i)
         gaps = narrowed(
-          deflections[4 * i].mul_add(unit, @center_line[2 * i] + rise) * per_mm,
-          deflections[4 * i + 2].mul_add(unit, @center_line[2 * i + 1] + rise) * per_mm,
+          deflections[real_at(low)].mul_add(unit, @center_line[low] + rise) * per_mm,
+          deflections[real_at(high)].mul_add(unit, @center_line[high] + rise) * per_mm,
         )
       }
     },
@@ -252,7 +259,7 @@ simd fn Search.touching(self) -> F64 {
 // Moves `step` along the direction and takes `shift` off every gap. Then it measures the error, and
 // widens each row to include the patches that overlap.
 simd fn Search.advance(edit self, step: F64, shift: F64) {
-  (steps, shifts) = (repeated<F32, 16>(F32(step)), repeated<F32, 16>(F32(shift)))
+  (steps, shifts) = (singles_of(F32(step)), singles_of(F32(shift)))
   @approach += F64(F32(shift)) * @gap_unit()
   @widths.fill(zeros())
   var squares = zeros()
@@ -260,23 +267,20 @@ simd fn Search.advance(edit self, step: F64, shift: F64) {
     edit pressures = @pressures.chunk(column, @vectors)
     edit gaps = @gaps.chunk(column, @vectors)
     direction = @direction.chunk(column, @vectors)
-    response = @scratch[column * @pitch..][..2 * @vectors]
+    response = @scratch[column * @pitch..][..column_size(@vectors)]
     edit widths = @widths[..@vectors]
     place = F32(column)
     for i in 0..@vectors {
       pressure = direction[i].mul_add(steps, pressures[i])
-      gap = response[2 * i].mul_add(steps, gaps[i] - shifts)
+      gap = response[real_at(i)].mul_add(steps, gaps[i] - shifts)
       width = widths[i]
       (pressures[i], gaps[i]) = (pressure, gap)
-      error = lanes_by<F32, 16>(k => if (pressure.at[k] == 0.0) & (gap.at[k] > 0.0) {
-        0.0
-      } else {
-        gap.at[k]
-      })
+      error =
+        singles_by(k => if (pressure.at[k] == 0.0) & (gap.at[k] > 0.0) { 0.0 } else { gap.at[k] })
 
       pull = where_above(pressure, zeros(), zeros(), pressure)
       squares += error.mul_add(error, pull * pull)
-      widths[i] = lanes_by<F32, 16>(k => {
+      widths[i] = singles_by(k => {
         joins = (width.at[k] == place) & (gap.at[k] < 0.0)
         if (pressure.at[k] != 0.0) | joins { place + 1.0 } else { width.at[k] }
       })
@@ -323,7 +327,7 @@ simd fn Search.steer_outward(edit self) -> (F64, F64) {
   closing = -load / stiffness
   for column in 0..@reach {
     edit levels = @scratch.chunk(column, @pitch)
-    more = repeated<F32, 16>(F32(closing * @steering.level_response[column]))
+    more = singles_of(F32(closing * @steering.level_response[column]))
     for i, widths in @widths {
       levels[i] = by_width(widths, column, levels[i] + more, zeros())
     }
@@ -335,7 +339,7 @@ simd fn Search.steer_outward(edit self) -> (F64, F64) {
 }
 
 fn Search.end_correction(self, row: Size, closing: F64) -> List<F64> {
-  (vector, lane) = (row / 16, row % 16)
+  (vector, lane) = (row / single_lanes, row % single_lanes)
   width = @widths[vector].at[lane].to_int() else panic("a width is a whole number")
   @steering.end_correction(
     List.filled_by(width, column => closing - F64(@gaps[column * @vectors + vector].at[lane]))
@@ -346,7 +350,7 @@ fn Search.end_correction(self, row: Size, closing: F64) -> List<F64> {
 // long as a whole step would leave them pulling. Returns whether any of those had pressure.
 simd fn Search.steer(edit self) -> Bool {
   (slope, closing) = @steer_outward()
-  momentum = repeated<F32, 16>(F32((slope / @last_slope).clamp(0.0, 1.0)))
+  momentum = singles_of(F32((slope / @last_slope).clamp(0.0, 1.0)))
   last_row = @influence.grid.rows - 1
   (first_end, last_end) = (@end_correction(0, closing), @end_correction(last_row, closing))
   var released = zeros(), gained = 0.0
@@ -358,7 +362,10 @@ simd fn Search.steer(edit self) -> Bool {
   for column in reverse 0..@reach {
     @steering.inward.finish(column, edit @scratch, @pitch, @reach, edit @product)
     if first_end.get(column) is some(more) { @product[0].at[0] += F32(more) }
-    if last_end.get(column) is some(more) { @product[last_row / 16].at[last_row % 16] += F32(more) }
+    if last_end.get(column) is some(more) {
+      @product[last_row / single_lanes].at[last_row % single_lanes] += F32(more)
+    }
+
     pressures = @pressures.chunk(column, @vectors)
     edit direction = @direction.chunk(column, @vectors)
     var sums = zeros()
@@ -368,7 +375,7 @@ simd fn Search.steer(edit self) -> Bool {
       arriving = @product[i] + @carried[i]
       wanted = direction[i].mul_add(momentum, arriving)
       after = pressure + wanted
-      narrower = lanes_by<F32, 16>(k => if (width.at[k] == place + 1.0) & (after.at[k] <= 0.0) {
+      narrower = singles_by(k => if (width.at[k] == place + 1.0) & (after.at[k] <= 0.0) {
         place
       } else {
         width.at[k]
@@ -389,7 +396,7 @@ simd fn Search.steer(edit self) -> Bool {
     gained += sums.sum()
   }
 
-  excess = repeated<F32, 16>(F32(-gained / (@sum + gained)))
+  excess = singles_of(F32(-gained / (@sum + gained)))
   for i, edit direction in @direction[..@reach * @vectors] {
     direction = (@pressures[i] + direction).mul_add(excess, direction)
   }
@@ -422,9 +429,10 @@ pub simd fn Search.step(edit self, precise_from: F64) {
       var slopes = zeros(), curvatures = zeros(), gap_sums = zeros(), response_sums = zeros()
       for i, change in @direction.chunk(column, @vectors) {
         slopes = gaps[i].mul_add(change, slopes)
-        curvatures = response[2 * i].mul_add(change, curvatures)
+        curvatures = response[real_at(i)].mul_add(change, curvatures)
         gap_sums = by_width(@widths[i], column, gap_sums + gaps[i], gap_sums)
-        response_sums = by_width(@widths[i], column, response_sums + response[2 * i], response_sums)
+        response_sums =
+          by_width(@widths[i], column, response_sums + response[real_at(i)], response_sums)
       }
 
       slope += slopes.sum()
@@ -444,7 +452,7 @@ pub simd fn Search.step(edit self, precise_from: F64) {
 // Returns the half grid's pressures in MPa, without any that are still pulling.
 pub simd fn Search.into_pressures(take self) -> List<F64> {
   grid = @influence.grid
-  var kept = take @pressures, first = repeated<F64, 8>(0.0), second = first
+  var kept = take @pressures, first = doubles_of(0.0), second = first
   for edit pressures in kept {
     pressures = where_above(pressures, zeros(), pressures, zeros())
     halves = widened(pressures)
@@ -456,15 +464,17 @@ pub simd fn Search.into_pressures(take self) -> List<F64> {
   for column in 0..@reach {
     source = kept.chunk(column, @vectors)
     edit pressures = half.chunk(column, grid.rows)
-    whole = grid.rows / 16
+    whole = grid.rows / single_lanes
     for i in 0..whole {
-      edit part = pressures[16 * i..][..16]
+      edit part = pressures[single_lanes * i..][..single_lanes]
       (low, high) = widened(source[i])
-      for k in 0..8 { part[k] = low.at[k] * unit }
-      for k in 0..8 { part[8 + k] = high.at[k] * unit }
+      for k in 0..double_lanes { part[k] = low.at[k] * unit }
+      for k in 0..double_lanes { part[double_lanes + k] = high.at[k] * unit }
     }
 
-    for row in 16 * whole..grid.rows { pressures[row] = F64(source[whole].at[row % 16]) * unit }
+    for row in single_lanes * whole..grid.rows {
+      pressures[row] = F64(source[whole].at[row % single_lanes]) * unit
+    }
   }
 
   half
