@@ -7,7 +7,7 @@ import math { pi }
 import ./cosine { Mixer }
 import ./direct_sum { DirectSum }
 import ./fourier {
-  Complex, Transform, column_size, get, join_pair, pair_size, put, real_at, split_pair,
+  Complex, Root, Transform, column_size, get, join_pair, pair_size, put, real_at, split_pair,
 }
 import ./grid { Grid }
 import ./half_space { Coefficients }
@@ -97,19 +97,6 @@ simd fn Kernel.mix_columns(self, edit scratch: [Lanes<T, n>], pitch: Size, loade
   }
 }
 
-simd fn Kernel.set_gains(edit self, offset: Size, split: [Lanes<T, n>], own: T, unit: T) {
-  // The coefficients only reach one way along the roller. Their reflection adds the conjugate, and
-  // row 0 is in both. The division makes up for the doubling in each join.
-  scale = repeated<T, n>(unit / T(@transform.vectors * n))
-  for pair in 0..@transform.vectors / 2 {
-    (low, high) =
-      split_pair(@transform.pair_roots(pair), (get(split, 2 * pair), get(split, 2 * pair + 1)))
-    @gains[4 * pair * @mixer.columns + offset] = (low.re + low.re - repeated<T, n>(own)) * scale
-    @gains[(4 * pair + 2) * @mixer.columns + offset] =
-      (high.re + high.re - repeated<T, n>(own)) * scale
-  }
-}
-
 // A pair of single vectors holds the frequencies of two pairs of double ones.
 simd fn in_single_precision(
   precise: Kernel<F64, double_lanes>,
@@ -167,6 +154,107 @@ simd fn unload(column: [Doubles], edit values: [F64]) {
   }
 }
 
+// The influence of a wave of pressure that turns by `angle` from each row to the next, at each
+// offset between two columns, as a share of `compliance`.
+pub data Spectrum { angle: F64, by_offset: List<F64> }
+
+// A kernel in the making. Each vector of frequencies has a gain for each offset between two
+// columns, where a Kernel's has one for each of its mixer's waves.
+data OffsetGains {
+  transform: Transform<F64, double_lanes>,
+  mixer: Mixer<F64>,
+  half_columns: Size,
+  gains: List<Doubles>,
+}
+
+fn OffsetGains.new(half_columns: Size, roots: [Root<F64>]) -> OffsetGains {
+  transform = fourier.transform_for<F64, double_lanes>(roots)
+  mixer = cosine.mixer_for<F64>(half_columns)
+  gains = List.filled(transform.vectors * 2 * mixer.columns, doubles_of(0.0))
+  OffsetGains { transform, mixer, half_columns, gains }
+}
+
+// How many gains each vector of frequencies has. Those past the grid's offsets stay 0.
+fn OffsetGains.offsets(self) -> Size { 2 * @mixer.columns }
+
+// `split` is the column of coefficients for this offset, and `own` is the first of them.
+simd fn OffsetGains.set(edit self, offset: Size, split: [Doubles], own: F64, unit: F64) {
+  // The coefficients only reach one way along the roller. Their reflection adds the conjugate, and
+  // row 0 is in both. The division makes up for the doubling in each join.
+  scale = doubles_of(unit / F64(@transform.vectors * double_lanes))
+  for pair in 0..@transform.vectors / 2 {
+    (first, second) = (2 * pair, 2 * pair + 1)
+    (low, high) = split_pair(@transform.pair_roots(pair), (get(split, first), get(split, second)))
+    @gains[first * @offsets() + offset] = (low.re + low.re - doubles_of(own)) * scale
+    @gains[second * @offsets() + offset] = (high.re + high.re - doubles_of(own)) * scale
+  }
+}
+
+// Returns the spectrum at the transform's nearest frequency to an angle from 0 to pi.
+fn OffsetGains.spectrum_near(self, angle: F64, compliance: F64) -> Spectrum {
+  frequencies = double_lanes * @transform.vectors
+  step = (angle / pi * F64(frequencies)).floor().to_int_clamped(0, frequencies - 1)
+  (vector, lane) = @transform.place_of(step)
+  gains = @gains.chunk(vector, @offsets())[..2 * @half_columns]
+  Spectrum {
+    angle: pi * (F64(step) + 0.5) / F64(frequencies),
+    by_offset: gains.map(gain => gain.at[lane] * F64(frequencies) / compliance),
+  }
+}
+
+// Returns about two for each octave, from the shortest wave to one that's longer than the roller.
+fn OffsetGains.spectra(self, rows: Size, compliance: F64) -> List<Spectrum> {
+  count = 2 * Int(u64(max(rows, 8) - 1).bit_width()) + 2
+  List.filled_by(count, i => {
+    angle = pi * F64(2 * max(rows, 4)).pow(-F64(i) / F64(count - 1))
+    @spectrum_near(angle, compliance)
+  })
+}
+
+// The waves' gains overwrite the offsets', which are no longer there to be read.
+fn OffsetGains.into_kernel(take self) -> Kernel<F64, double_lanes> {
+  offsets = @offsets()
+  var gains = take @gains
+  for vector in 0..@transform.vectors { @mixer.diagonalize(edit gains.chunk(vector, offsets)) }
+  Kernel { transform: take @transform, mixer: take @mixer, half_columns: @half_columns, gains }
+}
+
+// All that's read straight from Love's solution, which is only worked out once for each offset
+// between two columns. The first four fields are as in an Influence.
+data ByOffset {
+  compliance: F64,
+  own_row: List<F64>,
+  next_row: List<F64>,
+  direct_sum: DirectSum,
+  gains: OffsetGains,
+}
+
+fn ByOffset.new(grid: Grid, modulus: F64, roots: [Root<F64>]) -> ByOffset {
+  frequencies = roots.size
+  coefficients = Coefficients(grid, frequencies, modulus)
+  var gains = OffsetGains(grid.half_columns, roots), direct_sum = DirectSum(grid)
+  var own_row = List<F64>(), next_row = List<F64>()
+  var deflections = List.filled(frequencies, 0.0)
+  var column = List.filled(column_size(gains.transform.vectors), doubles_of(0.0))
+  for offset in 0..grid.columns() {
+    coefficients.fill(offset, edit deflections)
+    own_row.push(deflections[0])
+    next_row.push(deflections[1])
+    direct_sum.push(deflections[..grid.rows], own_row[0])
+    load(gains.transform, deflections, edit column)
+    gains.set(offset, column, deflections[0], coefficients.unit)
+  }
+
+  own = own_row[0]
+  ByOffset {
+    compliance: own * coefficients.unit,
+    own_row: own_row.map(deflection => deflection / own),
+    next_row: next_row.map(deflection => deflection / own),
+    direct_sum,
+    gains,
+  }
+}
+
 pub type Influence {
   pub readonly grid: Grid,
   pub readonly modulus: F64,
@@ -175,7 +263,7 @@ pub type Influence {
   // As a share of that, the deflection at each offset across its own row and the next.
   pub readonly own_row: List<F64>,
   pub readonly next_row: List<F64>,
-  // About two for each octave, from the shortest wave to one that's longer than the roller.
+  // The preconditioner is fitted to these.
   pub readonly spectra: List<Spectrum>,
   // This takes MPa and gives mm.
   pub readonly precise: Kernel<F64, double_lanes>,
@@ -189,52 +277,13 @@ pub fn Influence.new(grid: Grid, modulus: F64) -> Influence {
   claim identical(result.grid, grid) and identical(result.modulus, modulus)
 
   // A transform needs a power of two, and at least a pair of vectors at either precision.
-  frequencies = max(1 << Int(u64(grid.rows - 1).bit_width()), 2 * single_lanes)
-  roots = fourier.splitting_roots(frequencies)
-  transform = fourier.transform_for<F64, double_lanes>(roots)
-  mixer = cosine.mixer_for<F64>(grid.half_columns)
-  waves = 2 * mixer.columns
-  gains = List.filled(transform.vectors * waves, doubles_of(0.0))
-  var precise = Kernel { transform, mixer, half_columns: grid.half_columns, gains }
-  var column = List.filled(precise.pitch(), doubles_of(0.0))
-  coefficients = Coefficients(grid, frequencies, modulus)
-  var deflections = List.filled(frequencies, 0.0)
-  var own_row = List<F64>(), next_row = List<F64>(), direct_sum = DirectSum(grid)
-  for offset in 0..grid.columns() {
-    coefficients.fill(offset, edit deflections)
-    own_row.push(deflections[0])
-    next_row.push(deflections[1])
-    direct_sum.push(deflections[..grid.rows], own_row[0])
-    load(precise.transform, deflections, edit column)
-    precise.set_gains(offset, column, deflections[0], coefficients.unit)
-  }
-
-  own = own_row[0]
-  count = 2 * Int(u64(max(grid.rows, 8) - 1).bit_width()) + 2
-  spectra = List.filled_by(count, i => {
-    angle = pi * F64(2 * max(grid.rows, 4)).pow(-F64(i) / F64(count - 1))
-    spectrum_near(precise, angle, own * coefficients.unit)
-  })
-
-  for vector in 0..precise.transform.vectors {
-    precise.mixer.diagonalize(edit precise.gains.chunk(vector, waves))
-  }
-
-  Influence {
-    grid,
-    modulus,
-    compliance: own * coefficients.unit,
-    own_row: own_row.map(deflection => deflection / own),
-    next_row: next_row.map(deflection => deflection / own),
-    spectra,
-    quick: in_single_precision(
-      precise,
-      fourier.transform_for<F32, single_lanes>(roots),
-      1.0 / (own * coefficients.unit),
-    ),
-    precise,
-    direct_sum,
-  }
+  roots = fourier.splitting_roots(max(1 << Int(u64(grid.rows - 1).bit_width()), 2 * single_lanes))
+  ByOffset { compliance, own_row, next_row, direct_sum, gains } = ByOffset(grid, modulus, roots)
+  spectra = gains.spectra(grid.rows, compliance)
+  precise = gains.into_kernel()
+  quick =
+    in_single_precision(precise, fourier.transform_for<F32, single_lanes>(roots), 1.0 / compliance)
+  Influence { grid, modulus, compliance, own_row, next_row, spectra, precise, quick, direct_sum }
 }
 
 // Returns a lower limit on the deflection that any pattern of pressure causes for its size, as a
@@ -242,23 +291,6 @@ pub fn Influence.new(grid: Grid, modulus: F64) -> Influence {
 // side over the modulus.
 pub fn Influence.least_response(self) -> F64 {
   0.55 * min(@grid.patch_length(), @grid.patch_width()) / (@modulus * @compliance)
-}
-
-// The influence of a wave of pressure that turns by `angle` from each row to the next, at each
-// offset between two columns, as a share of `compliance`.
-pub data Spectrum { angle: F64, by_offset: List<F64> }
-
-// Returns the spectrum at the transform's nearest frequency to an angle from 0 to pi, from gains
-// that are still for each offset.
-fn spectrum_near(kernel: Kernel<F64, double_lanes>, angle: F64, compliance: F64) -> Spectrum {
-  frequencies = double_lanes * kernel.transform.vectors
-  step = (angle / pi * F64(frequencies)).floor().to_int_clamped(0, frequencies - 1)
-  (vector, lane) = kernel.transform.place_of(step)
-  gains = kernel.gains.chunk(vector, 2 * kernel.mixer.columns)[..2 * kernel.half_columns]
-  Spectrum {
-    angle: pi * (F64(step) + 0.5) / F64(frequencies),
-    by_offset: gains.map(gain => gain.at[lane] * F64(frequencies) / compliance),
-  }
 }
 
 // The deflections in mm that some pressures cause, as the transform leaves them. Only
