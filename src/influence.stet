@@ -88,7 +88,8 @@ simd fn Kernel.mix_columns(self, edit scratch: [Lanes<T, n>], pitch: Size, loade
       )
       (low, high) = join_pair(roots, mixed)
 
-      // The next pair's gains are seldom still in the cache.
+      // The next pair's gains are seldom still in the cache. It has 4m, so each column fetches
+      // four.
       for k in 0..4 { @gains.prefetch(4 * (m * (pair + 1) + i) + k) }
       edit values = scratch[i * pitch + pair_size * pair..][..pair_size]
       put(edit values, 0, low)

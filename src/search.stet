@@ -24,6 +24,10 @@ const inherited_pull: F32 = 0.6
 // search.
 const restart_every = 4
 
+// What single precision may lose of a gap, as a share of the approach. It's several times one
+// operation's rounding, since a gap comes through a transform.
+const single_rounding = 1e-6
+
 // The separation in the lanes past the last row, in mm, so that they never touch.
 const far_apart = 1e12
 
@@ -79,11 +83,15 @@ pub fn Search.new(
   grid = influence.grid
   vectors = grid.rows.ceil_div(single_lanes)
   closest = surface.closest()
+
+  // It takes two vectors of doubles to cover one of singles.
   var center_line = List.filled(2 * vectors, doubles_of(far_apart))
   for row, separation in surface.center_line {
     center_line[row / double_lanes].at[row % double_lanes] = separation - closest
   }
 
+  // A column's part has room for a transform or a pyramid. Either way the pitch is odd, so that a
+  // row's vectors don't compete for one place in the cache.
   pitch = max(influence.quick.pitch(), steering.pyramid_size() | 1)
   size = grid.half_columns * vectors
   var search = Search {
@@ -134,22 +142,34 @@ pub fn Search.has_broken_down(self) -> Bool { not @error.is_finite() or @reach =
 // surface that's off by the error, which limits how far any pressure or gap can be from its exact
 // value.
 pub simd fn Search.is_reach_certain(self) -> Bool {
+  // Until the gaps are precise, each may also be off by rounding. Like the error, this is their
+  // root sum of squares.
   rounding = if @is_precise {
     0.0
   } else {
-    1e-6 * @approach.abs() / @gap_unit() * F64(single_lanes * @gaps.size).sqrt()
+    single_rounding * @approach.abs() / @gap_unit() * F64(single_lanes * @gaps.size).sqrt()
   }
 
   error = @error + rounding
+
+  // Every pattern of pressure deflects by at least `least` times its size, so a larger change in
+  // the pressures would more than make up for the error.
   least = @influence.least_response()
+  pressure_doubt = error / least
+
+  // That change has an energy of at most error^2 / least, so it deflects a patch by about the root
+  // of that at most. A gap moves by the error itself, and by two such deflections: its own, and the
+  // touching patches', which sets the approach.
+  gap_doubt = error * (1.0 + 2.0 / least.sqrt())
+
+  // Some patch in the outermost touching column has to stay down, and all beyond it stay clear.
   var pressure = zeros(), gap = singles_of(F32.infinity())
   for each in @pressures.chunk(@reach - 1, @vectors) {
     pressure = where_above(each, pressure, each, pressure)
   }
 
   for each in @gaps[@reach * @vectors..] { gap = where_above(gap, each, each, gap) }
-  pressure.at.any(each => F64(each) > error / least)
-    and gap.at.all(each => F64(each) > error * (1.0 + 2.0 / least.sqrt()))
+  pressure.at.any(each => F64(each) > pressure_doubt) and gap.at.all(each => F64(each) > gap_doubt)
 }
 
 simd fn Search.update_reach(edit self) {
