@@ -49,8 +49,8 @@ inline fn column_sum(pressures: [F64], direct: [F32], mirrored: [F32], row: Size
     nearest = row - first + 1
     first -= double_lanes
     shares = doubles_by(k => F64(direct[nearest + k] + mirrored[nearest + k]))
-    loads = doubles_by(k => pressures[first + k])
-    sums += shares.times(doubles_by(k => loads.at[double_lanes - 1 - k]))
+    behind = doubles_by(k => pressures[first + k])
+    sums += shares.times(doubles_by(k => behind.at[double_lanes - 1 - k]))
   }
 
   var total = sums.sum()

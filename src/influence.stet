@@ -32,33 +32,34 @@ pub fn Kernel.new_scratch(self) -> List<Lanes<T, n>> {
   List.filled(@half_columns * @pitch(), repeated<T, n>(T(0)))
 }
 
-// Works out the deflections from the pressures on the first `loaded` columns. `scratch` has a part
-// for each column, `pitch` vectors apart. `load` has to split a column's pressures into its part,
-// by `transform`. `unload` is given every part, whose real vectors are then the deflections.
+// Works out the deflections from the pressures on the first `reach` columns. `scratch` has a part
+// for each column, `pitch` vectors apart. `split_in` has to split a column's pressures into its
+// part, by `transform`. `read_out` is given every part, whose real vectors are then the
+// deflections.
 pub inline fn Kernel.convolve(
   self,
   edit scratch: [Lanes<T, n>],
   pitch: Size,
-  loaded: Size,
-  load: fn(Size, edit [Lanes<T, n>]),
-  unload: fn(Size, [Lanes<T, n>]),
+  reach: Size,
+  split_in: fn(Size, edit [Lanes<T, n>]),
+  read_out: fn(Size, [Lanes<T, n>]),
 ) {
-  for i in 0..loaded {
+  for i in 0..reach {
     edit column = scratch[i * pitch..][..column_size(@transform.vectors)]
-    load(i, edit column)
+    split_in(i, edit column)
   }
 
-  @mix_columns(edit scratch, pitch, loaded)
+  @mix_columns(edit scratch, pitch, reach)
   for i in 0..@half_columns {
     edit column = scratch[i * pitch..][..column_size(@transform.vectors)]
     @transform.join_column(edit column)
-    unload(i, column)
+    read_out(i, column)
   }
 }
 
-// Finishes the transform of the first `loaded` columns, mixes them into all the columns, and starts
+// Finishes the transform of the first `reach` columns, mixes them into all the columns, and starts
 // the transform back. It takes a pair of vectors from each at a time, which all fit in the cache.
-simd fn Kernel.mix_columns(self, edit scratch: [Lanes<T, n>], pitch: Size, loaded: Size) {
+simd fn Kernel.mix_columns(self, edit scratch: [Lanes<T, n>], pitch: Size, reach: Size) {
   zero = repeated<T, n>(T(0))
   m = @mixer.columns
 
@@ -66,7 +67,7 @@ simd fn Kernel.mix_columns(self, edit scratch: [Lanes<T, n>], pitch: Size, loade
   var runs = List.filled(pair_size * m, zero), waves = List.filled(2 * m, zero)
   for pair in 0..@transform.vectors / 2 {
     roots = @transform.pair_roots(pair)
-    for i in 0..loaded {
+    for i in 0..reach {
       values = scratch[i * pitch + pair_size * pair..][..pair_size]
       (low, high) = split_pair(roots, (get(values, 0), get(values, 1)))
 
@@ -75,7 +76,7 @@ simd fn Kernel.mix_columns(self, edit scratch: [Lanes<T, n>], pitch: Size, loade
       (runs[i], runs[m + i], runs[2 * m + i], runs[3 * m + i]) = (low.re, low.im, high.re, high.im)
     }
 
-    for i in loaded..m {
+    for i in reach..m {
       (runs[i], runs[m + i], runs[2 * m + i], runs[3 * m + i]) = (zero, zero, zero, zero)
     }
 
@@ -122,7 +123,11 @@ simd fn in_single_precision(
 }
 
 // Splits a column that has these values, and then zeros.
-simd fn load(transform: Transform<F64, double_lanes>, values: [F64], edit column: [Doubles]) {
+simd fn split_values(
+  transform: Transform<F64, double_lanes>,
+  values: [F64],
+  edit column: [Doubles],
+) {
   whole = values.size / double_lanes
   var last = doubles_of(0.0)
   for k, value in values[double_lanes * whole..] { last.at[k] = value }
@@ -137,7 +142,7 @@ simd fn load(transform: Transform<F64, double_lanes>, values: [F64], edit column
   })
 }
 
-simd fn unload(column: [Doubles], edit values: [F64]) {
+simd fn copy_real_parts(column: [Doubles], edit values: [F64]) {
   claim every row in 0..values.size {
     2 * (row / double_lanes) < column.size
       and identical(values[row], column[2 * (row / double_lanes)].at[row % double_lanes])
@@ -242,7 +247,7 @@ fn ByOffset.new(grid: Grid, modulus: F64, roots: [Root<F64>]) -> ByOffset {
     own_row.push(deflections[0])
     next_row.push(deflections[1])
     direct_sum.push(deflections[..grid.rows], own_row[0])
-    load(gains.transform, deflections, edit column)
+    split_values(gains.transform, deflections, edit column)
     gains.set(offset, column, deflections[0], coefficients.unit)
   }
 
@@ -326,7 +331,7 @@ pub spec fn Deflections.has(self, deflection: F64) -> Bool {
 pub fn Deflections.fill_column(self, column: Size, edit values: [F64]) {
   claim every row in 0..values.size { identical(values[row], @at(column, row)) }
 
-  unload(@parts.chunk(column, @pitch), edit values)
+  copy_real_parts(@parts.chunk(column, @pitch), edit values)
 }
 
 // Works out the deflections from a half grid's pressures in MPa.
@@ -342,7 +347,11 @@ pub fn Influence.deflections(self, pressures: [F64]) -> Deflections {
     edit parts,
     pitch,
     @grid.half_columns,
-    (i, edit column) => load(@precise.transform, pressures.chunk(i, @grid.rows), edit column),
+    (i, edit column) => split_values(
+      @precise.transform,
+      pressures.chunk(i, @grid.rows),
+      edit column,
+    ),
     (_, _) => {},
   )
 
