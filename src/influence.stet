@@ -105,13 +105,13 @@ simd fn in_single_precision(
   take transform: Transform<F32, single_lanes>,
   scale: F64,
 ) -> Kernel<F32, single_lanes> {
-  offsets = 2 * precise.mixer.columns
+  waves = 2 * precise.mixer.columns
   var gains = List<Singles>()
-  gains.reserve(transform.vectors * offsets)
+  gains.reserve(transform.vectors * waves)
   for vector in 0..transform.vectors {
-    first = precise.gains.chunk(2 * vector - vector % 2, offsets)
-    second = precise.gains.chunk(2 * vector - vector % 2 + 2, offsets)
-    for i in 0..offsets { gains.push(narrowed(first[i] * scale, second[i] * scale)) }
+    first = precise.gains.chunk(2 * vector - vector % 2, waves)
+    second = precise.gains.chunk(2 * vector - vector % 2 + 2, waves)
+    for i in 0..waves { gains.push(narrowed(first[i] * scale, second[i] * scale)) }
   }
 
   Kernel {
