@@ -72,7 +72,7 @@ simd fn Kernel.mix_columns(self, edit scratch: [Lanes<T, n>], pitch: Size, reach
       (low, high) = split_pair(roots, (get(values, 0), get(values, 1)))
 
       // The processor can't follow this many columns ahead by itself.
-      for k in 0..pair_size { scratch.prefetch(i * pitch + pair_size * (pair + 1) + k) }
+      for k in pair_size..2 * pair_size { scratch.prefetch(i * pitch + pair_size * pair + k) }
       (runs[i], runs[m + i], runs[2 * m + i], runs[3 * m + i]) = (low.re, low.im, high.re, high.im)
     }
 
@@ -188,11 +188,12 @@ simd fn OffsetGains.set(edit self, offset: Size, split: [Doubles], own: F64, uni
   // The coefficients only reach one way along the roller. Their reflection adds the conjugate, and
   // row 0 is in both. The division makes up for the doubling in each join.
   scale = doubles_of(unit / F64(@transform.vectors * double_lanes))
+  offsets = @offsets()
   for pair in 0..@transform.vectors / 2 {
     (first, second) = (2 * pair, 2 * pair + 1)
     (low, high) = split_pair(@transform.pair_roots(pair), (get(split, first), get(split, second)))
-    @gains[first * @offsets() + offset] = (low.re + low.re - doubles_of(own)) * scale
-    @gains[second * @offsets() + offset] = (high.re + high.re - doubles_of(own)) * scale
+    @gains[first * offsets + offset] = (low.re + low.re - doubles_of(own)) * scale
+    @gains[second * offsets + offset] = (high.re + high.re - doubles_of(own)) * scale
   }
 }
 
