@@ -13,11 +13,12 @@ None.
    doesn't reach that grid's sides. Refined or not, it passes the same checks, and has the numbers,
    warnings and maps of a study whose `patches_along` is the rows that it ended on.
 5. A settled case's peak differs from its peak on half as many rows by at most 1% of the settled one.
-6. A profile's worst case is the highest peak of its load cases that aren't for reference. The ranking
-   has the profiles whose cases all converged and none is unsettled, and then those with an unsettled
-   case, each from the lowest worst case up. Those with a failed case are last. Reference cases count
-   in that grouping. Only the head of the first group is ever recommended, and the printed name, the
-   sheet's heading, mark and colors, and the exit code all follow that recommendation.
+6. A profile is never recommended if any of its cases failed to converge or is unsettled, even a
+   reference case. Of the others, the one with the lowest worst case is recommended. That's the highest
+   peak of its cases that aren't for reference. The ranking has the profiles that could be recommended,
+   then those with an unsettled case, each from the lowest worst case up, and then those with a failed
+   case. The printed name, the sheet's heading, mark and colors, and the exit code all follow the
+   recommendation.
 7. Marking a case as reference changes no number in any profile's table.
 8. A case with pressure on an end row has `edge peak`, unless its profile is logarithmic. Then it has
    one if an end row's highest pressure is over 90% of the case's peak.
@@ -31,12 +32,11 @@ None.
 13. The sheet never replaces the study, or the file that the report is going to. `--svg` refuses the
     study that's named, any file with the same bytes as the study, and the report's file or a hard
     link to it. A symbolic link to the report's file gets the sheet and then the report, as
-    `/dev/stdout` does. Any other file is replaced, and a pipe is written to. A file beyond a pipe
-    can't be checked.
+    `/dev/stdout` does. Any other file is replaced, and a pipe is written to. README.md's limits
+    say what a pipe can hide from these checks.
 
 ## Other rules that a user would notice
 **A study**
-- A load case is one load with one misalignment. To cross them, list each pair.
 - Unknown fields are refused, and neither `reference` nor `max_patches_along` can be `null`.
 - Names are one line of printable text, and no two profiles or two load cases share one.
 - A grid may have 1 to 2^24 patches along, and 4 to 2^24 across.
@@ -58,7 +58,7 @@ None.
   pressures. It can only cause a warning.
 
 **Warnings**
-- A logarithmic profile also has `edge peak` if an end row's pressure is above the next row's, or its
+- A logarithmic profile's pressure climbs into an end if the end row's is above the next row's, or its
   fall slows over the last three rows. A `measured` trace never counts as logarithmic, whatever its
   shape.
 - Besides a hollow, `spike` means that the peak is over 1% above the mean of the rows beside it, or
@@ -68,8 +68,6 @@ None.
 - For a hollow, the contact runs from its first touching row to its last, with any clear rows between.
   A hollow counts if its line comes within a patch of those rows' centers. Near an end of the roller,
   the line stops at that end.
-- `coarse` means that under 8 rows or columns touch.
-- A warning only changes the ranking by keeping a case from settling.
 
 **The report and the sheet**
 - `approach` is measured at the roller's middle, from where a plain, aligned cylinder would just
