@@ -2,12 +2,12 @@
 // case. Every panel has the same scales, so that any two can be compared by eye.
 import markup
 import parallel
-import ./outcome { Outcome, Trial }
 import ./layout {
   Layout, Legend, Wording, caption_y, chart_height, chart_y, map_height, margin, panel_width,
 }
 import ./lettering { heading_size, text_size }
 import ./marks
+import ./outcome { Outcome, Trial }
 import ./outline
 import ./painting
 import ./palette { bands, colors }

@@ -4,9 +4,9 @@ import cores
 import io
 import system
 import ./analysis
+import ./drawing
 import ./layout
 import ./outcome { Trial }
-import ./drawing
 import ./ranking
 import ./report
 import ./study { Study }

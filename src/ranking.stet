@@ -1,7 +1,7 @@
 // Chooses the profile to recommend. A reference case's peak has no say in that, but like any other
 // case, it has to converge and settle.
-import ./outcome { Trial }
 import ./contact { Pressure }
+import ./outcome { Trial }
 import ./study { LoadCase }
 
 // A profile's highest peak apart from its reference cases, and the position of the load case that

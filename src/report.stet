@@ -1,8 +1,8 @@
 // The report that's printed: a table and a map for each profile, then the ranking and the
 // recommendation.
 import unicode
-import ./outcome { Failure, Outcome, Trial }
 import ./marks { has_a_caveat }
+import ./outcome { Failure, Outcome, Trial }
 import ./ranking
 import ./study { LoadCase, Study }
 

@@ -1,10 +1,10 @@
+import ./analysis
 import ./pressure_map
 import ./profile { Crown, Shape }
 import ./samples {
   contact_with, refined_study_json, study_json, summary_with, unsettled_with, with_reference_case,
 }
 import ./study { Profile }
-import ./analysis
 
 fn accepted(by_rows: [F64]) -> Outcome { :accepted(summary_with(by_rows)) }
 

@@ -1,6 +1,5 @@
 // Values that several modules' tests use.
 import math
-import ./outcome { Outcome }
 import ./bearing { Bearing, Material, Raceway, RacewayShape, Ring, Roller }
 import ./caveat { Clues }
 import ./contact { Contact, Pressure }
@@ -8,6 +7,7 @@ import ./damage { Squeeze, undamaged }
 import ./grid { Grid }
 import ./influence { Influence }
 import ./layout
+import ./outcome { Outcome }
 import ./profile { Crown, Logarithmic, Measured, Point, Shape }
 import ./study { LoadCase, Profile, Settings, Study }
 import ./summary { Summary }
